@@ -1,0 +1,76 @@
+// What the page means by the chance of a total loss. The code that works out the figures is proved
+// against the definitions here.
+import big { power }
+
+// A chance is counted in tenths of a percent, so that every typed one is a whole number.
+pub const certain = 1000
+
+pub type Chance = Int where 0 <= it <= certain
+
+// An amount of money, in whole thousands.
+pub type Money = Int where it >= 0
+
+// All that the arithmetic needs to know about a risk. Its chance applies once its cause has
+// happened, and its cause is "" if it needs none.
+pub data Threat { cause: Text, chance: Chance, cost: Money }
+pub Threat is Ordered
+
+// A cause, and the threats that can strike only if it happens.
+pub data Group { cause: Text, chance: Chance, threats: List<Threat> }
+
+// Picture a die with 1,000 sides being rolled once for each cause, and once for each threat. The
+// `loose` threats are those whose cause is known to have happened.
+pub spec fn rolls(groups: [Group], loose: [Threat]) -> Int {
+  claim result >= 0
+
+  groups.sum(group => 1 + group.threats.size) + loose.size
+}
+
+// The number of ways in which the dice can fall, all equally likely.
+pub spec fn all_ways(groups: [Group], loose: [Threat]) -> Int {
+  power(certain, rolls(groups, loose))
+}
+
+// The number of those ways in which no more than `amount` is lost.
+pub spec fn ways_within(groups: [Group], loose: [Threat], amount: Int) -> Int {
+  decreases (groups.size, loose.size)
+  claim if amount < 0 { result == 0 }
+
+  if loose.last() is some(threat) {
+    rest = loose[..loose.size - 1]
+    return threat.chance * ways_within(groups, rest, amount - threat.cost)
+      + (certain - threat.chance) * ways_within(groups, rest, amount)
+  }
+
+  // A cause is rolled once for all of its threats. It sets them all loose, or else none of their
+  // dice matter.
+  group = groups.last() else return if amount >= 0 { 1 } else { 0 }
+  others = groups[..groups.size - 1]
+  spared = power(certain, group.threats.size) * ways_within(others, [], amount)
+  group.chance * ways_within(others, group.threats, amount) + (certain - group.chance) * spared
+}
+
+// Whether the chance of losing no more than `amount` is at least `confidence`.
+pub spec fn is_enough(groups: [Group], amount: Int, confidence: Int) -> Bool {
+  certain * ways_within(groups, [], amount) >= confidence * all_ways(groups, [])
+}
+
+pub spec fn sum_of_costs(groups: [Group]) -> Int {
+  groups.sum(group => group.threats.sum(threat => threat.cost))
+}
+
+pub proof fn nothing_costs_more_than_everything(groups: [Group], loose: [Threat], amount: Int) {
+  decreases (groups.size, loose.size)
+  require amount >= sum_of_costs(groups) + loose.sum(threat => threat.cost)
+  claim ways_within(groups, loose, amount) == all_ways(groups, loose)
+
+  if loose.last() is some(threat) {
+    nothing_costs_more_than_everything(groups, loose[..loose.size - 1], amount)
+    nothing_costs_more_than_everything(groups, loose[..loose.size - 1], amount - threat.cost)
+  } else if groups.last() is some(group) {
+    others = groups[..groups.size - 1]
+    nothing_costs_more_than_everything(others, [], amount)
+    nothing_costs_more_than_everything(others, group.threats, amount)
+    big.exponents_add(certain, group.threats.size, rolls(others, []))
+  }
+}
