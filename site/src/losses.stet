@@ -1,0 +1,83 @@
+// The whole range of a project's losses, and the reserve that's read off it.
+import ./estimate { Share, are_estimates, is_estimate, whole }
+import ./exact
+import ./odds { Chance, Group, all_ways, certain, is_enough, rolls, sum_of_costs }
+
+// `within` has the chance of losing no more than each amount, from 0 to the sum of all the costs.
+pub type Losses { pub readonly groups: List<Group>, pub readonly within: List<Share> }
+  claim @within.size == sum_of_costs(@groups) + 1
+  claim are_estimates(@within, @groups, [])
+
+pub fn Losses.new(take groups: List<Group>) -> Losses {
+  claim identical(result.groups, groups)
+
+  most = groups.sum(group => group.threats.sum(threat => threat.cost))
+  Losses { within: estimate.chances_within(groups, most + 1), groups }
+}
+
+// The reserve is the least amount that's enough.
+pub spec fn is_reserve(amount: Int, groups: [Group], confidence: Int) -> Bool {
+  is_enough(groups, amount, confidence)
+    and every less in 0..amount { not is_enough(groups, less, confidence) }
+}
+
+// The estimates nearly always settle it. Where one is too close to call, the ways are counted.
+pub fn Losses.reserve(self, confidence: Chance) -> Size {
+  claim is_reserve(result, @groups, confidence)
+  claim result <= sum_of_costs(@groups)
+
+  needed = confidence * (whole / certain)
+  slack = @groups.sum(group => 1 + group.threats.size)
+  var surely_enough = @within.size - 1, is_close = false
+  proof odds.nothing_costs_more_than_everything(@groups, [], surely_enough)
+  for amount in 0..@within.size - 1 {
+    invariant is_close or every less in 0..amount { not is_enough(@groups, less, confidence) }
+
+    proof estimate_settles(@within[amount], @groups, amount, confidence)
+    if @within[amount] >= needed {
+      surely_enough = amount
+      break
+    }
+
+    if @within[amount] + slack >= needed { is_close = true }
+  }
+
+  if is_close { exact.least_enough(@groups, confidence, surely_enough) } else { surely_enough }
+}
+
+// The chance of a total from `low` to `high`, with both included.
+pub fn Losses.chance_between(self, low: Size, high: Size) -> Int {
+  @within[high] - if low == 0 { 0 } else { @within[low - 1] }
+}
+
+// Every total that can happen, however unlikely it is, from the least to the greatest.
+pub fn Losses.possible_totals(self) -> List<Size> {
+  var possible = List.filled_by(@within.size, total => total == 0)
+  for group in @groups {
+    var struck = copy possible
+    for threat in group.threats {
+      for total in reverse 0..struck.size {
+        by_striking = total >= threat.cost and struck[total - threat.cost]
+        struck[total] = is_possible(threat.chance, by_striking, struck[total])
+      }
+    }
+
+    for total in 0..possible.size {
+      possible[total] = is_possible(group.chance, struck[total], possible[total])
+    }
+  }
+
+  List<Size>.filled_by(possible.size, total => total).filter(total => possible[total])
+}
+
+fn is_possible(chance: Chance, if_so: Bool, if_not: Bool) -> Bool {
+  (if_so and chance > 0) or (if_not and chance < certain)
+}
+
+proof fn estimate_settles(share: Share, groups: [Group], amount: Int, confidence: Chance) {
+  require is_estimate(share, groups, [], amount)
+
+  spec needed = confidence * (whole / certain)
+  claim if share >= needed { is_enough(groups, amount, confidence) }
+  claim if share + rolls(groups, []) < needed { not is_enough(groups, amount, confidence) }
+}
