@@ -1,0 +1,70 @@
+// The brief's rules, each proved for every register and every confidence.
+import big { power }
+import ./losses { is_reserve }
+import ./odds { Chance, Group, Threat, certain, is_enough, ways_within }
+import ./register { Register }
+
+pub proof fn row_order_is_ignored(a: Register, b: Register, confidence: Chance) {
+  require is_permutation(a.risks, b.risks), a.cause_chances == b.cause_chances
+  claim if a.reserve(confidence) returns first and b.reserve(confidence) returns second {
+    first == second
+  } by {
+    permutation_map(a.risks, b.risks, it => it.threat())
+    prove a.threats() == b.threats()
+    prove identical(a.groups(), b.groups())
+  }
+}
+
+pub proof fn more_confidence_never_lowers_it(register: Register, low: Chance, high: Chance) {
+  require low <= high
+  claim if register.reserve(low) returns first and register.reserve(high) returns second {
+    first <= second
+  } by {
+    mul_monotonic(low, high, odds.all_ways(register.groups(), []))
+  }
+}
+
+pub proof fn it_never_exceeds_all_the_costs(register: Register, confidence: Chance) {
+  claim if register.reserve(confidence) returns reserve {
+    reserve <= register.risks.sum(risk => risk.cost else 0)
+  } by {
+    permutation_sum(register.threats(), register.risks.map(it => it.threat()), it => it.cost)
+    sum_le(register.risks, risk => risk.threat().cost, risk => risk.cost else 0)
+  }
+}
+
+// Threats that are sure to follow one cause strike all together or not at all, so the reserve is
+// all or nothing. If they were independent, part of their cost would often seem to be enough.
+pub proof fn a_shared_cause_strikes_as_one(group: Group, confidence: Chance, reserve: Size) {
+  require every threat in group.threats { threat.chance == certain }
+  require is_reserve(reserve, [group], confidence)
+  claim reserve
+    == if confidence <= certain - group.chance { 0 } else { group.threats.sum(it => it.cost) }
+
+  total = group.threats.sum(it => it.cost)
+  all_or_nothing(group, 0, confidence)
+  all_or_nothing(group, reserve, confidence)
+  all_or_nothing(group, total, confidence)
+}
+
+proof fn all_or_nothing(group: Group, amount: Int, confidence: Chance) {
+  require amount >= 0, every threat in group.threats { threat.chance == certain }
+  claim is_enough([group], amount, confidence)
+    == (confidence <= certain - group.chance or amount >= group.threats.sum(it => it.cost))
+
+  sure_threats_all_strike(group.threats, amount)
+  prove odds.all_ways([group], []) == certain * power(certain, group.threats.size)
+  prove ways_within([group], [], amount)
+    == group.chance * ways_within([], group.threats, amount)
+      + (certain - group.chance) * power(certain, group.threats.size)
+}
+
+proof fn sure_threats_all_strike(threats: [Threat], amount: Int) {
+  require every threat in threats { threat.chance == certain }
+  claim ways_within([], threats, amount)
+    == if amount >= threats.sum(it => it.cost) { power(certain, threats.size) } else { 0 }
+
+  if threats.last() is some(last) {
+    sure_threats_all_strike(threats[..threats.size - 1], amount - last.cost)
+  }
+}

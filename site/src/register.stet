@@ -1,0 +1,58 @@
+// The register, and how its rows become groups for the arithmetic.
+import json { Json }
+import ./losses { Losses }
+import ./odds { Chance, Group, Threat, certain, sum_of_costs }
+import ./risk { Risk, max_amount }
+
+pub const max_risks = 200
+
+pub data Register { risks: List<Risk> = [], cause_chances: Map<Text, Chance> = Map() }
+  where risks.size <= max_risks and total_cost(risks) <= max_amount
+
+pub Register is Json
+
+pub fn total_cost(risks: [Risk]) -> Int { risks.sum(it => it.cost else 0) }
+
+// A cause whose chance hasn't been typed yet counts as certain, which errs toward a larger reserve.
+pub fn Register.chance_of(self, cause: Str) -> Chance {
+  if cause.is_empty() { certain } else { @cause_chances.get(cause) else certain }
+}
+
+// Sorting here is what makes every figure the same in any row order, down to its last digit.
+pub fn Register.threats(self) -> List<Threat> {
+  claim is_permutation(result, @risks.map(it => it.threat()))
+
+  @risks.map(it => it.threat()).sorted()
+}
+
+pub fn Register.groups(self) -> List<Group> {
+  // Each cause has exactly one group, and so is rolled once for all the risks that name it.
+  claim every threat in @threats() {
+    any group in result { group.cause == threat.cause }
+  }
+
+  claim every later in 0..result.size {
+    every earlier in 0..later { result[earlier].cause != result[later].cause }
+  }
+
+  claim every group in result {
+    group.chance == @chance_of(group.cause)
+      and group.threats == @threats().filter(threat => threat.cause == group.cause)
+  }
+
+  claim sum_of_costs(result) == @threats().sum(threat => threat.cost)
+
+  threats = @threats()
+  by_cause = threats.group_by(threat => threat.cause)
+  proof sum_by_groups(threats, threat => threat.cause, by_cause, threat => threat.cost)
+  by_cause.map((cause, found) => Group { cause, chance: @chance_of(cause), threats: found })
+}
+
+pub fn Register.losses(self) -> Losses { Losses(@groups()) }
+
+pub fn Register.reserve(self, confidence: Chance) -> Size {
+  claim losses.is_reserve(result, @groups(), confidence)
+  claim result <= sum_of_costs(@groups())
+
+  @losses().reserve(confidence)
+}

@@ -1,0 +1,34 @@
+import ./risk { Precaution }
+import ./sample_rows { risk_of }
+
+fn with_storm(chance: Chance, risks: [Risk]) -> Register {
+  var register = Register { risks }
+  register.cause_chances["Storm"] = chance
+  register
+}
+
+test "risks that share a cause strike together" {
+  shared =
+    with_storm(100, [risk_of(1, 100, 30, cause: "Storm"), risk_of(2, 100, 50, cause: "Storm")])
+  expect shared.reserve(900) == 0 and shared.reserve(950) == 80
+
+  // Alone, the same two have the totals 0, 30, 50 and 80, with chances of 81%, 9%, 9% and 1%.
+  apart = Register { risks: [risk_of(1, 10, 30), risk_of(2, 10, 50)] }
+  expect apart.reserve(900) == 30 and apart.reserve(950) == 50
+}
+
+test "a cause with no chance yet counts as certain" {
+  expect Register { risks: [risk_of(1, 20, 30, cause: "Flood")] }.reserve(801) == 30
+}
+
+test "a precaution counts only once it's taken" {
+  risk = risk_of(1, 20, 30, precaution: Precaution { chance_after: 100, cost_after: 12 })
+  expect Register { risks: [risk] }.reserve(900) == 30
+  expect Register { risks: [risk.taking(true)] }.reserve(900) == 0
+  expect Register { risks: [risk.taking(true)] }.reserve(901) == 12
+}
+
+test "a half-filled row counts for nothing" {
+  precaution = Precaution { chance_after: 100, is_taken: true }
+  expect Register { risks: [Risk { id: 1, cost: 30, precaution }] }.reserve(1000) == 0
+}
