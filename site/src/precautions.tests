@@ -1,0 +1,65 @@
+import ./estimate { whole }
+import ./odds { Chance }
+import ./risk { Precaution }
+import ./sample_rows { risk_of }
+import ./slow_model { Drawn, SmallCost }
+
+fn storm(price: Int?) -> Register {
+  precaution = Precaution { price, chance_after: 200, cost_after: 50 }
+  var register = Register { risks: [risk_of(1, 60, 100, cause: "Storm", precaution: precaution)] }
+  register.cause_chances["Storm"] = 500
+  register
+}
+
+fn verdict_at(price: Int?) -> Verdict? { appraise(storm(price), storm(price).risks[0])?.verdict() }
+
+fn register_of(drawn: Drawn) -> Register {
+  var register = Register {}
+  register.cause_chances["Storm"] = drawn.first
+  for id, it in drawn.threats {
+    register.risks.push(
+      risk_of(id, it.tenths * 10, it.cost, cause: if it.is_of_first { "Storm" } else { "" })
+    )
+  }
+
+  register
+}
+
+test "a saving allows for the chance of the cause" {
+  // The average falls from 50% × 60% × 100 = 30 to 50% × 20% × 50 = 5.
+  expect verdict_at(24) == :pays
+  expect verdict_at(25) == :breaks_even
+  expect verdict_at(26) == :loses
+  expect verdict_at(none) is none
+}
+
+test "only precautions that are taken are paid for" {
+  expect total_price(storm(24)) == 0
+  expect total_price(toggled(storm(24), 1)) == 24
+  expect total_price(with_none_taken(toggled(storm(24), 1))) == 0
+  expect total_price(with_paying_ones_taken(storm(24))) == 24
+  expect total_price(with_paying_ones_taken(toggled(storm(25), 1))) == 0
+}
+
+test "the average loss is the mean of all the totals" (drawn: Drawn) {
+  register = register_of(drawn)
+  losses = register.losses()
+  mean = losses.possible_totals().sum(total => total * losses.chance_between(total, total))
+  expect mean == average_loss(register) * (whole / average_unit)
+}
+
+test "a precaution never raises the reserve" (
+  drawn: Drawn,
+  chance: Chance,
+  cost: SmallCost,
+  confidence: Chance,
+) {
+  var register = register_of(drawn)
+  before = register.risks[0].threat()
+  register.risks[0].precaution = Precaution {
+    chance_after: min(chance, before.chance),
+    cost_after: min(cost, before.cost),
+  }
+
+  expect toggled(register, 0).reserve(confidence) <= register.reserve(confidence)
+}
