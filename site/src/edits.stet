@@ -1,0 +1,77 @@
+// The changes that can be made to a register. One that's refused changes nothing.
+import unicode
+import ./figures { money }
+import ./odds { Chance }
+import ./register { Register, max_risks, total_cost }
+import ./risk { Risk, max_amount }
+
+pub data Refusal { reason: Text }
+
+pub fn next_id(register: Register) -> Size { (register.risks.map(it => it.id).max() else 0) + 1 }
+
+pub fn with_new_risk(register: Register) -> Register {
+  with_risks(register, register.risks + [Risk { id: next_id(register) }])
+}
+
+pub fn without_risk(register: Register, id: Size) -> Register {
+  with_risks(register, register.risks.filter(it => it.id != id))
+}
+
+pub fn with_changed_risks(register: Register, changed: [Risk]) -> Register {
+  with_risks(
+    register,
+    register.risks.map(was => changed.first_where(it => it.id == was.id) else was),
+  )
+}
+
+// A cause that's typed again in another case takes its earlier spelling, since otherwise its risks
+// would quietly become independent. A cause is forgotten once no risk names it.
+pub fn with_risks(register: Register, take risks: List<Risk>) -> Register {
+  if risks.size > max_risks {
+    fail Refusal { reason: "A register holds up to {max_risks} risks." }
+  }
+
+  if total_cost(risks) > max_amount {
+    fail Refusal {
+      reason: "The costs can add up to {money(max_amount)} at most. They're in thousands.",
+    }
+  }
+
+  var spellings = Map.of(causes(register.risks), cause => (unicode.name_key(cause), cause))
+  for edit it in risks {
+    it.cause = spellings.get_or_insert(unicode.name_key(it.cause), it.cause)
+  }
+
+  var cause_chances = register.cause_chances
+  cause_chances.retain((cause, _) => risks.any(it => it.cause == cause))
+  Register { risks, cause_chances }
+}
+
+// Each cause, in the order in which they're first named.
+pub fn causes(risks: [Risk]) -> List<Text> {
+  risks.group_by(it => it.cause).keys().filter(cause => not cause.is_empty())
+}
+
+pub fn with_cause_chance(take register: Register, cause: Str, chance: Chance?) -> Register {
+  if chance is some(typed) {
+    register.cause_chances[cause] = typed
+  } else {
+    _ = register.cause_chances.swap_remove(cause)
+  }
+
+  register
+}
+
+pub fn with_cause_renamed(register: Register, from: Str, to: Str) -> Register {
+  if to.is_empty() {
+    fail Refusal { reason: "A cause needs a name. To remove it, clear it from its risks." }
+  }
+
+  if causes(register.risks).any(it => it != from and unicode.name_key(it) == unicode.name_key(to)) {
+    fail Refusal { reason: "There's already a cause called “{to}”." }
+  }
+
+  risks = register.risks.map(it => if it.cause == from { Risk { ..it, cause: to } } else { it })
+  renamed = with_cause_chance(Register { ..register, risks }, from, none)
+  with_cause_chance(renamed, to, register.cause_chances.get(from))
+}

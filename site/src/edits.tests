@@ -1,0 +1,43 @@
+import ./sample_rows { risk_of }
+
+fn stormy() -> Register {
+  risks = [
+    risk_of(1, 50, 10),
+    risk_of(4, 50, 20, cause: "Storm"),
+    risk_of(2, 50, 30, cause: "Strike"),
+  ]
+  with_cause_chance(Register { risks }, "Storm", 200)
+}
+
+test "a new risk gets an id of its own" {
+  expect with_new_risk(stormy()).risks.map(it => it.id) == [1, 4, 2, 5]
+}
+
+test "a cause typed in another case is the same cause, even in an earlier row" {
+  register = with_changed_risks(stormy(), [risk_of(1, 50, 10, cause: "STORM")])
+  expect causes(register.risks) == ["Storm", "Strike"]
+  expect register.chance_of("Storm") == 200
+}
+
+test "a cause goes with its last risk" {
+  expect without_risk(stormy(), 4).cause_chances.is_empty()
+  expect without_risk(stormy(), 2).chance_of("Storm") == 200
+}
+
+test "a renamed cause keeps its chance and its risks" {
+  name = each("Gale", "STORM", "Storm")
+  register = with_cause_renamed(stormy(), "Storm", name)
+  expect register.risks[1].cause == name and register.chance_of(name) == 200
+  expect register.cause_chances.size == 1
+}
+
+test "a cause can't lose its name or take another's" {
+  expect with_cause_renamed(stormy(), "Storm", each("", "strike")) fails Refusal { .. }
+}
+
+test "a register can reach its limits, but not pass them" {
+  expect total_cost(with_changed_risks(stormy(), [risk_of(1, 50, 999_950)]).risks) == 1_000_000
+  expect with_changed_risks(stormy(), [risk_of(1, 50, 999_951)]) fails Refusal { .. }
+  full = with_risks(Register {}, List.filled_by(200, id => risk_of(id, 1, 1)))
+  expect with_new_risk(full) fails Refusal { .. }
+}
