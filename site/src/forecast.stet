@@ -1,0 +1,34 @@
+// Everything that takes time to work out, gathered so that it's all about the same register.
+import ./losses { Losses, is_reserve }
+import ./odds { Chance }
+import ./precautions
+import ./register { Register }
+
+// The `bare` figures are those with no precautions taken.
+pub data Forecast {
+  register: Register,
+  confidence: Chance,
+  losses: Losses,
+  totals: List<Size>,
+  reserve: Size,
+  bare_losses: Losses,
+  bare_reserve: Size,
+}
+
+pub fn Forecast.new(register: Register, confidence: Chance) -> Forecast {
+  claim is_reserve(result.reserve, register.groups(), confidence)
+
+  found = register.losses()
+  bare_losses = precautions.with_none_taken(register).losses()
+  Forecast {
+    register,
+    confidence,
+    totals: found.possible_totals(),
+    reserve: found.reserve(confidence),
+    bare_reserve: bare_losses.reserve(confidence),
+    losses: found,
+    bare_losses,
+  }
+}
+
+pub fn Forecast.worst(self) -> Size { @totals.last() else panic("some total has to happen") }

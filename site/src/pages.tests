@@ -1,0 +1,37 @@
+// Opens the page on a register that's small enough to work out by hand.
+import json
+import test_tabs { BrowserTab, css, open_tab }
+import ./register { Register }
+import ./risk { Precaution, Risk }
+
+// A storm has a 20% chance. Then the flood follows half of the time, and the leak always does. So
+// the storm costs 0, 20 or 120, with chances of 80%, 10% and 10%. With the theft, that makes:
+//
+//     Total          0    20    40    60   120   160
+//     Chance       60%  7.5%   20%  2.5%  7.5%  2.5%
+//     Up to here   60% 67.5% 87.5%   90% 97.5%  100%
+pub fn storm_register() -> Register {
+  pumps = Precaution { name: "Pumps", price: 5, cost_after: 10 }
+  guard = Precaution { name: "Guard", price: 12, chance_after: 50 }
+  var register = Register {
+    risks: [
+      Risk { id: 1, name: "Flood", chance: 500, cost: 100, cause: "Storm", precaution: pumps },
+      Risk { id: 2, name: "Theft", chance: 250, cost: 40, precaution: guard },
+      Risk { id: 3, name: "Leak", chance: 1000, cost: 20, cause: "Storm" },
+    ],
+  }
+
+  register.cause_chances["Storm"] = 200
+  register
+}
+
+pub fn open_with(register: Register) -> BrowserTab {
+  tab = open_tab("/")
+  tab.store(:local, "register", json.encode(register))
+  tab.reload()
+  tab
+}
+
+pub fn open_storm() -> BrowserTab { open_with(storm_register()) }
+
+pub fn reserve(tab: BrowserTab) -> Text { tab.texts(css(".reserve")).join("") }

@@ -1,0 +1,22 @@
+.summary { display: grid; gap: 0.9rem; align-content: space-between }
+h2 { font: 500 0.95rem var(--font-sans); margin: 0 }
+p, dl, dd { margin: 0 }
+
+.reserve {
+  font: 650 3.75rem / 1.1 var(--font-sans);
+  font-variant-numeric: tabular-nums;
+  letter-spacing: -0.03em;
+  color: var(--primary-text);
+}
+
+.confidence { display: grid; gap: 0.4rem }
+.confidence > input { width: 100% }
+.choices { display: flex; gap: 0.5rem }
+.segmented { flex: 1 }
+.segmented button { flex: 1; padding-inline: 0.3rem }
+.input { width: 4.75rem }
+.input input { min-width: 0; text-align: end }
+
+dl { display: grid; grid-template-columns: 1fr 1fr; gap: 0.6rem 1rem }
+dt { color: var(--muted-foreground); font-size: 0.8rem }
+dd { font-size: 1.15rem; font-weight: 600; font-variant-numeric: tabular-nums }

@@ -1,0 +1,78 @@
+// The reserve, the confidence that it's for, and the figures that put it in proportion.
+import ../figures { average, money, percent, percent_digits, read_chance }
+import ../forecast { Forecast }
+import ../odds { Chance }
+import ../precautions { average_loss, total_price }
+import ../store
+
+const usual_confidences: List<Chance> = [500, 800, 900, 950, 990]
+
+pub view Summary(forecast: Forecast) {
+  price = total_price(forecast.register)
+
+  <section class="summary" aria-label="Reserve">
+    <div>
+      <h2>"Reserve for {percent(forecast.confidence)} confidence"</h2>
+      <p class="reserve" aria-live="polite">{money(forecast.reserve)}</p>
+      <p class="comparison muted">{comparison(forecast)}</p>
+    </div>
+    <Confidence/>
+    <dl>
+      <div><dt>"Precautions cost"</dt><dd>{money(price)}</dd></div>
+      <div><dt>"Reserve + precautions"</dt><dd>{money(forecast.reserve + price)}</dd></div>
+      <div><dt>"Average loss"</dt><dd>{average(average_loss(forecast.register))}</dd></div>
+      <div><dt>"Worst case"</dt><dd>{money(forecast.worst())}</dd></div>
+    </dl>
+  </section>
+}
+
+fn comparison(forecast: Forecast) -> Text {
+  taken = forecast.register.risks.count(it => it.precaution.is_taken)
+  if taken == 0 { return "With no precautions taken." }
+  precautions = taken.with_noun("precaution", "precautions")
+  if forecast.reserve == forecast.bare_reserve { return "No lower for taking {precautions}." }
+  "Down from {money(forecast.bare_reserve)}, thanks to {precautions}."
+}
+
+view Confidence() {
+  var is_misread = false
+
+  fn choose(chosen: Chance?) {
+    @is_misread = chosen is none
+    if chosen is some(confidence) { store.set_confidence(confidence) }
+  }
+
+  <div class="confidence">
+    <input
+      type="range"
+      aria-label="Confidence"
+      aria-valuetext={percent(store.confidence)}
+      min="500"
+      max="995"
+      step="5"
+      value={store.confidence}
+      on.input={choose(value)}
+    />
+    <div class="choices">
+      <div class="segmented" role="group" aria-label="Usual confidences">
+        for usual in usual_confidences {
+          <button aria-pressed={usual == store.confidence} on.click={choose(usual)}>
+            {percent(usual)}
+          </button>
+        }
+      </div>
+      <div class="input">
+        <input
+          aria-label="Confidence in percent"
+          inputmode="decimal"
+          value={percent_digits(store.confidence)}
+          on.change={choose(read_chance(value))}
+        />
+        "%"
+      </div>
+    </div>
+    if @is_misread {
+      <small class="danger" role="alert">"Enter a percentage from 0 to 100, such as 97.5."</small>
+    }
+  </div>
+}
