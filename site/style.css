@@ -33,3 +33,5 @@ h2 { font-size: 1.05rem }
   .outlook { grid-template-columns: minmax(0, 1fr) }
   .panel { padding: 0.9rem }
 }
+
+.panel > header { display: flex; gap: 1rem; align-items: center; justify-content: space-between; margin-bottom: 0.6rem }

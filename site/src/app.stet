@@ -1,4 +1,6 @@
+import widgets/toasts
 import ./outlook
+import ./views/risk_grid { RiskGrid }
 import ./views/summary { Summary }
 
 view Page() {
@@ -12,5 +14,7 @@ view Page() {
     <div class="outlook panel">
       <Summary forecast={outlook.latest}/>
     </div>
+    <RiskGrid/>
+    <toasts.ToastList/>
   </main>
 }

@@ -4,7 +4,7 @@ import fields
 import unicode
 import ./figures { percent_digits, read_amount, read_chance }
 import ./odds { Chance }
-import ./risk { Precaution, Risk, is_no_worse }
+import ./risk { Precaution, Risk }
 
 pub type ChanceText = Text
   where it.is_blank() or read_chance(it) is not none,
@@ -24,10 +24,6 @@ pub data Entry {
   chance_after: ChanceText,
   cost_after: AmountText,
 }
-  where is_no_worse(read_chance(chance_after), read_chance(chance)),
-    "The chance after a precaution can't be more than the chance without it.",
-    is_no_worse(read_amount(cost_after), read_amount(cost)),
-    "The cost after a precaution can't be more than the cost without it."
 
 pub Entry is fields.Fields
 
@@ -62,6 +58,16 @@ pub fn Entry.to_risk(self, id: Size, is_taken: Bool) -> Risk {
   }
 
   risk.taking(is_taken and not risk.precaution.is_blank())
+}
+
+// Takes just the named cells from `edited`, whose others may be out of date.
+pub fn Entry.with_cells(self, edited: Entry, names: [Text]) -> Entry {
+  var cells = Map.of(fields.values(self), cell => (cell.name, cell.text))
+  for cell in fields.values(edited) {
+    if names.has(cell.name) { cells[cell.name] = cell.text }
+  }
+
+  fields.read<Entry>(cells) else panic("each cell has been checked")
 }
 
 pub fn chance_text(chance: Chance?) -> Text { chance.map(percent_digits) else "" }

@@ -8,7 +8,8 @@ pub const max_amount = 1_000_000
 // An amount that can be typed, in whole thousands.
 pub type Amount = Int where 0 <= it <= max_amount
 
-// A figure that's left blank stays as it is without the precaution.
+// A precaution never makes its risk worse. So a figure stays as it is if the one after is higher,
+// as it does if that's left blank.
 pub data Precaution {
   name: Text = "",
   price: Amount? = none,
@@ -28,12 +29,12 @@ pub data Risk {
   cost: Amount? = none,
   cause: Text = "",
   precaution: Precaution = Precaution {},
-} where is_no_worse(precaution.chance_after, chance) and is_no_worse(precaution.cost_after, cost)
+}
 
 pub Risk is Json
 
-pub fn is_no_worse(after: Int?, before: Int?) -> Bool {
-  if after is some(new) and before is some(was) { new <= was } else { true }
+pub fn is_worse(after: Int?, before: Int?) -> Bool {
+  after is some(new) and before is some(was) and new > was
 }
 
 pub fn Precaution.is_blank(self) -> Bool {
@@ -41,6 +42,10 @@ pub fn Precaution.is_blank(self) -> Bool {
 }
 
 pub fn Risk.is_complete(self) -> Bool { @chance is not none and @cost is not none }
+
+pub fn Risk.has_ignored_effect(self) -> Bool {
+  is_worse(@precaution.chance_after, @chance) or is_worse(@precaution.cost_after, @cost)
+}
 
 // The risk as it stands, with its precaution if that's taken.
 pub fn Risk.threat(self) -> Threat {
@@ -52,8 +57,8 @@ pub fn Risk.threat(self) -> Threat {
   if not @precaution.is_taken { return Threat { cause: @cause, chance, cost } }
   Threat {
     cause: @cause,
-    chance: @precaution.chance_after else chance,
-    cost: @precaution.cost_after else cost,
+    chance: min(@precaution.chance_after else chance, chance),
+    cost: min(@precaution.cost_after else cost, cost),
   }
 }
 

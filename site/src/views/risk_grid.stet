@@ -1,0 +1,83 @@
+// The grid in which risks and precautions are typed.
+import icons { Icon }
+import extra/data_table
+import extra/data_table/cells { Cell }
+import extra/data_table/grid
+import ../edits
+import ../entry { Entry }
+import ../register { Register }
+import ../risk { Risk }
+import ../store
+import ./risk_cells { RiskCell, Row, columns }
+
+pub view RiskGrid() {
+  live rows = store.register.risks.map(risk => Row(risk))
+  live table = data_table.table(@rows, row => "{row.id}", columns, is_paged: false)
+  live cursor =
+    grid.cursor(@table, can_edit: (_, field) => field.starts_with("entry."), on.edit: save(value))
+
+  fn add_risk() {
+    if not store.change(register => edits.with_new_risk(register)) { return }
+    @table.sort_by(none)
+    @cursor.go_to(Cell { line: store.register.risks.size - 1, column: 0 })
+    _ = @cursor.begin()
+  }
+
+  <section class="panel risks">
+    <header>
+      <hgroup>
+        <h2>"Risks and precautions"</h2>
+        <p>"Amounts are in whole thousands."</p>
+      </hgroup>
+      <button class="primary" on.click={add_risk()}><Icon name={icons.plus}/>"Add risk"</button>
+    </header>
+    <grid.Grid
+      table={@table}
+      cursor={@cursor}
+      label="Risks"
+      empty="No risks yet. Add one, and give it a chance and a cost."
+      class="sheet pin-first"
+    >
+      view cell(row, field) {
+        <RiskCell row={row} field={field} on.remove={remove(row)}/>
+      }
+    </grid.Grid>
+    <Warnings risks={store.register.risks}/>
+  </section>
+}
+
+view Warnings(risks: [Risk]) {
+  incomplete = risks.count(risk => not risk.is_complete())
+
+  if incomplete > 0 {
+    count = incomplete.with_noun("risk", "risks")
+    <p class="alert warning">"Left out of the reserve, for want of a chance or a cost: {count}."</p>
+  }
+
+  if risks.any(risk => risk.has_ignored_effect()) {
+    <p class="alert warning">
+      "A precaution can't raise a chance or a cost, so a figure that's struck out is ignored."
+    </p>
+  }
+}
+
+fn save(changes: [grid.Edit<Row>]) {
+  store.change(
+    register => edits.with_changed_risks(
+      register,
+      changes.filter_map(change => edited(register, change)),
+    )
+  )
+}
+
+// Another tab may have changed or removed the risk since the edit began.
+fn edited(register: Register, change: grid.Edit<Row>) -> Risk? {
+  risk = try register.risks.first_where(it => it.id == change.after.id)
+  names = change.fields.map(field => field.replace("entry.", ""))
+  entry = Entry.of_risk(risk).with_cells(change.after.entry, names)
+  entry.to_risk(risk.id, risk.precaution.is_taken)
+}
+
+fn remove(row: Row) {
+  store.change(register => edits.without_risk(register, row.id))
+}

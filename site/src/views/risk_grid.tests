@@ -1,0 +1,85 @@
+import test_tabs { BrowserTab, css, open_tab }
+import ../pages {
+  cell, column_texts, editor, enter, open_storm, open_with, reserve, storm_register,
+}
+import ../register { Register }
+
+with test_tabs
+
+fn press_all(tab: BrowserTab, keys: Str) {
+  for key in keys.words() { tab.press(key) }
+}
+
+test "the grid shows what's in the register" {
+  tab = open_storm()
+  expect List.filled_by(8, at => column_texts(tab, at + 1).join("|")) == [
+    "Flood|Theft|Leak", "50%|25%|100%", "100k|40k|20k", "Storm||Storm", "Pumps|Guard|", "5k|12k|",
+    "|5%|", "10k||",
+  ]
+}
+
+test "a risk is added with the keys alone, and counts once it's whole" {
+  tab = open_with(Register {})
+  expect tab.is_visible("No risks yet. Add one, and give it a chance and a cost.")
+  tab.click("Add risk")
+  press_all(tab, "i c e tab 3 0 tab")
+  expect tab.is_visible("Left out of the reserve, for want of a chance or a cost: 1 risk.")
+  expect reserve(tab) == "0k"
+  press_all(tab, "7 5 enter")
+  tab.reload()
+  expect reserve(tab) == "75k" and column_texts(tab, 1) == ["ice"]
+  expect tab.count(css(".alert")) == 0
+}
+
+test "a mistyped figure is explained, and changes nothing" {
+  (column, text, advice) = each(
+    (2, "140", "Enter a percentage"),
+    (3, "12.5", "Enter whole thousands"),
+    (3, "1,000,000", "The costs can add up to 1,000,000k"),
+  )
+  tab = open_storm()
+  enter(tab, cell(1, column), text)
+  expect tab.has_text(css("body"), advice)
+  tab.press("escape")
+  expect reserve(tab) == "60k" and column_texts(tab, 3) == ["100k", "40k", "20k"]
+}
+
+test "an effect that would make its risk worse is struck out and ignored" {
+  var register = storm_register()
+  register.risks[1].precaution.is_taken = true
+  tab = open_with(register)
+  enter(tab, cell(2, 2), "0")
+  expect tab.texts(css("td s")) == ["5%"] and tab.has_text(css(".alert"), "struck out is ignored")
+  expect reserve(tab) == "20k"
+}
+
+test "a block can be pasted from a spreadsheet" {
+  tab = open_storm()
+  tab.click(cell(1, 2))
+  tab.paste(css(".risks [role=grid]"), "100%\t1,200\n0%\t5k\n")
+  expect column_texts(tab, 3) == ["1,200k", "5k", "20k"] and reserve(tab) == "1,220k"
+}
+
+test "sorting leaves the reserve alone, and an edit still finds its row" {
+  tab = open_storm()
+  tab.click(css(".risks th:nth-child(3) button"))
+  expect column_texts(tab, 1) == ["Leak", "Theft", "Flood"] and reserve(tab) == "60k"
+  enter(tab, cell(1, 3), "25")
+  expect column_texts(tab, 3) == ["25k", "40k", "100k"] and reserve(tab) == "65k"
+}
+
+test "a risk can be removed" {
+  tab = open_storm()
+  tab.click("Remove Theft")
+  expect column_texts(tab, 1) == ["Flood", "Leak"] and reserve(tab) == "20k"
+}
+
+test "an open edit doesn't erase what another tab did to its row" {
+  tab = open_storm()
+  tab.double_click(cell(2, 1))
+  tab.type(editor(), "Burglary")
+  other = open_tab("/")
+  enter(other, cell(2, 3), "45")
+  tab.press_in(editor(), "enter")
+  expect column_texts(tab, 1)[1] == "Burglary" and column_texts(tab, 3)[1] == "45k"
+}
