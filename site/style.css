@@ -35,3 +35,23 @@ h2 { font-size: 1.05rem }
 }
 
 .panel > header { display: flex; gap: 1rem; align-items: center; justify-content: space-between; margin-bottom: 0.6rem }
+
+/* Both grids. */
+.panel { --background: var(--card) }
+.sheet :is(th, td) { padding-inline: 0.5rem }
+.sheet td + td { border-inline-start: 1px solid color-mix(in oklab, var(--border) 55%, transparent) }
+.sheet:has([aria-invalid="true"]) + .grid-news { color: var(--destructive) }
+.alert { margin-block: 0.5rem }
+
+@media screen {
+  .sheet { max-height: 70vh }
+
+  /* The advice sticks to the bottom of the window, and mustn't cover the current cell. */
+  html { scroll-padding-bottom: 6rem }
+}
+
+/* The register has three parts: the risk, its precaution, and what that achieves. */
+.risks .sheet tr > :is(:nth-child(5), :nth-child(9)) { border-inline-start: 1px solid var(--input) }
+.risks .sheet tr:has(:checked) > td:nth-child(n + 5):not([aria-selected="true"]) {
+  background: color-mix(in oklab, var(--chart-1) 8%, var(--card));
+}

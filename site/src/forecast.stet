@@ -3,6 +3,7 @@ import ./losses { Losses, is_reserve }
 import ./odds { Chance }
 import ./precautions
 import ./register { Register }
+import ./risk { Risk }
 
 // The `bare` figures are those with no precautions taken.
 pub data Forecast {
@@ -32,3 +33,10 @@ pub fn Forecast.new(register: Register, confidence: Chance) -> Forecast {
 }
 
 pub fn Forecast.worst(self) -> Size { @totals.last() else panic("some total has to happen") }
+
+// How much lower the reserve is with a risk's precaution than without it, while the others stay as
+// they are. `reserve` is the register's own, which is one of those two.
+pub fn reserve_cut(register: Register, confidence: Chance, reserve: Size, risk: Risk) -> Int {
+  other = precautions.toggled(register, risk.id).reserve(confidence)
+  if risk.precaution.is_taken { other - reserve } else { reserve - other }
+}

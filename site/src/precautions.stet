@@ -11,8 +11,8 @@ pub data Appraisal { saving: Int, gain: Int }
 
 pub type Verdict = pays | breaks_even | loses
 
-pub fn Appraisal.verdict(self) -> Verdict {
-  if @gain > 0 { :pays } else if @gain == 0 { :breaks_even } else { :loses }
+pub fn verdict(gain: Int) -> Verdict {
+  if gain > 0 { :pays } else if gain == 0 { :breaks_even } else { :loses }
 }
 
 pub fn average_of(register: Register, threat: Threat) -> Int {
@@ -39,6 +39,10 @@ pub fn appraise(register: Register, risk: Risk) -> Appraisal? {
   Appraisal { saving, gain: saving - price * average_unit }
 }
 
+fn verdict_on(register: Register, risk: Risk) -> Verdict? {
+  appraise(register, risk).map(appraisal => verdict(appraisal.gain))
+}
+
 // The register as it would be with one risk's precaution switched the other way.
 pub fn toggled(register: Register, id: Size) -> Register {
   risks =
@@ -51,6 +55,6 @@ pub fn with_none_taken(register: Register) -> Register {
 }
 
 pub fn with_paying_ones_taken(register: Register) -> Register {
-  risks = register.risks.map(it => it.taking(appraise(register, it)?.verdict() == :pays))
+  risks = register.risks.map(it => it.taking(verdict_on(register, it) == :pays))
   Register { ..register, risks }
 }

@@ -11,7 +11,7 @@ fn storm(price: Int?) -> Register {
   register
 }
 
-fn verdict_at(price: Int?) -> Verdict? { appraise(storm(price), storm(price).risks[0])?.verdict() }
+fn verdict_at(price: Int?) -> Verdict? { verdict_on(storm(price), storm(price).risks[0]) }
 
 fn register_of(drawn: Drawn) -> Register {
   var register = Register {}

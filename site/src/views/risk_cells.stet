@@ -2,18 +2,26 @@
 import fields
 import icons { Icon }
 import extra/data_table { Column, column }
-import ../edits
 import ../entry { Entry }
-import ../figures { money, percent, read_amount, read_chance }
+import ../figures { average, money, percent, read_amount, read_chance }
+import ../outlook
+import ../precautions
 import ../register { Register }
 import ../risk { Risk, is_worse }
-import ../store
 
-pub data Row { id: Size, entry: Entry, is_taken: Bool }
+// `cut` and `gain` are none until they're known.
+pub data Row { id: Size, entry: Entry, has_precaution: Bool, is_taken: Bool, cut: Int?, gain: Int? }
 pub Row is fields.Fields
 
-pub fn Row.new(risk: Risk) -> Row {
-  Row { id: risk.id, entry: Entry.of_risk(risk), is_taken: risk.precaution.is_taken }
+pub fn Row.new(register: Register, risk: Risk, cut: Int?) -> Row {
+  Row {
+    id: risk.id,
+    entry: Entry.of_risk(risk),
+    has_precaution: not risk.precaution.is_blank(),
+    is_taken: risk.precaution.is_taken,
+    cut,
+    gain: precautions.appraise(register, risk)?.gain,
+  }
 }
 
 pub fn Row.title(self) -> Text {
@@ -21,18 +29,21 @@ pub fn Row.title(self) -> Text {
 }
 
 pub const columns: List<Column> = [
-  column("entry.name", "Risk", width: 180),
-  column("entry.chance", "Chance", width: 90, numeric: true),
-  column("entry.cost", "Cost", width: 90, numeric: true),
+  column("entry.name", "Risk", width: 170),
+  column("entry.chance", "Chance", width: 88, numeric: true),
+  column("entry.cost", "Cost", width: 80, numeric: true),
   column("entry.cause", "Shared cause", width: 150),
-  column("entry.precaution", "Precaution", width: 160),
-  column("entry.price", "Price", width: 80, numeric: true),
-  column("entry.chance_after", "Chance after", width: 110, numeric: true),
-  column("entry.cost_after", "Cost after", width: 100, numeric: true),
+  column("entry.precaution", "Precaution", width: 140),
+  column("entry.price", "Price", sortable: false, width: 64, numeric: true),
+  column("entry.chance_after", "Chance after", sortable: false, width: 96, numeric: true),
+  column("entry.cost_after", "Cost after", sortable: false, width: 80, numeric: true),
+  column("is_taken", "Take", sortable: false, width: 56),
+  column("cut", "Reserve cut", width: 112, numeric: true),
+  column("gain", "Pays for itself?", width: 136, numeric: true),
   data_table.actions_column("Remove", width: 48),
 ]
 
-pub view RiskCell(row: Row, field: Str, on.remove) {
+pub view RiskCell(row: Row, field: Str, on.toggle, on.remove) {
   entry = row.entry
 
   match field {
@@ -50,6 +61,18 @@ pub view RiskCell(row: Row, field: Str, on.remove) {
       text={amount_shown(entry.cost_after)}
       is_ignored={is_worse(read_amount(entry.cost_after), read_amount(entry.cost))}
     />
+    "is_taken" => if row.has_precaution {
+      <input
+        type="checkbox"
+        role="switch"
+        tabindex="-1"
+        aria-label="Take the precaution against {row.title()}"
+        checked={row.is_taken}
+        on.change={on.toggle()}
+      />
+    }
+    "cut" => if row.cut is some(cut) { <Cut cut={cut} is_taken={row.is_taken}/> }
+    "gain" => if row.has_precaution { <Gain row={row}/> }
     else => <button
       class="ghost icon small"
       tabindex="-1"
@@ -67,6 +90,27 @@ view Needed(text: Str) {
 
 view After(text: Str, is_ignored: Bool) {
   if is_ignored { <s class="warning">{text}</s> } else { {text} }
+}
+
+view Cut(cut: Int, is_taken: Bool) {
+  largest = max(outlook.cuts.values().max() else 0, 1)
+
+  <span class="cut" class.taken={is_taken}>
+    <span class="track"><span style.width="{cut * 100 / largest}%"></span></span>
+    if cut == 0 { <span class="muted">"none"</span> } else { "−{money(cut)}" }
+  </span>
+}
+
+view Gain(row: Row) {
+  if row.gain is some(gain) {
+    match precautions.verdict(gain) {
+      :pays => <span class="badge success">"Yes, by {average(gain)}"</span>
+      :breaks_even => <span class="badge">"Breaks even"</span>
+      :loses => <span class="badge warning">"No, {average(-gain)} short"</span>
+    }
+  } else if row.entry.price.is_empty() {
+    <span class="warning">"needs a price"</span>
+  }
 }
 
 fn chance_shown(typed: Str) -> Text { read_chance(typed).map(it => percent(it)) else "" }

@@ -5,16 +5,26 @@ import extra/data_table/cells { Cell }
 import extra/data_table/grid
 import ../edits
 import ../entry { Entry }
+import ../outlook
+import ../precautions
 import ../register { Register }
 import ../risk { Risk }
 import ../store
+import ./advice { Advice }
 import ./risk_cells { RiskCell, Row, columns }
+import ./sheet { Sheet }
 
 pub view RiskGrid() {
-  live rows = store.register.risks.map(risk => Row(risk))
+  live rows = store.register.risks.map(risk => Row(store.register, risk, outlook.cuts.get(risk.id)))
   live table = data_table.table(@rows, row => "{row.id}", columns, is_paged: false)
   live cursor =
     grid.cursor(@table, can_edit: (_, field) => field.starts_with("entry."), on.edit: save(value))
+  live current = row_under(@cursor.cell)
+
+  fn row_under(cell: Cell?) -> Row? {
+    line = try @cursor.lines.get((try cell).line)
+    (try @table.row_at(try line.position())).record
+  }
 
   fn add_risk() {
     if not store.change(register => edits.with_new_risk(register)) { return }
@@ -31,18 +41,22 @@ pub view RiskGrid() {
       </hgroup>
       <button class="primary" on.click={add_risk()}><Icon name={icons.plus}/>"Add risk"</button>
     </header>
-    <grid.Grid
-      table={@table}
-      cursor={@cursor}
-      label="Risks"
-      empty="No risks yet. Add one, and give it a chance and a cost."
-      class="sheet pin-first"
-    >
-      view cell(row, field) {
-        <RiskCell row={row} field={field} on.remove={remove(row)}/>
-      }
-    </grid.Grid>
-    <Warnings risks={store.register.risks}/>
+    if @rows.is_empty() {
+      <p class="empty">"No risks yet. Add one, and give it a chance and a cost."</p>
+    } else {
+      <Sheet
+        table={@table}
+        cursor={@cursor}
+        label="Risks"
+        on.space={if @current is some(row) { toggle(row) }}
+      >
+        view cell(row, field) {
+          <RiskCell row={row} field={field} on.toggle={toggle(row)} on.remove={remove(row)}/>
+        }
+      </Sheet>
+      <Warnings risks={store.register.risks}/>
+      <Advice id={@current?.id}/>
+    }
   </section>
 }
 
@@ -76,6 +90,12 @@ fn edited(register: Register, change: grid.Edit<Row>) -> Risk? {
   names = change.fields.map(field => field.replace("entry.", ""))
   entry = Entry.of_risk(risk).with_cells(change.after.entry, names)
   entry.to_risk(risk.id, risk.precaution.is_taken)
+}
+
+fn toggle(row: Row) {
+  if row.has_precaution {
+    store.change(register => precautions.toggled(register, row.id))
+  }
 }
 
 fn remove(row: Row) {

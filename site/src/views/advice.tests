@@ -1,0 +1,66 @@
+import test_tabs { css }
+import ../pages { cell, column_texts, editor, enter, open_storm, reserve }
+
+with test_tabs
+
+test "each precaution shows its cut in the reserve, and whether it pays" {
+  tab = open_storm()
+
+  // Pumps save 20% × 50% × 90 = 9 for a price of 5, and the guard 20% × 40 = 8 for 12.
+  expect column_texts(tab, 11) == ["Yes, by 4k", "No, 4k short", ""]
+
+  // With pumps, 95% of totals are up to 40. With the guard only 89.5% are, so 60 is still needed.
+  expect column_texts(tab, 10) == ["−20k", "none", ""]
+  tab.click("99%")
+  expect column_texts(tab, 10) == ["−90k", "−40k", ""]
+}
+
+test "the space bar takes a precaution and drops it again" {
+  tab = open_storm()
+  tab.click(cell(1, 1))
+  tab.press("space")
+  expect reserve(tab) == "40k" and tab.is_visible("Reserve 40k")
+  expect tab.is_visible("Down from 60k, thanks to 1 precaution.")
+  expect tab.texts(css(".summary dd")) == ["5k", "45k", "15k", "70k"]
+  expect tab.texts(css(".advice")) == [
+    "“Pumps” costs 5k and saves 9k on average, so it pays for itself. It cuts the reserve by 20k.",
+  ]
+
+  tab.press("down")
+  expect tab.has_text(css(".advice"), "doesn't pay for itself. It would cut the reserve by 10k.")
+  tab.press("up")
+  tab.press("space")
+  expect reserve(tab) == "60k" and column_texts(tab, 1) == ["Flood", "Theft", "Leak"]
+}
+
+test "a click on the switch toggles once, and so does a space after it, however long it's held" {
+  tab = open_storm()
+  tab.click("Take the precaution against Theft")
+  expect tab.is_visible("No lower for taking 1 precaution.")
+  tab.press("up")
+  tab.key_down("space")
+  tab.key_repeat("space")
+  tab.key_up("space")
+  expect tab.count(css("td :checked")) == 2 and reserve(tab) == "30k"
+}
+
+test "a space toggles nothing in an editor, on a header or in a row with no precaution" {
+  tab = open_storm()
+  tab.click(cell(1, 5))
+  for key in ["a", "space", "b", "enter"] { tab.press(key) }
+  expect column_texts(tab, 5)[0] == "a b"
+  tab.press_in(css(".risks th:nth-child(3) button"), "space")
+  tab.click(cell(1, 1))
+  tab.press("space")
+  expect column_texts(tab, 1) == ["Leak", "Theft", "Flood"]
+  expect tab.count(css("td :checked")) == 0 and tab.count(editor()) == 0
+}
+
+test "a precaution stays taken while its price is changed" {
+  tab = open_storm()
+  tab.click("Take the precaution against Flood")
+  enter(tab, cell(1, 6), "9")
+  expect column_texts(tab, 11)[0] == "Breaks even" and reserve(tab) == "40k"
+  enter(tab, cell(1, 6), "")
+  expect column_texts(tab, 11)[0] == "needs a price" and reserve(tab) == "40k"
+}

@@ -1,0 +1,57 @@
+// Takes the place of data_table's Grid, which keeps the space bar for itself. The header, the rows,
+// the editor and the cursor are still the package's.
+import fields
+import extra/data_table
+import extra/data_table/grid
+
+pub view Sheet<T: fields.Fields + Owned + Copy>(
+  table: data_table.table<T>,
+  cursor: grid.cursor<T>,
+  label: Str,
+  cell: view(T, Text),
+  on.space,
+) {
+  fn press(event: KeyEvent) {
+    if not event.target_is_self { return }
+    if event.key == " " {
+      event.prevent_default()
+      if not event.repeat { on.space() }
+    } else {
+      _ = cursor.press(event)
+    }
+  }
+
+  <div class="data-table data-grid pin-first sheet">
+    <table
+      id={cursor.id}
+      class="table-fixed"
+      role="grid"
+      tabindex="0"
+      aria-label={label}
+      aria-multiselectable="true"
+      aria-activedescendant={cursor.cell.map(current => cursor.id_of(current))}
+      style.--columns-width={data_table.total_width(table.visible_columns)}
+      on.keydown={press(event)}
+      on.paste={cursor.paste(event)}
+      on.pointerup={cursor.end_drag()}
+    >
+      <thead>
+        <tr aria-rowindex="1">
+          for index, column in table.visible_columns key column.field {
+            <data_table.Header table={table} index={index} column={column}/>
+          }
+        </tr>
+      </thead>
+      <tbody>
+        for index, line in cursor.lines key cursor.key_of(line) {
+          position = line.position() else continue
+          row = table.row_at(position) else continue
+          <grid.GridRow table={table} cursor={cursor} index={index} row={row} cell={cell}>
+            view editor(editing) { <grid.Editor cursor={cursor} editing={editing}/> }
+          </grid.GridRow>
+        }
+      </tbody>
+    </table>
+  </div>
+  <p class="grid-news" role="status">{cursor.news}</p>
+}
