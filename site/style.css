@@ -27,17 +27,17 @@ h2 { font-size: 1.05rem }
   background: var(--card);
 }
 
-.outlook { display: grid; grid-template-columns: 21rem minmax(0, 1fr); gap: 1.25rem 2.5rem }
+.outlook, .causes { display: grid; grid-template-columns: 21rem minmax(0, 1fr); gap: 1.25rem 2.5rem }
 
 @media (width < 56rem) {
-  .outlook { grid-template-columns: minmax(0, 1fr) }
+  .outlook, .causes { grid-template-columns: minmax(0, 1fr) }
   .panel { padding: 0.9rem }
 }
 
 .panel > header { display: flex; gap: 1rem; align-items: center; justify-content: space-between; margin-bottom: 0.6rem }
 
 /* Both grids. */
-.panel { --background: var(--card) }
+.data-table { --row-background: var(--card) }
 .sheet :is(th, td) { padding-inline: 0.5rem }
 .sheet td + td { border-inline-start: 1px solid color-mix(in oklab, var(--border) 55%, transparent) }
 .sheet:has([aria-invalid="true"]) + .grid-news { color: var(--destructive) }

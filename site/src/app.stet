@@ -1,5 +1,6 @@
 import widgets/toasts
 import ./outlook
+import ./views/causes { Causes }
 import ./views/risk_grid { RiskGrid }
 import ./views/summary { Summary }
 
@@ -15,6 +16,7 @@ view Page() {
       <Summary forecast={outlook.latest}/>
     </div>
     <RiskGrid/>
+    <Causes/>
     <toasts.ToastList/>
   </main>
 }

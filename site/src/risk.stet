@@ -41,6 +41,10 @@ pub fn Precaution.is_blank(self) -> Bool {
   @name.is_empty() and @price is none and @chance_after is none and @cost_after is none
 }
 
+pub fn Risk.title(self) -> Text {
+  if @name.is_empty() { "Unnamed risk" } else { @name }
+}
+
 pub fn Risk.is_complete(self) -> Bool { @chance is not none and @cost is not none }
 
 pub fn Risk.has_ignored_effect(self) -> Bool {

@@ -8,14 +8,25 @@ import ../outlook
 import ../precautions
 import ../register { Register }
 import ../risk { Risk, is_worse }
+import ./causes { CauseBadge }
 
 // `cut` and `gain` are none until they're known.
-pub data Row { id: Size, entry: Entry, has_precaution: Bool, is_taken: Bool, cut: Int?, gain: Int? }
+pub data Row {
+  id: Size,
+  title: Text,
+  entry: Entry,
+  has_precaution: Bool,
+  is_taken: Bool,
+  cut: Int?,
+  gain: Int?,
+}
+
 pub Row is fields.Fields
 
 pub fn Row.new(register: Register, risk: Risk, cut: Int?) -> Row {
   Row {
     id: risk.id,
+    title: risk.title(),
     entry: Entry.of_risk(risk),
     has_precaution: not risk.precaution.is_blank(),
     is_taken: risk.precaution.is_taken,
@@ -24,15 +35,11 @@ pub fn Row.new(register: Register, risk: Risk, cut: Int?) -> Row {
   }
 }
 
-pub fn Row.title(self) -> Text {
-  if @entry.name.is_empty() { "Unnamed risk" } else { @entry.name }
-}
-
 pub const columns: List<Column> = [
   column("entry.name", "Risk", width: 170),
   column("entry.chance", "Chance", width: 88, numeric: true),
   column("entry.cost", "Cost", width: 80, numeric: true),
-  column("entry.cause", "Shared cause", width: 150),
+  column("entry.cause", "Shared cause", width: 160),
   column("entry.precaution", "Precaution", width: 140),
   column("entry.price", "Price", sortable: false, width: 64, numeric: true),
   column("entry.chance_after", "Chance after", sortable: false, width: 96, numeric: true),
@@ -47,10 +54,10 @@ pub view RiskCell(row: Row, field: Str, on.toggle, on.remove) {
   entry = row.entry
 
   match field {
-    "entry.name" => <span class.muted={entry.name.is_empty()}>{row.title()}</span>
+    "entry.name" => <span class.muted={entry.name.is_empty()}>{row.title}</span>
     "entry.chance" => <Needed text={chance_shown(entry.chance)}/>
     "entry.cost" => <Needed text={amount_shown(entry.cost)}/>
-    "entry.cause" => "{entry.cause}"
+    "entry.cause" => <CauseBadge cause={entry.cause} shows_chance={true}/>
     "entry.precaution" => "{entry.precaution}"
     "entry.price" => "{amount_shown(entry.price)}"
     "entry.chance_after" => <After
@@ -66,7 +73,7 @@ pub view RiskCell(row: Row, field: Str, on.toggle, on.remove) {
         type="checkbox"
         role="switch"
         tabindex="-1"
-        aria-label="Take the precaution against {row.title()}"
+        aria-label="Take the precaution against {row.title}"
         checked={row.is_taken}
         on.change={on.toggle()}
       />
@@ -76,7 +83,7 @@ pub view RiskCell(row: Row, field: Str, on.toggle, on.remove) {
     else => <button
       class="ghost icon small"
       tabindex="-1"
-      aria-label="Remove {row.title()}"
+      aria-label="Remove {row.title}"
       on.click={on.remove()}
     >
       <Icon name={icons.trash_2}/>

@@ -54,13 +54,23 @@ pub view RiskGrid() {
           <RiskCell row={row} field={field} on.toggle={toggle(row)} on.remove={remove(row)}/>
         }
       </Sheet>
-      <Warnings risks={store.register.risks}/>
+      <Warnings register={store.register}/>
       <Advice id={@current?.id}/>
     }
   </section>
 }
 
-view Warnings(risks: [Risk]) {
+view Warnings(register: Register) {
+  risks = register.risks
+
+  for cause in edits.causes(risks) if not register.cause_chances.has(cause) {
+    <p class="alert warning">
+      <span>
+        "“{cause}” counts as certain until you "<a href="#causes">"give it a chance"</a>"."
+      </span>
+    </p>
+  }
+
   incomplete = risks.count(risk => not risk.is_complete())
 
   if incomplete > 0 {

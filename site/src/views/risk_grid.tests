@@ -13,8 +13,14 @@ fn press_all(tab: BrowserTab, keys: Str) {
 test "the grid shows what's in the register" {
   tab = open_storm()
   expect List.filled_by(8, at => column_texts(tab, at + 1).join("|")) == [
-    "Flood|Theft|Leak", "50%|25%|100%", "100k|40k|20k", "Storm||Storm", "Pumps|Guard|", "5k|12k|",
-    "|5%|", "10k||",
+    "Flood|Theft|Leak",
+    "50%|25%|100%",
+    "100k|40k|20k",
+    "Storm 20%||Storm 20%",
+    "Pumps|Guard|",
+    "5k|12k|",
+    "|5%|",
+    "10k||",
   ]
 }
 

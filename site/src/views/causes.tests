@@ -1,0 +1,42 @@
+import test_tabs { css }
+import ../pages { cell, column_texts, enter, open_storm, reserve }
+
+with test_tabs
+
+test "a cause lists its risks, and its chance moves the reserve" {
+  tab = open_storm()
+  expect tab.texts(css(".causes td")) == ["Storm", "20%", "14k", "Flood, Leak"]
+  enter(tab, cell(1, 2, panel: "causes"), "40")
+  expect reserve(tab) == "120k" and column_texts(tab, 4) == ["Storm 40%", "", "Storm 40%"]
+}
+
+test "a risk joins a cause however its name is typed" {
+  tab = open_storm()
+  enter(tab, cell(2, 4), " STORM ")
+  expect tab.texts(css(".causes td")) == ["Storm", "20%", "16k", "Flood, Theft, Leak"]
+  tab.click("80%")
+  expect reserve(tab) == "0k"
+}
+
+test "a new cause counts as certain, and says so, until it has a chance" {
+  tab = open_storm()
+  enter(tab, cell(2, 4), "Strike")
+  expect tab.has_text(css(".alert"), "“Strike” counts as certain") and reserve(tab) == "60k"
+  enter(tab, cell(2, 2, panel: "causes"), "0")
+  expect tab.count(css(".alert")) == 0 and reserve(tab) == "20k"
+}
+
+test "a cause is renamed in all its risks, but can't be left nameless" {
+  tab = open_storm()
+  enter(tab, cell(1, 1, panel: "causes"), "Gale")
+  enter(tab, cell(1, 1, panel: "causes"), " ")
+  expect tab.has_text(css(".toast"), "A cause needs a name.")
+  expect column_texts(tab, 4) == ["Gale 20%", "", "Gale 20%"] and reserve(tab) == "60k"
+}
+
+test "a cause goes with the last risk that names it" {
+  tab = open_storm()
+  tab.click("Remove Flood")
+  enter(tab, cell(2, 4), "")
+  expect tab.is_visible("To add a cause, type its name in a risk's Shared cause cell.")
+}
