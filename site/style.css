@@ -2,7 +2,19 @@
 
 @palette { color: #0f766e; gray: warm }
 
+:root {
+  --covered: light-dark(#2a9d90, #2fa99b);
+  --beyond: light-dark(#e8833a, #f09a56);
+  --bare: light-dark(#57534e, #d6d3d1);
+  --glide: 0s;
+}
+
+@media (prefers-reduced-motion: no-preference) {
+  :root { --glide: 0.25s }
+}
+
 body { background: var(--sidebar) }
+figure { margin: 0 }
 
 main {
   display: grid;

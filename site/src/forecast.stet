@@ -1,4 +1,5 @@
 // Everything that takes time to work out, gathered so that it's all about the same register.
+import ./figures
 import ./losses { Losses, is_reserve }
 import ./odds { Chance }
 import ./precautions
@@ -33,6 +34,17 @@ pub fn Forecast.new(register: Register, confidence: Chance) -> Forecast {
 }
 
 pub fn Forecast.worst(self) -> Size { @totals.last() else panic("some total has to happen") }
+
+pub fn Forecast.has_precautions(self) -> Bool { @register.risks.any(it => it.precaution.is_taken) }
+
+// The chance of a total from `low` to `high`. It's 0% or 100% only if that's exactly so.
+pub fn Forecast.chance_text(self, low: Size, high: Size, places: Size = 1) -> Text {
+  inside =
+    @totals.partition_point(total => total <= high) - @totals.partition_point(total => total < low)
+  if inside <= 0 { return "0%" }
+  if inside == @totals.size { return "100%" }
+  figures.likelihood(@losses.chance_between(low, high), places: places)
+}
 
 // How much lower the reserve is with a risk's precaution than without it, while the others stay as
 // they are. `reserve` is the register's own, which is one of those two.

@@ -47,7 +47,9 @@ pub fn Losses.reserve(self, confidence: Chance) -> Size {
 
 // The chance of a total from `low` to `high`, with both included.
 pub fn Losses.chance_between(self, low: Size, high: Size) -> Int {
-  @within[high] - if low == 0 { 0 } else { @within[low - 1] }
+  last = min(high, @within.size - 1)
+  if low > last { return 0 }
+  @within[last] - if low == 0 { 0 } else { @within[low - 1] }
 }
 
 // Every total that can happen, however unlikely it is, from the least to the greatest.

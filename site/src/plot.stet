@@ -1,0 +1,53 @@
+// The scales and the bars of the charts.
+import ./estimate { whole }
+import ./forecast { Forecast }
+
+// A scale that runs from 0 to `step * count`.
+pub data Scale { step: Size, count: Size } where step > 0 and count > 0
+
+// The finest scale that reaches `most` in at most `max_count` steps of 1, 2, 5, 10 and so on.
+pub fn Scale.new(most: Size, max_count: Size) -> Scale {
+  require max_count > 0
+  claim result.step * result.count >= most and result.count <= max_count
+
+  var unit = 1
+  loop {
+    for step in [unit, 2 * unit, 5 * unit] {
+      count = max(most.ceil_div(step), 1)
+      if count <= max_count { return Scale { step, count } }
+    }
+
+    unit *= 10
+  }
+}
+
+pub fn Scale.end(self) -> Size { @step * @count }
+
+pub fn Scale.marks(self) -> List<Size> { List<Size>.filled_by(@count + 1, at => at * @step) }
+
+// This goes by the losses with no precautions, so that it holds still while they're toggled. It
+// leaves out their last thousandth, whose long tail would squeeze the rest into a corner.
+pub fn loss_scale(forecast: Forecast) -> Scale {
+  nearly_all = forecast.bare_losses.within.partition_point(share => share < whole - whole / 1000)
+  Scale(max(nearly_all, forecast.bare_reserve), 70)
+}
+
+// The chance of a total from `low` to `high`. `covered` is the part that the reserve would pay for,
+// and `bare` is the chance with no precautions.
+pub data Bar { low: Size, high: Size, chance: Int, covered: Int, bare: Int }
+
+// The first bar is for losing nothing at all.
+pub fn bars(forecast: Forecast, scale: Scale) -> List<Bar> {
+  scale.marks().map(high => {
+    low = max(high - scale.step + 1, 0)
+    Bar {
+      low,
+      high,
+      chance: forecast.losses.chance_between(low, high),
+      covered: forecast.losses.chance_between(low, min(high, forecast.reserve)),
+      bare: forecast.bare_losses.chance_between(low, high),
+    }
+  })
+}
+
+pub fn percent_of(part: Int, all: Int) -> F64 { F64(part) * 100.0 / F64(all) }
