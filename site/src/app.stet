@@ -1,7 +1,7 @@
 import widgets/toasts
 import ./outlook
 import ./views/causes { Causes }
-import ./views/histogram { Histogram }
+import ./views/charts { Charts }
 import ./views/risk_grid { RiskGrid }
 import ./views/summary { Summary }
 
@@ -15,7 +15,7 @@ view Page() {
     </header>
     <div class="outlook panel">
       <Summary forecast={outlook.latest}/>
-      <Histogram forecast={outlook.latest}/>
+      <Charts forecast={outlook.latest}/>
     </div>
     <RiskGrid/>
     <Causes/>

@@ -1,6 +1,7 @@
 // The scales and the bars of the charts.
 import ./estimate { whole }
 import ./forecast { Forecast }
+import ./losses { Losses }
 
 // A scale that runs from 0 to `step * count`.
 pub data Scale { step: Size, count: Size } where step > 0 and count > 0
@@ -48,6 +49,25 @@ pub fn bars(forecast: Forecast, scale: Scale) -> List<Bar> {
       bare: forecast.bare_losses.chance_between(low, high),
     }
   })
+}
+
+// The chance of losing no more than `amount`, in thousandths of the chart's height.
+pub fn curve_height(losses: Losses, amount: Size) -> Int {
+  losses.chance_between(0, amount) / (whole / 1000)
+}
+
+// The corners of that curve, as SVG's points. A long one is sampled at about every pixel.
+pub fn staircase(losses: Losses, from: Size, to: Size) -> Text {
+  var height = curve_height(losses, from), points = "{from},{height}"
+  samples = min(to - from, 800)
+  for sample in 1..=samples {
+    amount = from + (to - from) * sample / samples
+    next = curve_height(losses, amount)
+    if next != height { points.add(" {amount},{height} {amount},{next}") }
+    height = next
+  }
+
+  "{points} {to},{height}"
 }
 
 pub fn percent_of(part: Int, all: Int) -> F64 { F64(part) * 100.0 / F64(all) }

@@ -1,0 +1,32 @@
+// The ways to look at the range of losses.
+import widgets/tabs
+import ../forecast { Forecast }
+import ./curve { Curve }
+import ./histogram { Histogram }
+
+table Chart | label: Str {
+  histogram | "Range of losses"
+  curve     | "Confidence curve"
+}
+
+pub view Charts(forecast: Forecast) {
+  var shown = Chart.histogram
+
+  <section>
+    <tabs.Tabs
+      id="charts"
+      aria-label="Charts"
+      items={Chart.all}
+      selected={@shown}
+      on.select={@shown = value}
+    >
+      view label(chart) { {chart.label} }
+    </tabs.Tabs>
+    <tabs.Panel id="charts">
+      match @shown {
+        :histogram => <Histogram forecast={forecast}/>
+        :curve => <Curve forecast={forecast}/>
+      }
+    </tabs.Panel>
+  </section>
+}
