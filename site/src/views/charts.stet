@@ -3,10 +3,12 @@ import widgets/tabs
 import ../forecast { Forecast }
 import ./curve { Curve }
 import ./histogram { Histogram }
+import ./totals { Totals }
 
 table Chart | label: Str {
   histogram | "Range of losses"
   curve     | "Confidence curve"
+  totals    | "Every total"
 }
 
 pub view Charts(forecast: Forecast) {
@@ -26,6 +28,7 @@ pub view Charts(forecast: Forecast) {
       match @shown {
         :histogram => <Histogram forecast={forecast}/>
         :curve => <Curve forecast={forecast}/>
+        :totals => <Totals forecast={forecast}/>
       }
     </tabs.Panel>
   </section>
