@@ -41,6 +41,11 @@ h2 { font-size: 1.05rem }
 
 .outlook, .causes { display: grid; grid-template-columns: 21rem minmax(0, 1fr); gap: 1.25rem 2.5rem }
 
+.outlook { min-height: 20rem }
+
+/* The delay keeps a quick update from flickering. */
+.outlook[aria-busy="true"] > * { opacity: 0.45; transition: opacity 0.2s 0.15s }
+
 @media (width < 56rem) {
   .outlook, .causes { grid-template-columns: minmax(0, 1fr) }
   .panel { padding: 0.9rem }

@@ -1,9 +1,12 @@
+import site
 import widgets/toasts
 import ./outlook
 import ./views/causes { Causes }
 import ./views/charts { Charts }
 import ./views/risk_grid { RiskGrid }
 import ./views/summary { Summary }
+
+const config = site.Config { base: "./", wasm: ["site/src/forecast"] }
 
 view Page() {
   <main>
@@ -13,9 +16,13 @@ view Page() {
         <p>"How much to hold back, and which precautions make it less."</p>
       </hgroup>
     </header>
-    <div class="outlook panel">
-      <Summary forecast={outlook.latest}/>
-      <Charts forecast={outlook.latest}/>
+    <div class="outlook panel" aria-busy={not outlook.is_current}>
+      if outlook.latest is some(forecast) {
+        <Summary forecast={forecast}/>
+        <Charts forecast={forecast}/>
+      } else {
+        <p>"Working out the reserve…"</p>
+      }
     </div>
     <RiskGrid/>
     <Causes/>

@@ -2,6 +2,7 @@
 import ./estimate { Share, are_estimates, is_estimate, whole }
 import ./exact
 import ./odds { Chance, Group, all_ways, certain, is_enough, rolls, sum_of_costs }
+import ./spread { Spread }
 
 // `within` has the chance of losing no more than each amount, from 0 to the sum of all the costs.
 pub type Losses { pub readonly groups: List<Group>, pub readonly within: List<Share> }
@@ -45,12 +46,7 @@ pub fn Losses.reserve(self, confidence: Chance) -> Size {
   if is_close { exact.least_enough(@groups, confidence, surely_enough) } else { surely_enough }
 }
 
-// The chance of a total from `low` to `high`, with both included.
-pub fn Losses.chance_between(self, low: Size, high: Size) -> Int {
-  last = min(high, @within.size - 1)
-  if low > last { return 0 }
-  @within[last] - if low == 0 { 0 } else { @within[low - 1] }
-}
+pub fn Losses.spread(take self) -> Spread { Spread { within: @within } }
 
 // Every total that can happen, however unlikely it is, from the least to the greatest.
 pub fn Losses.possible_totals(self) -> List<Size> {

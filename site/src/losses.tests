@@ -34,5 +34,5 @@ test "a shortfall of far less than a trillionth still counts" {
 test "with no threats, nothing is lost" {
   losses = Losses([])
   expect losses.reserve(1000) == 0 and losses.possible_totals() == [0]
-  expect losses.chance_between(0, 0) == whole
+  expect losses.spread().chance_between(0, 0) == whole
 }

@@ -1,7 +1,7 @@
 // The scales and the bars of the charts.
 import ./estimate { whole }
 import ./forecast { Forecast }
-import ./losses { Losses }
+import ./spread { Spread }
 
 // A scale that runs from 0 to `step * count`.
 pub data Scale { step: Size, count: Size } where step > 0 and count > 0
@@ -29,7 +29,7 @@ pub fn Scale.marks(self) -> List<Size> { List<Size>.filled_by(@count + 1, at => 
 // This goes by the losses with no precautions, so that it holds still while they're toggled. It
 // leaves out their last thousandth, whose long tail would squeeze the rest into a corner.
 pub fn loss_scale(forecast: Forecast) -> Scale {
-  nearly_all = forecast.bare_losses.within.partition_point(share => share < whole - whole / 1000)
+  nearly_all = forecast.bare_spread.within.partition_point(share => share < whole - whole / 1000)
   Scale(max(nearly_all, forecast.bare_reserve), 70)
 }
 
@@ -44,25 +44,25 @@ pub fn bars(forecast: Forecast, scale: Scale) -> List<Bar> {
     Bar {
       low,
       high,
-      chance: forecast.losses.chance_between(low, high),
-      covered: forecast.losses.chance_between(low, min(high, forecast.reserve)),
-      bare: forecast.bare_losses.chance_between(low, high),
+      chance: forecast.spread.chance_between(low, high),
+      covered: forecast.spread.chance_between(low, min(high, forecast.reserve)),
+      bare: forecast.bare_spread.chance_between(low, high),
     }
   })
 }
 
 // The chance of losing no more than `amount`, in thousandths of the chart's height.
-pub fn curve_height(losses: Losses, amount: Size) -> Int {
-  losses.chance_between(0, amount) / (whole / 1000)
+pub fn curve_height(spread: Spread, amount: Size) -> Int {
+  spread.chance_between(0, amount) / (whole / 1000)
 }
 
 // The corners of that curve, as SVG's points. A long one is sampled at about every pixel.
-pub fn staircase(losses: Losses, from: Size, to: Size) -> Text {
-  var height = curve_height(losses, from), points = "{from},{height}"
+pub fn staircase(spread: Spread, from: Size, to: Size) -> Text {
+  var height = curve_height(spread, from), points = "{from},{height}"
   samples = min(to - from, 800)
   for sample in 1..=samples {
     amount = from + (to - from) * sample / samples
-    next = curve_height(losses, amount)
+    next = curve_height(spread, amount)
     if next != height { points.add(" {amount},{height} {amount},{next}") }
     height = next
   }

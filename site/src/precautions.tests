@@ -44,7 +44,7 @@ test "only precautions that are taken are paid for" {
 test "the average loss is the mean of all the totals" (drawn: Drawn) {
   register = register_of(drawn)
   losses = register.losses()
-  mean = losses.possible_totals().sum(total => total * losses.chance_between(total, total))
+  mean = losses.possible_totals().sum(total => total * losses.spread().chance_between(total, total))
   expect mean == average_loss(register) * (whole / average_unit)
 }
 

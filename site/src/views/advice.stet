@@ -9,7 +9,13 @@ import ../store
 
 pub view Advice(id: Size?) {
   <footer>
-    <strong>"Reserve {money(outlook.latest.reserve)}"</strong>
+    <strong>
+      if outlook.is_current and outlook.latest is some(forecast) {
+        "Reserve {money(forecast.reserve)}"
+      } else {
+        "Working it out…"
+      }
+    </strong>
     <p class="advice" role="status">
       if store.register.risks.first_where(it => it.id == id) is some(risk)
           and not risk.precaution.is_blank() {

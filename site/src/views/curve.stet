@@ -7,12 +7,12 @@ import ./frame { Caption, Frame }
 pub view Curve(forecast: Forecast) {
   var pointed_at: Size? = none
   live end = plot.loss_scale(forecast).end()
-  live covered = plot.staircase(forecast.losses, 0, forecast.reserve)
-  live beyond = plot.staircase(forecast.losses, forecast.reserve, @end)
-  live bare = plot.staircase(forecast.bare_losses, 0, @end)
+  live covered = plot.staircase(forecast.spread, 0, forecast.reserve)
+  live beyond = plot.staircase(forecast.spread, forecast.reserve, @end)
+  live bare = plot.staircase(forecast.bare_spread, 0, @end)
 
   amount = min(@pointed_at else forecast.reserve, @end)
-  height = plot.curve_height(forecast.losses, amount)
+  height = plot.curve_height(forecast.spread, amount)
 
   <figure>
     <Frame

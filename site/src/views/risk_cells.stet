@@ -78,7 +78,11 @@ pub view RiskCell(row: Row, field: Str, on.toggle, on.remove) {
         on.change={on.toggle()}
       />
     }
-    "cut" => if row.cut is some(cut) { <Cut cut={cut} is_taken={row.is_taken}/> }
+    "cut" => if row.cut is some(cut) {
+      <Cut cut={cut} is_taken={row.is_taken}/>
+    } else if row.has_precaution {
+      "…"
+    }
     "gain" => if row.has_precaution { <Gain row={row}/> }
     else => <button
       class="ghost icon small"

@@ -1,0 +1,31 @@
+import test_tabs { css, wait }
+import ./pages { column_texts, open_with, reserve, storm_register }
+
+with test_tabs
+
+// The storm, with every cost 2,000 times greater.
+fn large_register() -> Register {
+  var register = storm_register()
+  for edit risk in register.risks {
+    risk.cost = risk.cost.map(cost => cost * 2000)
+    risk.precaution.cost_after = risk.precaution.cost_after.map(cost => cost * 2000)
+  }
+
+  register
+}
+
+test "a large register is worked out in the background, and old figures are marked meanwhile" {
+  tab = open_with(large_register())
+  wait(1s)
+  expect reserve(tab) == "120,000k" and tab.count(css(".outlook[aria-busy=true]")) == 0
+
+  tab.click("Take the precaution against Flood")
+  expect tab.count(css(".outlook[aria-busy=true]")) == 1 and tab.is_visible("Working it out…")
+  expect column_texts(tab, 10) == ["…", "…", ""]
+
+  // A second change overtakes the first. With the guard too, exactly 99% of totals are up to
+  // 80,000k.
+  tab.click("99%")
+  wait(1s)
+  expect reserve(tab) == "140,000k" and column_texts(tab, 10) == ["−180,000k", "−60,000k", ""]
+}
