@@ -13,6 +13,7 @@ pub data Forecast {
   confidence: Chance,
   spread: Spread,
   totals: List<Size>,
+  worst: Size,
   reserve: Size,
   bare_spread: Spread,
   bare_reserve: Size,
@@ -27,14 +28,13 @@ export fn work_out(register: Register, confidence: Chance) -> Forecast {
     register,
     confidence,
     totals: found.possible_totals(),
+    worst: found.worst(),
     reserve: found.reserve(confidence),
     bare_reserve: bare.reserve(confidence),
     spread: found.spread(),
     bare_spread: bare.spread(),
   }
 }
-
-pub fn Forecast.worst(self) -> Size { @totals.last() else panic("some total has to happen") }
 
 pub fn Forecast.has_precautions(self) -> Bool { @register.risks.any(it => it.precaution.is_taken) }
 

@@ -1,7 +1,7 @@
 // The whole range of a project's losses, and the reserve that's read off it.
 import ./estimate { Share, are_estimates, is_estimate, whole }
 import ./exact
-import ./odds { Chance, Group, all_ways, certain, is_enough, rolls, sum_of_costs }
+import ./odds { Chance, Group, all_ways, certain, is_enough, rolls, sum_of_costs, worst_case }
 import ./spread { Spread }
 
 // `within` has the chance of losing no more than each amount, from 0 to the sum of all the costs.
@@ -16,6 +16,16 @@ pub fn Losses.new(take groups: List<Group>) -> Losses {
   Losses { within: estimate.chances_within(groups, most + 1), groups }
 }
 
+pub fn Losses.worst(self) -> Size {
+  claim result == worst_case(@groups, [])
+
+  @groups.sum(group => if group.chance > 0 {
+    group.threats.sum(threat => if threat.chance > 0 { threat.cost } else { 0 })
+  } else {
+    0
+  })
+}
+
 // The reserve is the least amount that's enough.
 pub spec fn is_reserve(amount: Int, groups: [Group], confidence: Int) -> Bool {
   is_enough(groups, amount, confidence)
@@ -27,11 +37,18 @@ pub fn Losses.reserve(self, confidence: Chance) -> Size {
   claim is_reserve(result, @groups, confidence)
   claim result <= sum_of_costs(@groups)
 
+  worst = @worst()
+  prove every amount in 0..=worst { is_enough(@groups, amount, certain) == (amount == worst) } by {
+    odds.only_the_worst_case_is_sure(@groups, [], amount)
+  }
+
+  // The far tail is always too close to call, and would be slow to count.
+  if confidence == certain { return worst }
+
   needed = confidence * (whole / certain)
   slack = @groups.sum(group => 1 + group.threats.size)
-  var surely_enough = @within.size - 1, is_close = false
-  proof odds.nothing_costs_more_than_everything(@groups, [], surely_enough)
-  for amount in 0..@within.size - 1 {
+  var surely_enough = worst, is_close = false
+  for amount in 0..worst {
     invariant is_close or every less in 0..amount { not is_enough(@groups, less, confidence) }
 
     proof estimate_settles(@within[amount], @groups, amount, confidence)

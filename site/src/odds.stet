@@ -59,18 +59,58 @@ pub spec fn sum_of_costs(groups: [Group]) -> Int {
   groups.sum(group => group.threats.sum(threat => threat.cost))
 }
 
-pub proof fn nothing_costs_more_than_everything(groups: [Group], loose: [Threat], amount: Int) {
+// What's lost if everything happens that has any chance of it.
+pub spec fn worst_case(groups: [Group], loose: [Threat]) -> Int {
+  claim 0 <= result <= sum_of_costs(groups) + loose.sum(threat => threat.cost)
+
+  groups.sum(group => if group.chance > 0 { possible_cost(group.threats) } else { 0 })
+    + possible_cost(loose)
+}
+
+pub spec fn possible_cost(threats: [Threat]) -> Int {
+  claim 0 <= result <= threats.sum(threat => threat.cost)
+
+  threats.sum(threat => if threat.chance > 0 { threat.cost } else { 0 })
+}
+
+pub proof fn only_the_worst_case_is_sure(groups: [Group], loose: [Threat], amount: Int) {
   decreases (groups.size, loose.size)
-  require amount >= sum_of_costs(groups) + loose.sum(threat => threat.cost)
-  claim ways_within(groups, loose, amount) == all_ways(groups, loose)
+  claim ways_within(groups, loose, amount) <= all_ways(groups, loose)
+  claim (ways_within(groups, loose, amount) == all_ways(groups, loose))
+    == (amount >= worst_case(groups, loose))
 
   if loose.last() is some(threat) {
-    nothing_costs_more_than_everything(groups, loose[..loose.size - 1], amount)
-    nothing_costs_more_than_everything(groups, loose[..loose.size - 1], amount - threat.cost)
+    rest = loose[..loose.size - 1]
+    only_the_worst_case_is_sure(groups, rest, amount)
+    only_the_worst_case_is_sure(groups, rest, amount - threat.cost)
+    sure_either_way(
+      threat.chance,
+      ways_within(groups, rest, amount - threat.cost),
+      ways_within(groups, rest, amount),
+      all_ways(groups, rest),
+    )
   } else if groups.last() is some(group) {
     others = groups[..groups.size - 1]
-    nothing_costs_more_than_everything(others, [], amount)
-    nothing_costs_more_than_everything(others, group.threats, amount)
+    only_the_worst_case_is_sure(others, [], amount)
+    only_the_worst_case_is_sure(others, group.threats, amount)
     big.exponents_add(certain, group.threats.size, rolls(others, []))
+    spared = power(certain, group.threats.size) * ways_within(others, [], amount)
+    prove spared <= all_ways(others, group.threats)
+    prove (spared == all_ways(others, group.threats)) == (amount >= worst_case(others, []))
+    sure_either_way(
+      group.chance,
+      ways_within(others, group.threats, amount),
+      spared,
+      all_ways(others, group.threats),
+    )
   }
+}
+
+proof fn sure_either_way(chance: Chance, if_so: Int, if_not: Int, all: Int) {
+  require if_so <= all, if_not <= all
+
+  spec ways = chance * if_so + (certain - chance) * if_not
+  claim ways <= certain * all
+  claim (ways == certain * all)
+    == ((chance == 0 or if_so == all) and (chance == certain or if_not == all))
 }

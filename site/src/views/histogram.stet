@@ -54,7 +54,7 @@ fn reading(forecast: Forecast, bar: Bar) -> Text {
 }
 
 fn overview(forecast: Forecast, scale: Scale) -> Text {
-  over = "Chance of going over the reserve: {forecast.chance_text(forecast.reserve + 1, forecast.worst())}."
-  if forecast.worst() <= scale.end() { return over }
-  "{over} Beyond this chart: {forecast.chance_text(scale.end() + 1, forecast.worst())}."
+  over = "Chance of going over the reserve: {forecast.chance_text(forecast.reserve + 1, forecast.worst)}."
+  if forecast.worst <= scale.end() { return over }
+  "{over} Beyond this chart: {forecast.chance_text(scale.end() + 1, forecast.worst)}."
 }

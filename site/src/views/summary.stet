@@ -21,7 +21,7 @@ pub view Summary(forecast: Forecast) {
       <div><dt>"Precautions cost"</dt><dd>{money(price)}</dd></div>
       <div><dt>"Reserve + precautions"</dt><dd>{money(forecast.reserve + price)}</dd></div>
       <div><dt>"Average loss"</dt><dd>{average(average_loss(forecast.register))}</dd></div>
-      <div><dt>"Worst case"</dt><dd>{money(forecast.worst())}</dd></div>
+      <div><dt>"Worst case"</dt><dd>{money(forecast.worst)}</dd></div>
     </dl>
   </section>
 }
