@@ -26,6 +26,7 @@ main {
 }
 
 .masthead { display: flex; flex-wrap: wrap; gap: 0.5rem; align-items: center; justify-content: space-between }
+.toolbar { display: flex; flex-wrap: wrap; gap: 0.15rem }
 hgroup { display: flex; flex-flow: row wrap; gap: 0 0.75rem; align-items: baseline }
 hgroup > * { margin: 0 }
 hgroup p { color: var(--muted-foreground) }

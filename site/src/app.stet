@@ -1,21 +1,33 @@
 import site
+import widgets/shortcuts
 import widgets/toasts
+import widgets/tooltips
 import ./outlook
+import ./store
 import ./views/causes { Causes }
 import ./views/charts { Charts }
 import ./views/risk_grid { RiskGrid }
 import ./views/summary { Summary }
+import ./views/toolbar { Toolbar }
 
 const config = site.Config { base: "./", wasm: ["site/src/forecast"] }
 
 view Page() {
-  <main>
+  var listener = shortcuts.Listener()
+
+  <main on.keydown={if @listener.press(event, toolbar.commands) is some(id) { toolbar.run(id) }}>
     <header class="masthead">
       <hgroup>
         <h1>"Risk register"</h1>
         <p>"How much to hold back, and which precautions make it less."</p>
       </hgroup>
+      <Toolbar/>
     </header>
+    if store.is_unreadable {
+      <p class="alert danger">
+        "The register saved in this browser couldn't be read, so this is the example."
+      </p>
+    }
     <div class="outlook panel" aria-busy={not outlook.is_current}>
       if outlook.latest is some(forecast) {
         <Summary forecast={forecast}/>
@@ -27,5 +39,6 @@ view Page() {
     <RiskGrid/>
     <Causes/>
     <toasts.ToastList/>
+    <tooltips.Tooltips/>
   </main>
 }

@@ -1,4 +1,4 @@
-import test_tabs { open_tab }
+import test_tabs { css, open_tab }
 import ./pages { reserve }
 
 with test_tabs
@@ -6,4 +6,29 @@ with test_tabs
 test "a first visit shows the example" {
   // This was worked out separately, in exact fractions.
   expect reserve(open_tab("/")) == "378k"
+}
+
+test "the example says what it is, until it's replaced" {
+  tab = open_tab("/")
+  tab.click("Take the precaution against Fire on site")
+  tab.click("Start your own")
+  expect reserve(tab) == "0k" and not tab.is_visible("Start your own")
+}
+
+test "a saved register that can't be read is reported" {
+  tab = open_tab("/")
+  tab.store(
+    :local,
+    "register",
+    each("\{", `{"risks":[{"id":1},{"id":1}]}`, `{"risks":[{"id":1,"chance":1001}]}`),
+  )
+  expect tab.has_text(css(".alert"), "couldn't be read") and reserve(tab) == "378k"
+}
+
+test "work goes on when the browser's storage is full" {
+  tab = open_tab("/")
+  tab.set_storage_full(true)
+  tab.click("Take the precaution against Basement floods")
+  tab.click("Take the precaution against Asbestos is found")
+  expect reserve(tab) == "410k"
 }

@@ -1,4 +1,5 @@
 // The register that a first visit shows, for the refurbishment of a library.
+import ./precautions { with_none_taken }
 import ./register { Register }
 import ./risk { Precaution, Risk }
 
@@ -66,4 +67,8 @@ pub const example = Register {
       precaution: Precaution { name: "Site insurance", price: 15, cost_after: 25 },
     },
   ],
+}
+
+pub fn is_example(register: Register) -> Bool {
+  with_none_taken(register) == with_none_taken(example)
 }

@@ -1,5 +1,6 @@
 // What the person has entered, which is kept in this browser.
 import storage
+import extra/undo
 import widgets/toasts
 import ./edits { Refusal }
 import ./example { example }
@@ -8,11 +9,17 @@ import ./register { Register }
 
 const usual_confidence: Chance = 900
 
-live saved = storage.slot("register", example)
+var history = undo.History<Register>.new(max_steps: 200)
+
+// After another tab's change, Undo would erase that tab's work.
+live saved = storage.slot("register", example, on.outside_change: @history.clear())
 live saved_confidence = storage.slot<Chance>("confidence", usual_confidence)
 
 pub live register = @saved.value
 pub live confidence = @saved_confidence.value
+pub live is_unreadable = @saved.is_unreadable
+pub live can_undo = @history.can_undo()
+pub live can_redo = @history.can_redo()
 
 pub fn set_confidence(chosen: Chance) { @saved_confidence.set(chosen) }
 
@@ -25,6 +32,17 @@ pub fn change(make: fn(Register) -> Register fails Refusal) -> ignorable Bool {
     return false
   }
 
+  if next != @register { @history.record(@register) }
   @saved.set(next)
   true
+}
+
+pub fn undo_change() {
+  var shown = copy @register
+  if @history.undo(edit shown) { @saved.set(shown) }
+}
+
+pub fn redo_change() {
+  var shown = copy @register
+  if @history.redo(edit shown) { @saved.set(shown) }
 }

@@ -5,6 +5,7 @@ import extra/data_table/cells { Cell }
 import extra/data_table/grid
 import ../edits
 import ../entry { Entry }
+import ../example { is_example }
 import ../outlook
 import ../precautions
 import ../register { Register }
@@ -37,7 +38,13 @@ pub view RiskGrid() {
     <header>
       <hgroup>
         <h2>"Risks and precautions"</h2>
-        <p>"Amounts are in whole thousands."</p>
+        <p>
+          "Amounts are in whole thousands. "
+          if is_example(store.register) {
+            "This example is a library's refit. "
+            <button class="link" on.click={store.change(_ => Register {})}>"Start your own"</button>
+          }
+        </p>
       </hgroup>
       <button class="primary" on.click={add_risk()}><Icon name={icons.plus}/>"Add risk"</button>
     </header>
