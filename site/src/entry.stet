@@ -1,5 +1,5 @@
 // A risk as the text in its cells. The grid and the CSV reader both check what they're given
-// against these types, and show their messages.
+// against these types.
 import fields
 import unicode
 import ./figures { percent_digits, read_amount, read_chance }

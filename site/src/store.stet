@@ -28,7 +28,7 @@ pub fn set_confidence(chosen: Chance) { @saved_confidence.set(chosen) }
 pub fn change(make: fn(Register) -> Register fails Refusal) -> ignorable Bool {
   @saved.read_again()
   next = make(@register) catch refusal {
-    toasts.show(refusal.reason, kind: :error, duration: 10s)
+    explain(refusal.reason)
     return false
   }
 
@@ -36,6 +36,8 @@ pub fn change(make: fn(Register) -> Register fails Refusal) -> ignorable Bool {
   @saved.set(next)
   true
 }
+
+pub fn explain(problem: Str) { toasts.show(problem, kind: :error, duration: 10s) }
 
 pub fn undo_change() {
   var shown = copy @register

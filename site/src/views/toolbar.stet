@@ -1,11 +1,17 @@
 // The commands that apply to the whole register.
+import browser
 import icons { Icon }
+import uploads
 import widgets/menus
 import widgets/shortcuts { Command }
 import widgets/toasts
 import ../example { example }
 import ../register { Register }
+import ../register_csv
 import ../store
+
+// A full register's file is a small fraction of this.
+const max_file_bytes = 2_000_000
 
 pub type Shortcut = undo | redo
 
@@ -50,7 +56,29 @@ pub view Toolbar() {
         "Example register"
       </menus.MenuItem>
     </menus.Menu>
+    <uploads.FileButton
+      class="ghost"
+      accept=".csv,text/csv"
+      on.files={for file in value { import_file(file) }}
+    >
+      <Icon name={icons.upload}/>"Import CSV"
+    </uploads.FileButton>
+    <button
+      class="ghost"
+      on.click={Files.download(File([register_csv.encode(store.register)], "risk-register.csv"))}
+    >
+      <Icon name={icons.download}/>"Export CSV"
+    </button>
   </div>
+}
+
+action import_file(file: File) {
+  queue if running
+
+  found = if Files.size(file) > max_file_bytes { none } else { await Files.read_text(file) }
+  text = found else return store.explain("That file is too large, or wasn't saved as “CSV UTF-8”.")
+  register = register_csv.decode(text) catch refusal { return store.explain(refusal.reason) }
+  start(register, "Imported {register.risks.size.with_noun("risk", "risks")}.")
 }
 
 fn start(register: Register, news: Str) {

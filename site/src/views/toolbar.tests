@@ -39,3 +39,26 @@ test "Undo can't erase another tab's work" {
   open_tab("/").click("Remove Leak")
   expect column_texts(tab, 1) == ["Flood"] and tab.is_disabled("Undo")
 }
+
+test "an exported register can be imported in another browser, more than once" {
+  tab = open_storm()
+  tab.click("Take the precaution against Flood")
+  tab.click("Export CSV")
+  file = tab.downloads()[0]
+  expect file.text().lines()[1] == "Flood,50,100,Storm,20,Pumps,5,,10,yes"
+
+  other = open_tab("/", browser: "colleague")
+  other.add_file(file.name, "text/csv", file.body)
+  for _ in 0..2 {
+    other.type("Import CSV", file.name)
+    expect reserve(other) == "40k"
+    other.click("Remove Theft")
+  }
+}
+
+test "a faulty file changes nothing" {
+  tab = open_storm()
+  tab.add_file("risks.csv", "text/csv", "Risk,Chance,Cost\nIce,often,3".bytes)
+  tab.type("Import CSV", "risks.csv")
+  expect tab.has_text(css(".toast"), "On line 2, the chance isn't") and reserve(tab) == "60k"
+}

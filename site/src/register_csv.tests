@@ -1,0 +1,46 @@
+import ./example { example }
+
+test "a register reads back as it was written" {
+  var register = copy example
+  register.risks[0].name = each("Plain", "=SUM(A1)", "'Tis \"wet\", très", "")
+  register.risks[1].chance = none
+  expect decode(encode(register)) == register
+  expect decode(encode(Register {})) == Register {}
+}
+
+test "a spreadsheet's own columns and spellings are understood" {
+  register = decode(
+    "Cost;Owner;RISK;Chance;Cause;Cause chance\n80k;Ana;Ice;2,5%;storm;\n;;;;;\n5;Bo;Mud;10;Storm;20\n"
+  )
+  expect register.risks == [
+    Risk { id: 1, name: "Ice", chance: 25, cost: 80, cause: "storm" },
+    Risk { id: 2, name: "Mud", chance: 100, cost: 5, cause: "storm" },
+  ]
+  expect register.chance_of("storm") == 200
+}
+
+test "a faulty line is named" {
+  (line, reason) = each(
+    ("B,5,1.5,,,", "the cost isn't whole thousands from 0 to 1,000,000"),
+    ("B,5,1,storm,30,", "“storm” has a different chance than it had before"),
+    ("B,5,1,,30,", "there's a cause chance, but no shared cause"),
+    ("B,5,1,,,maybe", "Taken has to be yes or no"),
+  )
+  text = "Risk,Chance,Cost,Shared cause,Cause chance,Taken\nA,5,1,Storm,20,\n{line}"
+  expect refusal_of(text) == "On line 3, {reason}."
+}
+
+test "what isn't a register is refused" {
+  text = each(
+    "",
+    "Name,Age\nAna,3",
+    "Risk,Chance,Cost\n\"A,1,1",
+    "Risk,Chance,Cost" + "\nA,1,1".repeat(201),
+  )
+  expect decode(text) fails Refusal { .. }
+}
+
+fn refusal_of(text: Str) -> Text? {
+  _ = decode(text) catch refusal { return refusal.reason }
+  none
+}
