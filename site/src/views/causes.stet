@@ -64,6 +64,7 @@ pub view Causes() {
               else => <span class="muted">{row.risks}</span>
             }
           }
+          view editor(editing) { <grid.Editor cursor={@cursor} editing={editing}/> }
         </Sheet>
       }
     </div>

@@ -40,3 +40,31 @@ test "a cause goes with the last risk that names it" {
   enter(tab, cell(2, 4), "")
   expect tab.is_visible("To add a cause, type its name in a risk's Shared cause cell.")
 }
+
+test "a known cause can be picked, by the keys or the pointer" {
+  tab = open_storm()
+  tab.click(cell(2, 4))
+  tab.press("s")
+  tab.press("t")
+  if each(true, false) {
+    tab.press("down")
+    tab.press("enter")
+  } else {
+    tab.click(test_tabs.role(:option, "Storm"))
+  }
+
+  expect column_texts(tab, 4) == ["Storm 20%", "Storm 20%", "Storm 20%"]
+  expect tab.is_focused(css(".risks table"))
+}
+
+test "a typed cause is kept on leaving its cell, and dropped by Escape" {
+  tab = open_storm()
+  tab.click(cell(2, 4))
+  tab.press("x")
+  tab.press("escape")
+  expect column_texts(tab, 4)[1] == ""
+  tab.press("x")
+  tab.press("y")
+  tab.click(css("h1"))
+  expect column_texts(tab, 4)[1] == "xy"
+}

@@ -84,11 +84,12 @@ pub view RiskCell(row: Row, field: Str, on.toggle, on.remove) {
       "…"
     }
     "gain" => if row.has_precaution { <Gain row={row}/> }
+    // The second half of a double click would land on the row that has moved up.
     else => <button
       class="ghost icon small"
       tabindex="-1"
       aria-label="Remove {row.title}"
-      on.click={on.remove()}
+      on.click={if event.click_count < 2 { on.remove() }}
     >
       <Icon name={icons.trash_2}/>
     </button>

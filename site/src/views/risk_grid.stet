@@ -13,6 +13,7 @@ import ../risk { Risk }
 import ../store
 import ./advice { Advice }
 import ./risk_cells { RiskCell, Row, columns }
+import ./risk_editor { RiskEditor }
 import ./sheet { Sheet }
 
 pub view RiskGrid() {
@@ -25,6 +26,13 @@ pub view RiskGrid() {
   fn row_under(cell: Cell?) -> Row? {
     line = try @cursor.lines.get((try cell).line)
     (try @table.row_at(try line.position())).record
+  }
+
+  // A row's switch and its button never have the focus, so Enter in their cells presses them.
+  fn press_control() {
+    (some(row), some(cell)) = (@current, @cursor.cell) else return
+    column = columns[cell.column]
+    if column.is_actions { remove(row) } else if column.field == "is_taken" { toggle(row) }
   }
 
   fn add_risk() {
@@ -56,10 +64,12 @@ pub view RiskGrid() {
         cursor={@cursor}
         label="Risks"
         on.space={if @current is some(row) { toggle(row) }}
+        on.enter={press_control()}
       >
         view cell(row, field) {
           <RiskCell row={row} field={field} on.toggle={toggle(row)} on.remove={remove(row)}/>
         }
+        view editor(editing) { <RiskEditor cursor={@cursor} editing={editing}/> }
       </Sheet>
       <Warnings register={store.register}/>
       <Advice id={@current?.id}/>

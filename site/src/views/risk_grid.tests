@@ -89,3 +89,27 @@ test "an open edit doesn't erase what another tab did to its row" {
   tab.press_in(editor(), "enter")
   expect column_texts(tab, 1)[1] == "Burglary" and column_texts(tab, 3)[1] == "45k"
 }
+
+test "Enter presses a row's switch or its Remove button" {
+  tab = open_storm()
+  tab.click(cell(1, 8))
+  press_all(tab, "right enter")
+  expect reserve(tab) == "40k"
+  press_all(tab, "end enter")
+  expect column_texts(tab, 1) == ["Theft", "Leak"]
+}
+
+test "a double click removes just one risk" {
+  tab = open_storm()
+  tab.double_click("Remove Flood")
+  expect column_texts(tab, 1) == ["Theft", "Leak"]
+}
+
+test "a whole row can be typed with Tab, skipping what's optional" {
+  tab = open_with(Register {})
+  tab.click("Add risk")
+  press_all(tab, "a tab 5 0 tab 8 tab tab b tab 1 tab tab 2 tab space")
+  expect reserve(tab) == "2k" and column_texts(tab, 11) == ["Yes, by 2k"]
+  press_all(tab, "end tab")
+  expect not tab.is_focused(css(".risks table"))
+}

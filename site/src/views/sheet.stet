@@ -2,6 +2,7 @@
 // the editor and the cursor are still the package's.
 import fields
 import extra/data_table
+import extra/data_table/cells { Cell }
 import extra/data_table/grid
 
 pub view Sheet<T: fields.Fields + Owned + Copy>(
@@ -9,15 +10,28 @@ pub view Sheet<T: fields.Fields + Owned + Copy>(
   cursor: grid.cursor<T>,
   label: Str,
   cell: view(T, Text),
+  editor: view(grid.Editing<T>),
   on.space,
+  on.enter,
 ) {
+  // Tab moves along a row, and leaves the grid at either end of it.
+  fn beside(step: Int) -> Cell? {
+    current = try cursor.cell
+    column = current.column + step
+    if 0 <= column < table.visible_columns.size { Cell { ..current, column } } else { none }
+  }
+
   fn press(event: KeyEvent) {
     if not event.target_is_self { return }
     if event.key == " " {
       event.prevent_default()
       if not event.repeat { on.space() }
+    } else if event.key == "Tab" and beside(if event.shift { -1 } else { 1 }) is some(next) {
+      event.prevent_default()
+      cursor.go_to(next)
     } else {
       _ = cursor.press(event)
+      if event.key == "Enter" and not event.repeat { on.enter() }
     }
   }
 
@@ -46,9 +60,14 @@ pub view Sheet<T: fields.Fields + Owned + Copy>(
         for index, line in cursor.lines key cursor.key_of(line) {
           position = line.position() else continue
           row = table.row_at(position) else continue
-          <grid.GridRow table={table} cursor={cursor} index={index} row={row} cell={cell}>
-            view editor(editing) { <grid.Editor cursor={cursor} editing={editing}/> }
-          </grid.GridRow>
+          <grid.GridRow
+            table={table}
+            cursor={cursor}
+            index={index}
+            row={row}
+            cell={cell}
+            editor={editor}
+          />
         }
       </tbody>
     </table>
