@@ -9,6 +9,7 @@ import ../example { example }
 import ../register { Register }
 import ../register_csv
 import ../store
+import ./help { Help }
 
 // A full register's file is a small fraction of this.
 const max_file_bytes = 2_000_000
@@ -28,6 +29,8 @@ pub fn run(shortcut: Shortcut) {
 }
 
 pub view Toolbar() {
+  var shows_help = false
+
   <div class="toolbar">
     <button
       class="ghost icon"
@@ -69,6 +72,15 @@ pub view Toolbar() {
     >
       <Icon name={icons.download}/>"Export CSV"
     </button>
+    <button
+      class="ghost icon"
+      aria-label="Help"
+      data-tip="How it works"
+      on.click={@shows_help = true}
+    >
+      <Icon name={icons.info}/>
+    </button>
+    if @shows_help { <Help on.close={@shows_help = false}/> }
   </div>
 }
 

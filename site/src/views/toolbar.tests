@@ -62,3 +62,11 @@ test "a faulty file changes nothing" {
   tab.type("Import CSV", "risks.csv")
   expect tab.has_text(css(".toast"), "On line 2, the chance isn't") and reserve(tab) == "60k"
 }
+
+test "the help opens and closes" {
+  tab = open_storm()
+  tab.click("Help")
+  expect tab.has_text(css("dialog"), "Take or drop the row's precaution")
+  tab.click("Close")
+  expect tab.count(css("dialog")) == 0
+}
