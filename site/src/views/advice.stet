@@ -7,7 +7,12 @@ import ../register { Register }
 import ../risk { Risk }
 import ../store
 
-pub view Advice(id: Size?) {
+// `problem` is what's wrong with the cell that's being edited, whose own notice may be out of
+// sight.
+pub view Advice(id: Size?, problem: Text?) {
+  live weighed =
+    store.register.risks.first_where(it => it.id == id and not it.precaution.is_blank())
+
   <footer>
     <strong>
       if outlook.is_current and outlook.latest is some(forecast) {
@@ -17,14 +22,23 @@ pub view Advice(id: Size?) {
       }
     </strong>
     <p class="advice" role="status">
-      if store.register.risks.first_where(it => it.id == id) is some(risk)
-          and not risk.precaution.is_blank() {
+      if problem is some(text) {
+        <span class="danger">{text}</span>
+      } else if @weighed is some(risk) {
         "{on_average(store.register, risk)} {on_reserve(risk, outlook.cuts.get(risk.id))}"
       } else {
         "Give a risk a precaution, with a price and the chance or cost that's left after it."
       }
     </p>
-    <p class="keys muted wide-only"><kbd>"Space"</kbd>" takes or drops it"</p>
+    if @weighed is some(risk) {
+      <span class="muted wide-only"><kbd>"Space"</kbd>" in its row, or"</span>
+      <button
+        class="small"
+        on.click={store.change(register => precautions.toggled(register, risk.id))}
+      >
+        if risk.precaution.is_taken { "Drop it" } else { "Take it" }
+      </button>
+    }
   </footer>
 }
 

@@ -64,3 +64,14 @@ test "a precaution stays taken while its price is changed" {
   enter(tab, cell(1, 6), "")
   expect column_texts(tab, 11)[0] == "needs a price" and reserve(tab) == "40k"
 }
+
+test "precautions can be chosen by buttons, one or all at once" {
+  tab = open_storm()
+  tab.click(cell(2, 1))
+  tab.click("Take it")
+  expect tab.is_checked("Take the precaution against Theft") and tab.is_visible("Drop it")
+  tab.click("Take just those that pay")
+  expect reserve(tab) == "40k" and not tab.is_checked("Take the precaution against Theft")
+  tab.click("Take none")
+  expect reserve(tab) == "60k" and tab.is_disabled("Take none")
+}

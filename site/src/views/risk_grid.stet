@@ -54,7 +54,14 @@ pub view RiskGrid() {
           }
         </p>
       </hgroup>
-      <button class="primary" on.click={add_risk()}><Icon name={icons.plus}/>"Add risk"</button>
+      <div class="toolbar">
+        <Choice
+          label="Take just those that pay"
+          chosen={precautions.with_paying_ones_taken(store.register)}
+        />
+        <Choice label="Take none" chosen={precautions.with_none_taken(store.register)}/>
+        <button class="primary" on.click={add_risk()}><Icon name={icons.plus}/>"Add risk"</button>
+      </div>
     </header>
     if @rows.is_empty() {
       <p class="empty">"No risks yet. Add one, and give it a chance and a cost."</p>
@@ -72,9 +79,15 @@ pub view RiskGrid() {
         view editor(editing) { <RiskEditor cursor={@cursor} editing={editing}/> }
       </Sheet>
       <Warnings register={store.register}/>
-      <Advice id={@current?.id}/>
+      <Advice id={@current?.id} problem={@cursor.editing?.problem}/>
     }
   </section>
+}
+
+view Choice(label: Str, chosen: Register) {
+  <button class="ghost" disabled={chosen == store.register} on.click={store.change(_ => chosen)}>
+    {label}
+  </button>
 }
 
 view Warnings(register: Register) {
