@@ -13,7 +13,7 @@
   :root { --glide: 0.25s }
 }
 
-body { background: var(--sidebar) }
+html, body { background: var(--sidebar) }
 figure { margin: 0 }
 
 main {
@@ -25,7 +25,14 @@ main {
   padding: 1rem clamp(0.75rem, 2vw, 1.5rem) 3rem;
 }
 
-.masthead { display: flex; flex-wrap: wrap; gap: 0.5rem; align-items: center; justify-content: space-between }
+.masthead {
+  display: flex;
+  flex-wrap: wrap;
+  gap: 0.5rem;
+  align-items: center;
+  justify-content: space-between;
+}
+
 .toolbar { display: flex; flex-wrap: wrap; gap: 0.15rem }
 hgroup { display: flex; flex-flow: row wrap; gap: 0 0.75rem; align-items: baseline }
 hgroup > * { margin: 0 }
@@ -40,7 +47,11 @@ h2 { font-size: 1.05rem }
   background: var(--card);
 }
 
-.outlook, .causes { display: grid; grid-template-columns: 21rem minmax(0, 1fr); gap: 1.25rem 2.5rem }
+.outlook, .causes {
+  display: grid;
+  grid-template-columns: 21rem minmax(0, 1fr);
+  gap: 1.25rem 2.5rem;
+}
 
 .outlook { min-height: 20rem }
 
@@ -52,24 +63,58 @@ h2 { font-size: 1.05rem }
   .panel { padding: 0.9rem }
 }
 
-.panel > header { display: flex; gap: 1rem; align-items: center; justify-content: space-between; margin-bottom: 0.6rem }
+.panel > header {
+  display: flex;
+  flex-wrap: wrap;
+  gap: 0.5rem 1rem;
+  align-items: center;
+  justify-content: space-between;
+  margin-bottom: 0.6rem;
+}
 
 /* Both grids. */
 .data-table { --row-background: var(--card) }
 .sheet :is(th, td) { padding-inline: 0.5rem }
-.sheet td + td { border-inline-start: 1px solid color-mix(in oklab, var(--border) 55%, transparent) }
-.sheet:has([aria-invalid="true"]) + .grid-news { color: var(--destructive) }
+
+.sheet td + td {
+  border-inline-start: 1px solid color-mix(in oklab, var(--border) 55%, transparent);
+}
+
+.sheet .badge { margin-inline: 0 }
+.causes .sheet:has([aria-invalid="true"]) + .grid-news { color: var(--destructive) }
 .alert { margin-block: 0.5rem }
 
 @media screen {
   .sheet { max-height: 70vh }
 
   /* The advice sticks to the bottom of the window, and mustn't cover the current cell. */
-  html { scroll-padding-bottom: 6rem }
+  html { scroll-padding-bottom: 7rem }
 }
 
 /* The register has three parts: the risk, its precaution, and what that achieves. */
 .risks .sheet tr > :is(:nth-child(5), :nth-child(9)) { border-inline-start: 1px solid var(--input) }
 .risks .sheet tr:has(:checked) > td:nth-child(n + 5):not([aria-selected="true"]) {
   background: color-mix(in oklab, var(--chart-1) 8%, var(--card));
+}
+
+/* The advice bar already shows what's wrong with an edit. */
+.risks .sheet:has([aria-invalid="true"]) + .grid-news { visibility: hidden }
+
+/* The two names get a share of any spare room. */
+@media (width >= 83rem) {
+  .risks th:is(:nth-child(1), :nth-child(5)) { width: auto }
+}
+
+@media (width < 30rem) {
+  .toolbar button:not(.icon) { padding-inline: 0.45rem }
+  .masthead .toolbar button:not(.icon) svg { display: none }
+  .sheet th:first-child { width: 8rem }
+}
+
+@page { size: landscape }
+
+@media print {
+  main { zoom: 0.72 }
+  .toolbar, .confidence { display: none }
+  .panel { break-inside: avoid }
 }

@@ -32,3 +32,15 @@ test "work goes on when the browser's storage is full" {
   tab.click("Take the precaution against Asbestos is found")
   expect reserve(tab) == "410k"
 }
+
+test "the page fits a phone, and the whole grid fits a laptop" {
+  tab = open_tab("/")
+  tab.resize(360, 740)
+  for chart in ["Confidence curve", "Every total", "Range of losses"] {
+    tab.click(chart)
+    expect not tab.overflows_horizontally(css("html"))
+  }
+
+  tab.resize(1280, 720)
+  expect not tab.overflows_horizontally(css(".risks .sheet"))
+}

@@ -3,6 +3,9 @@ import ./estimate { whole }
 import ./forecast { Forecast }
 import ./spread { Spread }
 
+const min_bars = 20
+const max_bars = 70
+
 // A scale that runs from 0 to `step * count`.
 pub data Scale { step: Size, count: Size } where step > 0 and count > 0
 
@@ -30,7 +33,7 @@ pub fn Scale.marks(self) -> List<Size> { List<Size>.filled_by(@count + 1, at => 
 // leaves out their last thousandth, whose long tail would squeeze the rest into a corner.
 pub fn loss_scale(forecast: Forecast) -> Scale {
   nearly_all = forecast.bare_spread.within.partition_point(share => share < whole - whole / 1000)
-  Scale(max(nearly_all, forecast.bare_reserve), 70)
+  Scale(max(max(nearly_all, forecast.bare_reserve), min_bars), max_bars)
 }
 
 // The chance of a total from `low` to `high`. `covered` is the part that the reserve would pay for,

@@ -26,6 +26,9 @@ pub view Charts(forecast: Forecast) {
     </tabs.Tabs>
     <tabs.Panel id="charts">
       match @shown {
+        _ if forecast.register.risks.all(risk => not risk.is_complete()) => <p class="empty">
+          "The range of losses appears here once a risk has a chance and a cost."
+        </p>
         :histogram => <Histogram forecast={forecast}/>
         :curve => <Curve forecast={forecast}/>
         :totals => <Totals forecast={forecast}/>

@@ -25,7 +25,6 @@ pub view Curve(forecast: Forecast) {
     >
       <svg viewBox="0 0 {@end} 1000" preserveAspectRatio="none">
         <polygon class="covered" points="0,0 {@covered} {forecast.reserve},0"/>
-        <polygon class="beyond" points="{forecast.reserve},0 {@beyond} {@end},0"/>
         <polyline class="covered" points={@covered}/>
         <polyline class="beyond" points={@beyond}/>
         if forecast.has_precautions() { <polyline class="bare" points={@bare}/> }

@@ -14,7 +14,12 @@
 .level span { position: absolute; right: calc(100% + 0.4rem); translate: 0 -50% }
 .mark { position: absolute; top: calc(100% + 0.25rem); translate: -50% }
 
-.reserve-line { position: absolute; inset-block: -1.3rem 0; border-left: 2px solid var(--foreground); transition: left var(--glide) }
+.reserve-line {
+  position: absolute;
+  inset-block: -1.3rem 0;
+  border-left: 2px solid var(--foreground);
+  transition: left var(--glide);
+}
 
 .reserve-line span {
   position: absolute;
@@ -28,7 +33,14 @@
 
 .flipped span { right: 0; border-radius: 4px 0 0 4px }
 
-figcaption { display: flex; flex-wrap: wrap; gap: 0.2rem 1rem; justify-content: space-between; font-size: 0.8rem }
+figcaption {
+  display: flex;
+  flex-wrap: wrap;
+  gap: 0.2rem 1rem;
+  justify-content: space-between;
+  font-size: 0.8rem;
+}
+
 .reading { color: var(--foreground) }
 ul { display: flex; flex-wrap: wrap; gap: 0 0.9rem; margin: 0; padding: 0; list-style: none }
 li { display: flex; gap: 0.35rem; align-items: center; margin: 0 }
@@ -36,3 +48,7 @@ li::before { content: ""; width: 0.7rem; height: 0.7rem; border-radius: 2px }
 .covered::before { background: var(--covered) }
 .beyond::before { background: var(--beyond) }
 .bare::before { height: 2px; background: var(--bare) }
+
+@media (width < 30rem) {
+  .mark:nth-of-type(even) { display: none }
+}

@@ -14,6 +14,7 @@ const keys: List<Command<Int>> = [
 pub view Help(on.close) {
   <dialog.Dialog aria-label="How it works" on.close={on.close()}>
     <h2 tabindex="-1" autofocus>"How it works"</h2>
+    <p>"Your register is saved in this browser, and is never sent anywhere."</p>
     <p>
       <strong>"The reserve"</strong>
       " is the least amount that covers the total loss as often as your confidence asks. "
@@ -31,7 +32,6 @@ pub view Help(on.close) {
       "Each cut in the reserve assumes that the other precautions stay as they are, so cuts don't add up."
     </p>
     <shortcuts.Sheet commands={keys}/>
-    <p class="muted">"Your register is saved in this browser, and is never sent anywhere."</p>
     <footer><button on.click={on.close()}>"Close"</button></footer>
   </dialog.Dialog>
 }

@@ -1,5 +1,14 @@
 .bars { position: absolute; inset: 0; display: flex }
-.bar { position: relative; isolation: isolate; flex: 1; display: flex; flex-direction: column; justify-content: end }
+
+.bar {
+  position: relative;
+  isolation: isolate;
+  flex: 1;
+  display: flex;
+  flex-direction: column;
+  justify-content: end;
+}
+
 .bar > div { margin-inline: 7%; transition: height var(--glide) }
 .pointed { background: color-mix(in oklab, var(--foreground) 8%, transparent) }
 .covered { background: var(--covered) }

@@ -35,20 +35,25 @@ pub fn Row.new(register: Register, risk: Risk, cut: Int?) -> Row {
   }
 }
 
-pub const columns: List<Column> = [
-  column("entry.name", "Risk", width: 170),
-  column("entry.chance", "Chance", width: 88, numeric: true),
-  column("entry.cost", "Cost", width: 80, numeric: true),
-  column("entry.cause", "Shared cause", width: 160),
-  column("entry.precaution", "Precaution", width: 140),
-  column("entry.price", "Price", sortable: false, width: 64, numeric: true),
-  column("entry.chance_after", "Chance after", sortable: false, width: 96, numeric: true),
-  column("entry.cost_after", "Cost after", sortable: false, width: 80, numeric: true),
-  column("is_taken", "Take", sortable: false, width: 56),
-  column("cut", "Reserve cut", width: 112, numeric: true),
-  column("gain", "Pays for itself?", width: 136, numeric: true),
-  data_table.actions_column("Remove", width: 48),
-]
+// The columns of money widen with the largest amount, so that no figure is cut off.
+pub fn columns_for(risks: [Risk]) -> List<Column> {
+  largest = risks.map(risk => max(risk.cost else 0, risk.precaution.price else 0)).max() else 0
+  extra = 8 * max(money(largest).size - 4, 0)
+  [
+    column("entry.name", "Risk", width: 160),
+    column("entry.chance", "Chance", width: 86, numeric: true),
+    column("entry.cost", "Cost", width: 68 + extra, numeric: true),
+    column("entry.cause", "Shared cause", width: 146),
+    column("entry.precaution", "Precaution", width: 136),
+    column("entry.price", "Price", sortable: false, width: 56 + extra, numeric: true),
+    column("entry.chance_after", "Chance after", sortable: false, width: 96, numeric: true),
+    column("entry.cost_after", "Cost after", sortable: false, width: 80 + extra / 4, numeric: true),
+    column("is_taken", "Take", sortable: false, width: 54),
+    column("cut", "Reserve cut", width: 112 + extra, numeric: true),
+    column("gain", "Pays for itself?", width: 134 + extra, numeric: true),
+    data_table.actions_column("Remove", width: 48),
+  ]
+}
 
 pub view RiskCell(row: Row, field: Str, on.toggle, on.remove) {
   entry = row.entry

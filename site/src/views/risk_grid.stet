@@ -12,13 +12,14 @@ import ../register { Register }
 import ../risk { Risk }
 import ../store
 import ./advice { Advice }
-import ./risk_cells { RiskCell, Row, columns }
+import ./risk_cells { RiskCell, Row, columns_for }
 import ./risk_editor { RiskEditor }
 import ./sheet { Sheet }
 
 pub view RiskGrid() {
   live rows = store.register.risks.map(risk => Row(store.register, risk, outlook.cuts.get(risk.id)))
-  live table = data_table.table(@rows, row => "{row.id}", columns, is_paged: false)
+  live columns = columns_for(store.register.risks)
+  live table = data_table.table(@rows, row => "{row.id}", @columns, is_paged: false)
   live cursor =
     grid.cursor(@table, can_edit: (_, field) => field.starts_with("entry."), on.edit: save(value))
   live current = row_under(@cursor.cell)
@@ -31,7 +32,7 @@ pub view RiskGrid() {
   // A row's switch and its button never have the focus, so Enter in their cells presses them.
   fn press_control() {
     (some(row), some(cell)) = (@current, @cursor.cell) else return
-    column = columns[cell.column]
+    column = @columns[cell.column]
     if column.is_actions { remove(row) } else if column.field == "is_taken" { toggle(row) }
   }
 
@@ -66,20 +67,22 @@ pub view RiskGrid() {
     if @rows.is_empty() {
       <p class="empty">"No risks yet. Add one, and give it a chance and a cost."</p>
     } else {
-      <Sheet
-        table={@table}
-        cursor={@cursor}
-        label="Risks"
-        on.space={if @current is some(row) { toggle(row) }}
-        on.enter={press_control()}
-      >
-        view cell(row, field) {
-          <RiskCell row={row} field={field} on.toggle={toggle(row)} on.remove={remove(row)}/>
-        }
-        view editor(editing) { <RiskEditor cursor={@cursor} editing={editing}/> }
-      </Sheet>
-      <Warnings register={store.register}/>
-      <Advice id={@current?.id} problem={@cursor.editing?.problem}/>
+      <div>
+        <Sheet
+          table={@table}
+          cursor={@cursor}
+          label="Risks"
+          on.space={if @current is some(row) { toggle(row) }}
+          on.enter={press_control()}
+        >
+          view cell(row, field) {
+            <RiskCell row={row} field={field} on.toggle={toggle(row)} on.remove={remove(row)}/>
+          }
+          view editor(editing) { <RiskEditor cursor={@cursor} editing={editing}/> }
+        </Sheet>
+        <Warnings register={store.register}/>
+        <Advice id={@current?.id} problem={@cursor.editing?.problem}/>
+      </div>
     }
   </section>
 }

@@ -14,8 +14,8 @@ p, dl, dd { margin: 0 }
 .choices { display: flex; gap: 0.5rem }
 .segmented { flex: 1 }
 .segmented button { flex: 1; padding-inline: 0.3rem }
-.input { width: 4.75rem }
-.input input { min-width: 0; text-align: end }
+.input { width: 4.75rem; padding-inline-end: 0.5rem }
+.input input { min-width: 0; padding-inline: 0.2rem; text-align: end }
 
 dl { display: grid; grid-template-columns: 1fr 1fr; gap: 0.6rem 1rem }
 dt { color: var(--muted-foreground); font-size: 0.8rem }

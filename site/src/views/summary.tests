@@ -34,4 +34,5 @@ test "a confidence that isn't a percentage is turned down" {
 test "an empty register needs no reserve" {
   tab = open_with(Register {})
   expect reserve(tab) == "0k" and tab.texts(css(".summary dd")) == ["0k", "0k", "0k", "0k"]
+  expect tab.is_visible("The range of losses appears here once a risk has a chance and a cost.")
 }
