@@ -44,3 +44,8 @@ test "the page fits a phone, and the whole grid fits a laptop" {
   tab.resize(1280, 720)
   expect not tab.overflows_horizontally(css(".risks .sheet"))
 }
+
+test "random use never breaks the page" {
+  set_time_limit(120s)
+  open_tab("/").run_random_steps(120)
+}

@@ -21,6 +21,7 @@ pub data Forecast {
 
 export fn work_out(register: Register, confidence: Chance) -> Forecast {
   claim is_reserve(result.reserve, register.groups(), confidence)
+  claim result.reserve == register.reserve(confidence)
 
   found = register.losses()
   bare = precautions.with_none_taken(register).losses()

@@ -1,5 +1,6 @@
 import test_tabs { css, wait }
 import ./pages { column_texts, open_with, reserve, storm_register }
+import ./sample_rows { risk_of }
 
 with test_tabs
 
@@ -28,4 +29,13 @@ test "a large register is worked out in the background, and old figures are mark
   tab.click("99%")
   wait(1s)
   expect reserve(tab) == "140,000k" and column_texts(tab, 10) == ["−180,000k", "−60,000k", ""]
+}
+
+test "the largest register is worked out" {
+  set_time_limit(120s)
+  tab = open_with(Register { risks: List.filled_by(200, id => risk_of(id, 50, 5000)) })
+  wait(1s)
+
+  // 200 coin tosses give at most 108 heads 88.5% of the time, and at most 109 heads 91.1% of it.
+  expect reserve(tab) == "545,000k"
 }

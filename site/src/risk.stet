@@ -55,6 +55,14 @@ pub fn Risk.has_ignored_effect(self) -> Bool {
 pub fn Risk.threat(self) -> Threat {
   claim result.cause == @cause
   claim result.chance <= (@chance else 0) and result.cost <= (@cost else 0)
+  claim if @is_complete() and not @precaution.is_taken {
+    @chance == result.chance and @cost == result.cost
+  }
+
+  claim if @is_complete() and @precaution.is_taken and not @has_ignored_effect() {
+    result.chance == (@precaution.chance_after else @chance else 0)
+      and result.cost == (@precaution.cost_after else @cost else 0)
+  }
 
   (some(chance), some(cost)) = (@chance, @cost)
     else return Threat { cause: @cause, chance: 0, cost: 0 }

@@ -49,6 +49,12 @@ li::before { content: ""; width: 0.7rem; height: 0.7rem; border-radius: 2px }
 .beyond::before { background: var(--beyond) }
 .bare::before { height: 2px; background: var(--bare) }
 
+/* The caption keeps its height whatever it says, so that nothing below it jumps. */
+@media (width < 76rem) {
+  figcaption { flex-direction: column }
+}
+
 @media (width < 30rem) {
+  .reading { min-height: 2lh }
   .mark:nth-of-type(even) { display: none }
 }

@@ -34,14 +34,12 @@ fn comparison(forecast: Forecast) -> Text {
   "Down from {money(forecast.bare_reserve)}, thanks to {precautions}."
 }
 
+fn choose(chosen: Chance?) {
+  confidence = chosen else return store.explain("Enter a percentage from 0 to 100, such as 97.5.")
+  store.set_confidence(confidence)
+}
+
 view Confidence() {
-  var is_misread = false
-
-  fn choose(chosen: Chance?) {
-    @is_misread = chosen is none
-    if chosen is some(confidence) { store.set_confidence(confidence) }
-  }
-
   <div class="confidence">
     <input
       type="range"
@@ -71,8 +69,5 @@ view Confidence() {
         "%"
       </div>
     </div>
-    if @is_misread {
-      <small class="danger" role="alert">"Enter a percentage from 0 to 100, such as 97.5."</small>
-    }
   </div>
 }
