@@ -33,6 +33,7 @@ pub fn chances_within(groups: [Group], size: Size) -> List<Share> {
 
     var struck = copy shares
     for done, threat in group.threats {
+      // `struck` supposes that this group's cause has happened.
       invariant struck.size == size and are_estimates(struck, groups[..at], group.threats[..done])
 
       next = with_threat(struck, threat)

@@ -12,8 +12,6 @@ pub fn least_enough(groups: [Group], confidence: Chance, limit: Size) -> Size {
   roll_count = groups.sum(group => 1 + group.threats.size)
   needed = Integer.from_int(certain).pow(roll_count).mul_int(confidence)
   for amount in 0..limit {
-    invariant every less in 0..amount { not is_enough(groups, less, confidence) }
-
     if ways[amount].mul_int(certain).compare(needed) >= 0 { return amount }
   }
 

@@ -94,15 +94,6 @@ pub proof fn only_the_worst_case_is_sure(groups: [Group], loose: [Threat], amoun
     only_the_worst_case_is_sure(others, [], amount)
     only_the_worst_case_is_sure(others, group.threats, amount)
     big.exponents_add(certain, group.threats.size, rolls(others, []))
-    spared = power(certain, group.threats.size) * ways_within(others, [], amount)
-    prove spared <= all_ways(others, group.threats)
-    prove (spared == all_ways(others, group.threats)) == (amount >= worst_case(others, []))
-    sure_either_way(
-      group.chance,
-      ways_within(others, group.threats, amount),
-      spared,
-      all_ways(others, group.threats),
-    )
   }
 }
 

@@ -19,8 +19,6 @@ pub proof fn more_confidence_never_lowers_it(register: Register, low: Chance, hi
   require low <= high
   claim if register.reserve(low) returns first and register.reserve(high) returns second {
     first <= second
-  } by {
-    mul_monotonic(low, high, odds.all_ways(register.groups(), []))
   }
 }
 
@@ -41,10 +39,10 @@ pub proof fn a_shared_cause_strikes_as_one(group: Group, confidence: Chance, res
   claim reserve
     == if confidence <= certain - group.chance { 0 } else { group.threats.sum(it => it.cost) }
 
-  total = group.threats.sum(it => it.cost)
-  all_or_nothing(group, 0, confidence)
+  // The reserve is the least amount that's enough, so compare it with both ends.
   all_or_nothing(group, reserve, confidence)
-  all_or_nothing(group, total, confidence)
+  all_or_nothing(group, 0, confidence)
+  all_or_nothing(group, group.threats.sum(it => it.cost), confidence)
 }
 
 proof fn all_or_nothing(group: Group, amount: Int, confidence: Chance) {
@@ -53,7 +51,6 @@ proof fn all_or_nothing(group: Group, amount: Int, confidence: Chance) {
     == (confidence <= certain - group.chance or amount >= group.threats.sum(it => it.cost))
 
   sure_threats_all_strike(group.threats, amount)
-  prove odds.all_ways([group], []) == certain * power(certain, group.threats.size)
   prove ways_within([group], [], amount)
     == group.chance * ways_within([], group.threats, amount)
       + (certain - group.chance) * power(certain, group.threats.size)

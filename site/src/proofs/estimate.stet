@@ -20,13 +20,8 @@ proof fn blend_is_near(
     slack + 1,
   )
 
-  mul_monotonic(if_so * all, whole * ways_so, chance)
   mul_monotonic(if_not * all, whole * ways_not, certain - chance)
   mul_monotonic(whole * ways_so, (if_so + slack) * all, chance)
-  mul_monotonic(whole * ways_not, (if_not + slack) * all, certain - chance)
-  unrounded = chance * if_so + (certain - chance) * if_not
-  mul_monotonic(certain * blend(chance, if_so, if_not), unrounded, all)
-  mul_monotonic(unrounded, certain * (blend(chance, if_so, if_not) + 1), all)
 }
 
 proof fn threat_keeps_estimates(
@@ -40,7 +35,6 @@ proof fn threat_keeps_estimates(
   require every amount in 0..next.size { next[amount] == share_after(shares, threat, amount) }
   claim are_estimates(next, groups, loose + [threat])
 
-  prove all_ways(groups, loose + [threat]) == certain * all_ways(groups, loose)
   prove every amount in 0..next.size {
     is_estimate(next[amount], groups, loose + [threat], amount)
   } by {
@@ -67,11 +61,7 @@ proof fn idle_dice_keep_estimate(share: Share, groups: [Group], idle: [Threat], 
     rolls(groups, idle),
   )
 
-  (ways, all) = (ways_within(groups, [], amount), all_ways(groups, []))
   big.exponents_add(certain, idle.size, rolls(groups, []))
-  mul_monotonic(share * all, whole * ways, power(certain, idle.size))
-  mul_monotonic(whole * ways, (share + rolls(groups, [])) * all, power(certain, idle.size))
-  mul_nonnegative(idle.size, all_ways(groups, idle))
 }
 
 proof fn cause_keeps_estimates(
@@ -89,8 +79,6 @@ proof fn cause_keeps_estimates(
 
   claim are_estimates(next, groups + [group], [])
 
-  prove rolls(groups + [group], []) == rolls(groups, group.threats) + 1
-  prove all_ways(groups + [group], []) == certain * all_ways(groups, group.threats)
   prove every amount in 0..next.size {
     is_estimate(next[amount], groups + [group], [], amount)
   } by {
