@@ -113,3 +113,30 @@ test "a whole row can be typed with Tab, skipping what's optional" {
   press_all(tab, "end tab")
   expect not tab.is_focused(css(".risks table"))
 }
+
+test "adding a risk in the middle of a faulty edit leaves the other rows alone" {
+  tab = open_storm()
+  enter(tab, cell(1, 2), "often")
+  tab.click("Add risk")
+  press_all(tab, "7 enter")
+  expect column_texts(tab, 1) == ["Flood", "Theft", "Leak", "7"] and reserve(tab) == "60k"
+}
+
+test "a paste into an open editor stays in that editor" {
+  tab = open_storm()
+  tab.double_click(cell(3, 5))
+  tab.paste(editor(), "Tarpaulin")
+  expect tab.value(editor()) == "Tarpaulin"
+  tab.press("escape")
+  expect column_texts(tab, 5) == ["Pumps", "Guard", ""]
+}
+
+test "the cursor stays with its row when a toggle reorders the cuts" {
+  tab = open_tab("/")
+  tab.click(css("th button", text: "Reserve cut"))
+  tab.click(css("td", text: "Performance bond"))
+  tab.press("space")
+  expect reserve(tab) == "258k"
+  tab.press("space")
+  expect reserve(tab) == "378k"
+}
