@@ -13,6 +13,7 @@ test "each precaution shows its cut in the reserve, and whether it pays" {
   expect column_texts(tab, 10) == ["−20k", "none", ""]
   tab.click("99%")
   expect column_texts(tab, 10) == ["−90k", "−40k", ""]
+  expect tab.attribute(css("[aria-rowindex='3'] .track span"), "style") == "width: 44%;"
 }
 
 test "the space bar takes a precaution and drops it again" {

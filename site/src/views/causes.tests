@@ -68,3 +68,9 @@ test "a typed cause is kept on leaving its cell, and dropped by Escape" {
   tab.click(css("h1"))
   expect column_texts(tab, 4)[1] == "xy"
 }
+
+test "a cause's average loss allows for the precautions that are taken" {
+  tab = open_storm()
+  tab.click("Take the precaution against Flood")
+  expect column_texts(tab, 3, panel: "causes") == ["5k"]
+}

@@ -14,6 +14,7 @@ test "the curve steps up at each total that can happen" {
 
   tab.click("Take the precaution against Flood")
   expect tab.is_visible("Chance that 40k is enough: 95.0%.")
+  expect tab.attribute(css(".dot"), "x1") == "40" and tab.attribute(css(".dot"), "y1") == "950"
   expect (tab.attribute(css("polyline.bare"), "points") else "").contains("120,900 120,975")
 }
 

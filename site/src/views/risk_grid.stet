@@ -36,9 +36,14 @@ pub view RiskGrid() {
     if column.is_actions { remove(row) } else if column.field == "is_taken" { toggle(row) }
   }
 
-  fn add_risk() {
+  action add_risk() {
+    skip if running
+
     if not store.change(register => edits.with_new_risk(register)) { return }
+
+    // A change of order ends any edit, so the new one has to wait for that.
     @table.sort_by(none)
+    await next_draw()
     @cursor.go_to(Cell { line: store.register.risks.size - 1, column: 0 })
     _ = @cursor.begin()
   }

@@ -140,3 +140,11 @@ test "the cursor stays with its row when a toggle reorders the cuts" {
   tab.press("space")
   expect reserve(tab) == "378k"
 }
+
+test "a risk that's added to a sorted grid is the one that gets the name" {
+  tab = open_storm()
+  tab.click(css(".risks th:nth-child(3) button"))
+  tab.click("Add risk")
+  press_all(tab, "x enter")
+  expect column_texts(tab, 1) == ["Flood", "Theft", "Leak", "x"]
+}
