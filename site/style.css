@@ -120,6 +120,6 @@ h2 { font-size: 1.05rem }
 
 @media print {
   main { zoom: 0.72 }
-  .toolbar, .confidence { display: none }
+  .toolbar, .sheet td button { display: none }
   .panel { break-inside: avoid }
 }
