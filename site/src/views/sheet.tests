@@ -1,6 +1,6 @@
 import test_tabs { BrowserTab, css, open_tab }
 import ../pages { cell, column_texts, editor, reserve }
-import ../screen { click_on, current_cell, double_click_at, middle, move_to }
+import ../screen { area_of, click_on, current_cell, move_to }
 
 with test_tabs
 
@@ -33,7 +33,7 @@ test "typing reaches the cell that was clicked" {
 
 test "a double click opens the cell under it" {
   tab = open_example()
-  double_click_at(tab, middle(tab.bounding_box(cell(1, 3))))
+  click_on(tab, cell(1, 3), :double_click)
   expect tab.value(editor()) == "180"
 }
 
@@ -80,11 +80,11 @@ test "the arrows bring the last row out from under the bar" {
 
 test "dragging selects the cells between its ends" {
   tab = open_example()
-  end = middle(tab.bounding_box(cell(3, 3)))
-  move_to(tab, middle(tab.bounding_box(cell(2, 2))))
+  end = area_of(tab, cell(3, 3)).middle()
+  move_to(tab, area_of(tab, cell(2, 2)).middle())
   tab.pointer_down()
   move_to(tab, end)
   tab.pointer_up()
-  move_to(tab, middle(tab.bounding_box(cell(5, 5))))
+  move_to(tab, area_of(tab, cell(5, 5)).middle())
   expect selected(tab) == ["80%", "90k", "50%", "37k"]
 }

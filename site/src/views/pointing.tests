@@ -1,0 +1,118 @@
+// What's clicked is what changes, wherever it is on the screen and whatever came before.
+import random { Rng }
+import test_tabs { BrowserTab, css, wait }
+import ../pages { cell, column_texts, editor }
+import ../screen { Area, Gesture, Point, area_of, perform }
+import ../visits { Setting, Visit }
+
+with test_tabs
+
+const take_column = 9
+const remove_column = 12
+
+// A point in a grid, and what a person sees there.
+data Aim { point: Point, name: Text, column: Int, is_on_control: Bool }
+
+// The rows and columns at the edges of what's in sight are the likeliest to move.
+fn favoring_ends(numbers: [Int], edit rng: Rng) -> Int {
+  numbers[[0, numbers.size - 1, rng.below(numbers.size)][rng.below(3)]]
+}
+
+fn draw_aim(visit: Visit, panel: Str, edit rng: Rng) -> Aim {
+  tab = visit.tab
+  (first_sight, sight) = (visit.sight(panel, true), visit.sight(panel, false))
+  rows = tab.bounding_boxes(css(".{panel} tbody tr")).map(box => Area(box).within(sight))
+  headers = tab.bounding_boxes(css(".{panel} th"))
+  columns = List.filled_by(
+    headers.size,
+    at => Area(headers[at]).within(if at == 0 { first_sight } else { sight }),
+  )
+  row = favoring_ends(
+    List.filled_by(rows.size, at => Int(at)).filter(at => rows[at].bottom - rows[at].top > 6.0),
+    edit rng,
+  )
+  column = favoring_ends(
+    List
+      .filled_by(columns.size, at => Int(at))
+      .filter(at => columns[at].right - columns[at].left > 6.0),
+    edit rng,
+  )
+
+  name = column_texts(tab, 1, panel)[row]
+  seen = Area { ..columns[column], top: rows[row].top, bottom: rows[row].bottom }
+  control =
+    css(".{panel} [aria-rowindex='{row + 2}'] > :nth-child({column + 1}) :is(button, input)")
+  part = if tab.count(control) == 1 { area_of(tab, control).within(seen) } else { seen }
+  is_on_control = part != seen and part.right - part.left > 4.0 and part.bottom - part.top > 4.0
+  Aim {
+    point: if is_on_control { part.middle() } else { seen.middle() },
+    name,
+    column: column + 1,
+    is_on_control,
+  }
+}
+
+fn taken(tab: BrowserTab) -> List<Text> {
+  tab.texts(css("tr:has(:checked) > :first-child")).sorted()
+}
+
+fn toggled(names: [Text], name: Str) -> List<Text> {
+  if names.has(name) { names.filter(it => it != name) } else { (names + [name]).sorted() }
+}
+
+// Expects that the cell aimed at is the only one in its grid that matches the selector.
+fn expect_only(tab: BrowserTab, panel: Str, selector: Str, aim: Aim) {
+  expect tab.texts(css(".{panel} tr:has({selector}) > :first-child")) == [aim.name]
+  expect tab.count(css(".{panel} td{selector}:not(:nth-child({aim.column}))")) == 0
+}
+
+fn check_press(tab: BrowserTab, panel: Str, gesture: Gesture, aim: Aim) {
+  (names, was_taken) = (column_texts(tab, 1), taken(tab))
+  place = area_of(tab, css(".{panel} table"))
+  perform(tab, gesture, aim.point)
+
+  if aim.is_on_control and aim.column == remove_column {
+    expect column_texts(tab, 1) == names.filter(it => it != aim.name)
+    return
+  }
+
+  is_editable = aim.column < if panel == "risks" { take_column } else { 3 }
+  if gesture is :double_click and is_editable {
+    expect tab.is_focused(css(".{panel} [aria-selected=true] input"))
+    tab.press("enter")
+  } else if not aim.is_on_control {
+    expect area_of(tab, css(".{panel} table")) == place
+  }
+
+  expect_only(tab, panel, "[aria-selected=true]", aim)
+  is_toggled = aim.is_on_control and gesture is not :double_click
+  now_taken = if is_toggled { toggled(was_taken, aim.name) } else { was_taken }
+  expect taken(tab) == now_taken
+
+  tab.press("space")
+  expect taken(tab)
+    == if panel == "risks" and tab.count("Take the precaution against {aim.name}") == 1 {
+      toggled(now_taken, aim.name)
+    } else {
+      now_taken
+    }
+}
+
+test "a press acts on what was under it, and moves nothing" {
+  set_time_limit(5m)
+  setting = Setting.all[each(0..Setting.all.size)]
+  visit = Visit(setting)
+  var rng = random.new(Int(setting))
+  for _ in 0..12 {
+    panel = if rng.chance(0.7) { "risks" } else { "causes" }
+    if rng.chance(0.6) {
+      visit.tab.focus(["Export CSV", "Confidence in percent", css(".causes table")][rng.below(3)])
+    }
+
+    visit.scroll_about(panel, edit rng)
+    aim = draw_aim(visit, panel, edit rng)
+    gesture = Gesture.all[rng.below(Gesture.all.size)]
+    check_press(visit.tab, panel, gesture, aim)
+    wait(1s)
+  }
+}
