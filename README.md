@@ -35,6 +35,11 @@ Those quick estimates nearly always settle the reserve. When one is too close to
 
 These are **only tested**: averages and whether a precaution pays, each cut in the reserve, that a precaution never raises it, which totals are possible, reading what's typed, CSV, saving, undo, and all that's drawn. The tests compare with a slow model that visits every outcome, and with figures worked out by hand. It hasn't been tried with a screen reader or on a real phone.
 
+These rules of both grids are **only tested** too, in Chromium, in windows from a small phone's to a desktop's.
+
+- **What you click is what you change.** A click, a double click or a tap acts on the cell, switch or button that was under the pointer when it was pressed. Space and typing then reach that row and no other.
+- **Pressing on a cell selects it alone, and doesn't move the page,** even if the cell is partly hidden.
+
 ## Where the brief was silent
 
 - A risk has at most one cause and one precaution. A chance has at most one decimal place.

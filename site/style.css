@@ -87,8 +87,10 @@ h2 { font-size: 1.05rem }
 @media screen {
   .sheet { max-height: 70vh }
 
-  /* The advice sticks to the bottom of the window, and mustn't cover the current cell. With more
-     room than that, a press just above it would scroll the page, and the click would miss. */
+  /* views/scrolling.stet sets this. */
+  html { min-height: var(--held-length) }
+
+  /* The advice sticks to the bottom of the window, and mustn't cover the current cell. */
   html { scroll-padding-bottom: 3.25rem }
 }
 

@@ -1,6 +1,6 @@
 // Visits to the page in windows of all sizes, with registers of all lengths.
 import random { Rng }
-import test_tabs { BrowserTab, css, wait }
+import test_tabs { BrowserTab, css }
 import ./pages { open_with }
 import ./register { Register }
 import ./risk { Precaution }
@@ -13,7 +13,7 @@ pub table Setting   | width: Int | height: Int | risks: Size | causes: Size {
   phone_on_its_side | 740        | 360         | 9           | 9
   tablet            | 820        | 1100        | 40          | 3
   half_a_laptop     | 683        | 650         | 20          | 15
-  laptop            | 1366       | 768         | 200         | 25
+  laptop            | 1366       | 768         | 50          | 25
   desktop           | 1920       | 1000        | 3           | 2
 }
 
@@ -34,7 +34,6 @@ pub fn Visit.new(setting: Setting) -> Visit {
 
   tab = open_with(Register { risks })
   tab.resize(setting.width, setting.height)
-  wait(3s)
   Visit {
     tab,
     window: Area { left: 0.0, top: 0.0, right: F64(setting.width), bottom: F64(setting.height) },

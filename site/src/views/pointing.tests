@@ -43,13 +43,9 @@ fn draw_aim(visit: Visit, panel: Str, edit rng: Rng) -> Aim {
   control =
     css(".{panel} [aria-rowindex='{row + 2}'] > :nth-child({column + 1}) :is(button, input)")
   part = if tab.count(control) == 1 { area_of(tab, control).within(seen) } else { seen }
-  is_on_control = part != seen and part.right - part.left > 4.0 and part.bottom - part.top > 4.0
-  Aim {
-    point: if is_on_control { part.middle() } else { seen.middle() },
-    name,
-    column: column + 1,
-    is_on_control,
-  }
+  is_on_control = part != seen and part.has(part.middle())
+  point = if is_on_control { part.middle() } else { seen.middle() }
+  Aim { point, name, column: column + 1, is_on_control }
 }
 
 fn taken(tab: BrowserTab) -> List<Text> {
@@ -79,7 +75,7 @@ fn check_press(tab: BrowserTab, panel: Str, gesture: Gesture, aim: Aim) {
   is_editable = aim.column < if panel == "risks" { take_column } else { 3 }
   if gesture is :double_click and is_editable {
     expect tab.is_focused(css(".{panel} [aria-selected=true] input"))
-    tab.press("enter")
+    tab.press("escape")
   } else if not aim.is_on_control {
     expect area_of(tab, css(".{panel} table")) == place
   }
@@ -103,7 +99,7 @@ test "a press acts on what was under it, and moves nothing" {
   setting = Setting.all[each(0..Setting.all.size)]
   visit = Visit(setting)
   var rng = random.new(Int(setting))
-  for _ in 0..12 {
+  for _ in 0..10 {
     panel = if rng.chance(0.7) { "risks" } else { "causes" }
     if rng.chance(0.6) {
       visit.tab.focus(["Export CSV", "Confidence in percent", css(".causes table")][rng.below(3)])

@@ -1,9 +1,11 @@
 // Takes the place of data_table's Grid, which keeps the space bar for itself. The header, the rows,
 // the editor and the cursor are still the package's.
+import browser
 import fields
 import extra/data_table
 import extra/data_table/cells { Cell }
 import extra/data_table/grid
+import ./scrolling { Place }
 
 pub view Sheet<T: fields.Fields + Owned + Copy>(
   table: data_table.table<T>,
@@ -14,6 +16,25 @@ pub view Sheet<T: fields.Fields + Owned + Copy>(
   on.space,
   on.enter,
 ) {
+  var pressed_at: Place? = none
+
+  fn listen(box: HTMLElement) {
+    box.on_mousedown(_ => @pressed_at = Place(box), capture: true)
+
+    // A tap's pointerup comes before the mousedown that begins a drag, so it couldn't end one.
+    window.on_mouseup(_ => cursor.end_drag())
+  }
+
+  // At a press, the cursor scrolls to its cell and then to the whole table, which would put
+  // something else under the pointer. This takes that back before it's shown.
+  action hold_still() {
+    skip if running
+
+    place = @pressed_at else return
+    await next_draw()
+    place.restore()
+  }
+
   // Tab moves along a row, and leaves the grid at either end of it.
   fn beside(step: Int) -> Cell? {
     current = try cursor.cell
@@ -35,7 +56,7 @@ pub view Sheet<T: fields.Fields + Owned + Copy>(
     }
   }
 
-  <div class="data-table data-grid pin-first sheet">
+  <div class="data-table data-grid pin-first sheet" on.mount={listen(element)}>
     <table
       id={cursor.id}
       class="table-fixed"
@@ -47,7 +68,7 @@ pub view Sheet<T: fields.Fields + Owned + Copy>(
       style.--columns-width={data_table.total_width(table.visible_columns)}
       on.keydown={press(event)}
       on.paste={cursor.paste(event)}
-      on.pointerup={cursor.end_drag()}
+      on.mousedown={hold_still()}
     >
       <thead>
         <tr aria-rowindex="1">

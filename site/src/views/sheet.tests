@@ -1,5 +1,7 @@
 import test_tabs { BrowserTab, css, open_tab }
-import ../pages { cell, column_texts, editor, reserve }
+import ../pages { cell, column_texts, editor, open_with, reserve }
+import ../register { Register }
+import ../sample_rows { risk_of }
 import ../screen { area_of, click_on, current_cell, move_to }
 
 with test_tabs
@@ -67,6 +69,17 @@ test "a click finds its row in a long register" {
   expect taken(tab) == ["P2"] and reserve(tab) == "463k"
 }
 
+test "a click finds its row at the end of the largest register" {
+  set_time_limit(120s)
+  tab = open_with(Register { risks: List.filled_by(200, at => risk_of(at + 1, 50, 0)) })
+  tab.resize(1366, 768)
+  tab.scroll_by(css(".risks .sheet"), 0.0, 10_000.0)
+  tab.scroll_by(css("h1"), 0.0, -10_000.0)
+  click_on(tab, cell(189, 3))
+  for key in ["7", "enter"] { tab.press(key) }
+  expect column_texts(tab, 3).find("7k") == 188 and reserve(tab) == "7k"
+}
+
 test "the arrows bring the last row out from under the bar" {
   tab = open_example()
   click_on(tab, cell(1, 1))
@@ -87,4 +100,11 @@ test "dragging selects the cells between its ends" {
   tab.pointer_up()
   move_to(tab, area_of(tab, cell(5, 5)).middle())
   expect selected(tab) == ["80%", "90k", "50%", "37k"]
+}
+
+test "a finger that comes down after a tap doesn't drag from it" {
+  tab = open_example()
+  click_on(tab, cell(1, 1), :tap)
+  tab.finger_down(cell(4, 1), 20.0, 20.0)
+  expect selected(tab) == ["Basement floods"]
 }
