@@ -2,7 +2,7 @@ import test_tabs { BrowserTab, css, open_tab }
 import ../pages { cell, column_texts, editor, open_with, reserve }
 import ../register { Register }
 import ../sample_rows { risk_of }
-import ../screen { area_of, click_on, current_cell, move_to }
+import ../screen { Gesture, Point, area_of, click_on, current_cell, move_to, perform }
 
 with test_tabs
 
@@ -107,4 +107,59 @@ test "a finger that comes down after a tap doesn't drag from it" {
   click_on(tab, cell(1, 1), :tap)
   tab.finger_down(cell(4, 1), 20.0, 20.0)
   expect selected(tab) == ["Basement floods"]
+}
+
+// The cheapest risk is about to become the dearest, which will move every other row up.
+fn open_sorted_with_edit() -> BrowserTab {
+  tab = open_example()
+  click_on(tab, css(".risks th:nth-child(3) button"))
+  click_on(tab, cell(1, 3))
+  for key in ["9", "9", "9"] { tab.press(key) }
+  tab
+}
+
+test "a press finds its cell though the edit that it ends reorders the rows" {
+  tab = open_sorted_with_edit()
+  gesture = each(Gesture.click, Gesture.double_click, Gesture.tap)
+  click_on(tab, css("td", text: "90k"), gesture)
+  if gesture is not :double_click { tab.press("enter") }
+  expect tab.value(editor()) == "90" and column_texts(tab, 3).last() == "999k"
+}
+
+test "a press finds its switch though the edit that it ends reorders the rows" {
+  tab = open_sorted_with_edit()
+  click_on(tab, "Take the precaution against Roof work slips", each(Gesture.click, Gesture.tap))
+  expect taken(tab) == ["Scaffold canopy", "Early survey", "Temporary drains"]
+}
+
+test "a click finds the bar's button though the edit that it ends brings up a warning" {
+  tab = open_example(1920, 1000)
+  click_on(tab, cell(4, 4))
+  tab.press("x")
+  click_on(tab, "Take it")
+  expect tab.has_text(css(".alert"), "“x” counts as certain")
+  expect taken(tab) == ["Temporary drains", "Performance bond", "Early survey"]
+}
+
+test "a double click opens its cell though the bar grows over it" {
+  tab = open_example(700, 1100)
+  click_on(tab, cell(3, 1))
+  row = area_of(tab, cell(4, 3))
+  tab.resize(700, (row.bottom + 53.0).to_int_clamped(0, 2000))
+  point = Point { x: row.middle().x, y: row.bottom - 3.0 }
+  expect point.y < area_of(tab, css(".risks footer")).top
+  perform(tab, :double_click, point)
+  expect tab.value(editor()) == "220"
+}
+
+test "a click that slips over its row's edge stays in its row, until it's a drag" {
+  (slip, expected) = each((3.0, "180k"), (12.0, "180k 90k"))
+  tab = open_example()
+  area = area_of(tab, cell(1, 3))
+  start = Point { x: area.middle().x, y: area.bottom - 1.5 }
+  move_to(tab, start)
+  tab.pointer_down()
+  for distance in [2.5, slip] { move_to(tab, Point { ..start, y: start.y + distance }) }
+  tab.pointer_up()
+  expect selected(tab).join(" ") == expected
 }
