@@ -63,12 +63,12 @@ fn expect_only(tab: BrowserTab, panel: Str, selector: Str, aim: Aim) {
 }
 
 fn check_press(tab: BrowserTab, panel: Str, gesture: Gesture, aim: Aim) {
-  (names, was_taken) = (column_texts(tab, 1), taken(tab))
+  (names, was_taken) = (column_texts(tab, 1).sorted(), taken(tab))
   place = area_of(tab, css(".{panel} table"))
   perform(tab, gesture, aim.point)
 
   if aim.is_on_control and aim.column == remove_column {
-    expect column_texts(tab, 1) == names.filter(it => it != aim.name)
+    expect column_texts(tab, 1).sorted() == names.filter(it => it != aim.name)
     return
   }
 
@@ -77,7 +77,9 @@ fn check_press(tab: BrowserTab, panel: Str, gesture: Gesture, aim: Aim) {
     expect tab.is_focused(css(".{panel} [aria-selected=true] input"))
     tab.press("escape")
   } else if not aim.is_on_control {
-    expect area_of(tab, css(".{panel} table")) == place
+    // An edit can move a grid by part of a pixel, and the page scrolls only by whole ones.
+    now = area_of(tab, css(".{panel} table"))
+    expect now.left == place.left and (now.top - place.top).abs() < 1.0
   }
 
   expect_only(tab, panel, "[aria-selected=true]", aim)
@@ -94,21 +96,51 @@ fn check_press(tab: BrowserTab, panel: Str, gesture: Gesture, aim: Aim) {
     }
 }
 
+fn check_any_press(visit: Visit, edit rng: Rng) {
+  panel = if rng.chance(0.7) { "risks" } else { "causes" }
+  visit.scroll_about(panel, edit rng)
+  aim = draw_aim(visit, panel, edit rng)
+  check_press(visit.tab, panel, Gesture.all[rng.below(Gesture.all.size)], aim)
+  wait(1s)
+}
+
 test "a press acts on what was under it, and moves nothing" {
   set_time_limit(5m)
   setting = Setting.all[each(0..Setting.all.size)]
   visit = Visit(setting)
   var rng = random.new(Int(setting))
+  elsewhere = ["Export CSV", "Confidence in percent", css(".causes table")]
   for _ in 0..10 {
-    panel = if rng.chance(0.7) { "risks" } else { "causes" }
-    if rng.chance(0.6) {
-      visit.tab.focus(["Export CSV", "Confidence in percent", css(".causes table")][rng.below(3)])
-    }
+    if rng.chance(0.6) { visit.tab.focus(elsewhere[rng.below(elsewhere.size)]) }
+    check_any_press(visit, edit rng)
+  }
+}
 
-    visit.scroll_about(panel, edit rng)
-    aim = draw_aim(visit, panel, edit rng)
-    gesture = Gesture.all[rng.below(Gesture.all.size)]
-    check_press(visit.tab, panel, gesture, aim)
-    wait(1s)
+// Types something that takes effect only when the focus leaves it. That reorders the rows, widens
+// the columns, or adds or removes a warning above the causes.
+fn leave_unfinished(tab: BrowserTab, edit rng: Rng) {
+  (target, text) = [
+    (cell(1, 3), "{rng.between(11, 99)}"),
+    (cell(2, 6), "{rng.between(1000, 99_999)}"),
+    (cell(1, 4), "x{rng.below(1000)}"),
+    (cell(rng.between(1, 2), 2, panel: "causes"), "{rng.below(100)}"),
+    (css(".choices input"), "{rng.below(100)}"),
+  ][rng.below(5)]
+
+  if target != css(".choices input") { tab.double_click(target) }
+  tab.type(css("input:focus"), text)
+}
+
+test "a press acts on what was under it, whatever the edit that it ends may move" {
+  set_time_limit(5m)
+  setting = each(Setting.phone, Setting.tablet, Setting.half_a_laptop, Setting.laptop)
+  visit = Visit(setting)
+  var rng = random.new(100 + Int(setting))
+  for order in ["Cost", "Reserve cut", "Shared cause"] {
+    visit.tab.click(css("th button", text: order))
+    for _ in 0..3 {
+      leave_unfinished(visit.tab, edit rng)
+      check_any_press(visit, edit rng)
+    }
   }
 }
