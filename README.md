@@ -37,8 +37,8 @@ These are **only tested**: averages and whether a precaution pays, each cut in t
 
 These rules of both grids are **only tested** too, in Chromium, in windows from a small phone's to a desktop's.
 
-- **What you click is what you change.** A click, a double click or a tap acts on the cell, switch or button that was under the pointer when it was pressed. Space and typing then reach that row and no other.
-- **Pressing on a cell selects it alone, and doesn't move the page,** even if the cell is partly hidden.
+- **What you click is what you change.** A click, a double click or a tap acts on the cell, switch or button that was under the pointer when it was pressed, even if the press ends an edit that reorders the rows. Space and typing then reach that row and no other.
+- **Pressing on a cell selects it alone, and doesn't move the page,** even if the cell is partly hidden. Dragging over 5 pixels selects several.
 
 ## Where the brief was silent
 

@@ -1,3 +1,4 @@
+import browser
 import site
 import widgets/shortcuts
 import widgets/toasts
@@ -6,6 +7,7 @@ import ./outlook
 import ./store
 import ./views/causes { Causes }
 import ./views/charts { Charts }
+import ./views/presses
 import ./views/risk_grid { RiskGrid }
 import ./views/summary { Summary }
 import ./views/toolbar { Toolbar }
@@ -15,7 +17,10 @@ const config = site.Config { base: "./", wasm: ["site/src/forecast"] }
 view Page() {
   var listener = shortcuts.Listener()
 
-  <main on.keydown={if @listener.press(event, toolbar.commands) is some(id) { toolbar.run(id) }}>
+  <main
+    on.mount={presses.listen(element)}
+    on.keydown={if @listener.press(event, toolbar.commands) is some(id) { toolbar.run(id) }}
+  >
     <header class="masthead">
       <hgroup>
         <h1>"Risk register"</h1>

@@ -31,8 +31,8 @@ pub fn Area.within(self, other: Area) -> Area {
 pub fn area_of(tab: BrowserTab, target: Str) -> Area { Area(tab.bounding_box(target)) }
 
 pub fn move_to(tab: BrowserTab, point: Point) {
-  body = area_of(tab, css("body"))
-  tab.point_at(css("body"), point.x - body.left, point.y - body.top)
+  root = area_of(tab, css("html"))
+  tab.point_at(css("html"), point.x - root.left, point.y - root.top)
 }
 
 pub type Gesture = click | double_click | tap
@@ -46,11 +46,11 @@ pub fn perform(tab: BrowserTab, gesture: Gesture, point: Point) {
     }
     :double_click => {
       move_to(tab, point)
-      tab.double_click(css("body"))
+      tab.double_click(css("html"))
     }
     :tap => {
-      body = area_of(tab, css("body"))
-      tab.finger_down(css("body"), point.x - body.left, point.y - body.top)
+      root = area_of(tab, css("html"))
+      tab.finger_down(css("html"), point.x - root.left, point.y - root.top)
       tab.finger_up()
     }
   }

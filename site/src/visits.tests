@@ -14,7 +14,7 @@ pub table Setting   | width: Int | height: Int | risks: Size | causes: Size {
   tablet            | 820        | 1100        | 40          | 3
   half_a_laptop     | 683        | 650         | 20          | 15
   laptop            | 1366       | 768         | 50          | 25
-  desktop           | 1920       | 1000        | 3           | 2
+  desktop           | 1920       | 1000        | 11          | 2
 }
 
 pub data Visit { tab: BrowserTab, window: Area }

@@ -72,6 +72,9 @@ fn check_press(tab: BrowserTab, panel: Str, gesture: Gesture, aim: Aim) {
     return
   }
 
+  // The edit that the press ended may have taken this cause from the last risk that named it.
+  if panel == "causes" and not column_texts(tab, 1, panel).has(aim.name) { return }
+
   is_editable = aim.column < if panel == "risks" { take_column } else { 3 }
   if gesture is :double_click and is_editable {
     expect tab.is_focused(css(".{panel} [aria-selected=true] input"))
@@ -127,7 +130,7 @@ fn leave_unfinished(tab: BrowserTab, edit rng: Rng) {
     (css(".choices input"), "{rng.below(100)}"),
   ][rng.below(5)]
 
-  if target != css(".choices input") { tab.double_click(target) }
+  tab.double_click(target)
   tab.type(css("input:focus"), text)
 }
 

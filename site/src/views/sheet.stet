@@ -5,6 +5,7 @@ import fields
 import extra/data_table
 import extra/data_table/cells { Cell }
 import extra/data_table/grid
+import ./presses
 import ./scrolling { Place }
 
 pub view Sheet<T: fields.Fields + Owned + Copy>(
@@ -21,6 +22,9 @@ pub view Sheet<T: fields.Fields + Owned + Copy>(
   fn listen(box: HTMLElement) {
     box.on_mousedown(_ => @pressed_at = Place(box), capture: true)
 
+    // The cursor takes any cell that the pointer enters for a drag, even one that came to it.
+    box.on_pointerenter(event => event.stop_propagation(), capture: true)
+
     // A tap's pointerup comes before the mousedown that begins a drag, so it couldn't end one.
     window.on_mouseup(_ => cursor.end_drag())
   }
@@ -32,7 +36,25 @@ pub view Sheet<T: fields.Fields + Owned + Copy>(
 
     place = @pressed_at else return
     await next_draw()
+
+    // The focus has only now left any field outside this grid, which changes the page again.
+    await next_draw()
     place.restore()
+  }
+
+  // The cursor goes to where the pressed row was, but ending an edit may have moved it.
+  fn stay_with(key: Str, event: PointerEvent) {
+    (some(current), some(line)) =
+      (cursor.cell, cursor.lines.find_where(it => cursor.key_of(it) == key)) else return
+    if event.button == 0 and line != current.line {
+      cursor.go_to(Cell { ..current, line }, extend: event.shift)
+    }
+  }
+
+  fn drag_over(line: Size, event: PointerEvent) {
+    if presses.is_resting(event.client_x, event.client_y) { return }
+    under = browser.event_of(event.handle)?.target_element?.closest("td") else return
+    cursor.drag_to(Cell { line, column: under.cell_index }, event)
   }
 
   // Tab moves along a row, and leaves the grid at either end of it.
@@ -88,6 +110,8 @@ pub view Sheet<T: fields.Fields + Owned + Copy>(
             row={row}
             cell={cell}
             editor={editor}
+            on.mousedown={stay_with(cursor.key_of(line), event)}
+            on.pointermove={drag_over(index, event)}
           />
         }
       </tbody>
