@@ -32,12 +32,12 @@ pub fn Visit.new(setting: Setting) -> Visit {
     risk_of(at + 1, 100, at * 7 % 10 + 1, "Cause {at % setting.causes + 1}", precaution)
   })
 
-  tab = open_with(Register { risks })
-  tab.resize(setting.width, setting.height)
-  Visit {
-    tab,
-    window: Area { left: 0.0, top: 0.0, right: F64(setting.width), bottom: F64(setting.height) },
-  }
+  Visit.in_window(open_with(Register { risks }), setting.width, setting.height)
+}
+
+pub fn Visit.in_window(tab: BrowserTab, width: Int, height: Int) -> Visit {
+  tab.resize(width, height)
+  Visit { tab, window: Area { left: 0.0, top: 0.0, right: F64(width), bottom: F64(height) } }
 }
 
 // Where a grid's cells can be seen. The header and the bar lie over them, and so does the first

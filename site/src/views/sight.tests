@@ -1,0 +1,54 @@
+// The cell that the keys move to is always in sight.
+import test_tabs { css, open_tab }
+import ../pages { cell }
+import ../screen { area_of, click_on, current_cell }
+import ../visits { Visit }
+
+with test_tabs
+
+// How many pixels of the current cell are hidden, at whichever edge is worst. A cell that's too
+// wide for a phone has only to fill the room that there is.
+fn hidden_pixels(visit: Visit, panel: Str) -> F64 {
+  area = area_of(visit.tab, current_cell(visit.tab, panel))
+  sight = visit.sight(panel, area.left == area_of(visit.tab, cell(1, 1, panel)).left)
+  excess = max((area.right - area.left) - (sight.right - sight.left), 0.0)
+  across = max(sight.left - area.left, area.right - sight.right) - excess
+  max(across, max(sight.top - area.top, area.bottom - sight.bottom))
+}
+
+// The page scrolls by whole pixels, so part of one may stay hidden.
+fn check_keys(visit: Visit, keys: Str, panel: Str = "risks") {
+  for key in keys.words() {
+    visit.tab.press(key)
+    expect hidden_pixels(visit, panel) < 1.0
+  }
+}
+
+test "the arrows keep clear of a bar that takes several lines" {
+  visit = Visit.in_window(open_tab("/"), each(1024, 700, 390), 768)
+  visit.tab.click(cell(1, 1))
+  check_keys(visit, "down ".repeat(8))
+}
+
+test "Tab into a grid shows its current cell" {
+  visit = Visit(:laptop)
+  visit.tab.scroll_by(css(".risks .sheet"), 0.0, 800.0)
+  visit.tab.focus("Add risk")
+  check_keys(visit, "tab")
+}
+
+test "the current cell is followed when an edit sends its row far away" {
+  visit = Visit(:laptop)
+  click_on(visit.tab, css("th button", text: "Cost"))
+  click_on(visit.tab, cell(1, 3))
+  check_keys(visit, each("9 9 enter", "9 9 tab", "delete"))
+}
+
+test "ending an edit in full view doesn't move the page" {
+  tab = Visit.in_window(open_tab("/"), 1366, 768).tab
+  before = area_of(tab, cell(1, 3))
+  click_on(tab, cell(1, 3))
+  tab.press("5")
+  tab.press(each("enter", "escape"))
+  expect area_of(tab, cell(1, 3)) == before
+}
