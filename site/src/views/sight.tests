@@ -1,8 +1,9 @@
 // The cell that the keys move to is always in sight.
+import random
 import test_tabs { css, open_tab }
 import ../pages { cell }
 import ../screen { area_of, click_on, current_cell }
-import ../visits { Visit }
+import ../visits { Setting, Visit }
 
 with test_tabs
 
@@ -51,4 +52,30 @@ test "ending an edit in full view doesn't move the page" {
   tab.press("5")
   tab.press(each("enter", "escape"))
   expect area_of(tab, cell(1, 3)) == before
+}
+
+const moves: List<Text> = [
+  "up", "down", "left", "right", "pageup", "pagedown", "home", "end", "ctrl+up", "ctrl+down",
+  "shift+down", "space", "home tab", "end shift+tab", "home enter escape", "home right 5 enter",
+  "home right 9 0 tab",
+]
+
+test "the current cell is in sight after any keys" {
+  set_time_limit(5m)
+  setting = Setting.all[each(0..Setting.all.size)]
+  visit = Visit(setting)
+  var rng = random.new(Int(setting))
+
+  // In this order, Space and an edit both move their row.
+  visit.tab.click(css("th button", text: "Reserve cut"))
+  for (panel, before) in [
+    ("risks", css(".risks .primary")),
+    ("causes", css(".risks footer button")),
+  ] {
+    visit.tab.click(css("td", text: "Risk 1"))
+    visit.tab.focus(before)
+    visit.scroll_about(panel, edit rng)
+    keys = List.filled_by(10, _ => moves[rng.below(moves.size)]).join(" ")
+    check_keys(visit, "tab {keys}", panel)
+  }
 }
