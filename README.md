@@ -3,7 +3,7 @@
 A web page that turns a project's risks into the chance of every total loss, reads off the reserve for the confidence that you choose, and shows which precautions shrink it. It has no server, and keeps your register in the browser. It's written in Stet, whose pages are experimental, and has been tried only in Chromium.
 
     stet run --watch    # serves it, and prints its address
-    stet test           # runs the tests, many of which need Chromium
+    stet test           # runs the tests, of which the page's need Chromium
     stet prove          # proves the claims
     stet release        # writes the site to site/dist
 
@@ -38,7 +38,8 @@ These are **only tested**: averages and whether a precaution pays, each cut in t
 These rules of both grids are **only tested** too, in Chromium, in windows from a small phone's to a desktop's.
 
 - **What you click is what you change.** A click, a double click or a tap acts on the cell, switch or button that was under the pointer when it was pressed, even if the press ends an edit that reorders the rows. Space and typing then reach that row and no other.
-- **Pressing on a cell selects it alone, and doesn't move the page,** even if the cell is partly hidden. Dragging over 5 pixels selects several.
+- **Pressing on a cell selects it alone, and doesn't move the page,** even if the cell is partly hidden. Dragging selects several, once the pointer has moved more than 5 pixels.
+- **The cell that you move to by the keyboard is always in sight,** clear of the bar that shows the reserve. It's followed if a key sends its row elsewhere in a sorted grid.
 
 ## Where the brief was silent
 
@@ -51,7 +52,7 @@ These rules of both grids are **only tested** too, in Chromium, in windows from 
 
 ## The code
 
-The rules are the files in site/src that have no vars or views, and odds.stet is the one to read first. store.stet and outlook.stet hold the state, and views/ draws it.
+The rules are the files in site/src that have no vars or views, and odds.stet is the one to read first. store.stet and outlook.stet hold the state, and views/ draws it. There, scrolling.stet decides when a grid scrolls, and presses.stet keeps a click with what was pressed.
 
 It uses Stet's data_table, tabs, menus, dialog, toasts, tooltips, shortcuts, combobox, uploads, icons and undo. Three parts were left:
 

@@ -87,15 +87,12 @@ h2 { font-size: 1.05rem }
 @media screen {
   .sheet { max-height: 70vh }
 
-  /* views/scrolling.stet sets this. */
+  /* views/scrolling.stet sets --held-length and --bar-height. */
   html { min-height: var(--held-length) }
 
-  /* The advice sticks to the bottom of the window, and mustn't cover the current cell. */
-  html { scroll-padding-bottom: 3.25rem }
-}
-
-@media screen and (width < 40rem) {
-  html { scroll-padding-bottom: 7rem }
+  /* The advice sticks to the bottom of the window, and mustn't cover the current cell. It never
+     reaches the causes. */
+  html:not(:has(.causes:focus-within)) { scroll-padding-bottom: calc(var(--bar-height) + 0.5rem) }
 }
 
 /* The register has three parts: the risk, its precaution, and what that achieves. */
@@ -116,6 +113,7 @@ h2 { font-size: 1.05rem }
   .toolbar button:not(.icon) { padding-inline: 0.45rem }
   .masthead .toolbar button:not(.icon) svg { display: none }
   .sheet th:first-child { width: 8rem }
+  .sheet { scroll-padding-inline-start: 8.625rem }
 }
 
 @page { size: landscape }

@@ -1,11 +1,13 @@
 // A bar under the grid, which keeps the reserve in sight and weighs up the current row's
 // precaution.
+import browser
 import ../figures { average, money }
 import ../outlook
 import ../precautions
 import ../register { Register }
 import ../risk { Risk }
 import ../store
+import ./scrolling
 
 // `problem` is what's wrong with the cell that's being edited, whose own notice may be out of
 // sight.
@@ -13,7 +15,7 @@ pub view Advice(id: Size?, problem: Text?) {
   live weighed =
     store.register.risks.first_where(it => it.id == id and not it.precaution.is_blank())
 
-  <footer>
+  <footer on.mount={scrolling.keep_clear_of(element)}>
     <strong>
       if outlook.is_current and outlook.latest is some(forecast) {
         "Reserve {money(forecast.reserve)}"

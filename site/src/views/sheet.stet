@@ -6,7 +6,7 @@ import extra/data_table
 import extra/data_table/cells { Cell }
 import extra/data_table/grid
 import ./presses
-import ./scrolling { Place }
+import ./scrolling
 
 pub view Sheet<T: fields.Fields + Owned + Copy>(
   table: data_table.table<T>,
@@ -17,29 +17,18 @@ pub view Sheet<T: fields.Fields + Owned + Copy>(
   on.space,
   on.enter,
 ) {
-  var pressed_at: Place? = none
+  live current_id = cursor.cell.map(current => cursor.id_of(current))
+  live scroll = scrolling.keeper(cursor.cell, @current_id, cursor.editing is not none)
 
   fn listen(box: HTMLElement) {
-    box.on_mousedown(_ => @pressed_at = Place(box), capture: true)
+    @scroll.listen(box)
 
-    // The cursor takes any cell that the pointer enters for a drag, even one that came to it.
+    // The cursor takes any cell that the pointer enters for a drag, even one that came to it. So
+    // `drag_over` tells it instead.
     box.on_pointerenter(event => event.stop_propagation(), capture: true)
 
     // A tap's pointerup comes before the mousedown that begins a drag, so it couldn't end one.
     window.on_mouseup(_ => cursor.end_drag())
-  }
-
-  // At a press, the cursor scrolls to its cell and then to the whole table, which would put
-  // something else under the pointer. This takes that back before it's shown.
-  action hold_still() {
-    skip if running
-
-    place = @pressed_at else return
-    await next_draw()
-
-    // The focus has only now left any field outside this grid, which changes the page again.
-    await next_draw()
-    place.restore()
   }
 
   // The cursor goes to where the pressed row was, but ending an edit may have moved it.
@@ -86,11 +75,10 @@ pub view Sheet<T: fields.Fields + Owned + Copy>(
       tabindex="0"
       aria-label={label}
       aria-multiselectable="true"
-      aria-activedescendant={cursor.cell.map(current => cursor.id_of(current))}
+      aria-activedescendant={@current_id}
       style.--columns-width={data_table.total_width(table.visible_columns)}
       on.keydown={press(event)}
       on.paste={cursor.paste(event)}
-      on.mousedown={hold_still()}
     >
       <thead>
         <tr aria-rowindex="1">

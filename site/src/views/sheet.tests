@@ -163,3 +163,21 @@ test "a click that slips over its row's edge stays in its row, until it's a drag
   tab.pointer_up()
   expect selected(tab).join(" ") == expected
 }
+
+test "picking a suggested cause doesn't move the page" {
+  tab = open_example()
+  before = area_of(tab, cell(1, 4))
+  click_on(tab, cell(1, 4))
+  for key in ["s", "u"] { tab.press(key) }
+  click_on(tab, test_tabs.role(:option, "Supplier fails"))
+  expect column_texts(tab, 4)[0] == "Supplier fails 15%" and area_of(tab, cell(1, 4)) == before
+}
+
+test "a cause opens in place at the very bottom of the window" {
+  tab = open_example()
+  target = cell(1, 2, panel: "causes")
+  tab.scroll_by(css("h1"), 0.0, area_of(tab, target).bottom - 760.0)
+  before = area_of(tab, target)
+  click_on(tab, target, :double_click)
+  expect tab.value(editor()) == "30" and area_of(tab, target) == before
+}

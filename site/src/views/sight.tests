@@ -54,6 +54,15 @@ test "ending an edit in full view doesn't move the page" {
   expect area_of(tab, cell(1, 3)) == before
 }
 
+test "a new risk is in sight, even if adding it ends a faulty edit" {
+  visit = Visit(:laptop)
+  click_on(visit.tab, css("th button", text: "Cost"))
+  click_on(visit.tab, cell(1, 3))
+  visit.tab.press("x")
+  click_on(visit.tab, "Add risk")
+  expect hidden_pixels(visit, "risks") < 1.0
+}
+
 const moves: List<Text> = [
   "up", "down", "left", "right", "pageup", "pagedown", "home", "end", "ctrl+up", "ctrl+down",
   "shift+down", "space", "home tab", "end shift+tab", "home enter escape", "home right 5 enter",
@@ -72,7 +81,7 @@ test "the current cell is in sight after any keys" {
     ("risks", css(".risks .primary")),
     ("causes", css(".risks footer button")),
   ] {
-    visit.tab.click(css("td", text: "Risk 1"))
+    visit.tab.click(css(".risks td", text: "Risk 1"))
     visit.tab.focus(before)
     visit.scroll_about(panel, edit rng)
     keys = List.filled_by(10, _ => moves[rng.below(moves.size)]).join(" ")
