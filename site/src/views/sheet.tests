@@ -102,6 +102,18 @@ test "dragging selects the cells between its ends" {
   expect selected(tab) == ["80%", "90k", "50%", "37k"]
 }
 
+test "a drag follows the pointer every way, and back to where it began" {
+  tab = open_example()
+  move_to(tab, area_of(tab, cell(3, 3)).middle())
+  tab.pointer_down()
+  for row in 2..=4 {
+    for column in 2..=4 {
+      move_to(tab, area_of(tab, cell(row, column)).middle())
+      expect selected(tab).size == ((row - 3).abs() + 1) * ((column - 3).abs() + 1)
+    }
+  }
+}
+
 test "a finger that comes down after a tap doesn't drag from it" {
   tab = open_example()
   click_on(tab, cell(1, 1), :tap)
