@@ -8,11 +8,12 @@ const max_slip = 5.0
 
 data Press { element: browser.Element, x: F64, y: F64 }
 
-// In a double click, this stays the first press.
+// In a double click, this stays the first press. It's forgotten once the pointer moves away.
 var latest: Press? = none
 
 pub fn listen(page: HTMLElement) {
   page.on_mousedown(event => begin(event), capture: true)
+  page.on_pointermove(event => if not is_resting(event.client_x, event.client_y) { @latest = none })
   page.on_mouseup(event => redirect(event, "click"), capture: true)
   page.on_click(event => if missed_by(event) is not none { drop(event) }, capture: true)
   page.on_dblclick(event => {
@@ -21,7 +22,7 @@ pub fn listen(page: HTMLElement) {
   }, capture: true)
 }
 
-// Whether the pointer is still where it was last pressed.
+// Whether the pointer has stayed where it was last pressed.
 pub fn is_resting(x: F64, y: F64) -> Bool {
   @latest is some(press) and max((x - press.x).abs(), (y - press.y).abs()) <= max_slip
 }
