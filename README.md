@@ -3,7 +3,7 @@
 A web page that turns a project's risks into the chance of every total loss, reads off the reserve for the confidence that you choose, and shows which precautions shrink it. It has no server, and keeps your register in the browser. It's written in Stet, whose pages are experimental, and has been tried only in Chromium.
 
     stet run --watch    # serves it, and prints its address
-    stet test           # runs the tests, of which the page's need Chromium
+    stet test           # runs the tests, most of which need Chromium
     stet prove          # proves the claims
     stet release        # writes the site to site/dist
 
@@ -52,7 +52,7 @@ These rules of both grids are **only tested** too, in Chromium, in windows from 
 
 ## The code
 
-The rules are the files in site/src that have no vars or views, and odds.stet is the one to read first. store.stet and outlook.stet hold the state, and views/ draws it. There, scrolling.stet decides when a grid scrolls, and presses.stet keeps a click with what was pressed.
+The rules are the files in site/src that have no vars or views, and odds.stet is the one to read first. store.stet and outlook.stet hold the state, and views/ draws it. There, scrolling.stet decides when a grid scrolls, and presses.stet keeps a click with what was pressed. It does that by sending the click on, which is the only reason that the page uses the browser's Navigation port.
 
 It uses Stet's data_table, tabs, menus, dialog, toasts, tooltips, shortcuts, combobox, uploads, icons and undo. Three parts were left:
 
