@@ -1,7 +1,7 @@
 // The changes that can be made to a register. One that's refused changes nothing.
 import unicode
 import ./figures { money }
-import ./odds { Chance }
+import ./odds { Chance, certain }
 import ./register { Register, max_risks, total_cost }
 import ./risk { Risk, max_amount }
 
@@ -53,6 +53,10 @@ pub fn causes(risks: [Risk]) -> List<Text> {
 }
 
 pub fn with_cause_chance(take register: Register, cause: Str, chance: Chance?) -> Register {
+  claim if cause != "" { result.chance_of(cause) == (chance else certain) }
+  claim every other: Text { other == cause or result.chance_of(other) == (old register).chance_of(other) }
+  claim identical(result.risks, (old register).risks)
+
   if chance is some(typed) {
     register.cause_chances[cause] = typed
   } else {
@@ -63,6 +67,14 @@ pub fn with_cause_chance(take register: Register, cause: Str, chance: Chance?) -
 }
 
 pub fn with_cause_renamed(register: Register, from: Str, to: Str) -> Register {
+  // The cause keeps its risks and its chance, and so does every other.
+  claim if succeeds and from != "" {
+    result.risks.size == register.risks.size and every at, was in register.risks {
+      result.risks[at] == Risk { ..was, cause: if was.cause == from { to } else { was.cause } }
+        and result.chance_of(result.risks[at].cause) == register.chance_of(was.cause)
+    }
+  }
+
   if to.is_empty() {
     fail Refusal { reason: "A cause needs a name. To remove it, clear it from its risks." }
   }

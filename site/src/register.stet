@@ -17,6 +17,12 @@ fn has_unique_ids(risks: [Risk]) -> Bool { Set.of(risks.map(it => it.id)).size =
 
 // A cause whose chance hasn't been typed yet counts as certain, which errs toward a larger reserve.
 pub fn Register.chance_of(self, cause: Str) -> Chance {
+  // A risk that needs no cause is never discounted, even if a chance is saved under no name.
+  claim if cause == "" or not @cause_chances.has(cause) { result == certain }
+  claim every named, typed in @cause_chances {
+    if named == cause and named != "" { result == typed }
+  }
+
   if cause.is_empty() { certain } else { @cause_chances.get(cause) else certain }
 }
 

@@ -32,3 +32,18 @@ test "a half-filled row counts for nothing" {
   precaution = Precaution { chance_after: 100, is_taken: true }
   expect Register { risks: [Risk { id: 1, cost: 30, precaution }] }.reserve(1000) == 0
 }
+
+test "a chance that's saved under no name discounts nothing" {
+  var register = Register { risks: [risk_of(1, 20, 30)] }
+  register.cause_chances[""] = 0
+  expect register.reserve(801) == 30
+}
+
+test "a figure that's struck out doesn't cancel the one beside it" {
+  likelier = Precaution { chance_after: 900, cost_after: 12, is_taken: true }
+  expect risk_of(1, 20, 30, precaution: likelier).threat()
+    == Threat { cause: "", chance: 200, cost: 12 }
+  dearer = Precaution { chance_after: 50, cost_after: 31, is_taken: true }
+  expect risk_of(1, 20, 30, precaution: dearer).threat()
+    == Threat { cause: "", chance: 50, cost: 30 }
+}

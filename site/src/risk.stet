@@ -51,6 +51,10 @@ pub fn Risk.has_ignored_effect(self) -> Bool {
   is_worse(@precaution.chance_after, @chance) or is_worse(@precaution.cost_after, @cost)
 }
 
+spec fn figure_left(after: Int?, before: Amount) -> Int {
+  if is_worse(after, before) { before } else { after else before }
+}
+
 // The risk as it stands, with its precaution if that's taken.
 pub fn Risk.threat(self) -> Threat {
   claim result.cause == @cause
@@ -63,6 +67,14 @@ pub fn Risk.threat(self) -> Threat {
     result.chance == (@precaution.chance_after else @chance else 0)
       and result.cost == (@precaution.cost_after else @cost else 0)
   }
+
+  // A figure that's struck out is ignored, and the one beside it still counts.
+  claim if @chance is some(chance) and @cost is some(cost) and @precaution.is_taken {
+    result.chance == figure_left(@precaution.chance_after, chance)
+      and result.cost == figure_left(@precaution.cost_after, cost)
+  }
+
+  claim if not @is_complete() { result.chance == 0 and result.cost == 0 }
 
   (some(chance), some(cost)) = (@chance, @cost)
     else return Threat { cause: @cause, chance: 0, cost: 0 }
