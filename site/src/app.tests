@@ -25,6 +25,18 @@ test "a saved register that can't be read is reported" {
   expect tab.has_text(css(".alert"), "couldn't be read") and reserve(tab) == "378k"
 }
 
+test "a saved register that spells a cause in two ways opens with one cause" {
+  tab = open_tab("/")
+  flood = `{"id":1,"name":"Flood","chance":1000,"cost":30,"cause":"Storm"}`
+  leak = `{"id":2,"name":"Leak","chance":1000,"cost":50,"cause":"storm"}`
+  chances = `{"Storm":150,"storm":150}`
+  tab.store(:local, "register", "\{\"risks\":[{flood},{leak}],\"cause_chances\":{chances}}")
+
+  // As two causes, both would strike only 2.25% of the time, and 50k would seem to be enough.
+  expect reserve(tab) == "80k"
+  expect tab.texts(css(".causes td")) == ["Storm", "15%", "12k", "Flood, Leak"]
+}
+
 test "work goes on when the browser's storage is full" {
   tab = open_tab("/")
   tab.set_storage_full(true)

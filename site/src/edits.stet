@@ -1,6 +1,6 @@
 // The changes that can be made to a register. One that's refused changes nothing.
-import unicode
 import ./figures { money }
+import ./spelling { cause_key, differ_only_in_spelling, respelled }
 import ./odds { Chance, certain }
 import ./register { Register, max_risks, total_cost }
 import ./risk { Risk, max_amount }
@@ -26,7 +26,23 @@ pub fn with_changed_risks(register: Register, changed: [Risk]) -> Register {
 
 // A cause that's typed again in another case takes its earlier spelling, since otherwise its risks
 // would quietly become independent. A cause is forgotten once no risk names it.
-pub fn with_risks(register: Register, take risks: List<Risk>) -> Register {
+pub fn with_risks(register: Register, risks: [Risk]) -> Register {
+  claim fails == (risks.size > max_risks or total_cost(risks) > max_amount)
+  claim if succeeds { differ_only_in_spelling(result.risks, risks) }
+
+  // A risk that names a known cause, in any spelling, joins it and gets its chance.
+  claim if succeeds {
+    every now in result.risks {
+      every was in register.risks {
+        if cause_key(now.cause) returns key
+            and cause_key(was.cause) returns known
+            and key == known {
+          now.cause == was.cause and result.chance_of(now.cause) == register.chance_of(was.cause)
+        }
+      }
+    }
+  }
+
   if risks.size > max_risks {
     fail Refusal { reason: "A register holds up to {max_risks} risks." }
   }
@@ -37,14 +53,10 @@ pub fn with_risks(register: Register, take risks: List<Risk>) -> Register {
     }
   }
 
-  var spellings = Map.of(causes(register.risks), cause => (unicode.name_key(cause), cause))
-  for edit it in risks {
-    it.cause = spellings.get_or_insert(unicode.name_key(it.cause), it.cause)
-  }
-
+  merged = respelled(risks, register.risks)
   var cause_chances = register.cause_chances
-  cause_chances.retain((cause, _) => risks.any(it => it.cause == cause))
-  Register { risks, cause_chances }
+  cause_chances.retain((cause, _) => merged.any(it => it.cause == cause))
+  Register { risks: merged, cause_chances }
 }
 
 // Each cause, in the order in which they're first named.
@@ -54,7 +66,10 @@ pub fn causes(risks: [Risk]) -> List<Text> {
 
 pub fn with_cause_chance(take register: Register, cause: Str, chance: Chance?) -> Register {
   claim if cause != "" { result.chance_of(cause) == (chance else certain) }
-  claim every other: Text { other == cause or result.chance_of(other) == (old register).chance_of(other) }
+  claim every other: Text {
+    other == cause or result.chance_of(other) == (old register).chance_of(other)
+  }
+
   claim identical(result.risks, (old register).risks)
 
   if chance is some(typed) {
@@ -79,7 +94,7 @@ pub fn with_cause_renamed(register: Register, from: Str, to: Str) -> Register {
     fail Refusal { reason: "A cause needs a name. To remove it, clear it from its risks." }
   }
 
-  if causes(register.risks).any(it => it != from and unicode.name_key(it) == unicode.name_key(to)) {
+  if causes(register.risks).any(it => it != from and cause_key(it) == cause_key(to)) {
     fail Refusal { reason: "There's already a cause called “{to}”." }
   }
 

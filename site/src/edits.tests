@@ -41,3 +41,47 @@ test "a register can reach its limits, but not pass them" {
   full = with_risks(Register {}, List.filled_by(200, id => risk_of(id, 1, 1)))
   expect with_new_risk(full) fails Refusal { .. }
 }
+
+type Few = Int where 0 <= it < 3
+type Naming = assign(row: Few, cause: Few, way: Few) | rename(row: Few, cause: Few, way: Few)
+
+const spellings = [
+  ["Storm", "STORM", "storm"],
+  ["Strike", "strike", " Strike"],
+  ["Wet May", "wet  may", "WET MAY"],
+]
+
+test "however causes are typed and renamed, rows share one just if they're meant to" (
+  namings: List<Naming>,
+) {
+  var register = stormy(), meant = [0, 0, 1]
+  register.risks[0].cause = "Storm"
+  for naming in namings {
+    match naming {
+      :assign(row, cause, way) => {
+        register = with_changed_risks(register, [
+          Risk { ..register.risks[row], cause: spellings[cause][way] },
+        ])
+        meant[row] = cause
+      }
+      :rename(row, cause, way) => {
+        (from, to, was) = (register.risks[row].cause, spellings[cause][way], meant[row])
+        if cause != was and meant.has(cause) {
+          expect with_cause_renamed(register, from, to) fails Refusal { .. }
+          continue
+        }
+
+        register = with_cause_renamed(register, from, to)
+        for edit it in meant {
+          if it == was { it = cause }
+        }
+      }
+    }
+
+    for row in 0..3 {
+      next = (row + 1) % 3
+      expect (register.risks[row].cause == register.risks[next].cause)
+        == (meant[row] == meant[next])
+    }
+  }
+}

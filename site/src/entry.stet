@@ -1,8 +1,8 @@
 // A risk as the text in its cells. The grid and the CSV reader both check what they're given
 // against these types.
 import fields
-import unicode
 import ./figures { percent_digits, read_amount, read_chance }
+import ./spelling { tidy }
 import ./odds { Chance }
 import ./risk { Precaution, Risk }
 
@@ -73,8 +73,3 @@ pub fn Entry.with_cells(self, edited: Entry, names: [Text]) -> Entry {
 pub fn chance_text(chance: Chance?) -> Text { chance.map(percent_digits) else "" }
 
 fn amount_text(amount: Int?) -> Text { amount.map(it => "{it}") else "" }
-
-// A page shows a run of spaces as one, so two names that look the same are made the same.
-pub fn tidy(name: Str) -> Text {
-  unicode.trim(name).replace("\u{a0}", " ").words().list().join(" ")
-}

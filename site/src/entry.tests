@@ -16,5 +16,3 @@ test "a risk comes back from its cells unchanged" {
 test "a precaution that has been cleared is no longer taken" {
   expect not Entry.of_risk(risk_of(7, 30, 80)).to_risk(7, true).precaution.is_taken
 }
-
-expect tidy("  Wet \u{a0} winter\n") == "Wet winter"

@@ -3,6 +3,7 @@ import json
 import test_tabs { BrowserTab, css, open_tab }
 import ./register { Register }
 import ./risk { Precaution, Risk }
+import ./saved_register { SavedRegister }
 
 // A storm has a 20% chance. Then the flood follows half of the time, and the leak always does. So
 // the storm costs 0, 20 or 120, with chances of 80%, 10% and 10%. With the theft, that makes:
@@ -27,7 +28,7 @@ pub fn storm_register() -> Register {
 
 pub fn open_with(register: Register) -> BrowserTab {
   tab = open_tab("/")
-  tab.store(:local, "register", json.encode(register))
+  tab.store(:local, "register", json.encode(SavedRegister(register)))
   tab.reload()
   tab
 }

@@ -8,7 +8,7 @@ test "a scale has round steps" {
 }
 
 test "the bars count each total once, and split it at the reserve" {
-  forecast = work_out(example, each(0, 500, 900, 1000))
+  forecast = work_out(example(), each(0, 500, 900, 1000))
   scale = loss_scale(forecast)
   found = bars(forecast, scale)
   expect forecast.reserve <= scale.end()

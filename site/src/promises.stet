@@ -3,6 +3,8 @@ import big { power }
 import ./losses { is_reserve }
 import ./odds { Chance, Group, Threat, certain, is_enough, ways_within }
 import ./register { Register }
+import ./risk { Risk }
+import ./spelling { cause_key }
 
 pub proof fn row_order_is_ignored(a: Register, b: Register, confidence: Chance) {
   require is_permutation(a.risks, b.risks), a.cause_chances == b.cause_chances
@@ -28,6 +30,13 @@ pub proof fn it_never_exceeds_all_the_costs(register: Register, confidence: Chan
   } by {
     permutation_sum(register.threats(), register.risks.map(it => it.threat()), it => it.cost)
     sum_le(register.risks, risk => risk.threat().cost, risk => risk.cost else 0)
+  }
+}
+
+pub proof fn a_cause_has_one_spelling(register: Register, one: Risk, other: Risk) {
+  require register.risks.has(one), register.risks.has(other)
+  claim if cause_key(one.cause) == cause_key(other.cause) {
+    one.threat().cause == other.threat().cause
   }
 }
 

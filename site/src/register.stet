@@ -1,19 +1,20 @@
 // The register, and how its rows become groups for the arithmetic.
-import json { Json }
 import ./losses { Losses }
 import ./odds { Chance, Group, Threat, certain, sum_of_costs }
 import ./risk { Risk, max_amount }
+import ./spelling { spells_causes_one_way }
 
 pub const max_risks = 200
 
 pub data Register { risks: List<Risk> = [], cause_chances: Map<Text, Chance> = Map() }
-  where risks.size <= max_risks and total_cost(risks) <= max_amount and has_unique_ids(risks)
-
-pub Register is Json
+  where risks.size <= max_risks
+    and total_cost(risks) <= max_amount
+    and has_unique_ids(risks)
+    and spells_causes_one_way(risks)
 
 pub fn total_cost(risks: [Risk]) -> Int { risks.sum(it => it.cost else 0) }
 
-fn has_unique_ids(risks: [Risk]) -> Bool { Set.of(risks.map(it => it.id)).size == risks.size }
+pub fn has_unique_ids(risks: [Risk]) -> Bool { Set.of(risks.map(it => it.id)).size == risks.size }
 
 // A cause whose chance hasn't been typed yet counts as certain, which errs toward a larger reserve.
 pub fn Register.chance_of(self, cause: Str) -> Chance {

@@ -1,9 +1,9 @@
 // A register as a CSV file, with a line for each risk. A cause's chance is on its risks' lines.
 import csv
-import unicode
 import ./edits { Refusal }
 import ./entry { AmountText, ChanceText, Entry, chance_text }
 import ./figures { read_chance }
+import ./spelling { cause_key }
 import ./odds { Chance }
 import ./register { Register }
 import ./risk { Risk }
@@ -53,7 +53,7 @@ fn read_lines(text: Str) -> Register {
         fail fault(reader, "there's a cause chance, but no shared cause")
       }
 
-      if chances.get_or_insert(unicode.name_key(risk.cause), chance) != chance {
+      if chances.get_or_insert(cause_key(risk.cause), chance) != chance {
         fail fault(reader, "“{risk.cause}” has a different chance than it had before")
       }
     }
@@ -63,7 +63,7 @@ fn read_lines(text: Str) -> Register {
 
   var register = edits.with_risks(Register {}, risks)
   for cause in edits.causes(register.risks) {
-    register = edits.with_cause_chance(register, cause, chances.get(unicode.name_key(cause)))
+    register = edits.with_cause_chance(register, cause, chances.get(cause_key(cause)))
   }
 
   register

@@ -1,7 +1,7 @@
 import ./example { example }
 
 test "a register reads back as it was written" {
-  var register = copy example
+  var register = example()
   register.risks[0].name = each("Plain", "=SUM(A1)", "'Tis \"wet\", très", "")
   register.risks[1].chance = none
   expect decode(encode(register)) == register

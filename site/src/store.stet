@@ -6,16 +6,17 @@ import ./edits { Refusal }
 import ./example { example }
 import ./odds { Chance }
 import ./register { Register }
+import ./saved_register { SavedRegister }
 
 const usual_confidence: Chance = 900
 
 var history = undo.History<Register>.new(max_steps: 200)
 
 // After another tab's change, Undo would erase that tab's work.
-live saved = storage.slot("register", example, on.outside_change: @history.clear())
+live saved = storage.slot("register", SavedRegister(example()), on.outside_change: @history.clear())
 live saved_confidence = storage.slot<Chance>("confidence", usual_confidence)
 
-pub live register = @saved.value
+pub live register = @saved.value.restored()
 pub live confidence = @saved_confidence.value
 pub live is_unreadable = @saved.is_unreadable
 pub live can_undo = @history.can_undo()
@@ -33,7 +34,7 @@ pub fn change(make: fn(Register) -> Register fails Refusal) -> ignorable Bool {
   }
 
   if next != @register { @history.record(@register) }
-  @saved.set(next)
+  @saved.set(SavedRegister(next))
   true
 }
 
@@ -41,10 +42,10 @@ pub fn explain(problem: Str) { toasts.show(problem, kind: :error, duration: 10s)
 
 pub fn undo_change() {
   var shown = copy @register
-  if @history.undo(edit shown) { @saved.set(shown) }
+  if @history.undo(edit shown) { @saved.set(SavedRegister(shown)) }
 }
 
 pub fn redo_change() {
   var shown = copy @register
-  if @history.redo(edit shown) { @saved.set(shown) }
+  if @history.redo(edit shown) { @saved.set(SavedRegister(shown)) }
 }

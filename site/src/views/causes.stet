@@ -3,8 +3,9 @@ import fields
 import extra/data_table { Column, column }
 import extra/data_table/grid
 import ../edits
-import ../entry { ChanceText, chance_text, tidy }
+import ../entry { ChanceText, chance_text }
 import ../figures { average, percent, read_chance }
+import ../spelling { tidy }
 import ../precautions
 import ../register { Register }
 import ../store

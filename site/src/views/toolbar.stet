@@ -55,7 +55,7 @@ pub view Toolbar() {
       <menus.MenuItem on.click={start(Register {}, "Started an empty register.")}>
         "Empty register"
       </menus.MenuItem>
-      <menus.MenuItem on.click={start(example, "Opened the example.")}>
+      <menus.MenuItem on.click={start(example(), "Opened the example.")}>
         "Example register"
       </menus.MenuItem>
     </menus.Menu>

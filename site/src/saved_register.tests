@@ -1,0 +1,25 @@
+import ./sample_rows { risk_of }
+
+fn saved_with(first: Str, second: Str, chances: [(Text, Chance)]) -> SavedRegister {
+  SavedRegister {
+    risks: [risk_of(1, 100, 30, cause: first), risk_of(2, 100, 50, cause: second)],
+    cause_chances: Map.of(chances, it => it),
+  }
+}
+
+test "two saved spellings are one cause, with the chance that either has" {
+  chances: List<(Text, Chance)> =
+    each([("Storm", 100)], [("STORM ", 100)], [("Storm", 100), ("STORM ", 100)])
+  register = saved_with("Storm", "STORM ", chances).restored()
+  expect SavedRegister(register) == saved_with("Storm", "Storm", [("Storm", 100)])
+  expect register.reserve(900) == 0 and register.reserve(950) == 80
+}
+
+test "if they disagree on its chance, it has none" {
+  register = saved_with("Storm", "storm", [("Storm", 100), ("storm", 300)]).restored()
+  expect SavedRegister(register) == saved_with("Storm", "Storm", [])
+}
+
+test "a saved cause that's only spaces doesn't spread to the risks that have none" {
+  expect SavedRegister(saved_with(" ", "", []).restored()) == saved_with("", "", [])
+}

@@ -1,0 +1,60 @@
+// How causes are spelled. If one had two spellings, its risks would be treated as independent.
+import unicode
+import ./risk { Risk }
+
+// A page shows a run of spaces as one, so two names that look the same are made the same.
+pub fn tidy(name: Str) -> Text {
+  unicode.trim(name).replace("\u{a0}", " ").words().list().join(" ")
+}
+
+// Two names are spellings of one cause if they have the same key, which ignores case and spacing.
+pub fn cause_key(name: Str) -> Text { unicode.name_key(tidy(name)) }
+
+// Whether each cause that both lists name is spelled the same in both.
+spec fn agree_on_spelling(these: [Risk], those: [Risk]) -> Bool {
+  every one in these {
+    every other in those {
+      one.cause == other.cause or cause_key(one.cause) != cause_key(other.cause)
+    }
+  }
+}
+
+pub fn spells_causes_one_way(risks: [Risk]) -> Bool {
+  claim result == agree_on_spelling(risks, risks)
+
+  // This runs whenever a register is made, so each spelling's key is worked out just once.
+  var keys = Map<Text, Text>()
+  for at, risk in risks {
+    invariant every earlier in risks[..at] { keys.has(earlier.cause) }
+    invariant every spelling, key in keys {
+      key == cause_key(spelling) and risks.any(it => it.cause == spelling)
+    }
+
+    invariant every one, key in keys {
+      every other, known in keys { one == other or key != known }
+    }
+
+    if keys.has(risk.cause) { continue }
+    key = cause_key(risk.cause)
+    if keys.any((_, known) => known == key) { return false }
+    keys[risk.cause] = key
+  }
+
+  true
+}
+
+pub spec fn differ_only_in_spelling(these: [Risk], those: [Risk]) -> Bool {
+  these.size == those.size and every at, this in these {
+    this == Risk { ..those[at], cause: this.cause }
+      and cause_key(this.cause) == cause_key(those[at].cause)
+  }
+}
+
+// Gives each cause the spelling that it has in `earlier`, or else its first one in `risks`.
+pub fn respelled(risks: [Risk], earlier: [Risk]) -> List<Risk> {
+  claim agree_on_spelling(result, result) and differ_only_in_spelling(result, risks)
+  claim if agree_on_spelling(earlier, earlier) { agree_on_spelling(result, earlier) }
+
+  alike = (earlier + risks).group_by(it => cause_key(it.cause))
+  risks.map(it => Risk { ..it, cause: alike[cause_key(it.cause)][0].cause })
+}
