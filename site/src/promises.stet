@@ -4,6 +4,7 @@ import ./losses { is_reserve }
 import ./odds { Chance, Group, Threat, certain, is_enough, ways_within }
 import ./register { Register }
 import ./risk { Risk }
+import ./safer
 import ./spelling { cause_key }
 
 pub proof fn row_order_is_ignored(a: Register, b: Register, confidence: Chance) {
@@ -13,6 +14,7 @@ pub proof fn row_order_is_ignored(a: Register, b: Register, confidence: Chance) 
   } by {
     permutation_map(a.risks, b.risks, it => it.threat())
     prove a.threats() == b.threats()
+    prove every cause: Text { a.chance_of(cause) == b.chance_of(cause) }
     prove identical(a.groups(), b.groups())
   }
 }
@@ -31,6 +33,20 @@ pub proof fn it_never_exceeds_all_the_costs(register: Register, confidence: Chan
     permutation_sum(register.threats(), register.risks.map(it => it.threat()), it => it.cost)
     sum_le(register.risks, risk => risk.threat().cost, risk => risk.cost else 0)
   }
+}
+
+// However many precautions are taken at once, and whatever their figures are.
+pub proof fn precautions_never_raise_it(before: Register, after: Register, confidence: Chance) {
+  require after.cause_chances == before.cause_chances, after.risks.size == before.risks.size
+  require every at, was in before.risks {
+    after.risks[at] == was or after.risks[at] == was.taking(true)
+  }
+
+  claim if before.reserve(confidence) returns was and after.reserve(confidence) returns now {
+    now <= was
+  }
+
+  safer.it_needs_no_more_reserve(after, before, confidence)
 }
 
 pub proof fn a_cause_has_one_spelling(register: Register, one: Risk, other: Risk) {

@@ -34,7 +34,23 @@ pub fn Register.threats(self) -> List<Threat> {
   @risks.map(it => it.threat()).sorted()
 }
 
+// Whether `groups` has the causes that the rows name, in order, each with the threats of its rows.
+pub spec fn Register.is_grouped_as(self, groups: [Group]) -> Bool {
+  threats = @risks.map(it => it.threat())
+  (every risk in @risks {
+    any group in groups { group.cause == risk.cause }
+  })
+    and (every at in 1..groups.size { groups[at - 1].cause < groups[at].cause })
+    and every group in groups {
+      (any risk in @risks { risk.cause == group.cause })
+        and group.chance == @chance_of(group.cause)
+        and is_permutation(group.threats, threats.filter(it => it.cause == group.cause))
+    }
+}
+
 pub fn Register.groups(self) -> List<Group> {
+  claim @is_grouped_as(result)
+
   // Each cause has exactly one group, and so is rolled once for all the risks that name it.
   claim every threat in @threats() {
     any group in result { group.cause == threat.cause }
@@ -54,7 +70,22 @@ pub fn Register.groups(self) -> List<Group> {
   threats = @threats()
   by_cause = threats.group_by(threat => threat.cause)
   proof sum_by_groups(threats, threat => threat.cause, by_cause, threat => threat.cost)
-  by_cause.map((cause, found) => Group { cause, chance: @chance_of(cause), threats: found })
+  prove every cause, found in by_cause {
+    is_permutation(found, @risks.map(it => it.threat()).filter(it => it.cause == cause))
+  } by {
+    permutation_filter(threats, @risks.map(it => it.threat()), it => it.cause == cause)
+  }
+
+  proof permutation_has_same_items(threats, @risks.map(it => it.threat()))
+  prove every risk in @risks { by_cause.has(risk.cause) }
+  prove every cause, found in by_cause { found[0].cause == cause and threats.has(found[0]) }
+  prove every cause, _ in by_cause {
+    any risk in @risks { risk.cause == cause }
+  }
+
+  groups =
+    by_cause.map((cause, found) => Group { cause, chance: @chance_of(cause), threats: found })
+  groups.sorted_by(group => group.cause)
 }
 
 pub fn Register.losses(self) -> Losses { Losses(@groups()) }
