@@ -1,7 +1,7 @@
 // Reads the figures that people type, and writes those that the page shows.
+import ./averages { average_unit }
 import ./estimate { whole }
 import ./odds { Chance }
-import ./precautions { average_unit }
 import ./risk { Amount }
 
 type Tenths = Decimal(1)

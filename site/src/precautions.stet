@@ -1,10 +1,7 @@
 // What precautions cost, and what they save on average.
-import ./odds { Threat, certain }
+import ./averages { average_of, average_unit }
 import ./register { Register }
 import ./risk { Risk }
-
-// An average is two chances times a cost, so in millionths of a thousand it's a whole number.
-pub const average_unit = certain * certain
 
 // `saving` is the fall in the average loss, and `gain` is what's left of that after the price.
 pub data Appraisal { saving: Int, gain: Int }
@@ -13,14 +10,6 @@ pub type Verdict = pays | breaks_even | loses
 
 pub fn verdict(gain: Int) -> Verdict {
   if gain > 0 { :pays } else if gain == 0 { :breaks_even } else { :loses }
-}
-
-pub fn average_of(register: Register, threat: Threat) -> Int {
-  register.chance_of(threat.cause) * threat.chance * threat.cost
-}
-
-pub fn average_loss(register: Register) -> Int {
-  register.risks.sum(it => average_of(register, it.threat()))
 }
 
 pub fn total_price(register: Register) -> Int {

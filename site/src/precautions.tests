@@ -1,3 +1,4 @@
+import ./averages { average_loss }
 import ./estimate { whole }
 import ./odds { Chance }
 import ./risk { Precaution }

@@ -2,11 +2,11 @@
 import fields
 import extra/data_table { Column, column }
 import extra/data_table/grid
+import ../averages { average_of }
 import ../edits
 import ../entry { ChanceText, chance_text }
 import ../figures { average, percent, read_chance }
 import ../spelling { tidy }
-import ../precautions
 import ../register { Register }
 import ../store
 import ./sheet { Sheet }
@@ -20,7 +20,7 @@ fn CauseRow.new(register: Register, name: Str) -> CauseRow {
     name,
     chance: chance_text(register.cause_chances.get(name)),
     risks: risks.map(risk => risk.title()).join(", "),
-    average: risks.sum(risk => precautions.average_of(register, risk.threat())),
+    average: risks.sum(risk => average_of(register, risk.threat())),
   }
 }
 

@@ -1,8 +1,9 @@
 // The reserve, the confidence that it's for, and the figures that put it in proportion.
+import ../averages { average_loss }
 import ../figures { average, money, percent, percent_digits, read_chance }
 import ../forecast { Forecast }
 import ../odds { Chance }
-import ../precautions { average_loss, total_price }
+import ../precautions { total_price }
 import ../store
 
 const usual_confidences: List<Chance> = [500, 800, 900, 950, 990]
