@@ -1,5 +1,5 @@
 // What precautions cost, and what they save on average.
-import ./averages { average_of, average_unit }
+import ./averages { average_of, average_unit, part_of_average }
 import ./register { Register }
 import ./risk { Risk }
 
@@ -12,14 +12,29 @@ pub fn verdict(gain: Int) -> Verdict {
   if gain > 0 { :pays } else if gain == 0 { :breaks_even } else { :loses }
 }
 
+pub spec fn price_paid(risk: Risk) -> Int {
+  if risk.precaution.is_taken { risk.precaution.price else 0 } else { 0 }
+}
+
 pub fn total_price(register: Register) -> Int {
+  claim result == register.risks.sum(price_paid)
+
   register.risks.sum(it => if it.precaution.is_taken { it.precaution.price else 0 } else { 0 })
+}
+
+spec fn saving_of(register: Register, risk: Risk) -> Int {
+  part_of_average(register, risk.taking(false).threat())
+    - part_of_average(register, risk.taking(true).threat())
 }
 
 // Returns none until the row has all the figures that a verdict needs.
 pub fn appraise(register: Register, risk: Risk) -> Appraisal? {
   claim (result is not none) == (risk.is_complete() and risk.precaution.price is not none)
   claim if result is some(appraisal) { appraisal.saving >= 0 }
+  claim if result is some(appraisal) and risk.precaution.price is some(price) {
+    appraisal.saving == saving_of(register, risk)
+      and appraisal.gain == appraisal.saving - price * average_unit
+  }
 
   if not risk.is_complete() { return none }
   price = try risk.precaution.price
@@ -32,18 +47,38 @@ fn verdict_on(register: Register, risk: Risk) -> Verdict? {
   appraise(register, risk).map(appraisal => verdict(appraisal.gain))
 }
 
+pub spec fn differ_only_in_what_is_taken(one: Register, other: Register) -> Bool {
+  one.cause_chances == other.cause_chances
+    and one.risks.size == other.risks.size
+    and every at, risk in one.risks { risk == other.risks[at].taking(risk.precaution.is_taken) }
+}
+
 // The register as it would be with one risk's precaution switched the other way.
 pub fn toggled(register: Register, id: Size) -> Register {
+  claim differ_only_in_what_is_taken(result, register)
+  claim every at, was in register.risks {
+    (result.risks[at].precaution.is_taken != was.precaution.is_taken) == (was.id == id)
+  }
+
   risks =
     register.risks.map(it => if it.id == id { it.taking(not it.precaution.is_taken) } else { it })
   Register { ..register, risks }
 }
 
 pub fn with_none_taken(register: Register) -> Register {
+  claim differ_only_in_what_is_taken(result, register)
+  claim every risk in result.risks { not risk.precaution.is_taken }
+
   Register { ..register, risks: register.risks.map(it => it.taking(false)) }
 }
 
 pub fn with_paying_ones_taken(register: Register) -> Register {
+  claim differ_only_in_what_is_taken(result, register)
+  claim every at, was in register.risks {
+    result.risks[at].precaution.is_taken
+      == (was.precaution.price is some(price) and saving_of(register, was) > price * average_unit)
+  }
+
   risks = register.risks.map(it => it.taking(verdict_on(register, it) == :pays))
   Register { ..register, risks }
 }

@@ -87,5 +87,11 @@ pub fn Risk.threat(self) -> Threat {
 }
 
 pub fn Risk.taking(self, is_taken: Bool) -> Risk {
+  claim result.precaution.is_taken == is_taken
+  claim self == Risk {
+    ..result,
+    precaution: Precaution { ..result.precaution, is_taken: @precaution.is_taken },
+  }
+
   Risk { ..self, precaution: Precaution { ..@precaution, is_taken } }
 }
