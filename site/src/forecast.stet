@@ -1,10 +1,12 @@
 // Everything that takes time to work out, gathered so that it's all about the same register.
+import ./estimate { are_estimates }
 import ./figures
 import ./losses { is_reserve }
-import ./odds { Chance }
+import ./odds { Chance, Group, sum_of_costs, worst_case }
 import ./precautions
 import ./register { Register }
 import ./risk { Risk }
+import ./safer
 import ./spread { Spread }
 
 // The `bare` figures are those with no precautions taken.
@@ -19,9 +21,38 @@ pub data Forecast {
   bare_reserve: Size,
 }
 
+// Whether these are the figures of this register at this confidence. It leaves out `totals`.
+pub spec fn Forecast.is_true_of(self, register: Register, confidence: Chance) -> Bool {
+  groups = register.groups()
+  bare = precautions.with_none_taken(register).groups()
+  @register == register
+    and @confidence == confidence
+    and is_reserve(@reserve, groups, confidence)
+    and is_spread(@spread, groups)
+    and @worst == worst_case(groups, [])
+    and is_reserve(@bare_reserve, bare, confidence)
+    and is_spread(@bare_spread, bare)
+}
+
+spec fn is_spread(spread: Spread, groups: [Group]) -> Bool {
+  spread.within.size == sum_of_costs(groups) + 1 and are_estimates(spread.within, groups, [])
+}
+
 export fn work_out(register: Register, confidence: Chance) -> Forecast {
   claim is_reserve(result.reserve, register.groups(), confidence)
   claim result.reserve == register.reserve(confidence)
+  claim result.is_true_of(register, confidence)
+
+  // The page says "Down from" whenever these two differ.
+  claim result.reserve <= result.bare_reserve by {
+    safer.it_needs_no_more(
+      register,
+      precautions.with_none_taken(register),
+      confidence,
+      result.reserve,
+      result.bare_reserve,
+    )
+  }
 
   found = register.losses()
   bare = precautions.with_none_taken(register).losses()
@@ -48,9 +79,39 @@ pub fn Forecast.chance_text(self, low: Size, high: Size, places: Size = 1) -> Te
   figures.likelihood(@spread.chance_between(low, high), places: places)
 }
 
-// How much lower the reserve is with a risk's precaution than without it, while the others stay as
-// they are. `reserve` is the register's own, which is one of those two.
+// Whether the reserve is lower by `cut` with a risk's precaution than without it, while the others
+// stay as they are. `reserve` is the register's own, which is one of those two.
+pub spec fn is_cut(
+  cut: Int,
+  register: Register,
+  confidence: Chance,
+  reserve: Size,
+  risk: Risk,
+) -> Bool {
+  once_toggled = if risk.precaution.is_taken { reserve + cut } else { reserve - cut }
+  once_toggled >= 0
+    and is_reserve(once_toggled, precautions.toggled(register, risk.id).groups(), confidence)
+}
+
 export fn reserve_cut(register: Register, confidence: Chance, reserve: Size, risk: Risk) -> Int {
-  other = precautions.toggled(register, risk.id).reserve(confidence)
+  claim is_cut(result, register, confidence, reserve, risk)
+  claim if register.groups() returns groups
+      and register.risks.has(risk)
+      and is_reserve(reserve, groups, confidence) {
+    result >= 0
+  }
+
+  toggled = precautions.toggled(register, risk.id)
+  other = toggled.reserve(confidence)
+  prove if register.risks.has(risk) {
+    if risk.precaution.is_taken {
+      safer.is_as_safe(register, toggled)
+    } else {
+      safer.is_as_safe(toggled, register)
+    }
+  }
+
+  proof safer.it_needs_no_more(register, toggled, confidence, reserve, other)
+  proof safer.it_needs_no_more(toggled, register, confidence, other, reserve)
   if risk.precaution.is_taken { other - reserve } else { reserve - other }
 }

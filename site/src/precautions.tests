@@ -4,6 +4,7 @@ import ./odds { Chance }
 import ./risk { Precaution }
 import ./sample_rows { risk_of }
 import ./slow_model { Drawn, SmallCost }
+import ./slow_register { DrawnRegister, as_it_stands, with_and_without }
 
 fn storm(price: Int?) -> Register {
   precaution = Precaution { price, chance_after: 200, cost_after: 50 }
@@ -63,4 +64,17 @@ test "a precaution never raises the reserve" (
   }
 
   expect toggled(register, 0).reserve(confidence) <= register.reserve(confidence)
+}
+
+test "savings and verdicts agree with a visit to every outcome" (drawn: DrawnRegister) {
+  register = drawn.register()
+  advised = with_paying_ones_taken(register)
+  expect average_loss(register) == as_it_stands(register).average()
+  for at, risk in register.risks {
+    (with_it, without_it) = with_and_without(register, at)
+    saving = without_it.average() - with_it.average()
+    if appraise(register, risk) is some(appraisal) { expect appraisal.saving == saving }
+    pays = risk.precaution.price is some(price) and saving > price * 1_000_000
+    expect advised.risks[at].precaution.is_taken == pays
+  }
 }

@@ -44,9 +44,16 @@ pub proof fn precautions_never_raise_it(before: Register, after: Register, confi
 
   claim if before.reserve(confidence) returns was and after.reserve(confidence) returns now {
     now <= was
+  } by {
+    prove safer.is_as_safe(after, before)
+    safer.it_needs_no_more(
+      after,
+      before,
+      confidence,
+      after.reserve(confidence),
+      before.reserve(confidence),
+    )
   }
-
-  safer.it_needs_no_more_reserve(after, before, confidence)
 }
 
 pub proof fn a_cause_has_one_spelling(register: Register, one: Risk, other: Risk) {

@@ -1,4 +1,5 @@
 // Compares two registers that have the same risks, one of them with lower chances or costs.
+import ./losses { is_reserve }
 import ./odds { Chance, Threat }
 import ./register { Register }
 
@@ -14,18 +15,20 @@ pub spec fn is_as_safe(safer: Register, riskier: Register) -> Bool {
     and every at, risk in safer.risks { is_no_worse(risk.threat(), riskier.risks[at].threat()) }
 }
 
-pub proof fn it_needs_no_more_reserve(safer: Register, riskier: Register, confidence: Chance) {
-  require is_as_safe(safer, riskier)
-  claim if safer.reserve(confidence) returns lower and riskier.reserve(confidence) returns higher {
+pub proof fn it_needs_no_more(
+  safer: Register,
+  riskier: Register,
+  confidence: Chance,
+  lower: Size,
+  higher: Size,
+) {
+  claim if safer.groups() returns these
+      and riskier.groups() returns those
+      and is_as_safe(safer, riskier)
+      and is_reserve(lower, these, confidence)
+      and is_reserve(higher, those, confidence) {
     lower <= higher
   } by {
-    enough_stays_enough(
-      safer,
-      riskier,
-      safer.groups(),
-      riskier.groups(),
-      riskier.reserve(confidence),
-      confidence,
-    )
+    enough_stays_enough(safer, riskier, safer.groups(), riskier.groups(), higher, confidence)
   }
 }
