@@ -34,9 +34,9 @@ view Page() {
       </p>
     }
     <div class="outlook panel" aria-busy={not outlook.is_current}>
-      if outlook.latest is some(forecast) {
-        <Summary forecast={forecast}/>
-        <Charts forecast={forecast}/>
+      if outlook.latest is some(found) {
+        <Summary forecast={found.forecast}/>
+        <Charts forecast={found.forecast}/>
       } else {
         <p>"Working out the reserve…"</p>
       }

@@ -28,6 +28,7 @@ pub spec fn Forecast.is_true_of(self, register: Register, confidence: Chance) ->
   @register == register
     and @confidence == confidence
     and is_reserve(@reserve, groups, confidence)
+    and register.needs(@reserve, confidence)
     and is_spread(@spread, groups)
     and @worst == worst_case(groups, [])
     and is_reserve(@bare_reserve, bare, confidence)
@@ -95,11 +96,7 @@ pub spec fn is_cut(
 
 export fn reserve_cut(register: Register, confidence: Chance, reserve: Size, risk: Risk) -> Int {
   claim is_cut(result, register, confidence, reserve, risk)
-  claim if register.groups() returns groups
-      and register.risks.has(risk)
-      and is_reserve(reserve, groups, confidence) {
-    result >= 0
-  }
+  claim if register.risks.has(risk) and register.needs(reserve, confidence) { result >= 0 }
 
   toggled = precautions.toggled(register, risk.id)
   other = toggled.reserve(confidence)

@@ -1,46 +1,40 @@
 // Keeps the forecast up to date with the register.
 import worker
-import ./forecast { Forecast, reserve_cut, work_out }
+import ./findings { Cuts, Findings }
 import ./register { Register, total_cost }
 import ./store
 
 // This many steps take a few milliseconds, which is too little to send to a worker.
 const quick_steps = 2_000_000
 
-pub var latest: Forecast? = none
-
-// How far each precaution cuts the reserve, by its risk's id. They arrive one at a time.
-pub var cuts = Map<Size, Int>()
+pub var latest: Findings? = none
+var latest_cuts: Cuts? = none
 
 // This is false while the latest forecast is still that of an earlier register or confidence.
-pub live is_current = @latest is some(found)
-  and found.register == store.register
-  and found.confidence == store.confidence
+pub live is_current = @latest is some(found) and found.are_current(store.register, store.confidence)
+
+// How far each precaution cuts the reserve, by its risk's id. They arrive one at a time.
+pub live cuts = @latest_cuts?.current(store.register, store.confidence) else Map()
 
 task follow_register {
   restart on store.register, store.confidence
 
   (register, confidence) = (store.register, store.confidence)
   is_slow = steps(register) > quick_steps
-  @cuts.clear()
 
   // Each restart ends a worker, so let a drag of the slider settle first.
   if is_slow { await sleep(50ms) }
 
   // The page does the work itself if that's quick, or if no worker can be started.
-  from_worker = if is_slow { await worker.run(() => work_out(register, confidence)) } else { none }
-  found = from_worker else work_out(register, confidence)
-  reserve = found.reserve
+  from_worker = if is_slow { await worker.run(() => Findings(register, confidence)) } else { none }
+  found = from_worker else Findings(register, confidence)
+  var so_far = Cuts(found)
   @latest = found
 
   for risk in register.risks.filter(it => not it.precaution.is_blank()) {
-    cut = if is_slow {
-      await worker.run(() => reserve_cut(register, confidence, reserve, risk))
-    } else {
-      none
-    }
-
-    @cuts[risk.id] = cut else reserve_cut(register, confidence, reserve, risk)
+    more = if is_slow { await worker.run(() => so_far.with_one_for(risk.id)) } else { none }
+    so_far = more else so_far.with_one_for(risk.id)
+    @latest_cuts = so_far
   }
 }
 

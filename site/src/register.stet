@@ -90,7 +90,15 @@ pub fn Register.groups(self) -> List<Group> {
 
 pub fn Register.losses(self) -> Losses { Losses(@groups()) }
 
+// Whether `amount` is this register's reserve, said without running the code that groups its rows.
+pub spec fn Register.needs(self, amount: Int, confidence: Chance) -> Bool {
+  any groups: List<Group> {
+    @is_grouped_as(groups) and losses.is_reserve(amount, groups, confidence)
+  }
+}
+
 pub fn Register.reserve(self, confidence: Chance) -> Size {
+  claim @needs(result, confidence)
   claim losses.is_reserve(result, @groups(), confidence)
   claim result <= sum_of_costs(@groups())
 

@@ -1,6 +1,5 @@
 // Compares two registers that have the same risks, one of them with lower chances or costs.
-import ./losses { is_reserve }
-import ./odds { Chance, Threat }
+import ./odds { Chance, Group, Threat, is_enough }
 import ./register { Register }
 
 part proofs/safer
@@ -22,13 +21,21 @@ pub proof fn it_needs_no_more(
   lower: Size,
   higher: Size,
 ) {
-  claim if safer.groups() returns these
-      and riskier.groups() returns those
-      and is_as_safe(safer, riskier)
-      and is_reserve(lower, these, confidence)
-      and is_reserve(higher, those, confidence) {
+  claim if is_as_safe(safer, riskier)
+      and safer.needs(lower, confidence)
+      and riskier.needs(higher, confidence) {
     lower <= higher
   } by {
-    enough_stays_enough(safer, riskier, safer.groups(), riskier.groups(), higher, confidence)
+    prove every these: List<Group> {
+      every those: List<Group> {
+        if safer.is_grouped_as(these)
+            and riskier.is_grouped_as(those)
+            and is_enough(those, higher, confidence) {
+          is_enough(these, higher, confidence)
+        }
+      }
+    } by {
+      enough_stays_enough(safer, riskier, these, those, higher, confidence)
+    }
   }
 }

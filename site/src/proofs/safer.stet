@@ -2,7 +2,7 @@
 // threat that changes may be sorted elsewhere, so this begins by showing that order doesn't matter.
 part of safer
 
-import ../odds { Group, certain, is_enough, rolls, ways_within }
+import ../odds { certain, rolls, ways_within }
 
 proof fn any_threat_can_go_first(groups: [Group], loose: [Threat], at: Int, amount: Int) {
   require 0 <= at < loose.size

@@ -17,8 +17,8 @@ pub view Advice(id: Size?, problem: Text?) {
 
   <footer on.mount={scrolling.keep_clear_of(element)}>
     <strong>
-      if outlook.is_current and outlook.latest is some(forecast) {
-        "Reserve {money(forecast.reserve)}"
+      if outlook.is_current and outlook.latest is some(found) {
+        "Reserve {money(found.forecast.reserve)}"
       } else {
         "Working it out…"
       }

@@ -1,0 +1,70 @@
+// The figures that the page keeps. They take time to work out, so the register may have changed
+// since. Each type here holds its figures with what they're true of, and no other file can part
+// them.
+import ./forecast { Forecast, is_cut, reserve_cut, work_out }
+import ./odds { Chance }
+import ./register { Register }
+
+part proofs/findings
+
+pub type Findings { pub readonly forecast: Forecast }
+  claim @forecast.is_true_of(@forecast.register, @forecast.confidence)
+
+pub fn Findings.new(register: Register, confidence: Chance) -> Findings {
+  claim result.are_current(register, confidence)
+
+  Findings { forecast: work_out(register, confidence) }
+}
+
+pub fn Findings.are_current(self, register: Register, confidence: Chance) -> Bool {
+  claim result == @forecast.is_true_of(register, confidence)
+
+  proof equal_registers_have_equal_groups(@forecast.register, register)
+  proof equal_registers_have_equal_bare_groups(@forecast.register, register)
+  @forecast.register == register and @forecast.confidence == confidence
+}
+
+// How far each precaution cuts the reserve, by its risk's id. They're added one at a time.
+pub type Cuts { register: Register, confidence: Chance, reserve: Size, by_id: Map<Size, Int> }
+  claim @register.needs(@reserve, @confidence)
+  claim every risk in @register.risks {
+    if @by_id.get(risk.id) is some(cut) {
+      cut >= 0 and is_cut(cut, @register, @confidence, @reserve, risk)
+    }
+  }
+
+pub fn Cuts.new(findings: Findings) -> Cuts {
+  found = findings.forecast
+  Cuts {
+    register: found.register,
+    confidence: found.confidence,
+    reserve: found.reserve,
+    by_id: Map(),
+  }
+}
+
+pub fn Cuts.with_one_for(self, id: Size) -> Cuts {
+  risk = @register.risks.first_where(it => it.id == id) else panic("the register has this risk")
+  prove every other in @register.risks { other.id != id or other == risk }
+  var by_id = copy @by_id
+  by_id[id] = reserve_cut(@register, @confidence, @reserve, risk)
+  Cuts { ..copy self, by_id }
+}
+
+// Returns no cuts at all if they're those of another register or confidence.
+pub fn Cuts.current(self, register: Register, confidence: Chance) -> Map<Size, Int> {
+  claim result.is_empty() or register.needs(@reserve, confidence)
+  claim every risk in register.risks {
+    if result.get(risk.id) is some(cut) {
+      cut >= 0 and is_cut(cut, register, confidence, @reserve, risk)
+    }
+  } by {
+    equal_registers_toggle_alike(@register, register, risk.id)
+  }
+
+  claim if register == @register and confidence == @confidence { result == @by_id }
+
+  if @register != register or @confidence != confidence { return Map() }
+  proof equal_registers_have_equal_groups(@register, register)
+  @by_id
+}
