@@ -7,6 +7,8 @@ import ./risk { Risk }
 import ./safer
 import ./spelling { cause_key }
 
+part proofs/promises
+
 pub proof fn row_order_is_ignored(a: Register, b: Register, confidence: Chance) {
   require is_permutation(a.risks, b.risks), a.cause_chances == b.cause_chances
   claim if a.reserve(confidence) returns first and b.reserve(confidence) returns second {
@@ -61,6 +63,32 @@ pub proof fn a_cause_has_one_spelling(register: Register, one: Risk, other: Risk
   claim if cause_key(one.cause) == cause_key(other.cause) {
     one.threat().cause == other.threat().cause
   }
+}
+
+// In any register, if a cause is likelier than what the confidence leaves uncovered, the reserve
+// covers all the risks that are sure to follow it at once. As independent risks, they'd seldom all
+// strike.
+pub proof fn a_likely_cause_is_covered_in_full(
+  register: Register,
+  cause: Text,
+  confidence: Chance,
+) {
+  require register.chance_of(cause) > certain - confidence
+
+  spec followers = register.risks.map(it => it.threat()).filter(it => it.cause == cause)
+  claim if register.reserve(confidence) returns reserve { reserve >= sure_cost(followers) } by {
+    its_group_is_covered(
+      register,
+      register.groups(),
+      cause,
+      confidence,
+      register.reserve(confidence),
+    )
+  }
+}
+
+spec fn sure_cost(threats: [Threat]) -> Int {
+  threats.sum(it => if it.chance == certain { it.cost } else { 0 })
 }
 
 // Threats that are sure to follow one cause strike all together or not at all, so the reserve is
