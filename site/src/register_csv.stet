@@ -3,7 +3,7 @@ import csv
 import ./edits { Refusal }
 import ./entry { AmountText, ChanceText, Entry, chance_text }
 import ./figures { read_chance }
-import ./spelling { cause_key }
+import ./spelling { cause_key, tidy }
 import ./odds { Chance }
 import ./register { Register }
 import ./risk { Risk }
@@ -81,7 +81,7 @@ fn open_reader(text: Str) -> csv.Reader {
 
 // If a column called just "Cause" were skipped, its risks would be treated as independent.
 fn column_key(name: Str) -> Text {
-  key = name.cut('(').0.trim().lower_ascii()
+  key = tidy(name.cut('(').0).lower_ascii()
   if key == "cause" { "shared cause" } else { key }
 }
 

@@ -1,4 +1,5 @@
 import ./example { example }
+import ./slow_register { DrawnRegister }
 
 test "a register reads back as it was written" {
   var register = example()
@@ -17,6 +18,16 @@ test "a spreadsheet's own columns and spellings are understood" {
     Risk { id: 2, name: "Mud", chance: 100, cost: 5, cause: "storm" },
   ]
   expect register.chance_of("storm") == 200
+}
+
+test "a heading that's wrapped or oddly spaced still names its column" {
+  heading = each("\"Shared\ncause\"", "Shared  cause", "Shared\u{a0}cause")
+  register = decode("Risk,Chance,Cost,{heading}\nFlood,50,30,Storm\nLeak,50,20,Storm")
+  expect register.risks.map(it => it.cause) == ["Storm", "Storm"]
+}
+
+test "any register has the same odds after an export and an import" (drawn: DrawnRegister) {
+  expect decode(encode(drawn.register())).groups() == drawn.register().groups()
 }
 
 test "a faulty line is named" {
