@@ -53,8 +53,6 @@ pub proof fn no_choice_is_cheaper_than_those_that_pay(
   }
 
   rows_add_up(advised, other, register.risks.size)
-  prove outlay(advised) == outlay_of_first(advised, advised.risks.size)
-  prove outlay(other) == outlay_of_first(other, other.risks.size)
 }
 
 spec fn row_outlay(register: Register, risk: Risk) -> Int {

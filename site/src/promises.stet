@@ -47,6 +47,7 @@ pub proof fn precautions_never_raise_it(before: Register, after: Register, confi
   claim if before.reserve(confidence) returns was and after.reserve(confidence) returns now {
     now <= was
   } by {
+    // A precaution never makes its own risk worse.
     prove safer.is_as_safe(after, before)
     safer.it_needs_no_more(
       after,

@@ -56,5 +56,10 @@ pub fn respelled(risks: [Risk], earlier: [Risk]) -> List<Risk> {
   claim if agree_on_spelling(earlier, earlier) { agree_on_spelling(result, earlier) }
 
   alike = (earlier + risks).group_by(it => cause_key(it.cause))
-  risks.map(it => Risk { ..it, cause: alike[cause_key(it.cause)][0].cause })
+  merged = risks.map(it => Risk { ..it, cause: alike[cause_key(it.cause)][0].cause })
+
+  // A spelling now depends only on its key.
+  prove every at, it in merged { cause_key(it.cause) == cause_key(risks[at].cause) }
+  prove every it in merged { alike.get(cause_key(it.cause))?.first()?.cause == it.cause }
+  merged
 }

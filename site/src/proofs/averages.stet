@@ -67,7 +67,6 @@ proof fn all_but_the_mean_is_left(groups: [Group], loose: [Threat], budget: Int)
     all_but_the_mean_is_left(groups, rest, budget - threat.cost)
     left_after_threat(groups, loose, budget)
     prove all_ways(groups, loose) == certain * all_ways(groups, rest)
-    prove mean(groups, loose) == mean(groups, rest) + certain * (threat.chance * threat.cost)
   } else if groups.last() is some(group) {
     others = groups[..groups.size - 1]
     all_but_the_mean_is_left(others, [], budget)
@@ -129,7 +128,6 @@ proof fn causes_add_their_parts(register: Register, groups: [Group], count: Int)
       threats.filter(it => it.cause == group.cause),
       it => it.chance * it.cost,
     )
-    prove groups[..count] == groups[..count - 1] + [group]
   }
 }
 

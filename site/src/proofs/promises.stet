@@ -25,13 +25,10 @@ proof fn less_needs_the_cause_to_miss(groups: [Group], loose: [Threat], at: Int,
     rest = loose[..loose.size - 1]
     less_needs_the_cause_to_miss(groups, rest, at, amount)
     less_needs_the_cause_to_miss(groups, rest, at, amount - threat.cost)
-    prove all_ways(groups, loose) == certain * all_ways(groups, rest)
   } else if groups.last() is some(group) {
     others = groups[..groups.size - 1]
     big.exponents_add(certain, group.threats.size, rolls(others, []))
     prove all_ways(groups, []) == certain * all_ways(others, group.threats)
-    prove all_ways(others, group.threats)
-      == power(certain, group.threats.size) * all_ways(others, [])
     if at == others.size {
       a_sure_cost_is_always_lost(others, group.threats, amount)
       odds.only_the_worst_case_is_sure(others, [], amount)
@@ -40,7 +37,6 @@ proof fn less_needs_the_cause_to_miss(groups: [Group], loose: [Threat], at: Int,
       less_needs_the_cause_to_miss(others, group.threats, at, amount)
       idle = power(certain, group.threats.size)
       missing = certain - groups[at].chance
-      mul_monotonic(certain * ways_within(others, [], amount), missing * all_ways(others, []), idle)
       bounded_either_way(
         group.chance,
         ways_within(others, group.threats, amount),
@@ -77,7 +73,5 @@ proof fn its_group_is_covered(
     })
 
     if amount < sure_cost(followers) { less_needs_the_cause_to_miss(groups, [], at, amount) }
-  } else {
-    filter_none(register.risks.map(it => it.threat()), it => it.cause == cause)
   }
 }

@@ -15,7 +15,6 @@ proof fn any_threat_can_go_first(groups: [Group], loose: [Threat], at: Int, amou
   if at < end {
     any_threat_can_go_first(groups, loose[..end], at, amount)
     any_threat_can_go_first(groups, loose[..end], at, amount - loose[end].cost)
-    prove loose.without(at)[..end - 1] == loose[..end].without(at)
     prove loose.without(at).last() == loose[end]
   }
 }
@@ -25,8 +24,6 @@ proof fn order_is_ignored(groups: [Group], these: [Threat], those: [Threat], amo
   decreases these.size
   claim ways_within(groups, these, amount) == ways_within(groups, those, amount)
 
-  permutation_size(these, those)
-  permutation_has_same_items(these, those)
   if these.last() is some(threat) and those.find(threat) is some(at) {
     rest = these[..these.size - 1]
     any_threat_can_go_first(groups, those, at, amount)
@@ -128,10 +125,10 @@ proof fn safer_groups_add_ways(
     each_cause_is_no_worse(milder, worse, cause)
     permutation_size(safer[end].threats, caused_by(milder, cause))
     permutation_size(riskier[end].threats, caused_by(worse, cause))
-    prove safer[end].threats.size == riskier[end].threats.size
     prove every amount in 0..=most {
       ways_within(safer, [], amount) >= ways_within(riskier, [], amount)
     } by {
+      // In the order of the rows, the two groups' threats pair up.
       order_is_ignored(safer[..end], safer[end].threats, caused_by(milder, cause), amount)
       order_is_ignored(riskier[..end], riskier[end].threats, caused_by(worse, cause), amount)
       safer_threats_add_ways(
@@ -141,22 +138,8 @@ proof fn safer_groups_add_ways(
         caused_by(worse, cause),
         amount,
       )
-      last_cause_adds_ways(safer, riskier, amount)
     }
   }
-}
-
-proof fn last_cause_adds_ways(safer: [Group], riskier: [Group], amount: Int) {
-  require safer.size > 0, have_same_causes(safer, riskier)
-
-  spec end = safer.size - 1
-
-  require safer[end].threats.size == riskier[end].threats.size
-  require ways_within(safer[..end], [], amount) >= ways_within(riskier[..end], [], amount)
-  require ways_within(safer[..end], safer[end].threats, amount)
-    >= ways_within(riskier[..end], riskier[end].threats, amount)
-
-  claim ways_within(safer, [], amount) >= ways_within(riskier, [], amount)
 }
 
 proof fn causes_line_up(safer: Register, riskier: Register, these: [Group], those: [Group]) {
