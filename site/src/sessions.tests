@@ -114,7 +114,9 @@ test "whatever is shown as current is true of what's been entered, in either tab
   var changes = Change.all[..] + Change.all, has_lagged = false
   rng.shuffle(edit changes)
   for change in changes {
-    make(change, tabs[rng.below(2)], edit entered, edit rng)
+    used = tabs[rng.below(2)]
+    make(change, used, edit entered, edit rng)
+    _ = check_figures(used, entered)
 
     // These end before the work begins, after the reserve, after one cut, and after both.
     wait([0ms, 65ms, 75ms, 1s][rng.below(4)])
