@@ -26,14 +26,32 @@ These are **proved** for every register and confidence, whenever the calculation
 |-|-|
 | The reserve is exactly the least amount that's enough, even when a total's chance ties with the confidence. | losses.stet, against the definition in odds.stet |
 | The same register gives the same reserve, whatever the row order. | promises.stet |
-| Risks that name the same cause are never treated as independent: the cause happens or doesn't, once for all of them. Looking up its chance, and matching names that differ in case or spacing, are only tested. | register.stet, promises.stet |
 | More confidence never lowers the reserve. | promises.stet |
 | The reserve never exceeds the sum of all the costs. | promises.stet |
-| The chance of staying within an amount is short of the true one by at most a trillionth for each risk and cause, and one more. Turning those chances into bars, curves and text is only tested. | estimate.stet |
+| Risks that name the same cause are never treated as independent: the cause happens or doesn't, once for all of them. It has the chance that it was given, or else is certain. | register.stet |
+| If a cause is likelier than what your confidence leaves uncovered, the reserve covers all the risks that are sure to follow it, together. | promises.stet |
+| A risk that names a known cause in another spelling joins it, and gets its chance. A renamed cause keeps its risks and its chance. | edits.stet |
+| Taking precautions never raises the reserve, whether one or many. | promises.stet |
+| A row's cut is exactly the reserve without its precaution less the reserve with it. The reserve with no precautions and the worst case are exact too. | forecast.stet |
+| The average loss is exactly the mean of the same odds that the reserve is read from. | averages.stet |
+| A precaution's saving is the fall in that average, and it pays for itself just if that's more than its price. | paying.stet |
+| No choice of priced precautions costs less on average, in losses and prices together, than taking just those that pay. | paying.stet |
+| The reserves, chances and worst case that the page keeps count as current for a register and a confidence just if they're that register's at that confidence. No cut is given out for any other. | findings.stet |
+| The chance of staying within an amount is short of the true one by at most a trillionth for each risk and cause, and one more. | estimate.stet |
 
 Those quick estimates nearly always settle the reserve. When one is too close to call, exact.stet counts the outcomes in integers of any size.
 
-These are **only tested**: averages and whether a precaution pays, each cut in the reserve, that a precaution never raises it, which totals are possible, reading what's typed, CSV, saving, undo, and all that's drawn. The tests compare with a slow model that visits every outcome, and with figures worked out by hand. It hasn't been tried with a screen reader or on a real phone.
+These are **checked at run time,** whenever a register is made or changed: it spells each cause in one way, its rows have different ids, and it's within the limits below. It's proved that the first check lets no second spelling through, and that merged spellings pass it.
+
+The proofs stop at these, which are **only tested**:
+
+- **Which names are spellings of one cause.** They're those that differ only in case, in ordinary or no-break spaces, or in how an accent was typed.
+- **The screen.** That's all that's drawn, turning figures into bars, curves and text, and that outlook.stet asks about the register and the confidence that are on the screen. sessions.tests makes changes from two tabs, some of which overtake the work, and reads back the summary, the cuts and the verdicts.
+- **That the figures arrive.** test/largest_register.py runs the built site with real workers. It needs Python, and runs with `stet test --scripts`.
+- **Which totals are possible,** and so when a chance is written as 0% or 100%.
+- **Getting a register in and out.** That's reading what's typed, adding, changing and removing rows, CSV, saving and undo.
+
+The tests compare with slow models that visit every outcome, and with figures worked out by hand. It hasn't been tried with a screen reader or on a real phone.
 
 These rules of both grids are **only tested** too, in Chromium, in windows from a small phone's to a desktop's.
 
@@ -47,12 +65,14 @@ These rules of both grids are **only tested** too, in Chromium, in windows from 
 - A risk that lacks a chance or a cost is left out, and a cause that lacks a chance counts as certain. The page warns of both.
 - A precaution can't make its risk worse. A higher chance or cost after it is struck out and ignored. One with no price can be taken, and adds nothing to the precautions' cost.
 - A cause is forgotten once no risk names it.
+- If a saved register spells a cause in several ways, it opens with the first spelling. If they disagree on its chance, it has none, and the page asks for one.
+- An import finds its columns by their headings, whatever their case or spacing, and skips any others.
 - A register holds up to 200 risks, whose costs add up to at most 1,000,000 thousands, since every total up to that sum is worked out.
 - A large register is worked out in the background, with the old figures dimmed. At both limits the reserve took about 3 seconds, and each precaution's cut a second more. An exact tie at that size took over a minute.
 
 ## The code
 
-The rules are the files in site/src that have no vars or views, and odds.stet is the one to read first. store.stet and outlook.stet hold the state, and views/ draws it. There, scrolling.stet decides when a grid scrolls, and presses.stet keeps a click with what was pressed. It does that by sending the click on, which is the only reason that the page uses the browser's Navigation port.
+The rules are the files in site/src that have no vars or views, and odds.stet is the one to read first. The longer proofs are in site/src/proofs. store.stet and outlook.stet hold the state, and views/ draws it. There, scrolling.stet decides when a grid scrolls, and presses.stet keeps a click with what was pressed. It does that by sending the click on, which is the only reason that the page uses the browser's Navigation port.
 
 It uses Stet's data_table, tabs, menus, dialog, toasts, tooltips, shortcuts, combobox, uploads, icons and undo. Three parts were left:
 
