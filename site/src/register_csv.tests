@@ -55,3 +55,11 @@ fn refusal_of(text: Str) -> Text? {
   _ = decode(text) catch refusal { return refusal.reason }
   none
 }
+
+test "two causes that look the same are imported as one" {
+  header_line = "Risk,Chance,Cost,Cause,Cause chance"
+  register = decode("{header_line}\nFlood,100,30,Wet May,15\nLeak,100,50,Wet\u{202f}May,15")
+
+  // As two causes, both would strike only 2.25% of the time, and 50k would seem to be enough.
+  expect register.reserve(900) == 80
+}
