@@ -45,7 +45,7 @@ These are **checked at run time,** whenever a register is made or changed: it sp
 
 The proofs stop at these, which are **only tested**:
 
-- **Which names are spellings of one cause.** They're those that differ only in case, in ordinary or no-break spaces, or in how an accent was typed.
+- **Which names are spellings of one cause.** They're those that differ only in case, in spacing, in characters that can't be seen, in the style of a quote, dash or letter, or in how an accent was typed. Letters of different alphabets stay different, however alike they look.
 - **The screen.** That's all that's drawn, turning figures into bars, curves and text, and that outlook.stet asks about the register and the confidence that are on the screen. sessions.tests makes changes from two tabs, some of which overtake the work, and reads back the summary, the cuts and the verdicts.
 - **That the figures arrive.** test/largest_register.py runs the built site with real workers. It needs Python, and runs with `stet test --scripts`.
 - **Which totals are possible,** and so when a chance is written as 0% or 100%.

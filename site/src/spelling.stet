@@ -2,13 +2,38 @@
 import unicode
 import ./risk { Risk }
 
-// A page shows a run of spaces as one, so two names that look the same are made the same.
+// A page shows a run of spaces as one, and a name that has nothing to see as none at all.
 pub fn tidy(name: Str) -> Text {
-  unicode.trim(name).replace("\u{a0}", " ").words().list().join(" ")
+  if as_seen(name).is_empty() { "" } else { unicode.words(name).join(" ") }
 }
 
-// Two names are spellings of one cause if they have the same key, which ignores case and spacing.
-pub fn cause_key(name: Str) -> Text { unicode.name_key(tidy(name)) }
+// Two names are spellings of one cause if they have the same key.
+pub fn cause_key(name: Str) -> Text { unicode.name_key(as_seen(name)) }
+
+// What someone would type who copied `name` by eye.
+pub fn as_seen(name: Str) -> Text {
+  var seen = ""
+  for character in unicode.nfkc(name).chars {
+    if not is_unseen(character) { seen.push_char(as_typed(character)) }
+  }
+
+  unicode.words(seen).join(" ")
+}
+
+fn is_unseen(character: Char) -> Bool {
+  is_control = character is '\u{0}'..='\u{1f}' | '\u{7f}'..='\u{9f}'
+  (is_control and not character.is_space()) or unicode.is_default_ignorable(character)
+}
+
+// Word processors and phones curl quotes and lengthen dashes by themselves.
+fn as_typed(character: Char) -> Char {
+  match character {
+    '‘' | '’' => '\''
+    '“' | '”' => '"'
+    '\u{2010}'..='\u{2015}' | '\u{2212}' => '-'
+    else => character
+  }
+}
 
 // Whether each cause that both lists name is spelled the same in both.
 spec fn agree_on_spelling(these: [Risk], those: [Risk]) -> Bool {
