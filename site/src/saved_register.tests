@@ -1,3 +1,4 @@
+import ./edits
 import ./sample_rows { risk_of }
 
 fn saved_with(first: Str, second: Str, chances: [(Text, Chance)]) -> SavedRegister {
@@ -22,4 +23,10 @@ test "if they disagree on its chance, it has none" {
 
 test "a saved cause that's only spaces doesn't spread to the risks that have none" {
   expect SavedRegister(saved_with(" ", "", []).restored()) == saved_with("", "", [])
+}
+
+test "nor does it spread to a risk that's added later" {
+  register = saved_with("\u{200b}", "\u{200b}", [("\u{200b}", 50)]).restored()
+  added = edits.with_risks(register, register.risks + [risk_of(3, 100, 500)])
+  expect added.risks[2].cause == "" and added.reserve(900) >= 500
 }
