@@ -43,6 +43,11 @@ pub fn with_risks(register: Register, risks: [Risk]) -> Register {
     }
   }
 
+  // A risk that names no cause is never given one.
+  claim if succeeds {
+    every at, risk in risks { risk.cause != "" or result.risks[at].cause == "" }
+  }
+
   if risks.size > max_risks {
     fail Refusal { reason: "A register holds up to {max_risks} risks." }
   }
