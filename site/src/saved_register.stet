@@ -22,8 +22,7 @@ pub fn SavedRegister.restored(self) -> Register {
     return Register { risks: @risks, cause_chances: @cause_chances }
   }
 
-  // A name that's only spaces is a spelling of no cause at all.
-  risks = respelled(@risks, [Risk { id: 0, cause: "" }])
+  risks = respelled(@risks, [])
   var cause_chances = Map<Text, Chance>()
   for risk in risks {
     if @agreed_chance(risk.cause) is some(chance) { cause_chances[risk.cause] = chance }

@@ -44,13 +44,19 @@ spec fn agree_on_spelling(these: [Risk], those: [Risk]) -> Bool {
   }
 }
 
+// A blank name would be a second spelling of no cause at all.
+spec fn has_no_blank_names(risks: [Risk]) -> Bool {
+  every risk in risks { risk.cause == "" or cause_key(risk.cause) != cause_key("") }
+}
+
 pub fn spells_causes_one_way(risks: [Risk]) -> Bool {
-  claim result == agree_on_spelling(risks, risks)
+  claim result == (agree_on_spelling(risks, risks) and has_no_blank_names(risks))
 
   // This runs whenever a register is made, so each spelling's key is worked out just once.
   var keys = Map<Text, Text>()
   for at, risk in risks {
     invariant every earlier in risks[..at] { keys.has(earlier.cause) }
+    invariant every spelling, key in keys { spelling == "" or key != cause_key("") }
     invariant every spelling, key in keys {
       key == cause_key(spelling) and risks.any(it => it.cause == spelling)
     }
@@ -61,6 +67,7 @@ pub fn spells_causes_one_way(risks: [Risk]) -> Bool {
 
     if keys.has(risk.cause) { continue }
     key = cause_key(risk.cause)
+    if risk.cause != "" and key == cause_key("") { return false }
     if keys.any((_, known) => known == key) { return false }
     keys[risk.cause] = key
   }
@@ -75,16 +82,26 @@ pub spec fn differ_only_in_spelling(these: [Risk], those: [Risk]) -> Bool {
   }
 }
 
-// Gives each cause the spelling that it has in `earlier`, or else its first one in `risks`.
+// Gives each cause the spelling that it has in `earlier`, or else its first one in `risks`. A blank
+// name becomes no cause.
 pub fn respelled(risks: [Risk], earlier: [Risk]) -> List<Risk> {
   claim agree_on_spelling(result, result) and differ_only_in_spelling(result, risks)
-  claim if agree_on_spelling(earlier, earlier) { agree_on_spelling(result, earlier) }
+  claim has_no_blank_names(result)
+  claim if agree_on_spelling(earlier, earlier) and has_no_blank_names(earlier) {
+    agree_on_spelling(result, earlier)
+  }
 
-  alike = (earlier + risks).group_by(it => cause_key(it.cause))
+  causeless: List<Risk> = [Risk { id: 0, cause: "" }]
+  alike = (causeless + earlier + risks).group_by(it => cause_key(it.cause))
   merged = risks.map(it => Risk { ..it, cause: alike[cause_key(it.cause)][0].cause })
 
   // A spelling now depends only on its key.
   prove every at, it in merged { cause_key(it.cause) == cause_key(risks[at].cause) }
   prove every it in merged { alike.get(cause_key(it.cause))?.first()?.cause == it.cause }
+  prove every it in earlier {
+    first = alike[cause_key(it.cause)][0]
+    first.cause == "" or earlier.has(first)
+  }
+
   merged
 }
