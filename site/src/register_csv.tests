@@ -1,4 +1,5 @@
 import ./example { example }
+import ./saved_register { SavedRegister }
 import ./slow_register { DrawnRegister }
 
 test "a register reads back as it was written" {
@@ -62,4 +63,13 @@ test "two causes that look the same are imported as one" {
 
   // As two causes, both would strike only 2.25% of the time, and 50k would seem to be enough.
   expect register.reserve(900) == 80
+}
+
+test "a register that had a cause with a blank name can be exported and imported" {
+  saved = SavedRegister {
+    risks: [Risk { id: 1, chance: 500, cost: 30, cause: "\u{200b}" }],
+    cause_chances: Map.of([("\u{200b}", 200)], it => it),
+  }
+
+  expect decode(encode(saved.restored())).risks == saved.restored().risks
 }
