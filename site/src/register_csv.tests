@@ -73,3 +73,27 @@ test "a register that had a cause with a blank name can be exported and imported
 
   expect decode(encode(saved.restored())).risks == saved.restored().risks
 }
+
+data SavedRow { name: Text, cause: Text, precaution: Text, cause_chance: Chance? }
+
+test "whatever names were saved, they and the odds come back from an export" (rows: [SavedRow; 3]) {
+  var saved = SavedRegister {}
+  for id, row in rows {
+    precaution = risk.Precaution { name: row.precaution }
+    saved.risks.push(Risk {
+      id,
+      name: row.name,
+      chance: 500,
+      cost: 9,
+      cause: tidy(row.cause),
+      precaution,
+    })
+
+    if row.cause_chance is some(chance) { saved.cause_chances[tidy(row.cause)] = chance }
+  }
+
+  imported = decode(encode(saved.restored()))
+  expect imported.groups() == saved.restored().groups()
+  expect imported.risks.map(it => (it.name, it.precaution.name))
+    == rows.map(it => (tidy(it.name), tidy(it.precaution)))
+}
