@@ -23,7 +23,7 @@ pub fn encode(register: Register) -> Text {
       cells.chance,
       cells.cost,
       cells.cause,
-      chance_text(register.cause_chances.get(risk.cause)),
+      if risk.cause.is_empty() { "" } else { chance_text(register.cause_chances.get(risk.cause)) },
       cells.precaution,
       cells.price,
       cells.chance_after,
