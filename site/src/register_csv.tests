@@ -97,3 +97,9 @@ test "whatever names were saved, they and the odds come back from an export" (ro
   expect imported.risks.map(it => (it.name, it.precaution.name))
     == rows.map(it => (tidy(it.name), tidy(it.precaution)))
 }
+
+test "a list inside a cell isn't taken for the file's columns" {
+  precaution = "Pumps;\ndrains;\nsandbags;\ntarpaulins;\nalarms; and\na watchman"
+  register = decode("Risk,Chance,Cost,Precaution\nFlood,50,30,\"{precaution}\"")
+  expect register.risks.map(it => it.precaution.name) == [tidy(precaution)]
+}
