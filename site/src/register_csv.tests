@@ -103,3 +103,15 @@ test "a list inside a cell isn't taken for the file's columns" {
   register = decode("Risk,Chance,Cost,Precaution\nFlood,50,30,\"{precaution}\"")
   expect register.risks.map(it => it.precaution.name) == [tidy(precaution)]
 }
+
+test "a file is read by its own separator, whatever its cells are full of" {
+  var writer = csv.Writer.for_programs(each(',', ';', '\t', '|'))
+  list = "a{each(",", ";", "\t", "|", "\"")}\n".repeat(each(1, 8, 30)) + "b"
+  (name, notes) = each((list, "None"), ("Ice", list))
+  writer.write_row([
+    "Risk", each("Chance", "Chance\n(%)"), "Cost", each("Notes", "Notes, if any; a|b"),
+  ])
+  writer.write_row([name, "2,5", "1,200", notes])
+  expect decode(writer.take_text()).risks
+    == [Risk { id: 1, name: tidy(name), chance: 25, cost: 1200 }]
+}
