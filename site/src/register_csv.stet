@@ -13,6 +13,8 @@ const header: List<Text> = [
   "Chance after (%)", "Cost after (k)", "Taken",
 ]
 
+const separators: List<csv.Separator> = [',', ';', '\t', '|']
+
 pub fn encode(register: Register) -> Text {
   var writer = csv.Writer.for_people(',')
   writer.write_row(header)
@@ -70,13 +72,23 @@ fn read_lines(text: Str) -> Register {
 }
 
 fn open_reader(text: Str) -> csv.Reader {
-  var reader = csv.named_reader(text, csv.guess_separator(text))
+  var reader = csv.named_reader(text, separator_of(text))
   reader.rename_columns(name => column_key(name))
-  if not (reader.names.has("risk") and reader.names.has("chance") and reader.names.has("cost")) {
-    fail Refusal { reason: "The file needs columns called Risk, Chance and Cost." }
+  reader
+}
+
+// This goes by the headings alone, since a cell may be full of another separator.
+fn separator_of(text: Str) -> csv.Separator {
+  for separator in separators {
+    var reader = csv.reader(text, separator)
+
+    // The wrong separator makes nonsense of a heading's quotes.
+    _ = reader.next() catch _ { continue }
+    keys = reader.row.map(name => column_key(name))
+    if keys.has("risk") and keys.has("chance") and keys.has("cost") { return separator }
   }
 
-  reader
+  fail Refusal { reason: "The file needs columns called Risk, Chance and Cost." }
 }
 
 // If a column called just "Cause" were skipped, its risks would be treated as independent.
