@@ -1,4 +1,4 @@
-import test_tabs { css, open_tab }
+import test_tabs { BrowserTab, css, open_tab, wait }
 import ../pages { cell, column_texts, open_storm, reserve }
 
 with test_tabs
@@ -69,4 +69,39 @@ test "the help opens and closes" {
   expect tab.has_text(css("dialog"), "Take or drop the row's precaution")
   tab.click("Close")
   expect tab.count(css("dialog")) == 0
+}
+
+fn import_text(tab: BrowserTab, text: Str) {
+  tab.add_file("risks.csv", "text/csv", text.bytes)
+  tab.type("Import CSV", "risks.csv")
+}
+
+test "a column called “Shared causes” keeps its risks together" {
+  tab = open_storm()
+  import_text(tab, "Risk,Chance,Cost,Shared causes\nIce,50,30,Frost\nBurst,50,20,Frost")
+  expect column_texts(tab, 4) == ["Frost", "Frost"]
+}
+
+test "an import says which columns it skipped, and what that does to the risks" {
+  tab = open_storm()
+  import_text(tab, "Risk,Chance,Cost,Trigger,Owner\nIce,50,30,Frost,Ana\nBurst,50,20,Frost,Bo")
+  wait(1m)
+  expect tab.has_text(css(".toast"), "Skipped “Trigger”, “Owner”.")
+  expect tab.has_text(css(".toast"), "With no “Shared cause” column, every risk is independent.")
+}
+
+test "an import says that it read millions as thousands" {
+  tab = open_storm()
+  import_text(tab, "Risk,Chance,Cost (£m)\nIce,50,3")
+  wait(1m)
+  expect tab.has_text(css(".toast"), "Read “Cost (£m)” as “Cost (k)”.")
+}
+
+test "columns that are skipped may have headings alike" {
+  tab = open_storm()
+  import_text(
+    tab,
+    "Risk,Chance,Cost,{each("Notes,Notes", "Owner (risk),Owner (action)")}\nIce,50,3,a,b",
+  )
+  expect column_texts(tab, 1) == ["Ice"]
 }
