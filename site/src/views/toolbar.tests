@@ -105,3 +105,25 @@ test "columns that are skipped may have headings alike" {
   )
   expect column_texts(tab, 1) == ["Ice"]
 }
+
+test "whichever heading of an export is changed, the import says so" {
+  set_time_limit(120s)
+  tab = open_storm()
+  (first_line, some(lines)) = register_csv.encode(example()).cut('\r') else panic("it has lines")
+  headings: List<Text> = first_line.replace("\u{feff}", "").split(',').list().map(it => Text(it))
+
+  for at, heading in headings {
+    name = heading.cut('(').0.trim()
+    for changed in ["Our {name}", "{name} (per 1000)", "{heading} (old)", ""] {
+      var edited = copy headings
+      edited[at] = changed
+      tab.reload()
+      import_text(tab, "{edited.join(",")}{lines}")
+
+      said = tab.texts(css(".toast")).join(" ")
+      named = if changed == "" { "column {at + 1}" } else { "“{changed}”" }
+      is_missed = at < 3 and not changed.starts_with(name)
+      expect said.contains(if is_missed { "The file needs columns called" } else { named })
+    }
+  }
+}
