@@ -3,21 +3,17 @@ import csv
 import ./edits { Refusal }
 import ./entry { AmountText, ChanceText, Entry, chance_text }
 import ./figures { read_chance }
+import ./headings { Column }
 import ./spelling { cause_key, tidy }
 import ./odds { Chance }
 import ./register { Register }
 import ./risk { Risk }
 
-const header: List<Text> = [
-  "Risk", "Chance (%)", "Cost (k)", "Shared cause", "Cause chance (%)", "Precaution", "Price (k)",
-  "Chance after (%)", "Cost after (k)", "Taken",
-]
-
 const separators: List<csv.Separator> = [',', ';', '\t', '|']
 
 pub fn encode(register: Register) -> Text {
   var writer = csv.Writer.for_people(',')
-  writer.write_row(header)
+  writer.write_row(Column.all.map(it => it.heading()))
   for risk in register.risks {
     cells = Entry.of_risk(risk)
     writer.write_row([
@@ -38,25 +34,74 @@ pub fn encode(register: Register) -> Text {
   "\u{feff}{writer.take_text()}"
 }
 
+// `warnings` tell of whatever was skipped, or may have been misread.
+pub data Imported { register: Register, warnings: List<Text> }
+
+data Line { number: Size, cells: Map<Column, Text> }
+
 // Columns are found by name, in any order, and only the first three have to be there.
-pub fn decode(text: Str) -> Register fails Refusal {
-  read_lines(text) catch csv.ParseError(error) {
+pub fn decode(text: Str) -> Imported fails Refusal {
+  (lines, warnings) = read_lines(text) catch csv.ParseError(error) {
     fail Refusal { reason: "That isn't a CSV file that can be read: {error}." }
   }
+
+  // A column that wasn't understood may be why a line makes no sense.
+  register = read_register(lines) catch refusal {
+    fail Refusal { reason: "{refusal.reason} {warnings.join(" ")}".trim() }
+  }
+
+  Imported { register, warnings }
 }
 
-fn read_lines(text: Str) -> Register {
-  var reader = open_reader(text), risks = List<Risk>(), chances = Map<Text, Chance>()
+fn read_lines(text: Str) -> (List<Line>, List<Text>) {
+  var reader = at_headings(text), lines = List<Line>()
+  names = copy reader.row
+  places = headings.places(names)
+  var are_filled = List.filled(names.size, false)
   while reader.next() {
     if reader.row.all(it => it.is_blank()) { continue }
-    risk = read_entry(reader).to_risk(risks.size + 1, read_taken(reader))
-    if read_chance(chance_cell(reader, "cause chance")) is some(chance) {
+
+    // A stray separator, as in 1,200, would shift the cells after it.
+    if reader.row.size != names.size {
+      fail fault(reader.line, "there has to be one cell for each of the {names.size} headings")
+    }
+
+    for at, cell in reader.row {
+      if not cell.is_blank() { are_filled[at] = true }
+    }
+
+    var cells = Map<Column, Text>()
+    for column, at in places { cells[column] = csv.unescape_formula(reader.row[at]) }
+    lines.push(Line { number: reader.line, cells })
+  }
+
+  (lines, headings.warnings(names, are_filled))
+}
+
+// The separator is told by the headings alone, since a cell may be full of another.
+fn at_headings(text: Str) -> csv.Reader {
+  for separator in separators {
+    var reader = csv.reader(text, separator)
+
+    // The wrong separator makes nonsense of a heading's quotes.
+    _ = reader.next() catch _ { continue }
+    if headings.are_enough(reader.row) { return reader }
+  }
+
+  fail Refusal { reason: "The file needs columns called Risk, Chance and Cost." }
+}
+
+fn read_register(lines: [Line]) -> Register {
+  var risks = List<Risk>(), chances = Map<Text, Chance>()
+  for line in lines {
+    risk = line.entry().to_risk(risks.size + 1, line.is_taken())
+    if read_chance(line.chance(:cause_chance)) is some(chance) {
       if risk.cause.is_empty() {
-        fail fault(reader, "there's a cause chance, but no shared cause")
+        fail fault(line.number, "there's a cause chance, but no shared cause")
       }
 
       if chances.get_or_insert(cause_key(risk.cause), chance) != chance {
-        fail fault(reader, "“{risk.cause}” has a different chance than it had before")
+        fail fault(line.number, "“{risk.cause}” has a different chance than it had before")
       }
     }
 
@@ -71,69 +116,43 @@ fn read_lines(text: Str) -> Register {
   register
 }
 
-fn open_reader(text: Str) -> csv.Reader {
-  var reader = csv.named_reader(text, separator_of(text))
-  reader.rename_columns(name => column_key(name))
-  reader
-}
-
-// This goes by the headings alone, since a cell may be full of another separator.
-fn separator_of(text: Str) -> csv.Separator {
-  for separator in separators {
-    var reader = csv.reader(text, separator)
-
-    // The wrong separator makes nonsense of a heading's quotes.
-    _ = reader.next() catch _ { continue }
-    keys = reader.row.map(name => column_key(name))
-    if keys.has("risk") and keys.has("chance") and keys.has("cost") { return separator }
-  }
-
-  fail Refusal { reason: "The file needs columns called Risk, Chance and Cost." }
-}
-
-// If a column called just "Cause" were skipped, its risks would be treated as independent.
-fn column_key(name: Str) -> Text {
-  key = tidy(name.cut('(').0).lower_ascii()
-  if key == "cause" { "shared cause" } else { key }
-}
-
-fn read_entry(reader: csv.Reader) -> Entry {
+fn Line.entry(self) -> Entry {
   Entry {
-    name: cell(reader, "risk"),
-    chance: chance_cell(reader, "chance"),
-    cost: amount_cell(reader, "cost"),
-    cause: cell(reader, "shared cause"),
-    precaution: cell(reader, "precaution"),
-    price: amount_cell(reader, "price"),
-    chance_after: chance_cell(reader, "chance after"),
-    cost_after: amount_cell(reader, "cost after"),
+    name: @text(:risk),
+    chance: @chance(:chance),
+    cost: @amount(:cost),
+    cause: @text(:cause),
+    precaution: @text(:precaution),
+    price: @amount(:price),
+    chance_after: @chance(:chance_after),
+    cost_after: @amount(:cost_after),
   }
 }
 
-fn read_taken(reader: csv.Reader) -> Bool {
-  match cell(reader, "taken").trim().lower_ascii() {
+fn Line.is_taken(self) -> Bool {
+  match @text(:taken).trim().lower_ascii() {
     "yes" | "true" => true
     "no" | "false" | "" => false
-    else => fail fault(reader, "Taken has to be yes or no")
+    else => fail fault(@number, "Taken has to be yes or no")
   }
 }
 
-fn cell(reader: csv.Reader, column: Str) -> Text {
-  csv.unescape_formula(reader.get(column) else "")
-}
+fn Line.text(self, column: Column) -> Text { @cells.get(column) else "" }
 
-fn chance_cell(reader: csv.Reader, column: Str) -> ChanceText {
-  ChanceText.of(cell(reader, column)) else fail fault(
-    reader,
-    "the {column} isn't a percentage from 0 to 100, with at most one decimal",
+fn Line.chance(self, column: Column) -> ChanceText {
+  ChanceText.of(@text(column)) else fail fault(
+    @number,
+    "the {column.title.lower_ascii()} isn't a percentage from 0 to 100, with at most one decimal",
   )
 }
 
-fn amount_cell(reader: csv.Reader, column: Str) -> AmountText {
-  AmountText.of(cell(reader, column))
-    else fail fault(reader, "the {column} isn't whole thousands from 0 to 1,000,000")
+fn Line.amount(self, column: Column) -> AmountText {
+  AmountText.of(@text(column)) else fail fault(
+    @number,
+    "the {column.title.lower_ascii()} isn't whole thousands from 0 to 1,000,000",
+  )
 }
 
-fn fault(reader: csv.Reader, problem: Str) -> Refusal {
-  Refusal { reason: "On line {reader.line}, {problem}." }
+fn fault(line_number: Size, problem: Str) -> Refusal {
+  Refusal { reason: "On line {line_number}, {problem}." }
 }

@@ -2,16 +2,18 @@ import ./example { example }
 import ./saved_register { SavedRegister }
 import ./slow_register { DrawnRegister }
 
+fn register_in(text: Str) -> Register { decode(text).register }
+
 test "a register reads back as it was written" {
   var register = example()
   register.risks[0].name = each("Plain", "=SUM(A1)", "'Tis \"wet\", très", "")
   register.risks[1].chance = none
-  expect decode(encode(register)) == register
-  expect decode(encode(Register {})) == Register {}
+  expect register_in(encode(register)) == register
+  expect register_in(encode(Register {})) == Register {}
 }
 
 test "a spreadsheet's own columns and spellings are understood" {
-  register = decode(
+  register = register_in(
     "Cost;Owner;RISK;Chance;Cause;Cause chance\n80k;Ana;Ice;2,5%;storm;\n;;;;;\n5;Bo;Mud;10;Storm;20\n"
   )
   expect register.risks == [
@@ -23,12 +25,12 @@ test "a spreadsheet's own columns and spellings are understood" {
 
 test "a heading that's wrapped or oddly spaced still names its column" {
   heading = each("\"Shared\ncause\"", "Shared  cause", "Shared\u{a0}cause")
-  register = decode("Risk,Chance,Cost,{heading}\nFlood,50,30,Storm\nLeak,50,20,Storm")
+  register = register_in("Risk,Chance,Cost,{heading}\nFlood,50,30,Storm\nLeak,50,20,Storm")
   expect register.risks.map(it => it.cause) == ["Storm", "Storm"]
 }
 
 test "any register has the same odds after an export and an import" (drawn: DrawnRegister) {
-  expect decode(encode(drawn.register())).groups() == drawn.register().groups()
+  expect register_in(encode(drawn.register())).groups() == drawn.register().groups()
 }
 
 test "a faulty line is named" {
@@ -36,6 +38,8 @@ test "a faulty line is named" {
     ("B,5,1.5,,,", "the cost isn't whole thousands from 0 to 1,000,000"),
     ("B,5,1,storm,30,", "“storm” has a different chance than it had before"),
     ("B,5,1,,30,", "there's a cause chance, but no shared cause"),
+    ("B,5,1,200,,,", "there has to be one cell for each of the 6 headings"),
+    ("B,5,1", "there has to be one cell for each of the 6 headings"),
     ("B,5,1,,,maybe", "Taken has to be yes or no"),
   )
   text = "Risk,Chance,Cost,Shared cause,Cause chance,Taken\nA,5,1,Storm,20,\n{line}"
@@ -59,7 +63,7 @@ fn refusal_of(text: Str) -> Text? {
 
 test "two causes that look the same are imported as one" {
   header_line = "Risk,Chance,Cost,Cause,Cause chance"
-  register = decode("{header_line}\nFlood,100,30,Wet May,15\nLeak,100,50,Wet\u{202f}May,15")
+  register = register_in("{header_line}\nFlood,100,30,Wet May,15\nLeak,100,50,Wet\u{202f}May,15")
 
   // As two causes, both would strike only 2.25% of the time, and 50k would seem to be enough.
   expect register.reserve(900) == 80
@@ -71,7 +75,7 @@ test "a register that had a cause with a blank name can be exported and imported
     cause_chances: Map.of([("\u{200b}", 200)], it => it),
   }
 
-  expect decode(encode(saved.restored())).risks == saved.restored().risks
+  expect register_in(encode(saved.restored())).risks == saved.restored().risks
 }
 
 data SavedRow { name: Text, cause: Text, precaution: Text, cause_chance: Chance? }
@@ -92,7 +96,7 @@ test "whatever names were saved, they and the odds come back from an export" (ro
     if row.cause_chance is some(chance) { saved.cause_chances[tidy(row.cause)] = chance }
   }
 
-  imported = decode(encode(saved.restored()))
+  imported = register_in(encode(saved.restored()))
   expect imported.groups() == saved.restored().groups()
   expect imported.risks.map(it => (it.name, it.precaution.name))
     == rows.map(it => (tidy(it.name), tidy(it.precaution)))
@@ -100,7 +104,7 @@ test "whatever names were saved, they and the odds come back from an export" (ro
 
 test "a list inside a cell isn't taken for the file's columns" {
   precaution = "Pumps;\ndrains;\nsandbags;\ntarpaulins;\nalarms; and\na watchman"
-  register = decode("Risk,Chance,Cost,Precaution\nFlood,50,30,\"{precaution}\"")
+  register = register_in("Risk,Chance,Cost,Precaution\nFlood,50,30,\"{precaution}\"")
   expect register.risks.map(it => it.precaution.name) == [tidy(precaution)]
 }
 
@@ -112,6 +116,20 @@ test "a file is read by its own separator, whatever its cells are full of" {
     "Risk", each("Chance", "Chance\n(%)"), "Cost", each("Notes", "Notes, if any; a|b"),
   ])
   writer.write_row([name, "2,5", "1,200", notes])
-  expect decode(writer.take_text()).risks
+  expect register_in(writer.take_text()).risks
     == [Risk { id: 1, name: tidy(name), chance: 25, cost: 1200 }]
+}
+
+test "a file that's understood in full brings no warning" {
+  text = each(encode(example()), "\u{feff}\"RISK\",chance(%),Cost (K),Owner,,\nIce,5,1,,,")
+  expect decode(text).warnings.is_empty()
+}
+
+test "risks are called independent only if no column has their causes" {
+  expect decode("Risk,Chance,Cost,Cause,Owner\nIce,5,1,Frost,Ana").warnings == ["Skipped “Owner”."]
+}
+
+test "neither of two columns for one figure is picked" {
+  expect refusal_of("Risk,Chance,Cost,Chance (after)\nIce,50,3,5")
+    == "“Chance” and “Chance (after)” can't both be the Chance column."
 }

@@ -89,8 +89,13 @@ action import_file(file: File) {
 
   found = if Files.size(file) > max_file_bytes { none } else { await Files.read_text(file) }
   text = found else return store.explain("That file is too large, or wasn't saved as “CSV UTF-8”.")
-  register = register_csv.decode(text) catch refusal { return store.explain(refusal.reason) }
-  start(register, "Imported {register.risks.size.with_noun("risk", "risks")}.")
+  imported = register_csv.decode(text) catch refusal { return store.explain(refusal.reason) }
+  start(imported.register, "Imported {imported.register.risks.size.with_noun("risk", "risks")}.")
+
+  // This stays until it's dismissed.
+  if not imported.warnings.is_empty() {
+    toasts.show(imported.warnings.join(" "), kind: :warning, duration: 0s)
+  }
 }
 
 fn start(register: Register, news: Str) {
