@@ -5,7 +5,9 @@ import ./odds { Chance }
 import ./risk { Amount }
 
 type Tenths = Decimal(1)
-type Millionths = Decimal(6)
+
+// An average, in thousands. A grid's row holds one of these, since its fields are what's copied.
+pub type Millionths = Decimal(6)
 
 // Reads a percentage such as "30", "2.5%" or "2,5".
 pub fn read_chance(text: Str) -> Chance? {

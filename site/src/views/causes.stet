@@ -5,13 +5,13 @@ import extra/data_table/grid
 import ../averages { average_of }
 import ../edits
 import ../entry { ChanceText, chance_text }
-import ../figures { average, percent, read_chance }
+import ../figures { Millionths, average, percent, read_chance }
 import ../spelling { tidy }
 import ../register { Register }
 import ../store
 import ./sheet { Sheet }
 
-data CauseRow { name: Text, chance: ChanceText, risks: Text, average: Int }
+data CauseRow { name: Text, chance: ChanceText, risks: Text, average: Millionths }
 CauseRow is fields.Fields
 
 fn CauseRow.new(register: Register, name: Str) -> CauseRow {
@@ -20,7 +20,7 @@ fn CauseRow.new(register: Register, name: Str) -> CauseRow {
     name,
     chance: chance_text(register.cause_chances.get(name)),
     risks: risks.map(risk => risk.title()).join(", "),
-    average: risks.sum(risk => average_of(register, risk.threat())),
+    average: Millionths.units(risks.sum(risk => average_of(register, risk.threat()))),
   }
 }
 
@@ -61,7 +61,7 @@ pub view Causes() {
               } else {
                 <span class="warning">"needed"</span>
               }
-              "average" => "{average(row.average)}"
+              "average" => "{average(row.average.units)}"
               else => <span class="muted">{row.risks}</span>
             }
           }

@@ -3,7 +3,7 @@ import fields
 import icons { Icon }
 import extra/data_table { Column, column }
 import ../entry { Entry }
-import ../figures { average, money, percent, read_amount, read_chance }
+import ../figures { Millionths, average, money, percent, read_amount, read_chance }
 import ../outlook
 import ../precautions
 import ../register { Register }
@@ -18,7 +18,7 @@ pub data Row {
   has_precaution: Bool,
   is_taken: Bool,
   cut: Int?,
-  gain: Int?,
+  gain: Millionths?,
 }
 
 pub Row is fields.Fields
@@ -31,7 +31,7 @@ pub fn Row.new(register: Register, risk: Risk, cut: Int?) -> Row {
     has_precaution: not risk.precaution.is_blank(),
     is_taken: risk.precaution.is_taken,
     cut,
-    gain: precautions.appraise(register, risk)?.gain,
+    gain: precautions.appraise(register, risk).map(it => Millionths.units(it.gain)),
   }
 }
 
@@ -119,7 +119,7 @@ view Cut(cut: Int, is_taken: Bool) {
 }
 
 view Gain(row: Row) {
-  if row.gain is some(gain) {
+  if row.gain?.units is some(gain) {
     match precautions.verdict(gain) {
       :pays => <span class="badge success">"Yes, by {average(gain)}"</span>
       :breaks_even => <span class="badge">"Breaks even"</span>

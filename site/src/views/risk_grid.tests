@@ -148,3 +148,10 @@ test "a risk that's added to a sorted grid is the one that gets the name" {
   press_all(tab, "x enter")
   expect column_texts(tab, 1) == ["Flood", "Theft", "Leak", "x"]
 }
+
+test "the verdicts sort by their amounts, from the worst loss up" {
+  tab = open_tab("/")
+  tab.click(css("th button", text: "Pays for itself?"))
+  expect column_texts(tab, 11).join("|")
+    == "No, 7.5k short|No, 6.1k short|No, 3.8k short|Yes, by 3.6k|Yes, by 8.4k|Yes, by 10.3k|Yes, by 10.8k||"
+}
