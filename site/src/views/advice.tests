@@ -76,3 +76,12 @@ test "precautions can be chosen by buttons, one or all at once" {
   tab.click("Take none")
   expect reserve(tab) == "60k" and tab.is_disabled("Take none")
 }
+
+test "a saving that's just over its price doesn't look equal to it" {
+  tab = open_storm()
+  enter(tab, cell(1, 2), "28")
+  tab.press("up")
+
+  // Pumps now save 20% × 28% × 90.
+  expect tab.has_text(css(".advice"), "costs 5k and saves 5.04k on average, so it pays for itself.")
+}
