@@ -1,5 +1,6 @@
 import test_tabs { css }
 import ../pages { cell, column_texts, editor, enter, open_storm, reserve }
+import ../risk { Precaution }
 
 with test_tabs
 
@@ -84,4 +85,16 @@ test "a saving that's just over its price doesn't look equal to it" {
 
   // Pumps now save 20% × 28% × 90.
   expect tab.has_text(css(".advice"), "costs 5k and saves 5.04k on average, so it pays for itself.")
+}
+
+test "the advice's verdict always follows from the two figures that it gives" {
+  (price, cost) = (each(0, 1, 5), each(1, 7, 90))
+  for chance in 0..=1000 {
+    risk = Risk { id: 1, chance, cost, precaution: Precaution { price, cost_after: 0 } }
+    said = on_average(Register { risks: [risk] }, risk)
+    [costs, saves] = said.words().list().filter_map(word => (try word.strip_suffix("k")).to_float())
+      else panic("the advice has two figures")
+    expect said.ends_with("so it pays for itself.") == (saves > costs)
+    expect said.ends_with("so it doesn't pay for itself.") == (saves < costs)
+  }
 }
