@@ -33,9 +33,11 @@ pub fn percent(chance: Chance) -> Text { "{percent_digits(chance)}%" }
 
 pub fn money(thousands: Int) -> Text { "{thousands.with_commas()}k" }
 
-// An average has one decimal place, unless that would make a small one look like nothing.
-pub fn average(millionths: Int) -> Text {
-  places = if millionths.abs() < average_unit / 10 { 6 } else { 1 }
+// An average has one decimal place, unless that would make it look like nothing, or like the price
+// that it's weighed against.
+pub fn average(millionths: Int, price: Amount = 0) -> Text {
+  gap = min(millionths.abs(), (millionths - price * average_unit).abs())
+  places = if gap < average_unit / 10 { 6 } else { 1 }
   rounded = Millionths.units(millionths).round(places, :half_up) else panic("an average is small")
   "{rounded.text().without_trailing_zeros().with_commas()}k"
 }

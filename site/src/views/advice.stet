@@ -60,7 +60,8 @@ fn on_average(register: Register, risk: Risk) -> Text {
     :loses => "doesn't pay for itself"
   }
 
-  "{name} costs {money(price)} and saves {average(appraisal.saving)} on average, so it {verdict}."
+  saving = average(appraisal.saving, price: price)
+  "{name} costs {money(price)} and saves {saving} on average, so it {verdict}."
 }
 
 fn on_reserve(risk: Risk, known_cut: Int?) -> Text {
