@@ -15,3 +15,30 @@ test "a reload asks before it drops what's being typed" {
   tab.type(editor(), "The river bursts its banks")
   expect asks_at_a_reload(tab)
 }
+
+test "the page asks just if something typed isn't saved, in any kind of cell" {
+  set_time_limit(120s)
+  target = each(cell(2, 2), cell(2, 4), cell(1, 2, panel: "causes"))
+  ending = each("still open", "enter", "escape")
+  is_storage_full = each(false, true)
+
+  tab = open_storm()
+  saved = tab.stored(:local, "register")
+  tab.set_storage_full(is_storage_full)
+  tab.click(target)
+  tab.press("7")
+  if ending != "still open" { tab.press(ending) }
+
+  is_unsaved = ending != "escape" and tab.stored(:local, "register") == saved
+  expect asks_at_a_reload(tab) == is_unsaved
+}
+
+test "it asks after a save has failed, until one succeeds" {
+  tab = open_storm()
+  tab.set_storage_full(true)
+  tab.click("Remove Theft")
+  is_still_full = each(true, false)
+  tab.set_storage_full(is_still_full)
+  tab.click("Take the precaution against Flood")
+  expect asks_at_a_reload(tab) == is_still_full
+}
