@@ -64,6 +64,7 @@ These rules of both grids are **only tested** too, in Chromium, in windows from 
 - A risk has at most one cause and one precaution. A chance has at most one decimal place.
 - A risk that lacks a chance or a cost is left out, and a cause that lacks a chance counts as certain. The page warns of both.
 - A precaution can't make its risk worse. A higher chance or cost after it is struck out and ignored. One with no price can be taken, and adds nothing to the precautions' cost.
+- Each change is saved as it's made. The browser asks before you leave while a cell is being edited, or after a save has failed. Undo lasts only until a reload, or another tab's change.
 - A cause is forgotten once no risk names it.
 - If a saved register spells a cause in several ways, it opens with the first spelling. If they disagree on its chance, it has none, and the page asks for one.
 - An import finds its columns by their headings, whatever their case or spacing. It skips any others, and takes every figure as percent or thousands. A warning, which stays until it's dismissed, names each filled column that it skipped or whose heading has anything else in brackets.

@@ -1,4 +1,5 @@
 // What the person has entered, which is kept in this browser.
+import router
 import storage
 import extra/undo
 import widgets/toasts
@@ -21,6 +22,12 @@ pub live confidence = @saved_confidence.value
 pub live is_unreadable = @saved.is_unreadable
 pub live can_undo = @history.can_undo()
 pub live can_redo = @history.can_redo()
+
+task guard_unsaved_changes {
+  run while @saved.has_failed
+
+  await router.ask_before_leaving("Leave without your changes, which couldn't be saved?")
+}
 
 pub fn set_confidence(chosen: Chance) { @saved_confidence.set(chosen) }
 

@@ -2,6 +2,7 @@
 // the editor and the cursor are still the package's.
 import browser
 import fields
+import router
 import extra/data_table
 import extra/data_table/cells { Cell }
 import extra/data_table/grid
@@ -19,6 +20,12 @@ pub view Sheet<T: fields.Fields + Owned + Copy>(
 ) {
   live current_id = cursor.cell.map(current => cursor.id_of(current))
   live scroll = scrolling.keeper(cursor.cell, @current_id, cursor.editing is not none)
+
+  task guard_edit {
+    run while cursor.editing is not none
+
+    await router.ask_before_leaving("Leave without keeping what you're typing?")
+  }
 
   fn listen(box: HTMLElement) {
     @scroll.listen(box)
