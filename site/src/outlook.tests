@@ -52,3 +52,11 @@ test "the largest register is worked out" {
   // 200 coin tosses give at most 108 heads 88.5% of the time, and at most 109 heads 91.1% of it.
   expect reserve(tab) == "545,000k"
 }
+
+test "the confidence can be changed before the first figures have arrived" {
+  tab = open_with(large_register())
+  expect tab.is_visible("Working out the reserve…") and tab.is_visible("99%")
+  tab.click("99%")
+  wait(1s)
+  expect reserve(tab) == "320,000k"
+}
