@@ -60,3 +60,23 @@ test "the confidence can be changed before the first figures have arrived" {
   wait(1s)
   expect reserve(tab) == "320,000k"
 }
+
+test "no field or button waits for the figures, apart from the charts' own" {
+  tab = open_with(large_register())
+  controls = css(":is(input, button):not([role=tab])")
+  expect tab.is_visible("Working out the reserve…")
+  meanwhile = tab.texts(controls)
+  wait(1s)
+  expect reserve(tab) == "120,000k"
+  expect tab.texts(controls) == meanwhile
+}
+
+test "the first figures don't interrupt a confidence that's being typed" {
+  tab = open_with(large_register())
+  tab.type("Confidence in percent", "99")
+  expect tab.is_visible("Working out the reserve…")
+  wait(1s)
+  tab.press("enter")
+  wait(1s)
+  expect reserve(tab) == "320,000k"
+}
