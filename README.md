@@ -69,7 +69,7 @@ These rules of both grids are **only tested** too, in Chromium, in windows from 
 - If a saved register spells a cause in several ways, it opens with the first spelling. If they disagree on its chance, it has none, and the page asks for one.
 - An import finds its columns by their headings, whatever their case or spacing. It skips any others, and takes every figure as percent or thousands. A warning, which stays until it's dismissed, names each filled column that it skipped or whose heading has anything else in brackets.
 - A register holds up to 200 risks, whose costs add up to at most 1,000,000 thousands, since every total up to that sum is worked out.
-- A large register is worked out in the background, with the old figures dimmed. At both limits the reserve took about 3 seconds, and each precaution's cut a second more. An exact tie at that size took over a minute.
+- A large register is worked out in the background, with the old figures dimmed. At both limits the reserve took about 3 seconds, and each precaution's cut a second more. An exact tie at that size took from half a minute to three minutes. One risk of 10% that costs more than all the rest makes such a tie at 90% confidence. You can change the confidence meanwhile.
 
 ## The code
 

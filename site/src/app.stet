@@ -34,12 +34,8 @@ view Page() {
       </p>
     }
     <div class="outlook panel" aria-busy={not outlook.is_current}>
-      if outlook.latest is some(found) {
-        <Summary forecast={found.forecast}/>
-        <Charts forecast={found.forecast}/>
-      } else {
-        <p>"Working out the reserve…"</p>
-      }
+      <Summary/>
+      if outlook.latest is some(found) { <Charts forecast={found.forecast}/> }
     </div>
     <RiskGrid/>
     <Causes/>

@@ -1,4 +1,5 @@
 .summary { display: grid; gap: 0.9rem; align-content: space-between }
+.summary:not(:has(dl)) { align-content: center }
 h2 { font: 500 0.95rem var(--font-sans); margin: 0 }
 p, dl, dd { margin: 0 }
 

@@ -3,28 +3,41 @@ import ../averages { average_loss }
 import ../figures { average, money, percent, percent_digits, read_chance }
 import ../forecast { Forecast }
 import ../odds { Chance }
+import ../outlook
 import ../precautions { total_price }
 import ../store
 
 const usual_confidences: List<Chance> = [500, 800, 900, 950, 990]
 
-pub view Summary(forecast: Forecast) {
+pub view Summary() {
+  <section class="summary" aria-label="Reserve">
+    if outlook.latest is some(found) {
+      <Reserve forecast={found.forecast}/>
+    } else {
+      <p>"Working out the reserve…"</p>
+    }
+    <Confidence/>
+    if outlook.latest is some(found) { <Proportions forecast={found.forecast}/> }
+  </section>
+}
+
+view Reserve(forecast: Forecast) {
+  <div>
+    <h2>"Reserve for {percent(forecast.confidence)} confidence"</h2>
+    <p class="reserve" aria-live="polite">{money(forecast.reserve)}</p>
+    <p class="comparison muted">{comparison(forecast)}</p>
+  </div>
+}
+
+view Proportions(forecast: Forecast) {
   price = total_price(forecast.register)
 
-  <section class="summary" aria-label="Reserve">
-    <div>
-      <h2>"Reserve for {percent(forecast.confidence)} confidence"</h2>
-      <p class="reserve" aria-live="polite">{money(forecast.reserve)}</p>
-      <p class="comparison muted">{comparison(forecast)}</p>
-    </div>
-    <Confidence/>
-    <dl>
-      <div><dt>"Precautions cost"</dt><dd>{money(price)}</dd></div>
-      <div><dt>"Reserve + precautions"</dt><dd>{money(forecast.reserve + price)}</dd></div>
-      <div><dt>"Average loss"</dt><dd>{average(average_loss(forecast.register))}</dd></div>
-      <div><dt>"Worst case"</dt><dd>{money(forecast.worst)}</dd></div>
-    </dl>
-  </section>
+  <dl>
+    <div><dt>"Precautions cost"</dt><dd>{money(price)}</dd></div>
+    <div><dt>"Reserve + precautions"</dt><dd>{money(forecast.reserve + price)}</dd></div>
+    <div><dt>"Average loss"</dt><dd>{average(average_loss(forecast.register))}</dd></div>
+    <div><dt>"Worst case"</dt><dd>{money(forecast.worst)}</dd></div>
+  </dl>
 }
 
 fn comparison(forecast: Forecast) -> Text {
