@@ -1,5 +1,5 @@
 import test_tabs { css }
-import ../pages { cell, column_texts, enter, open_storm, reserve }
+import ../pages { cell, column_texts, enter, open_storm, open_with, reserve, storm_register }
 
 with test_tabs
 
@@ -73,4 +73,12 @@ test "a cause's average loss allows for the precautions that are taken" {
   tab = open_storm()
   tab.click("Take the precaution against Flood")
   expect column_texts(tab, 3, panel: "causes") == ["5k"]
+}
+
+test "a new cause doesn't take a chance that was left over in a saved register" {
+  var register = storm_register()
+  register.cause_chances["Strike"] = 0
+  tab = open_with(register)
+  enter(tab, cell(2, 4), "Strike")
+  expect reserve(tab) == "60k" and tab.has_text(css(".alert"), "“Strike” counts as certain")
 }
