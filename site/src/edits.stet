@@ -43,6 +43,11 @@ pub fn with_risks(register: Register, risks: [Risk]) -> Register {
     }
   }
 
+  // A new cause has no chance until it's given one.
+  claim if succeeds {
+    every cause, _ in result.cause_chances { register.risks.any(it => it.cause == cause) }
+  }
+
   // A risk that names no cause is never given one.
   claim if succeeds {
     every at, risk in risks { risk.cause != "" or result.risks[at].cause == "" }

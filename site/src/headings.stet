@@ -15,7 +15,7 @@ pub table Column | title: Str     | unit: Str {
   taken          | "Taken"        | ""
 }
 
-pub fn Column.heading(self) -> Text { "{self.title}{self.unit}" }
+pub fn Column.heading(self) -> Text { "{@title}{@unit}" }
 
 // Whatever is in brackets is left aside, since there are many ways to write "thousands".
 fn column_of(heading: Str) -> Column? {
