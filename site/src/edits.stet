@@ -65,6 +65,7 @@ pub fn with_risks(register: Register, risks: [Risk]) -> Register {
 
   merged = respelled(risks, register.risks)
   var cause_chances = register.cause_chances
+  cause_chances.retain((cause, _) => register.risks.any(it => it.cause == cause))
   cause_chances.retain((cause, _) => merged.any(it => it.cause == cause))
   Register { risks: merged, cause_chances }
 }
