@@ -30,7 +30,7 @@ These are **proved** for every register and confidence, whenever the calculation
 | The reserve never exceeds the sum of all the costs. | promises.stet |
 | Risks that name the same cause are never treated as independent: the cause happens or doesn't, once for all of them. It has the chance that it was given, or else is certain. | register.stet |
 | If a cause is likelier than what your confidence leaves uncovered, the reserve covers all the risks that are sure to follow it, together. | promises.stet |
-| A risk that names a known cause in another spelling joins it, and gets its chance. One that names no cause is never given one, and a new cause starts with no chance. A renamed cause keeps its risks and its chance. | edits.stet |
+| A risk that names a known cause in another spelling joins it, and gets its chance. One that names no cause is never given one, and a new cause starts with no chance. A renamed cause keeps its risks and its chance, and a rename is refused only for no name or another cause's. | edits.stet |
 | Taking precautions never raises the reserve, whether one or many. | promises.stet |
 | A row's cut is exactly the reserve without its precaution less the reserve with it. The reserve with no precautions and the worst case are exact too. | forecast.stet |
 | The average loss is exactly the mean of the same odds that the reserve is read from. | averages.stet |

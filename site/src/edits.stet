@@ -93,6 +93,13 @@ pub fn with_cause_chance(take register: Register, cause: Str, chance: Chance?) -
 }
 
 pub fn with_cause_renamed(register: Register, from: Str, to: Str) -> Register {
+  // It's refused only for no name, or for another cause's.
+  claim if fails and to != "" {
+    any risk in register.risks {
+      risk.cause != from and cause_key(risk.cause) == cause_key(to)
+    }
+  }
+
   // The cause keeps its risks and its chance, and so does every other.
   claim if succeeds and from != "" {
     result.risks.size == register.risks.size and every at, was in register.risks {

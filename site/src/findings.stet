@@ -44,6 +44,9 @@ pub fn Cuts.new(findings: Findings) -> Cuts {
 }
 
 pub fn Cuts.with_one_for(self, id: Size) -> Cuts {
+  claim result.register == @register and result.confidence == @confidence
+  claim result.by_id.has(id) and every known, _ in @by_id { result.by_id.has(known) }
+
   risk = @register.risks.first_where(it => it.id == id) else panic("the register has this risk")
   prove every other in @register.risks { other.id != id or other == risk }
   var by_id = copy @by_id

@@ -9,12 +9,17 @@ import ./spelling { cause_key }
 
 part proofs/promises
 
+// Rows that are typed or imported in another order get other ids too, so it's enough that their
+// threats match.
 pub proof fn row_order_is_ignored(a: Register, b: Register, confidence: Chance) {
-  require is_permutation(a.risks, b.risks), a.cause_chances == b.cause_chances
+  require a.cause_chances == b.cause_chances
+  require is_permutation(a.risks, b.risks)
+    or is_permutation(a.risks.map(it => it.threat()), b.risks.map(it => it.threat()))
   claim if a.reserve(confidence) returns first and b.reserve(confidence) returns second {
     first == second
   } by {
-    permutation_map(a.risks, b.risks, it => it.threat())
+    if is_permutation(a.risks, b.risks) { permutation_map(a.risks, b.risks, it => it.threat()) }
+    prove is_permutation(a.risks.map(it => it.threat()), b.risks.map(it => it.threat()))
     prove a.threats() == b.threats()
     prove every cause: Text { a.chance_of(cause) == b.chance_of(cause) }
     prove identical(a.groups(), b.groups())
