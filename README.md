@@ -7,6 +7,13 @@ A web page that turns a project's risks into the chance of every total loss, rea
     stet prove          # proves the claims
     stet release        # writes the site to site/dist
 
+## Open questions for the owner
+
+- **Should a replaced register be recoverable for longer?** New and Import replace it without asking, and only Undo brings it back. A saved one that can't be read is replaced at the next change, and the page offers no way to get at the browser's copy of it.
+- **Should an import refuse a heading that it doesn't understand?** It warns and goes on, so that “Owner” or “Cost (£k)” doesn't stop a sound file. But “Cost (£m)” is then read as thousands.
+- **Should the grid be more like a spreadsheet?** A paste doesn't add rows. An arrow key doesn't end an edit, so 250, Down, 35 enters 25035.
+- **Is a wait of minutes acceptable for an exact tie in the largest registers?** The page could show a reserve that's sure to be enough meanwhile.
+
 ## Using it
 
 It opens on an example. Edit that, or choose **Start your own**.
@@ -49,7 +56,7 @@ The proofs stop at these, which are **only tested**:
 - **The screen.** That's all that's drawn, turning figures into bars, curves and text, and that outlook.stet asks about the register and the confidence that are on the screen. sessions.tests makes changes from two tabs, some of which overtake the work, and reads back the summary, the cuts and the verdicts.
 - **That the figures arrive.** test/largest_register.py runs the built site with real workers. It needs Python, and runs with `stet test --scripts`.
 - **Which totals are possible,** and so when a chance is written as 0% or 100%.
-- **Getting a register in and out.** That's reading what's typed, adding, changing and removing rows, CSV, saving and undo.
+- **Getting a register in and out.** That's reading what's typed, adding, changing and removing rows, CSV and its warnings, copying cells, saving, asking before you leave, and undo.
 
 The tests compare with slow models that visit every outcome, and with figures worked out by hand. It hasn't been tried with a screen reader or on a real phone.
 
