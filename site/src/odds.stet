@@ -83,6 +83,8 @@ pub proof fn only_the_worst_case_is_sure(groups: [Group], loose: [Threat], amoun
     rest = loose[..loose.size - 1]
     only_the_worst_case_is_sure(groups, rest, amount)
     only_the_worst_case_is_sure(groups, rest, amount - threat.cost)
+
+    // An amount is sure only if it's sure whichever way this threat's die can fall.
     sure_either_way(
       threat.chance,
       ways_within(groups, rest, amount - threat.cost),

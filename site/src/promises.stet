@@ -105,8 +105,9 @@ pub proof fn a_shared_cause_strikes_as_one(group: Group, confidence: Chance, res
   claim reserve
     == if confidence <= certain - group.chance { 0 } else { group.threats.sum(it => it.cost) }
 
-  // The reserve is the least amount that's enough, so compare it with both ends.
   all_or_nothing(group, reserve, confidence)
+
+  // The reserve is the least amount that's enough, so compare it with both ends.
   all_or_nothing(group, 0, confidence)
   all_or_nothing(group, group.threats.sum(it => it.cost), confidence)
 }
