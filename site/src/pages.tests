@@ -54,3 +54,9 @@ pub fn enter(tab: BrowserTab, target: Str, text: Str) {
 }
 
 pub fn editor() -> Text { css("td input:not([type=checkbox])") }
+
+pub fn press_all(tab: BrowserTab, keys: Str) {
+  for key in keys.words() { tab.press(key) }
+}
+
+pub fn average_and_worst(tab: BrowserTab) -> List<Text> { tab.texts(css(".summary dd"))[2..] }

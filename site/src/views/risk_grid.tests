@@ -1,14 +1,10 @@
-import test_tabs { BrowserTab, css, open_tab }
+import test_tabs { css, open_tab }
 import ../pages {
-  cell, column_texts, editor, enter, open_storm, open_with, reserve, storm_register,
+  cell, column_texts, editor, enter, open_storm, open_with, press_all, reserve, storm_register,
 }
 import ../register { Register }
 
 with test_tabs
-
-fn press_all(tab: BrowserTab, keys: Str) {
-  for key in keys.words() { tab.press(key) }
-}
 
 test "the grid shows what's in the register" {
   tab = open_storm()
