@@ -42,7 +42,7 @@ test "the current cell is followed when an edit sends its row far away" {
   visit = Visit(:laptop)
   click_on(visit.tab, css("th button", text: "Cost"))
   click_on(visit.tab, cell(1, 3))
-  check_keys(visit, each("9 9 enter", "9 9 tab", "delete"))
+  check_keys(visit, each("9 9 enter", "9 9 tab", "9 9 down", "9 9 up", "9 9 left", "delete"))
 }
 
 test "ending an edit in full view doesn't move the page" {
