@@ -11,7 +11,7 @@ A web page that turns a project's risks into the chance of every total loss, rea
 
 - **Should a replaced register be recoverable for longer?** New and Import replace it without asking, and only Undo brings it back. A saved one that can't be read is replaced at the next change, and the page offers no way to get at the browser's copy of it.
 - **Should an import refuse a heading that it doesn't understand?** It warns and goes on, so that “Owner” or “Cost (£k)” doesn't stop a sound file. But “Cost (£m)” is then read as thousands.
-- **Should the grid be more like a spreadsheet?** A paste doesn't add rows. An arrow key doesn't end an edit, so 250, Down, 35 enters 25035.
+- **Should the grid be more like a spreadsheet?** A paste doesn't add rows.
 - **Is a wait of minutes acceptable for an exact tie in the largest registers?** The page could show a reserve that's sure to be enough meanwhile.
 
 ## Using it
@@ -24,6 +24,12 @@ It opens on an example. Edit that, or choose **Start your own**.
 - **The reserve** is the least amount that covers the total loss with at least your confidence. The precautions' prices are shown beside it, and aren't part of it.
 
 There's also undo, and CSV import and export. Export the example to get a template.
+
+### Arrows in an edit
+
+In both grids, Up or Down keeps the edit and moves one row. Left or Right keeps it and moves one column if it began by typing over the cell, and otherwise moves the caret. At the grid's edge the edit is kept, and the cell stays selected. A bad entry stays open with its message. With Shift, Control, Alt or Command held, an arrow doesn't end an edit.
+
+While a list of causes shows, Up and Down choose among them. It appears as soon as what's typed matches one, or at a click in the field or Alt+Down. Escape closes it.
 
 ## The rules that it keeps
 
@@ -56,7 +62,7 @@ The proofs stop at these, which are **only tested**:
 - **The screen.** That's all that's drawn, turning figures into bars, curves and text, and that outlook.stet asks about the register and the confidence that are on the screen. sessions.tests makes changes from two tabs, some of which overtake the work, and reads back the summary, the cuts and the verdicts.
 - **That the figures arrive.** test/largest_register.py runs the built site with real workers. It needs Python, and runs with `stet test --scripts`.
 - **Which totals are possible,** and so when a chance is written as 0% or 100%.
-- **Getting a register in and out.** That's reading what's typed, adding, changing and removing rows, CSV and its warnings, copying cells, saving, asking before you leave, and undo.
+- **Getting a register in and out.** That's reading what's typed, the keys that end an edit, adding, changing and removing rows, CSV and its warnings, copying cells, saving, asking before you leave, and undo.
 
 The tests compare with slow models that visit every outcome, and with figures worked out by hand. It hasn't been tried with a screen reader or on a real phone.
 
@@ -82,8 +88,9 @@ These rules of both grids are **only tested** too, in Chromium, in windows from 
 
 The rules are the files in site/src that have no vars or views, and odds.stet is the one to read first. The longer proofs are in site/src/proofs. store.stet and outlook.stet hold the state, and views/ draws it. There, scrolling.stet decides when a grid scrolls, and presses.stet keeps a click with what was pressed. It does that by sending the click on, which is the only reason that the page uses the browser's Navigation port.
 
-It uses Stet's data_table, tabs, menus, dialog, toasts, tooltips, shortcuts, combobox, uploads, icons and undo. Three parts were left:
+It uses Stet's data_table, tabs, menus, dialog, toasts, tooltips, shortcuts, combobox, uploads, icons and undo. Four parts were left:
 
 - data_table's `Grid` view takes the space bar as the start of an edit. views/sheet.stet stands in for it, around the package's own cursor, rows and editor.
+- The `Combobox` view takes Up and Down even when it shows nothing. views/risk_editor.stet has a field of its own, with that widget's list.
 - extra/sortable isn't needed, since row order changes no figure, and the headers sort.
 - extra/panes suits a layout that fills the window, and this page scrolls.

@@ -18,6 +18,7 @@ pub view Sheet<T: fields.Fields + Owned + Copy>(
   on.space,
   on.enter,
 ) {
+  var is_typed_over = false
   live current_id = cursor.cell.map(current => cursor.id_of(current))
   live scroll = scrolling.keeper(cursor.cell, @current_id, cursor.editing is not none)
 
@@ -25,6 +26,13 @@ pub view Sheet<T: fields.Fields + Owned + Copy>(
     run while cursor.editing is not none
 
     await router.ask_before_leaving("Leave without keeping what you're typing?")
+  }
+
+  // The next edit may begin with no key at all.
+  task forget_typing {
+    run while cursor.editing is none
+
+    @is_typed_over = false
   }
 
   fn listen(box: HTMLElement) {
@@ -60,7 +68,20 @@ pub view Sheet<T: fields.Fields + Owned + Copy>(
     if 0 <= column < table.visible_columns.size { Cell { ..current, column } } else { none }
   }
 
+  // An arrow ends an edit just as the key does that leaves it in the same direction.
+  fn press_in_edit(event: KeyEvent) {
+    if not is_plain_arrow(event) { return }
+    is_sideways = event.key is "ArrowLeft" | "ArrowRight"
+    if is_sideways and not @is_typed_over { return }
+    cursor.press_in_editor(KeyEvent {
+      ..event,
+      key: if is_sideways { "Tab" } else { "Enter" },
+      shift: event.key is "ArrowLeft" | "ArrowUp",
+    })
+  }
+
   fn press(event: KeyEvent) {
+    if event.in_text_field { return press_in_edit(event) }
     if not event.target_is_self { return }
     if event.key == " " {
       event.prevent_default()
@@ -70,6 +91,7 @@ pub view Sheet<T: fields.Fields + Owned + Copy>(
       cursor.go_to(next)
     } else {
       _ = cursor.press(event)
+      @is_typed_over = cursor.editing is not none and event.key is not "Enter" | "F2"
       if event.key == "Enter" and not event.repeat { on.enter() }
     }
   }
@@ -113,4 +135,9 @@ pub view Sheet<T: fields.Fields + Owned + Copy>(
     </table>
   </div>
   <p class="grid-news" role="status">{cursor.news}</p>
+}
+
+// With another key held, an arrow is the field's, to select or to skip a word.
+pub fn is_plain_arrow(event: KeyEvent) -> Bool {
+  event.key.starts_with("Arrow") and not (event.shift or event.ctrl or event.alt or event.meta)
 }
