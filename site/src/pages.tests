@@ -60,3 +60,8 @@ pub fn press_all(tab: BrowserTab, keys: Str) {
 }
 
 pub fn average_and_worst(tab: BrowserTab) -> List<Text> { tab.texts(css(".summary dd"))[2..] }
+
+pub fn import_text(tab: BrowserTab, text: Str) {
+  tab.add_file("risks.csv", "text/csv", text.bytes)
+  tab.type("Import CSV", "risks.csv")
+}

@@ -1,5 +1,5 @@
-import test_tabs { BrowserTab, css, open_tab, wait }
-import ../pages { cell, column_texts, open_storm, reserve }
+import test_tabs { css, open_tab, wait }
+import ../pages { cell, column_texts, import_text, open_storm, reserve }
 
 with test_tabs
 
@@ -71,11 +71,6 @@ test "the help opens and closes" {
   expect tab.count(css("dialog")) == 0
 }
 
-fn import_text(tab: BrowserTab, text: Str) {
-  tab.add_file("risks.csv", "text/csv", text.bytes)
-  tab.type("Import CSV", "risks.csv")
-}
-
 test "a column called “Shared causes” keeps its risks together" {
   tab = open_storm()
   import_text(tab, "Risk,Chance,Cost,Shared causes\nIce,50,30,Frost\nBurst,50,20,Frost")
@@ -90,11 +85,23 @@ test "an import says which columns it skipped, and what that does to the risks" 
   expect tab.has_text(css(".toast"), "With no “Shared cause” column, every risk is independent.")
 }
 
-test "an import says that it read millions as thousands" {
-  tab = open_storm()
-  import_text(tab, "Risk,Chance,Cost (£m)\nIce,50,3")
-  wait(1m)
-  expect tab.has_text(css(".toast"), "Read “Cost (£m)” as “Cost (k)”.")
+test "a file in another unit is refused, and the page says which is needed" {
+  (headings, named, unit) = each(
+    ("Chance,Cost (£m)", "“Cost (£m)”", "thousands"),
+    ("Chance,Cost (£)", "“Cost (£)”", "thousands"),
+    ("Chance (0-1),Cost", "“Chance (0-1)”", "percent"),
+  )
+  tab = open_tab("/")
+  import_text(tab, "Risk,{headings}\nTunnel,50,2\nBridge,20,5")
+  expect reserve(tab) == "378k" and tab.is_disabled("Undo")
+  expect tab.has_text(css(".toast"), named) and tab.has_text(css(".toast"), unit)
+}
+
+test "a file that spells out the right units brings no warning" {
+  tab = open_tab("/")
+  import_text(tab, "Risk,Chance (percent),Cost (£'000)\nTunnel,50,2000\nBridge,20,5000")
+  expect reserve(tab) == "5,000k" and tab.count(css(".toast")) == 1
+  expect tab.has_text(css(".toast"), "Imported 2 risks.")
 }
 
 test "columns that are skipped may have headings alike" {
