@@ -10,7 +10,6 @@ A web page that turns a project's risks into the chance of every total loss, rea
 ## Open questions for the owner
 
 - **Should a replaced register be recoverable for longer?** New and Import replace it without asking, and only Undo brings it back. A saved one that can't be read is replaced at the next change, and the page offers no way to get at the browser's copy of it.
-- **Should an import refuse a heading that it doesn't understand?** It warns and goes on, so that “Owner” or “Cost (£k)” doesn't stop a sound file. But “Cost (£m)” is then read as thousands.
 - **Should the grid be more like a spreadsheet?** A paste doesn't add rows.
 - **Is a wait of minutes acceptable for an exact tie in the largest registers?** The page could show a reserve that's sure to be enough meanwhile.
 
@@ -30,6 +29,13 @@ There's also undo, and CSV import and export. Export the example to get a templa
 In both grids, Up or Down keeps the edit and moves one row. Left or Right keeps it and moves one column if it began by typing over the cell, and otherwise moves the caret. At the grid's edge the edit is kept, and the cell stays selected. A bad entry stays open with its message. With Shift, Control, Alt or Command held, an arrow doesn't end an edit.
 
 While a list of causes shows, Up and Down choose among them. It appears as soon as what's typed matches one, or at a click in the field or Alt+Down. Escape closes it.
+
+### Units in an import
+
+Nothing is converted. A file is refused if a column of chances or amounts has anything in it, and its heading has round brackets that hold anything but one of these, in any case or spacing. The message names the heading and the unit that's needed.
+
+- **For chances:** % or percent.
+- **For amounts:** k, thousands, 000, 000s or '000, with a straight or curled apostrophe, and at most one £, $ or € before or after.
 
 ## The rules that it keeps
 
@@ -62,7 +68,7 @@ The proofs stop at these, which are **only tested**:
 - **The screen.** That's all that's drawn, turning figures into bars, curves and text, and that outlook.stet asks about the register and the confidence that are on the screen. sessions.tests makes changes from two tabs, some of which overtake the work, and reads back the summary, the cuts and the verdicts.
 - **That the figures arrive.** test/largest_register.py runs the built site with real workers. It needs Python, and runs with `stet test --scripts`.
 - **Which totals are possible,** and so when a chance is written as 0% or 100%.
-- **Getting a register in and out.** That's reading what's typed, the keys that end an edit, adding, changing and removing rows, CSV and its warnings, copying cells, saving, asking before you leave, and undo.
+- **Getting a register in and out.** That's reading what's typed, the keys that end an edit, adding, changing and removing rows, CSV with its units and warnings, copying cells, saving, asking before you leave, and undo.
 
 The tests compare with slow models that visit every outcome, and with figures worked out by hand. It hasn't been tried with a screen reader or on a real phone.
 
@@ -80,7 +86,7 @@ These rules of both grids are **only tested** too, in Chromium, in windows from 
 - Each change is saved as it's made. The browser asks before you leave while a cell is being edited, or after a save has failed. Undo lasts only until a reload, or another tab's change.
 - A cause is forgotten once no risk names it.
 - If a saved register spells a cause in several ways, it opens with the first spelling. If they disagree on its chance, it has none, and the page asks for one.
-- An import finds its columns by their headings, whatever their case or spacing. It skips any others, and takes every figure as percent or thousands. A warning, which stays until it's dismissed, names each filled column that it skipped or whose heading has anything else in brackets.
+- An import finds its columns by their headings, whatever their case or spacing. It skips any others, and takes figures as percent or thousands if their heading gives no unit. A warning, which stays until it's dismissed, names each filled column that it skipped, or whose heading has some other note, as “Risk (name)” and “Cost (k) at worst” do.
 - A register holds up to 200 risks, whose costs add up to at most 1,000,000 thousands, since every total up to that sum is worked out.
 - A large register is worked out in the background, with the old figures dimmed. At both limits the reserve took about 3 seconds, and each precaution's cut a second more. An exact tie at that size took from half a minute to three minutes. One risk of 10% that costs more than all the rest makes such a tie at 90% confidence. You can change the confidence meanwhile.
 

@@ -1,23 +1,30 @@
 // What the headings of a CSV file mean, and what to say of those that weren't understood.
 import ./edits { Refusal }
-import ./spelling { as_seen }
+import ./spelling { as_seen, tidy }
 
-pub table Column | title: Str     | unit: Str {
-  risk           | "Risk"         | ""
-  chance         | "Chance"       | " (%)"
-  cost           | "Cost"         | " (k)"
-  cause          | "Shared cause" | ""
-  cause_chance   | "Cause chance" | " (%)"
-  precaution     | "Precaution"   | ""
-  price          | "Price"        | " (k)"
-  chance_after   | "Chance after" | " (%)"
-  cost_after     | "Cost after"   | " (k)"
-  taken          | "Taken"        | ""
+pub table Unit | mark: Str {
+  percent      | "%"
+  thousands    | "k"
 }
 
-pub fn Column.heading(self) -> Text { "{@title}{@unit}" }
+pub table Column | title: Str     | unit: Unit? {
+  risk           | "Risk"         | none
+  chance         | "Chance"       | :percent
+  cost           | "Cost"         | :thousands
+  cause          | "Shared cause" | none
+  cause_chance   | "Cause chance" | :percent
+  precaution     | "Precaution"   | none
+  price          | "Price"        | :thousands
+  chance_after   | "Chance after" | :percent
+  cost_after     | "Cost after"   | :thousands
+  taken          | "Taken"        | none
+}
 
-// Whatever is in brackets is left aside, since there are many ways to write "thousands".
+pub fn Column.heading(self) -> Text {
+  if @unit is some(unit) { "{@title} ({unit.mark})" } else { @title }
+}
+
+// Whatever is in brackets is left aside here, and judged by `check_units`.
 fn column_of(heading: Str) -> Column? {
   title = as_seen(heading.cut('(').0).lower_ascii()
   if title is "cause" | "shared causes" { return :cause }
@@ -47,6 +54,45 @@ pub fn places(headings: [Text]) -> Map<Column, Size> {
 }
 
 // `are_filled` says which of the file's columns have anything in them.
+pub fn check_units(headings: [Text], are_filled: [Bool]) {
+  var faults = List<Text>()
+  for at, heading in headings {
+    unit = column_of(heading)?.unit else continue
+    if are_filled[at] and notes_in(heading).any(it => it != "" and not unit.is_written_as(it)) {
+      faults.push("“{tidy(heading)}” has to be in {unit.name}.")
+    }
+  }
+
+  if not faults.is_empty() {
+    fail Refusal {
+      reason: "{faults.join(" ")} Convert the figures, and change the heading to match.",
+    }
+  }
+}
+
+fn squeezed(heading: Str) -> Text { as_seen(heading).lower_ascii().replace(" ", "") }
+
+// What each pair of brackets holds.
+fn notes_in(heading: Str) -> List<Text> {
+  squeezed(heading).split(')').list().filter_map(it => it.cut('(').1.map(note => Text(note)))
+}
+
+fn Unit.is_written_as(self, note: Str) -> Bool {
+  match self {
+    :percent => note is "%" | "percent"
+    :thousands => without_currency(note) is "k" | "thousands" | "000" | "000s" | "'000"
+  }
+}
+
+fn without_currency(note: Str) -> Str {
+  for sign in ["£", "$", "€"] {
+    if note.strip_prefix(sign) is some(rest) { return rest }
+    if note.strip_suffix(sign) is some(rest) { return rest }
+  }
+
+  note
+}
+
 pub fn warnings(headings: [Text], are_filled: [Bool]) -> List<Text> {
   var said = List<Text>(), skipped = List<Text>()
   for at, heading in headings {
@@ -68,6 +114,8 @@ pub fn warnings(headings: [Text], are_filled: [Bool]) -> List<Text> {
   said
 }
 
+// Whether there's anything from the first bracket on, apart from the column's unit.
 fn has_other_note(heading: Str, column: Column) -> Bool {
-  heading.cut('(').1 is some(note) and " ({note.lower_ascii()}" != column.unit
+  units = notes_in(heading).filter(it => column.unit is some(unit) and unit.is_written_as(it))
+  squeezed(heading).cut('(').1 is some(rest) and "({rest}" != units.map(it => "({it})").join("")
 }

@@ -75,6 +75,7 @@ fn read_lines(text: Str) -> (List<Line>, List<Text>) {
     lines.push(Line { number: reader.line, cells })
   }
 
+  headings.check_units(names, are_filled)
   (lines, headings.warnings(names, are_filled))
 }
 
