@@ -1,6 +1,13 @@
 // Pasting lines from a spreadsheet into the risks' grid.
+import json
+import random { Rng }
 import test_tabs { BrowserTab, css, open_tab }
-import ../pages { average_and_worst, cell, column_texts, reserve }
+import ../pages {
+  average_and_worst, cell, column_texts, editor, open_storm, open_with, press_all, reserve,
+  storm_register,
+}
+import ../risk { Risk }
+import ../saved_register { SavedRegister }
 
 with test_tabs
 
@@ -52,4 +59,131 @@ test "it takes 200 lines, but not 201" {
   expect tab.has_text(css(".toast"), "A register holds up to 200 risks.") and reserve(tab) == "0k"
   paste_on_page(tab, "R\t50\t1\n".repeat(200))
   expect column_texts(tab, 1).size == 200 and reserve(tab) == "109k"
+}
+
+// For each of a risk's cells, two things that could be in it. Any of them may be blank too.
+const samples = [
+  ["Ice", "Mud"], ["10", "70"], ["3", "50"], ["STORM", "Strike"],
+  ["Salt", "Mats"], ["1", "2"], ["5", "8"], ["0", "2"],
+]
+
+// The model of one line, from README.md. Storm is the only cause that has another spelling.
+fn lay_over(edit risk: Risk, texts: [Text], left: Size) {
+  for at, text in texts {
+    (amount, chance) = (text.to_int(), text.to_int().map(it => it * 10))
+    match left + at {
+      0 => risk.name = text
+      1 => risk.chance = chance
+      2 => risk.cost = amount
+      3 => risk.cause = text.replace("STORM", "Storm")
+      4 => risk.precaution.name = text
+      5 => risk.precaution.price = amount
+      6 => risk.precaution.chance_after = chance
+      else => risk.precaution.cost_after = amount
+    }
+  }
+
+  if risk.precaution.is_blank() { risk.precaution.is_taken = false }
+}
+
+fn drawn_line(left: Size, edit rng: Rng) -> List<Text> {
+  is_blank = rng.below(5) == 0
+  List.filled_by(rng.between(1, 8 - left), at => {
+    if is_blank or rng.below(4) == 0 { "" } else { Text(samples[left + at][rng.below(2)]) }
+  })
+}
+
+fn saved(tab: BrowserTab) -> SavedRegister {
+  json.decode<SavedRegister>(tab.stored(:local, "register") else panic("it has been saved"))
+}
+
+test "any paste changes the rows that it lies over and adds the rest, or else changes nothing" {
+  set_time_limit(5m)
+  (sorts, shown) = each((0, [0, 1, 2]), (1, [2, 1, 0]))
+  var before = storm_register(), rng = random.new(sorts)
+  before.risks[0].precaution.is_taken = true
+  tab = open_with(before)
+  for _ in 0..sorts { tab.click(css(".risks th:nth-child(3) button")) }
+
+  for trial in 0..24 {
+    (top, left) = (rng.below(3), if trial % 2 == 0 { 0 } else { rng.below(7) })
+    var lines = List.filled_by(rng.between(2, 5), _ => drawn_line(left, edit rng))
+    var expected = copy before.risks
+    for at, line in lines {
+      if top + at < 3 {
+        lay_over(edit expected[shown[top + at]], line, left)
+      } else if line.any(it => it != "") {
+        var added = Risk { id: expected.size + 1 }
+        lay_over(edit added, line, left)
+        expected.push(added)
+      }
+    }
+
+    // A word in a column of chances, or a cost that takes the sum past its limit.
+    is_spoiled = trial % 3 == 0 and left == 0 and top < 2
+    if is_spoiled {
+      lines[rng.below(lines.size)] = ["Ice", if trial % 4 == 0 { "high" } else { "5" }, "999999"]
+      lines.push(["Mud", "5", "2"])
+    }
+
+    tab.click(cell(top + 1, left + 1))
+    paste(tab, lines.map(it => "{it.join("\t")}\r\n").join(""))
+    if not is_spoiled and expected != before.risks {
+      expect saved(tab).risks == expected
+      expect saved(tab).cause_chances.get("Storm")
+        == if expected.any(it => it.cause == "Storm") { some(200) } else { none }
+      tab.press("ctrl+z")
+    }
+
+    expect saved(tab) == SavedRegister(before) and tab.is_disabled("Undo")
+  }
+}
+
+test "the grid never says that cells were changed by a paste that was refused" {
+  tab = open_storm()
+  tab.click(cell(1, 3))
+  paste(tab, "7")
+  expect tab.texts(css(".risks .grid-news")) == ["Changed 1 cell"]
+  paste(tab, "999999\n".repeat(each(2, 4)))
+  expect tab.has_text(css(".toast"), "The costs can add up to")
+  expect tab.texts(css(".risks .grid-news")) == [""]
+    and column_texts(tab, 3) == ["7k", "40k", "20k"]
+}
+
+test "a paste starts at the corner of the selected block, which one value still fills" {
+  (text, costs) = each(("7", "100k 7k 7k"), ("7\n8\n9", "100k 7k 8k 9k"))
+  tab = open_storm()
+  tab.click(cell(3, 3))
+  tab.press("shift+up")
+  paste(tab, text)
+  expect column_texts(tab, 3).join(" ") == costs
+}
+
+test "whole rows that were copied come back as new risks, with their precautions not taken" {
+  tab = open_storm()
+  tab.click(cell(1, 1))
+  press_all(tab, "space shift+down shift+end ctrl+c ctrl+down")
+  copied = tab.copied() else panic("two rows were copied")
+  paste(tab, "Leak\n{copied}")
+  expect column_texts(tab, 1) == ["Flood", "Theft", "Leak", "Flood", "Theft"]
+  expect saved(tab).risks.map(it => it.precaution.is_taken) == [true, false, false, false, false]
+}
+
+test "an open edit, another field, the help and the causes take no new risks" {
+  tab = open_storm()
+  tab.double_click(cell(3, 1))
+  tab.paste(editor(), "a\nb\nc")
+  tab.press("escape")
+  tab.click(cell(1, 2, panel: "causes"))
+  tab.paste(css(".causes [role=grid]"), "1\n2")
+  expect tab.has_text(css(".causes .grid-news"), "Nothing was pasted, since it doesn't fit here.")
+  paste_on_page(tab, "a\nb\nc\nd")
+  expect tab.is_disabled("Undo")
+
+  tab.click("New")
+  tab.click("Empty register")
+  tab.paste("Confidence in percent", "95")
+  tab.click("Help")
+  tab.paste("Close", "a")
+  expect saved(tab).risks.is_empty()
 }
