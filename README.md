@@ -10,7 +10,6 @@ A web page that turns a project's risks into the chance of every total loss, rea
 ## Open questions for the owner
 
 - **Should a replaced register be recoverable for longer?** New and Import replace it without asking, and only Undo brings it back. A saved one that can't be read is replaced at the next change, and the page offers no way to get at the browser's copy of it.
-- **Should the grid be more like a spreadsheet?** A paste doesn't add rows.
 - **Is a wait of minutes acceptable for an exact tie in the largest registers?** The page could show a reserve that's sure to be enough meanwhile.
 
 ## Using it
@@ -29,6 +28,12 @@ There's also undo, and CSV import and export. Export the example to get a templa
 In both grids, Up or Down keeps the edit and moves one row. Left or Right keeps it and moves one column if it began by typing over the cell, and otherwise moves the caret. At the grid's edge the edit is kept, and the cell stays selected. A bad entry stays open with its message. With Shift, Control, Alt or Command held, an arrow doesn't end an edit.
 
 While a list of causes shows, Up and Down choose among them. It appears as soon as what's typed matches one, or at a click in the field or Alt+Down. Escape closes it.
+
+### Pasting risks
+
+In the risks' grid, lines that lie over rows change those rows, as they're shown. The remaining lines become new risks at the register's end, in order, with their precautions not taken, and the page says how many. A remaining line that's wholly blank adds nothing. Cells that fall on the columns from Take on are skipped, and counted in that message. An empty register takes a paste wherever the focus is, outside a field or a dialog, starting at the Risk column.
+
+One Undo takes back the whole paste. If any cell is bad, a line is wider than the grid, or the result would pass either of the register's limits, nothing changes and the page says why. A paste into an open edit, or into the causes' grid, adds no rows.
 
 ### Units in an import
 
@@ -68,7 +73,7 @@ The proofs stop at these, which are **only tested**:
 - **The screen.** That's all that's drawn, turning figures into bars, curves and text, and that outlook.stet asks about the register and the confidence that are on the screen. sessions.tests makes changes from two tabs, some of which overtake the work, and reads back the summary, the cuts and the verdicts.
 - **That the figures arrive.** test/largest_register.py runs the built site with real workers. It needs Python, and runs with `stet test --scripts`.
 - **Which totals are possible,** and so when a chance is written as 0% or 100%.
-- **Getting a register in and out.** That's reading what's typed, the keys that end an edit, adding, changing and removing rows, CSV with its units and warnings, copying cells, saving, asking before you leave, and undo.
+- **Getting a register in and out.** That's reading what's typed, the keys that end an edit, adding, changing and removing rows, CSV with its units and warnings, copying and pasting cells, saving, asking before you leave, and undo.
 
 The tests compare with slow models that visit every outcome, and with figures worked out by hand. It hasn't been tried with a screen reader or on a real phone.
 

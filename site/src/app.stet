@@ -20,6 +20,7 @@ view Page() {
   <main
     on.mount={presses.listen(element)}
     on.keydown={if @listener.press(event, toolbar.commands) is some(id) { toolbar.run(id) }}
+    on.paste={risk_grid.paste_if_empty(event)}
   >
     <header class="masthead">
       <hgroup>

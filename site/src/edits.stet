@@ -18,9 +18,34 @@ pub fn without_risk(register: Register, id: Size) -> Register {
 }
 
 pub fn with_changed_risks(register: Register, changed: [Risk]) -> Register {
+  with_changed_and_added(register, changed, [])
+}
+
+// This is one change, so the limits are those of the result, and a cause that moves from a changed
+// risk to an added one keeps its chance.
+pub fn with_changed_and_added(register: Register, changed: [Risk], added: [Risk]) -> Register {
+  spec count = register.risks.size
+  claim if succeeds { result.risks.size == count + added.size }
+
+  // A row that isn't changed stays exactly as it was.
+  claim if succeeds {
+    every at, was in register.risks { changed.any(it => it.id == was.id) or result.risks[at] == was }
+  }
+
+  // The added risks come last, in order.
+  claim if succeeds {
+    every at, new in added {
+      now = result.risks[count + at]
+      now == Risk { ..new, id: now.id, cause: now.cause }
+        and cause_key(now.cause) == cause_key(new.cause)
+    }
+  }
+
+  first_id = next_id(register)
   with_risks(
     register,
-    register.risks.map(was => changed.first_where(it => it.id == was.id) else was),
+    register.risks.map(was => changed.first_where(it => it.id == was.id) else was)
+      + List.filled_by(added.size, at => Risk { ..added[at], id: first_id + at }),
   )
 }
 

@@ -60,9 +60,13 @@ pub fn Entry.to_risk(self, id: Size, is_taken: Bool) -> Risk {
   risk.taking(is_taken and not risk.precaution.is_blank())
 }
 
+pub fn Entry.cells(self) -> Map<Text, Text> {
+  Map.of(fields.values(self), cell => (cell.name, cell.text))
+}
+
 // Takes just the named cells from `edited`, whose others may be out of date.
 pub fn Entry.with_cells(self, edited: Entry, names: [Text]) -> Entry {
-  var cells = Map.of(fields.values(self), cell => (cell.name, cell.text))
+  var cells = @cells()
   for cell in fields.values(edited) {
     if names.has(cell.name) { cells[cell.name] = cell.text }
   }

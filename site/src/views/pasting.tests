@@ -1,7 +1,7 @@
 // Pasting lines from a spreadsheet into the risks' grid.
 import json
 import random { Rng }
-import test_tabs { BrowserTab, css, open_tab }
+import test_tabs { BrowserTab, css, open_tab, wait }
 import ../pages {
   average_and_worst, cell, column_texts, editor, open_storm, open_with, press_all, reserve,
   storm_register,
@@ -58,6 +58,7 @@ test "it takes 200 lines, but not 201" {
   paste_on_page(tab, "R\t50\t1\n".repeat(201))
   expect tab.has_text(css(".toast"), "A register holds up to 200 risks.") and reserve(tab) == "0k"
   paste_on_page(tab, "R\t50\t1\n".repeat(200))
+  wait(1s)
   expect column_texts(tab, 1).size == 200 and reserve(tab) == "109k"
 }
 
@@ -162,11 +163,12 @@ test "a paste starts at the corner of the selected block, which one value still 
 test "whole rows that were copied come back as new risks, with their precautions not taken" {
   tab = open_storm()
   tab.click(cell(1, 1))
-  press_all(tab, "space shift+down shift+end ctrl+c ctrl+down")
+  press_all(tab, "space shift+down shift+end ctrl+c ctrl+down home")
   copied = tab.copied() else panic("two rows were copied")
   paste(tab, "Leak\n{copied}")
   expect column_texts(tab, 1) == ["Flood", "Theft", "Leak", "Flood", "Theft"]
   expect saved(tab).risks.map(it => it.precaution.is_taken) == [true, false, false, false, false]
+  expect tab.has_text(css(".toast"), "Added 2 risks. 6 cells can't be edited.")
 }
 
 test "an open edit, another field, the help and the causes take no new risks" {

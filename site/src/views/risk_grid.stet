@@ -1,12 +1,16 @@
 // The grid in which risks and precautions are typed.
+import browser
 import icons { Icon }
 import extra/data_table
 import extra/data_table/cells { Cell }
+import extra/data_table/clipboard_text
 import extra/data_table/grid
+import widgets/toasts
 import ../edits
 import ../entry { Entry }
 import ../example { is_example }
 import ../outlook
+import ../pasting { Paste }
 import ../precautions
 import ../register { Register }
 import ../risk { Risk }
@@ -17,12 +21,38 @@ import ./risk_editor { RiskEditor }
 import ./sheet { Sheet }
 
 pub view RiskGrid() {
+  var was_refused = false
   live rows = store.register.risks.map(risk => Row(store.register, risk, outlook.cuts.get(risk.id)))
   live columns = columns_for(store.register.risks)
   live table = data_table.table(@rows, row => "{row.id}", @columns, is_paged: false)
   live cursor =
     grid.cursor(@table, can_edit: (_, field) => field.starts_with("entry."), on.edit: save(value))
   live current = row_under(@cursor.cell)
+
+  fn save(changes: [grid.Edit<Row>]) {
+    @was_refused = not store.change(register => with_edits(register, changes))
+  }
+
+  fn paste(event: TextEvent) {
+    if event.in_text_field { return }
+    block = @cursor.block else return
+    lines = clipboard_text.read(event.text)
+    under = @cursor.lines[block.top..].filter_map(line => @table.row_at(try line.position()))
+    overflows = lines.size > under.size
+    @was_refused = false
+    if overflows {
+      add_lines(event, Paste {
+        lines,
+        ids: under.map(it => it.record.id),
+        columns: @columns[block.left..],
+      })
+    } else {
+      @cursor.paste(event)
+    }
+
+    // This clears the cursor's news, which would tell of an earlier paste, or of changes not made.
+    if overflows or @was_refused { @cursor.cancel() }
+  }
 
   fn row_under(cell: Cell?) -> Row? {
     line = try @cursor.lines.get((try cell).line)
@@ -70,7 +100,10 @@ pub view RiskGrid() {
       </div>
     </header>
     if @rows.is_empty() {
-      <p class="empty">"No risks yet. Add one, and give it a chance and a cost."</p>
+      <div class="empty">
+        <p>"No risks yet. Add one, and give it a chance and a cost."</p>
+        <p>"Or paste rows from a spreadsheet, starting at the Risk column: name, chance, cost."</p>
+      </div>
     } else {
       <div>
         <Sheet
@@ -79,6 +112,7 @@ pub view RiskGrid() {
           label="Risks"
           on.space={if @current is some(row) { toggle(row) }}
           on.enter={press_control()}
+          on.paste={paste(value)}
         >
           view cell(row, field) {
             <RiskCell row={row} field={field} on.toggle={toggle(row)} on.remove={remove(row)}/>
@@ -123,13 +157,21 @@ view Warnings(register: Register) {
   }
 }
 
-fn save(changes: [grid.Edit<Row>]) {
-  store.change(
-    register => edits.with_changed_risks(
-      register,
-      changes.filter_map(change => edited(register, change)),
-    )
-  )
+// An empty register has no grid to take the focus, so the whole page listens.
+pub fn paste_if_empty(event: TextEvent) {
+  if event.in_text_field or not store.register.risks.is_empty() { return }
+  lines = clipboard_text.read(event.text)
+  if lines.is_empty() or document.query_selector("dialog[open]") is not none { return }
+  add_lines(event, Paste { lines, ids: [], columns: columns_for([]) })
+}
+
+fn add_lines(event: TextEvent, paste: Paste) {
+  event.prevent_default()
+  if store.change(register => paste.applied_to(register)) { toasts.show(paste.news()) }
+}
+
+fn with_edits(register: Register, changes: [grid.Edit<Row>]) -> Register {
+  edits.with_changed_risks(register, changes.filter_map(change => edited(register, change)))
 }
 
 // Another tab may have changed or removed the risk since the edit began.

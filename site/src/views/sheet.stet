@@ -17,6 +17,7 @@ pub view Sheet<T: fields.Fields + Owned + Copy>(
   editor: view(grid.Editing<T>),
   on.space,
   on.enter,
+  on.paste: TextEvent,
 ) {
   var is_typed_over = false
   live current_id = cursor.cell.map(current => cursor.id_of(current))
@@ -107,7 +108,7 @@ pub view Sheet<T: fields.Fields + Owned + Copy>(
       aria-activedescendant={@current_id}
       style.--columns-width={data_table.total_width(table.visible_columns)}
       on.keydown={press(event)}
-      on.paste={cursor.paste(event)}
+      on.paste={on.paste(event)}
     >
       <thead>
         <tr aria-rowindex="1">
