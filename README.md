@@ -7,10 +7,9 @@ A web page that turns a project's risks into the chance of every total loss, rea
     stet prove          # proves the claims
     stet release        # writes the site to site/dist
 
-## Open questions for the owner
+## Open question for the owner
 
-- **Should a replaced register be recoverable for longer?** New and Import replace it without asking, and only Undo brings it back. A saved one that can't be read is replaced at the next change, and the page offers no way to get at the browser's copy of it.
-- **Is a wait of minutes acceptable for an exact tie in the largest registers?** The page could show a reserve that's sure to be enough meanwhile.
+- **What should happen when the oldest of five kept registers is chosen?** The one that it replaces would push it out of the five, yet choosing mustn't unlist it. For now it stays as a sixth until another is kept, so that neither it nor any other is lost.
 
 ## Using it
 
@@ -42,6 +41,12 @@ Nothing is converted. A file is refused if a column of chances or amounts has an
 - **For chances:** % or percent.
 - **For amounts:** k, thousands, 000, 000s or '000, with a straight or curled apostrophe, and at most one £, $ or € before or after.
 
+### Replaced registers
+
+Whenever New or Import replaces a register, it's kept in the browser, unless it's empty or the example, whichever precautions are taken. The New menu lists the five most recently replaced, newest first, each by its first risk's name and its number of risks. Choosing one opens it exactly as it was, without unlisting it or changing the confidence. That's a replacement too, and can be undone. If a register can't be kept, as when the browser's storage is full, the page asks before replacing it.
+
+The same register is listed only once. Two are the same if they have the same rows in the same order, with the same precautions taken, and the same chances for their causes.
+
 ## The rules that it keeps
 
 These are **proved** for every register and confidence, whenever the calculation returns. The proofs don't rule out a panic, as from running out of memory.
@@ -61,6 +66,8 @@ These are **proved** for every register and confidence, whenever the calculation
 | A precaution's saving is the fall in that average, and it pays for itself just if that's more than its price. | paying.stet |
 | No choice of priced precautions costs less on average, in losses and prices together, than taking just those that pay. | paying.stet |
 | The reserves, chances and worst case that the page keeps count as current for a register and a confidence just if they're that register's at that confidence. No cut is given out for any other. | findings.stet |
+| Given a paste's changed rows and new risks, the new ones come last and in order, and no other row changes. Reading the lines into those is only tested. | edits.stet |
+| A replaced register heads the list of kept ones, unchanged and only once, and the four newest of the rest follow. An older one stays just if it's the one being opened. Which registers count as the same, and which need keeping, is only tested. | kept.stet |
 | The chance of staying within an amount is short of the true one by at most a trillionth for each risk and cause, and one more. | estimate.stet |
 
 Those quick estimates nearly always settle the reserve. When one is too close to call, exact.stet counts the outcomes in integers of any size.
@@ -73,7 +80,7 @@ The proofs stop at these, which are **only tested**:
 - **The screen.** That's all that's drawn, turning figures into bars, curves and text, and that outlook.stet asks about the register and the confidence that are on the screen. sessions.tests makes changes from two tabs, some of which overtake the work, and reads back the summary, the cuts and the verdicts.
 - **That the figures arrive.** test/largest_register.py runs the built site with real workers. It needs Python, and runs with `stet test --scripts`.
 - **Which totals are possible,** and so when a chance is written as 0% or 100%.
-- **Getting a register in and out.** That's reading what's typed, the keys that end an edit, adding, changing and removing rows, CSV with its units and warnings, copying and pasting cells, saving, asking before you leave, and undo.
+- **Getting a register in and out.** That's reading what's typed, the keys that end an edit, adding, changing and removing rows, CSV with its units and warnings, copying and pasting cells, saving, storing and listing the kept registers, asking before you leave or lose one, and undo.
 
 The tests compare with slow models that visit every outcome, and with figures worked out by hand. It hasn't been tried with a screen reader or on a real phone.
 
@@ -92,12 +99,16 @@ These rules of both grids are **only tested** too, in Chromium, in windows from 
 - A cause is forgotten once no risk names it.
 - If a saved register spells a cause in several ways, it opens with the first spelling. If they disagree on its chance, it has none, and the page asks for one.
 - An import finds its columns by their headings, whatever their case or spacing. It skips any others, and takes figures as percent or thousands if their heading gives no unit. A warning, which stays until it's dismissed, names each filled column that it skipped, or whose heading has some other note, as “Risk (name)” and “Cost (k) at worst” do.
+
+## Limits
+
 - A register holds up to 200 risks, whose costs add up to at most 1,000,000 thousands, since every total up to that sum is worked out.
 - A large register is worked out in the background, with the old figures dimmed. At both limits the reserve took about 3 seconds, and each precaution's cut a second more. An exact tie at that size took from half a minute to three minutes. One risk of 10% that costs more than all the rest makes such a tie at 90% confidence. You can change the confidence meanwhile.
+- If the saved register can't be read, the page says so and shows the example. That save is replaced at the next change. It isn't among the kept registers, and the page offers no way to get at the browser's copy of it. A list of kept registers that can't be read shows as empty, and is replaced when the next one is kept.
 
 ## The code
 
-The rules are the files in site/src that have no vars or views, and odds.stet is the one to read first. The longer proofs are in site/src/proofs. store.stet and outlook.stet hold the state, and views/ draws it. There, scrolling.stet decides when a grid scrolls, and presses.stet keeps a click with what was pressed. It does that by sending the click on, which is the only reason that the page uses the browser's Navigation port.
+The rules are the files in site/src that have no vars or views, and odds.stet is the one to read first. The longer proofs are in site/src/proofs. store.stet and outlook.stet hold the state, and views/ draws it. There, replacing.stet is the one way to open another register, scrolling.stet decides when a grid scrolls, and presses.stet keeps a click with what was pressed. It does that by sending the click on, which is the only reason that the page uses the browser's Navigation port.
 
 It uses Stet's data_table, tabs, menus, dialog, toasts, tooltips, shortcuts, combobox, uploads, icons and undo. Four parts were left:
 

@@ -72,6 +72,12 @@ h2 { font-size: 1.05rem }
   margin-bottom: 0.6rem;
 }
 
+/* The New menu's kept registers. A long name gives way to its number of risks. */
+.kept { max-width: min(22rem, 80vw) }
+.kept > small { display: block; padding: 0.25rem 0.5rem }
+.kept span { white-space: nowrap }
+.kept span:first-child { flex: 1; overflow: hidden; text-overflow: ellipsis }
+
 /* Both grids. */
 .data-table { --row-background: var(--card) }
 .sheet :is(th, td) { padding-inline: 0.5rem }

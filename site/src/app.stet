@@ -8,6 +8,7 @@ import ./store
 import ./views/causes { Causes }
 import ./views/charts { Charts }
 import ./views/presses
+import ./views/replacing
 import ./views/risk_grid { RiskGrid }
 import ./views/summary { Summary }
 import ./views/toolbar { Toolbar }
@@ -40,6 +41,7 @@ view Page() {
     </div>
     <RiskGrid/>
     <Causes/>
+    <replacing.Question/>
     <toasts.ToastList/>
     <tooltips.Tooltips/>
   </main>

@@ -29,7 +29,9 @@ pub fn with_changed_and_added(register: Register, changed: [Risk], added: [Risk]
 
   // A row that isn't changed stays exactly as it was.
   claim if succeeds {
-    every at, was in register.risks { changed.any(it => it.id == was.id) or result.risks[at] == was }
+    every at, was in register.risks {
+      changed.any(it => it.id == was.id) or result.risks[at] == was
+    }
   }
 
   // The added risks come last, in order.

@@ -1,24 +1,29 @@
 // What the person has entered, which is kept in this browser.
+import json
 import router
 import storage
 import extra/undo
 import widgets/toasts
 import ./edits { Refusal }
 import ./example { example }
+import ./kept { are_same, needs_keeping, with_replaced }
 import ./odds { Chance }
 import ./register { Register }
 import ./saved_register { SavedRegister }
 
 const usual_confidence: Chance = 900
+const kept_key = "kept"
 
 var history = undo.History<Register>.new(max_steps: 200)
 
 // After another tab's change, Undo would erase that tab's work.
 live saved = storage.slot("register", SavedRegister(example()), on.outside_change: @history.clear())
 live saved_confidence = storage.slot<Chance>("confidence", usual_confidence)
+live saved_kept = storage.slot<List<SavedRegister>>(kept_key, [])
 
 pub live register = @saved.value.restored()
 pub live confidence = @saved_confidence.value
+pub live kept_registers = @saved_kept.value.map(it => it.restored())
 pub live is_unreadable = @saved.is_unreadable
 pub live can_undo = @history.can_undo()
 pub live can_redo = @history.can_redo()
@@ -43,6 +48,20 @@ pub fn change(make: fn(Register) -> Register fails Refusal) -> ignorable Bool {
   if next != @register { @history.record(@register) }
   @saved.set(SavedRegister(next))
   true
+}
+
+// Keeps the register before it's replaced, and returns false if that would lose it. `chosen` is the
+// kept one that's to take its place, if one is.
+pub fn keep_register(chosen: read Register?) -> Bool {
+  @saved.read_again()
+  if not needs_keeping(@register) { return true }
+  @saved_kept.read_again()
+  listed = with_replaced(@kept_registers, @register, chosen).map(it => SavedRegister(it))
+
+  // If the slot's own save failed, it would go on listing a register that wasn't kept.
+  _ = Storage.set(:local, kept_key, json.encode(listed))
+  @saved_kept.read_again()
+  @kept_registers.any(it => are_same(it, @register))
 }
 
 pub fn explain(problem: Str) { toasts.show(problem, kind: :error, duration: 10s) }

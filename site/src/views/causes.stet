@@ -52,7 +52,12 @@ pub view Causes() {
       if @rows.is_empty() {
         <p class="empty">"To add a cause, type its name in a risk's Shared cause cell."</p>
       } else {
-        <Sheet table={@table} cursor={@cursor} label="Shared causes" on.paste={@cursor.paste(value)}>
+        <Sheet
+          table={@table}
+          cursor={@cursor}
+          label="Shared causes"
+          on.paste={@cursor.paste(value)}
+        >
           view cell(row, field) {
             match field {
               "name" => <CauseBadge cause={row.name}/>

@@ -14,7 +14,10 @@ const keys: List<Command<Int>> = [
 pub view Help(on.close) {
   <dialog.Dialog aria-label="How it works" on.close={on.close()}>
     <h2 tabindex="-1" autofocus>"How it works"</h2>
-    <p>"Your register is saved in this browser, and is never sent anywhere."</p>
+    <p>
+      "Your register is saved in this browser, and is never sent anywhere. "
+      "The New menu lists the last five that you've replaced."
+    </p>
     <p>
       <strong>"The reserve"</strong>
       " is the least amount that covers the total loss as often as your confidence asks. "

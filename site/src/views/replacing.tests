@@ -145,6 +145,7 @@ test "a register that can't be kept is replaced only after a yes, whichever way"
     expect tab.has_text(css("dialog"), "can't be kept") and column_texts(tab, 1) == ["Mine"]
     tab.click(answer)
     expect (column_texts(tab, 1) == ["Mine"]) == (answer == "Cancel")
+    expect tab.count(css("dialog")) == 0
   }
 
   tab.click("Undo")

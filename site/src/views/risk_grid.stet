@@ -16,6 +16,7 @@ import ../register { Register }
 import ../risk { Risk }
 import ../store
 import ./advice { Advice }
+import ./replacing { Replacement }
 import ./risk_cells { RiskCell, Row, columns_for }
 import ./risk_editor { RiskEditor }
 import ./sheet { Sheet }
@@ -86,7 +87,9 @@ pub view RiskGrid() {
           "Amounts are in whole thousands. "
           if is_example(store.register) {
             "This example is a library's refit. "
-            <button class="link" on.click={store.change(_ => Register {})}>"Start your own"</button>
+            <button class="link" on.click={replacing.start(Replacement { register: Register {} })}>
+              "Start your own"
+            </button>
           }
         </p>
       </hgroup>

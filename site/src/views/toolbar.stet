@@ -4,12 +4,12 @@ import icons { Icon }
 import uploads
 import widgets/menus
 import widgets/shortcuts { Command }
-import widgets/toasts
 import ../example { example }
 import ../register { Register }
 import ../register_csv
 import ../store
 import ./help { Help }
+import ./replacing { Replacement }
 
 // A full register's file is a small fraction of this.
 const max_file_bytes = 2_000_000
@@ -58,6 +58,7 @@ pub view Toolbar() {
       <menus.MenuItem on.click={start(example(), "Opened the example.")}>
         "Example register"
       </menus.MenuItem>
+      if not store.kept_registers.is_empty() { <KeptRegisters/> }
     </menus.Menu>
     <uploads.FileButton
       class="ghost"
@@ -84,21 +85,34 @@ pub view Toolbar() {
   </div>
 }
 
+view KeptRegisters() {
+  <hr/>
+  <div class="kept" role="group" aria-labelledby="kept-heading">
+    <small id="kept-heading" class="muted">"Recently replaced"</small>
+    for at, register in store.kept_registers key at {
+      first = register.risks.first() else continue
+      <menus.MenuItem on.click={start(register, "Opened a kept register.", is_chosen: true)}>
+        <span>{first.title()}</span>
+        " "
+        <span class="muted">{register.risks.size.with_noun("risk", "risks")}</span>
+      </menus.MenuItem>
+    }
+  </div>
+}
+
 action import_file(file: File) {
   queue if running
 
   found = if Files.size(file) > max_file_bytes { none } else { await Files.read_text(file) }
   text = found else return store.explain("That file is too large, or wasn't saved as “CSV UTF-8”.")
   imported = register_csv.decode(text) catch refusal { return store.explain(refusal.reason) }
-  start(imported.register, "Imported {imported.register.risks.size.with_noun("risk", "risks")}.")
-
-  // This stays until it's dismissed.
-  if not imported.warnings.is_empty() {
-    toasts.show(imported.warnings.join(" "), kind: :warning, duration: 0s)
-  }
+  replacing.start(Replacement {
+    register: imported.register,
+    news: "Imported {imported.register.risks.size.with_noun("risk", "risks")}.",
+    warnings: imported.warnings,
+  })
 }
 
-fn start(register: Register, news: Str) {
-  store.change(_ => register)
-  toasts.show("{news} Undo brings back what was here.")
+fn start(register: Register, news: Str, is_chosen: Bool = false) {
+  replacing.start(Replacement { register, news: Text(news), is_chosen })
 }
