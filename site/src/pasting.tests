@@ -1,3 +1,4 @@
+import ./figures { read_amount }
 import ./pages { storm_register }
 import ./views/risk_cells { columns_for }
 
@@ -32,13 +33,22 @@ test "a line that's wider than the grid, or whose row has gone, stops the paste"
   expect paste.applied_to(storm_register()) fails Refusal { .. }
 }
 
-test "whatever is in a cell, it's taken, or its line and column are named" (text: Text) {
+test "whatever is in a cell, it's taken, or the refusal says just what's wrong" (text: Text) {
   column = each(0..8)
   paste = Paste { lines: [[text], ["1"]], ids: [2], columns: columns_for([])[column..] }
+
+  // The other costs come to 121.
+  is_too_dear = column == 2 and read_amount(text) is some(cost) and cost > 999_879
   register = paste.applied_to(storm_register()) catch refusal {
-    expect refusal.reason.contains("In line 1, {paste.columns[0].label}: Enter ")
+    expect refusal.reason.contains(
+      if is_too_dear {
+        "The costs can add up"
+      } else {
+        "In line 1, {paste.columns[0].label}: Enter "
+      }
+    )
     return
   }
 
-  expect register.risks.size == 4
+  expect register.risks.size == 4 and not is_too_dear
 }
