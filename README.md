@@ -66,7 +66,7 @@ These are **proved** for every register and confidence, whenever the calculation
 | A precaution's saving is the fall in that average, and it pays for itself just if that's more than its price. | paying.stet |
 | No choice of priced precautions costs less on average, in losses and prices together, than taking just those that pay. | paying.stet |
 | The reserves, chances and worst case that the page keeps count as current for a register and a confidence just if they're that register's at that confidence. No cut is given out for any other. | findings.stet |
-| Given a paste's changed rows and new risks, the new ones come last and in order, and no other row changes. Reading the lines into those is only tested. | edits.stet |
+| Given a paste's changed rows and new risks, the new ones come last and in order, no other row changes, and they're refused just if the result would pass a limit. Reading the lines, and changing the rows under them, is only tested. | edits.stet |
 | A replaced register heads the list of kept ones, unchanged and only once, and the four newest of the rest follow. An older one stays just if it's the one being opened. Which registers count as the same, and which need keeping, is only tested. | kept.stet |
 | The chance of staying within an amount is short of the true one by at most a trillionth for each risk and cause, and one more. | estimate.stet |
 

@@ -25,6 +25,9 @@ pub fn with_changed_risks(register: Register, changed: [Risk]) -> Register {
 // risk to an added one keeps its chance.
 pub fn with_changed_and_added(register: Register, changed: [Risk], added: [Risk]) -> Register {
   spec count = register.risks.size
+  spec costs =
+    changed_rows(register, changed).sum(it => it.cost else 0) + added.sum(it => it.cost else 0)
+  claim fails == (count + added.size > max_risks or costs > max_amount)
   claim if succeeds { result.risks.size == count + added.size }
 
   // A row that isn't changed stays exactly as it was.
@@ -43,12 +46,14 @@ pub fn with_changed_and_added(register: Register, changed: [Risk], added: [Risk]
     }
   }
 
-  first_id = next_id(register)
-  with_risks(
-    register,
-    register.risks.map(was => changed.first_where(it => it.id == was.id) else was)
-      + List.filled_by(added.size, at => Risk { ..added[at], id: first_id + at }),
-  )
+  numbered = List.filled_by(added.size, at => Risk { ..added[at], id: next_id(register) + at })
+  prove numbered.map(it => it.cost else 0) == added.map(it => it.cost else 0)
+  prove numbered.sum(it => it.cost else 0) == added.sum(it => it.cost else 0)
+  with_risks(register, changed_rows(register, changed) + numbered)
+}
+
+fn changed_rows(register: Register, changed: [Risk]) -> List<Risk> {
+  register.risks.map(was => changed.first_where(it => it.id == was.id) else was)
 }
 
 // A cause that's typed again in another case takes its earlier spelling, since otherwise its risks
