@@ -2,7 +2,7 @@
 import random
 import test_tabs { BrowserTab, css, open_tab }
 import ../pages {
-  cell, column_texts, enter, import_text, open_storm, open_with, reserve, storm_register,
+  cell, column_texts, enter, import_text, open_storm, open_with, press_all, reserve, storm_register,
 }
 import ../risk { Risk }
 
@@ -166,4 +166,12 @@ test "what another tab has just saved is kept, even if this one hasn't heard of 
   tab.store(:local, "register", `{"risks":[{"id":1,"name":"Theirs"}]}`, is_heard: false)
   if each(true, false) { tab.click("Start your own") } else { choose(tab, "Empty register") }
   expect listed(tab) == ["Theirs 1 risk"]
+}
+
+test "a kept register can be reached by the keys" {
+  tab = open_storm()
+  choose(tab, "Empty register")
+  tab.press_in("New", "enter")
+  press_all(tab, "down down enter")
+  expect reserve(tab) == "60k"
 }
