@@ -78,7 +78,7 @@ The proofs stop at these, which are **only tested**:
 
 - **Which names are spellings of one cause.** They're those that differ only in case, in spacing, in characters that can't be seen, in the style of a quote, dash or letter, or in how an accent was typed. Letters of different alphabets stay different, however alike they look.
 - **The screen.** That's all that's drawn, turning figures into bars, curves and text, and that outlook.stet asks about the register and the confidence that are on the screen. sessions.tests makes changes from two tabs, some of which overtake the work, and reads back the summary, the cuts and the verdicts.
-- **That the figures arrive.** test/largest_register.py runs the built site with real workers. It needs Python, and runs with `stet test --scripts`.
+- **That the figures arrive.** test/largest_register.py runs the built site with real workers and the real clipboard. It needs Python, and runs with `stet test --scripts`.
 - **Which totals are possible,** and so when a chance is written as 0% or 100%.
 - **Getting a register in and out.** That's reading what's typed, the keys that end an edit, adding, changing and removing rows, CSV with its units and warnings, copying and pasting cells, saving, storing and listing the kept registers, asking before you leave or lose one, and undo.
 

@@ -2,7 +2,8 @@
 """Opens the largest register in the built site, in Chromium.
 
 A page test runs a worker's job on the page's own thread. Only here do the figures come from a real
-worker, with a change that overtakes it in real time.
+worker, with a change that overtakes it in real time. It's also where a paste comes from the real
+clipboard.
 """
 import functools
 import http.server
@@ -17,6 +18,7 @@ from fractions import Fraction
 from math import comb
 
 RISKS, COST = 200, 5000
+EMPTY_REGISTER, NEWEST_KEPT = 0, 2  # Their places in the New menu.
 
 READ_FIGURES = """[
   document.querySelector('.outlook:not([aria-busy=true]) .reserve'),
@@ -83,6 +85,20 @@ class Tab:
         assert "exceptionDetails" not in answer, answer
         return answer["result"].get("value")
 
+    def choose_new(self, item):
+        self.run("document.querySelector('.masthead [aria-haspopup]').click()")
+        time.sleep(0.3)
+        self.run(f"document.querySelectorAll('[role=menuitem]')[{item}].click()")
+        time.sleep(0.3)
+
+    def paste(self, text):
+        """Presses Control+V with nothing focused."""
+        self.call("Emulation.setFocusEmulationEnabled", enabled=True)
+        write = f"navigator.clipboard.writeText({json.dumps(text)})"
+        self.call("Runtime.evaluate", expression=write, userGesture=True, awaitPromise=True)
+        self.run("document.activeElement.blur()")
+        self.call("Input.dispatchKeyEvent", type="keyDown", key="v", modifiers=2, commands=["paste"])
+
     def expect_figures(self, expected):
         """Waits for both figures. Until then each has to be missing, and never an old one."""
         start = time.monotonic()
@@ -120,6 +136,13 @@ def main():
             tab.run("document.querySelector('[role=switch]').click()")
             time.sleep(0.3)
             tab.run("document.querySelector('.segmented button:nth-child(4)').click()")
+            tab.expect_figures(figures(is_taken=True, percent=95))
+
+            # The same risks are pasted into an empty register, and then the kept one is reopened.
+            tab.choose_new(EMPTY_REGISTER)
+            tab.paste(f"\t50\t{COST}\t\t\t1\t\t0\n" + f"\t50\t{COST}\n" * (RISKS - 1))
+            tab.expect_figures(figures(is_taken=False, percent=95))
+            tab.choose_new(NEWEST_KEPT)
             tab.expect_figures(figures(is_taken=True, percent=95))
 
 
