@@ -7,10 +7,6 @@ A web page that turns a project's risks into the chance of every total loss, rea
     stet prove          # proves the claims
     stet release        # writes the site to site/dist
 
-## Open question for the owner
-
-- **What should happen when the oldest of five kept registers is chosen?** The one that it replaces would push it out of the five, yet choosing mustn't unlist it. For now it stays as a sixth until another is kept, so that neither it nor any other is lost.
-
 ## Using it
 
 It opens on an example. Edit that, or choose **Start your own**.
@@ -22,6 +18,27 @@ It opens on an example. Edit that, or choose **Start your own**.
 
 There's also undo, and CSV import and export. Export the example to get a template.
 
+### The budget
+
+The budget for precautions is optional, and in whole thousands. Blank means no limit, and 0 means no spending. Any other entry is refused, and the budget stays as it was. Like the confidence, it's remembered in the browser and shared by its tabs, and isn't part of the register, of Undo or of an export. When the precautions taken cost more, the page says by how much. Only a plan is bound by it.
+
+### Decided precautions
+
+Mark a precaution as **Decided** if it's already bought, required or ruled out. Click its box, or press Space or Enter in that cell, which is the one place in a row where Space doesn't take or drop. Plans, **Take just those that pay** and **Take none** leave it as it is, and you can still switch it by hand. "With no precautions" still means none at all.
+
+Marks are saved, undone, kept and exported with the register, as a yes or no column called Decided. Older saves and files have none. Clearing all of a precaution's cells clears its mark.
+
+### Finding a plan
+
+**Find a plan** searches among the *open* precautions: those that are priced, undecided, and on a risk with a chance and a cost. The rest stay as they are, and the prices of those taken count against the budget. If they alone pass it there's no plan, and the page says by how much. It names each undecided precaution that was passed over for a missing figure.
+
+A choice *fits* if its prices come to no more than the budget. The best has the lowest *sum*, which is the reserve at your confidence plus the prices. Ties go to the lower average loss plus prices, and then to fewer changes. Any that's left is settled by the rows' names and figures, so row order never affects the plan.
+
+- **With up to 12 open precautions,** the plan is the best that fits, and says so.
+- **With more,** it says that a better one may exist. Its sum is no higher than any of these that fits: your present choice, and just those that pay, none or all of the open ones. No taking of one, dropping of one, or swap of one for another both fits and lowers its sum.
+
+A search runs in the background, shows its progress and can be cancelled. The plan changes nothing by itself. It lists what to take and what to drop, and gives the figures now and with the plan. **Take this plan** applies it, as one Undo, and if there's nothing to change it says so instead. Any change to the register, the confidence or the budget, from any tab, withdraws the plan or ends the search. Undoing that change doesn't bring it back, and a plan doesn't outlast a reload.
+
 ### Arrows in an edit
 
 In both grids, Up or Down keeps the edit and moves one row. Left or Right keeps it and moves one column if it began by typing over the cell, and otherwise moves the caret. At the grid's edge the edit is kept, and the cell stays selected. A bad entry stays open with its message. With Shift, Control, Alt or Command held, an arrow doesn't end an edit.
@@ -30,7 +47,7 @@ While a list of causes shows, Up and Down choose among them. It appears as soon 
 
 ### Pasting risks
 
-In the risks' grid, lines that lie over rows change those rows, as they're shown. The remaining lines become new risks at the register's end, in order, with their precautions not taken, and the page says how many. A remaining line that's wholly blank adds nothing. Cells that fall on the columns from Take on are skipped, and counted in that message. An empty register takes a paste wherever the focus is, outside a field or a dialog, starting at the Risk column.
+In the risks' grid, lines that lie over rows change those rows, as they're shown. The remaining lines become new risks at the register's end, in order, with their precautions neither taken nor decided, and the page says how many. A remaining line that's wholly blank adds nothing. Cells that fall on the columns from Take on are skipped, and counted in that message. An empty register takes a paste wherever the focus is, outside a field or a dialog, starting at the Risk column.
 
 One Undo takes back the whole paste. If any cell is bad, a line is wider than the grid, or the result would pass either of the register's limits, nothing changes and the page says why. A paste into an open edit, or into the causes' grid, adds no rows.
 
@@ -43,9 +60,11 @@ Nothing is converted. A file is refused if a column of chances or amounts has an
 
 ### Replaced registers
 
-Whenever New or Import replaces a register, it's kept in the browser, unless it's empty or the example, whichever precautions are taken. The New menu lists the five most recently replaced, newest first, each by its first risk's name and its number of risks. Choosing one opens it exactly as it was, without unlisting it or changing the confidence. That's a replacement too, and can be undone. If a register can't be kept, as when the browser's storage is full, the page asks before replacing it.
+Whenever New or Import replaces a register, it's kept in the browser, unless it's empty or the example, whichever precautions are taken or decided. The New menu lists the five most recently replaced, newest first, each by its first risk's name and its number of risks. Choosing one opens it exactly as it was, without unlisting it or changing the confidence. That's a replacement too, and can be undone. If a register can't be kept, as when the browser's storage is full, the page asks before replacing it.
 
-The same register is listed only once. Two are the same if they have the same rows in the same order, with the same precautions taken, and the same chances for their causes.
+Choosing the oldest of five would push it out of the list, so it stays as a sixth until another register is kept.
+
+The same register is listed only once. Two are the same if they have the same rows in the same order, with the same precautions taken and decided, and the same chances for their causes.
 
 ## The rules that it keeps
 
