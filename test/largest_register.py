@@ -44,7 +44,7 @@ def reserve(tosses, percent):
 def figures(is_taken, percent):
     with_it, without_it = reserve(RISKS - 1, percent), reserve(RISKS, percent)
     cut = without_it - with_it
-    return [f"{with_it if is_taken else without_it:,}k", f"−{cut:,}k" if cut else "none"]
+    return [f"{with_it if is_taken else without_it:,}k", f"{cut:,}k" if cut else "none"]
 
 
 class Tab:

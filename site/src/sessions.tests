@@ -63,7 +63,7 @@ fn check_figures(tab: BrowserTab, entered: Entered) -> Bool {
     (with_it, without_it) = with_and_without(register, at)
     cut = without_it.reserve(confidence) - with_it.reserve(confidence)
     if cuts[at] != "…" {
-      expect cuts[at] == if cut == 0 { "none" } else { "−{money(cut)}" }
+      expect cuts[at] == if cut == 0 { "none" } else { money(cut) }
     }
 
     price = risk.precaution.price else panic("the storm's precautions have prices")

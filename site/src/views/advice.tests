@@ -11,9 +11,9 @@ test "each precaution shows its cut in the reserve, and whether it pays" {
   expect column_texts(tab, 11) == ["Yes, by 4k", "No, 4k short", ""]
 
   // With pumps, 95% of totals are up to 40. With the guard only 89.5% are, so 60 is still needed.
-  expect column_texts(tab, 10) == ["−20k", "none", ""]
+  expect column_texts(tab, 10) == ["20k", "none", ""]
   tab.click("99%")
-  expect column_texts(tab, 10) == ["−90k", "−40k", ""]
+  expect column_texts(tab, 10) == ["90k", "40k", ""]
   expect tab.attribute(css("[aria-rowindex='3'] .track span"), "style") == "width: 44%;"
 }
 

@@ -114,7 +114,7 @@ view Cut(cut: Int, is_taken: Bool) {
 
   <span class="cut" class.taken={is_taken}>
     <span class="track"><span style.width="{cut * 100 / largest}%"></span></span>
-    if cut == 0 { <span class="muted">"none"</span> } else { "−{money(cut)}" }
+    if cut == 0 { <span class="muted">"none"</span> } else { {money(cut)} }
   </span>
 }
 
