@@ -54,6 +54,18 @@ pub fn bars(forecast: Forecast, scale: Scale) -> List<Bar> {
   })
 }
 
+// One line around the bars as they'd be with no precautions, as SVG's points. Each bar is 1 wide,
+// and a chance of `top` is 100 high.
+pub fn bare_outline(bars: [Bar], top: Int) -> Text {
+  var points = "0,0"
+  for at, bar in bars {
+    height = percent_of(bar.bare, top).to_fixed(2).without_trailing_zeros()
+    points.add(" {at},{height} {at + 1},{height}")
+  }
+
+  "{points} {bars.size},0"
+}
+
 // The chance of losing no more than `amount`, in thousandths of the chart's height.
 pub fn curve_height(spread: Spread, amount: Size) -> Int {
   spread.chance_between(0, amount) / (whole / 1000)

@@ -47,7 +47,7 @@ li { display: flex; gap: 0.35rem; align-items: center; margin: 0 }
 li::before { content: ""; width: 0.7rem; height: 0.7rem; border-radius: 2px }
 .covered::before { background: var(--covered) }
 .beyond::before { background: var(--beyond) }
-.bare::before { height: 2px; background: var(--bare) }
+.bare::before { height: 1.5px; background: var(--bare); opacity: 0.7 }
 
 /* The caption keeps its height whatever it says, so that nothing below it jumps. */
 @media (width < 76rem) {

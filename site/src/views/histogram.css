@@ -1,8 +1,6 @@
 .bars { position: absolute; inset: 0; display: flex }
 
 .bar {
-  position: relative;
-  isolation: isolate;
   flex: 1;
   display: flex;
   flex-direction: column;
@@ -14,9 +12,13 @@
 .covered { background: var(--covered) }
 .beyond { background: var(--beyond) }
 
+/* The drawing is flipped, so that a greater chance is higher up. It lies behind the bars, so that
+   it never cuts across one. */
+svg { position: absolute; width: 100%; height: 100%; overflow: visible; scale: 1 -1 }
+
 .bare {
-  position: absolute;
-  inset: auto 0 0;
-  border-top: 1.5px solid var(--bare);
-  background: color-mix(in oklab, var(--bare) 10%, transparent);
+  fill: none;
+  stroke: var(--bare);
+  stroke-opacity: 0.55;
+  vector-effect: non-scaling-stroke;
 }

@@ -29,14 +29,16 @@ pub view Histogram(forecast: Forecast) {
       description="The chance of each range of total losses"
       on.point={@pointed_at = value}
     >
+      if forecast.has_precautions() {
+        <svg viewBox="0 0 {@bars.size} 100" preserveAspectRatio="none">
+          <polyline class="bare" points={plot.bare_outline(@bars, top)}/>
+        </svg>
+      }
       <div class="bars">
         for at, bar in @bars key at {
           <div class="bar" class.pointed={@pointed == bar}>
             <div class="beyond" style.height="{percent_of(bar.chance - bar.covered, top)}%"></div>
             <div class="covered" style.height="{percent_of(bar.covered, top)}%"></div>
-            if forecast.has_precautions() and bar.bare > 0 {
-              <div class="bare" style.height="{percent_of(bar.bare, top)}%"></div>
-            }
           </div>
         }
       </div>

@@ -25,9 +25,16 @@ test "the bars are as tall as their chances, and change color after the reserve"
 
 test "a precaution leaves the outline of the losses without it" {
   tab = open_storm()
+  expect tab.count(css(".frame .bare")) == 0
   tab.click("Take the precaution against Flood")
   expect height(tab, 120, "beyond") == "height: 0%;"
-    and height(tab, 120, "bare") == "height: 12.5%;"
+
+  // It's one line, which rises to 12.5% of the chart's height over the bar for 120k.
+  expect tab.count(css(".frame .bare")) == 1
+  outline = tab.attribute(css(".frame .bare"), "points") else ""
+  expect outline.starts_with("0,0 0,100 1,100 1,0 ")
+  expect outline.contains(" 24,0 24,12.5 25,12.5 25,0 ")
+  expect tab.bounding_box(css(".frame svg")) == tab.bounding_box(css(".bars"))
   expect height(tab, 30, "covered") == "height: 12.5%;"
 }
 
