@@ -1,5 +1,8 @@
-import test_tabs { css, open_tab }
-import ../pages { open_storm }
+import test_tabs { BrowserTab, css, open_tab, wait }
+import ../pages { open_storm, open_with }
+import ../register { Register }
+import ../sample_rows { risk_of }
+import ../screen { area_of }
 
 with test_tabs
 
@@ -31,4 +34,36 @@ test "the example's 346 totals come in pages" {
   tab.click(css(".totals nav button", text: "4"))
   totals = tab.texts(css(".totals td:first-child"))
   expect totals.size == 46 and totals.last() == "1,173k"
+}
+
+fn expect_pager_on_one_line(tab: BrowserTab) {
+  panel = area_of(tab, css(".totals"))
+  buttons = tab.bounding_boxes(css(".totals nav button")).filter(it => it.width > 0.0)
+  expect buttons.size >= 5
+  for button in buttons {
+    expect button.y == buttons[0].y
+    expect panel.left <= button.x and button.x + button.width <= panel.right
+  }
+}
+
+test "the pager stays on one line on a phone, however many pages there are" {
+  set_time_limit(120s)
+
+  // These costs make every total up to 524,287k, which fill 5,243 pages.
+  doubling = Register { risks: List.filled_by(19, at => risk_of(at, 50, 2.pow(at))) }
+  tab = if each(false, true) { open_with(doubling) } else { open_tab("/") }
+  wait(1s)
+  tab.click("Every total")
+  for step in ["Page 2", "Next page", "Next page", css(".totals nav button:nth-last-of-type(2)")] {
+    tab.click(step)
+    for width in [430, 390, 320] {
+      tab.resize(width, 800)
+      expect_pager_on_one_line(tab)
+    }
+  }
+
+  for _ in 0..3 {
+    tab.click("Previous page")
+    expect_pager_on_one_line(tab)
+  }
 }
