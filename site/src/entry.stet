@@ -40,7 +40,7 @@ pub fn Entry.of_risk(risk: Risk) -> Entry {
   }
 }
 
-pub fn Entry.to_risk(self, id: Size, is_taken: Bool) -> Risk {
+pub fn Entry.to_risk(self, id: Size, is_taken: Bool, is_decided: Bool) -> Risk {
   precaution = Precaution {
     name: tidy(@precaution),
     price: read_amount(@price),
@@ -57,7 +57,7 @@ pub fn Entry.to_risk(self, id: Size, is_taken: Bool) -> Risk {
     precaution,
   }
 
-  risk.taking(is_taken and not risk.precaution.is_blank())
+  if risk.precaution.is_blank() { risk } else { risk.taking(is_taken).marked(is_decided) }
 }
 
 pub fn Entry.cells(self) -> Map<Text, Text> {

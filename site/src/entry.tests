@@ -9,10 +9,14 @@ const fenced = risk_of(7, 30, 80, cause: "Storm", precaution: Precaution {
 })
 
 test "a risk comes back from its cells unchanged" {
-  expect Entry.of_risk(fenced).to_risk(7, true) == fenced
-  expect Entry.of_risk(Risk { id: 1 }).to_risk(1, false) == Risk { id: 1 }
+  expect Entry.of_risk(fenced).to_risk(7, true, false) == fenced
+  expect Entry.of_risk(Risk { id: 1 }).to_risk(1, false, false) == Risk { id: 1 }
 }
 
 test "a precaution that has been cleared is no longer taken" {
-  expect not Entry.of_risk(risk_of(7, 30, 80)).to_risk(7, true).precaution.is_taken
+  expect not Entry.of_risk(risk_of(7, 30, 80)).to_risk(7, true, false).precaution.is_taken
+}
+
+test "nor can it be decided" {
+  expect not Entry.of_risk(risk_of(7, 30, 80)).to_risk(7, false, true).precaution.is_decided
 }

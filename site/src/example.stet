@@ -1,5 +1,4 @@
 // The register that a first visit shows, for the refurbishment of a library.
-import ./precautions { with_none_taken }
 import ./register { Register }
 import ./risk { Precaution, Risk }
 
@@ -71,6 +70,9 @@ pub fn example() -> Register {
   }
 }
 
+// It's still the example whichever precautions are taken or decided.
 pub fn is_example(register: Register) -> Bool {
-  with_none_taken(register) == with_none_taken(example())
+  register.cause_chances == example().cause_chances
+    and register.risks.map(it => it.taking(false).marked(false))
+      == example().risks.map(it => it.taking(false))
 }

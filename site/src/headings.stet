@@ -18,6 +18,7 @@ pub table Column | title: Str     | unit: Unit? {
   chance_after   | "Chance after" | :percent
   cost_after     | "Cost after"   | :thousands
   taken          | "Taken"        | none
+  decided        | "Decided"      | none
 }
 
 pub fn Column.heading(self) -> Text {

@@ -60,7 +60,7 @@ fn Paste.laid_over(self, risk: Risk, at: Size) -> Risk {
 
   entry = fields.read<Entry>(cells)
     else fail Refusal { reason: "Nothing was changed. In line {at + 1}, {@fault_in(cells)}" }
-  entry.to_risk(risk.id, risk.precaution.is_taken)
+  entry.to_risk(risk.id, risk.precaution.is_taken, risk.precaution.is_decided)
 }
 
 fn Paste.fault_in(self, cells: Map<Text, Text>) -> Text {

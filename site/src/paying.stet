@@ -1,7 +1,7 @@
 // What it means for a precaution to pay for itself, proved for every register.
 import ./averages { average_loss, average_unit, part_of_average }
 import ./precautions {
-  appraise, differ_only_in_what_is_taken, price_paid, toggled, total_price, verdict,
+  appraise, keeps_what_is_decided, price_paid, toggled, total_price, verdict,
   with_paying_ones_taken,
 }
 import ./register { Register }
@@ -34,16 +34,17 @@ spec fn outlay(register: Register) -> Int {
   average_loss(register) + total_price(register) * average_unit
 }
 
-// A precaution that has no price yet can't be weighed up, and so isn't among the choices.
+// A precaution that has no price yet can't be weighed up, and so isn't among the choices. Nor is
+// one that's decided.
 pub proof fn no_choice_is_cheaper_than_those_that_pay(
   register: Register,
   advised: Register,
   other: Register,
 ) {
   require identical(advised, with_paying_ones_taken(register)),
-    differ_only_in_what_is_taken(other, register)
+    keeps_what_is_decided(other, register)
   require every risk in other.risks {
-    risk.precaution.price is not none or not risk.precaution.is_taken
+    risk.precaution.is_decided or risk.precaution.price is not none or not risk.precaution.is_taken
   }
 
   claim outlay(advised) <= outlay(other)

@@ -65,6 +65,14 @@ pub fn toggled(register: Register, id: Size) -> Register {
   Register { ..register, risks }
 }
 
+// The register with one risk's Decided mark switched the other way.
+pub fn with_mark_toggled(register: Register, id: Size) -> Register {
+  risks =
+    register.risks.map(it => if it.id == id { it.marked(not it.precaution.is_decided) } else { it })
+  Register { ..register, risks }
+}
+
+// This is only for comparison, so it drops even those that are decided.
 pub fn with_none_taken(register: Register) -> Register {
   claim differ_only_in_what_is_taken(result, register)
   claim every risk in result.risks { not risk.precaution.is_taken }
@@ -72,13 +80,31 @@ pub fn with_none_taken(register: Register) -> Register {
   Register { ..register, risks: register.risks.map(it => it.taking(false)) }
 }
 
+pub spec fn keeps_what_is_decided(changed: Register, register: Register) -> Bool {
+  differ_only_in_what_is_taken(changed, register) and every at, was in register.risks {
+    not was.precaution.is_decided or changed.risks[at] == was
+  }
+}
+
+pub fn with_undecided_ones_dropped(register: Register) -> Register {
+  claim keeps_what_is_decided(result, register)
+  claim every risk in result.risks { risk.precaution.is_decided or not risk.precaution.is_taken }
+
+  risks = register.risks.map(it => if it.precaution.is_decided { it } else { it.taking(false) })
+  Register { ..register, risks }
+}
+
 pub fn with_paying_ones_taken(register: Register) -> Register {
-  claim differ_only_in_what_is_taken(result, register)
+  claim keeps_what_is_decided(result, register)
   claim every at, was in register.risks {
-    result.risks[at].precaution.is_taken
-      == (was.precaution.price is some(price) and saving_of(register, was) > price * average_unit)
+    was.precaution.is_decided
+      or result.risks[at].precaution.is_taken
+        == (was.precaution.price is some(price) and saving_of(register, was) > price * average_unit)
   }
 
-  risks = register.risks.map(it => it.taking(verdict_on(register, it) == :pays))
+  risks = register.risks.map(it => {
+    if it.precaution.is_decided { it } else { it.taking(verdict_on(register, it) == :pays) }
+  })
+
   Register { ..register, risks }
 }

@@ -75,6 +75,15 @@ test "savings and verdicts agree with a visit to every outcome" (drawn: DrawnReg
     saving = without_it.average() - with_it.average()
     if appraise(register, risk) is some(appraisal) { expect appraisal.saving == saving }
     pays = risk.precaution.price is some(price) and saving > price * 1_000_000
-    expect advised.risks[at].precaution.is_taken == pays
+    expect advised.risks[at].precaution.is_taken
+      == if risk.precaution.is_decided { risk.precaution.is_taken } else { pays }
   }
+}
+
+test "a precaution that's decided is dropped only for the comparison with none" {
+  decided = with_mark_toggled(toggled(storm(26), 1), 1)
+  expect with_paying_ones_taken(decided) == decided
+  expect with_undecided_ones_dropped(decided) == decided
+  expect total_price(with_undecided_ones_dropped(with_mark_toggled(decided, 1))) == 0
+  expect total_price(with_none_taken(decided)) == 0
 }

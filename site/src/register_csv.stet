@@ -27,6 +27,7 @@ pub fn encode(register: Register) -> Text {
       cells.chance_after,
       cells.cost_after,
       if risk.precaution.is_taken { "yes" } else { "no" },
+      if risk.precaution.is_decided { "yes" } else { "no" },
     ])
   }
 
@@ -95,7 +96,7 @@ fn at_headings(text: Str) -> csv.Reader {
 fn read_register(lines: [Line]) -> Register {
   var risks = List<Risk>(), chances = Map<Text, Chance>()
   for line in lines {
-    risk = line.entry().to_risk(risks.size + 1, line.is_taken())
+    risk = line.entry().to_risk(risks.size + 1, line.is_yes(:taken), line.is_yes(:decided))
     if read_chance(line.chance(:cause_chance)) is some(chance) {
       if risk.cause.is_empty() {
         fail fault(line.number, "there's a cause chance, but no shared cause")
@@ -130,11 +131,11 @@ fn Line.entry(self) -> Entry {
   }
 }
 
-fn Line.is_taken(self) -> Bool {
-  match @text(:taken).trim().lower_ascii() {
+fn Line.is_yes(self, column: Column) -> Bool {
+  match @text(column).trim().lower_ascii() {
     "yes" | "true" => true
     "no" | "false" | "" => false
-    else => fail fault(@number, "Taken has to be yes or no")
+    else => fail fault(@number, "{column.title} has to be yes or no")
   }
 }
 

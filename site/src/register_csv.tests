@@ -8,6 +8,8 @@ test "a register reads back as it was written" {
   var register = example()
   register.risks[0].name = each("Plain", "=SUM(A1)", "'Tis \"wet\", très", "")
   register.risks[1].chance = none
+  register.risks[0].precaution.is_decided = true
+  register.risks[3].precaution.is_decided = true
   expect register_in(encode(register)) == register
   expect register_in(encode(Register {})) == Register {}
 }
@@ -132,4 +134,14 @@ test "risks are called independent only if no column has their causes" {
 test "neither of two columns for one figure is picked" {
   expect refusal_of("Risk,Chance,Cost,Chance (after)\nIce,50,3,5")
     == "“Chance” and “Chance (after)” can't both be the Chance column."
+}
+
+test "Decided is a column of yes or no, which an older file lacks" {
+  expect encode(example()).lines()[0].ends_with(",Taken,Decided")
+  file = "Risk,Chance,Cost,Price,Taken,Decided\nA,5,1,2,no,YES\nB,5,1,2,yes,no\nC,5,1,2,yes,"
+  expect register_in(file).risks.map(it => it.precaution.is_decided) == [true, false, false]
+  expect refusal_of("{file}soon") == "On line 4, Decided has to be yes or no."
+
+  older = decode("Risk,Chance,Cost,Price,Taken\nA,5,1,2,yes")
+  expect not older.register.risks[0].precaution.is_decided and older.warnings.is_empty()
 }

@@ -9,13 +9,14 @@ pub const max_amount = 1_000_000
 pub type Amount = Int where 0 <= it <= max_amount
 
 // A precaution never makes its risk worse. So a figure stays as it is if the one after is higher,
-// as it does if that's left blank.
+// as it does if that's left blank. One that's decided is taken or dropped only by hand.
 pub data Precaution {
   name: Text = "",
   price: Amount? = none,
   chance_after: Chance? = none,
   cost_after: Amount? = none,
   is_taken: Bool = false,
+  is_decided: Bool = false,
 }
 
 pub Precaution is Json
@@ -94,4 +95,8 @@ pub fn Risk.taking(self, is_taken: Bool) -> Risk {
   }
 
   Risk { ..self, precaution: Precaution { ..@precaution, is_taken } }
+}
+
+pub fn Risk.marked(self, is_decided: Bool) -> Risk {
+  Risk { ..self, precaution: Precaution { ..@precaution, is_decided } }
 }

@@ -1,3 +1,4 @@
+import json
 import ./edits
 import ./sample_rows { risk_of }
 
@@ -29,4 +30,10 @@ test "nor does it spread to a risk that's added later" {
   register = saved_with("\u{200b}", "\u{200b}", [("\u{200b}", 50)]).restored()
   added = edits.with_risks(register, register.risks + [risk_of(3, 100, 500)])
   expect added.risks[2].cause == "" and added.reserve(900) >= 500
+}
+
+test "an older save has no marks" {
+  saved =
+    json.decode<SavedRegister>(`{"risks":[{"id":1,"precaution":{"price":5,"is_taken":true}}]}`)
+  expect saved.restored().risks[0].precaution == risk.Precaution { price: 5, is_taken: true }
 }

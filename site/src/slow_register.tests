@@ -19,6 +19,7 @@ pub data DrawnRow {
   tenths_after: Tenths?,
   cost_after: SmallCost?,
   is_taken: Bool,
+  is_decided: Bool,
 }
 
 pub data DrawnRegister { storm: Chance, strike: Tenths?, rows: [DrawnRow; 4] }
@@ -33,6 +34,7 @@ pub fn DrawnRegister.register(self) -> Register {
       chance_after: row.tenths_after.map(tenths => tenths * 100),
       cost_after: row.cost_after,
       is_taken: row.is_taken,
+      is_decided: row.is_decided,
     }
 
     register.risks.push(Risk {

@@ -98,7 +98,7 @@ pub view RiskGrid() {
           label="Take just those that pay"
           chosen={precautions.with_paying_ones_taken(store.register)}
         />
-        <Choice label="Take none" chosen={precautions.with_none_taken(store.register)}/>
+        <Choice label="Take none" chosen={precautions.with_undecided_ones_dropped(store.register)}/>
         <button class="primary" on.click={add_risk()}><Icon name={icons.plus}/>"Add risk"</button>
       </div>
     </header>
@@ -182,7 +182,7 @@ fn edited(register: Register, change: grid.Edit<Row>) -> Risk? {
   risk = try register.risks.first_where(it => it.id == change.after.id)
   names = change.fields.map(field => field.replace("entry.", ""))
   entry = Entry.of_risk(risk).with_cells(change.after.entry, names)
-  entry.to_risk(risk.id, risk.precaution.is_taken)
+  entry.to_risk(risk.id, risk.precaution.is_taken, risk.precaution.is_decided)
 }
 
 fn toggle(row: Row) {
