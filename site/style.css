@@ -101,9 +101,12 @@ h2 { font-size: 1.05rem }
   html:not(:has(.causes:focus-within)) { scroll-padding-bottom: calc(var(--bar-height) + 0.5rem) }
 }
 
+/* The risks' many columns have to fit a laptop. */
+.risks .sheet :is(th, td) { padding-inline: 0.375rem }
+
 /* The register has three parts: the risk, its precaution, and what that achieves. */
 .risks .sheet tr > :is(:nth-child(5), :nth-child(9)) { border-inline-start: 1px solid var(--input) }
-.risks .sheet tr:has(:checked) > td:nth-child(n + 5):not([aria-selected="true"]) {
+.risks .sheet tr:has([role="switch"]:checked) > td:nth-child(n + 5):not([aria-selected="true"]) {
   background: color-mix(in oklab, var(--chart-1) 8%, var(--card));
 }
 

@@ -1,5 +1,5 @@
 import test_tabs { css, open_tab }
-import ./pages { reserve }
+import ./pages { cell, enter, reserve }
 
 with test_tabs
 
@@ -54,6 +54,11 @@ test "the page fits a phone, and the whole grid fits a laptop" {
   }
 
   tab.resize(1280, 720)
+  expect not tab.overflows_horizontally(css(".risks .sheet"))
+
+  // The columns of money are wider from 1,000k on.
+  enter(tab, cell(1, 3), "9000")
+  tab.resize(1366, 768)
   expect not tab.overflows_horizontally(css(".risks .sheet"))
 }
 

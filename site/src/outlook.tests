@@ -22,26 +22,26 @@ test "a large register is worked out in the background, and old figures are mark
 
   tab.click("Take the precaution against Flood")
   expect tab.count(css(".outlook[aria-busy=true]")) == 1 and tab.is_visible("Working it out…")
-  expect column_texts(tab, 10) == ["…", "…", ""]
+  expect column_texts(tab, 11) == ["…", "…", ""]
 
   // A second change overtakes the first. With the guard too, exactly 99% of totals are up to
   // 80,000k.
   tab.click("99%")
   wait(1s)
-  expect reserve(tab) == "140,000k" and column_texts(tab, 10) == ["180,000k", "60,000k", ""]
+  expect reserve(tab) == "140,000k" and column_texts(tab, 11) == ["180,000k", "60,000k", ""]
 }
 
 test "a new confidence alone puts the reserve and the cuts out of date" {
   tab = open_with(large_register())
   wait(1s)
-  expect column_texts(tab, 10) == ["40,000k", "none", ""]
+  expect column_texts(tab, 11) == ["40,000k", "none", ""]
 
   tab.click("99%")
   expect tab.count(css(".outlook[aria-busy=true]")) == 1 and tab.is_visible("Working it out…")
-  expect column_texts(tab, 10) == ["…", "…", ""]
+  expect column_texts(tab, 11) == ["…", "…", ""]
 
   wait(1s)
-  expect reserve(tab) == "320,000k" and column_texts(tab, 10) == ["180,000k", "80,000k", ""]
+  expect reserve(tab) == "320,000k" and column_texts(tab, 11) == ["180,000k", "80,000k", ""]
 }
 
 test "the largest register is worked out" {

@@ -29,7 +29,7 @@ test "blank lines add nothing, and don't count toward the limit" {
 }
 
 test "a line that's wider than the grid, or whose row has gone, stops the paste" {
-  paste = each(pasted("A\nB{"|1".repeat(12)}", [3]), pasted("A\nB", [4]))
+  paste = each(pasted("A\nB{"|1".repeat(13)}", [3]), pasted("A\nB", [4]))
   expect paste.applied_to(storm_register()) fails Refusal { .. }
 }
 

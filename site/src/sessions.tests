@@ -58,7 +58,7 @@ fn make(change: Change, tab: BrowserTab, edit entered: Entered, edit rng: Rng) {
 // whether they've all arrived.
 fn check_figures(tab: BrowserTab, entered: Entered) -> Bool {
   (register, confidence) = (entered.register, entered.confidence)
-  (cuts, verdicts) = (column_texts(tab, 10), column_texts(tab, 11))
+  (cuts, verdicts) = (column_texts(tab, 11), column_texts(tab, 12))
   for at, risk in register.risks[..guarded_rows] {
     (with_it, without_it) = with_and_without(register, at)
     cut = without_it.reserve(confidence) - with_it.reserve(confidence)

@@ -10,8 +10,8 @@ import ../store
 import ./scrolling
 
 // `problem` is what's wrong with the cell that's being edited, whose own notice may be out of
-// sight.
-pub view Advice(id: Size?, problem: Text?) {
+// sight. `is_on_mark` says that the current cell is under Decided.
+pub view Advice(id: Size?, is_on_mark: Bool, problem: Text?) {
   live weighed =
     store.register.risks.first_where(it => it.id == id and not it.precaution.is_blank())
 
@@ -33,7 +33,9 @@ pub view Advice(id: Size?, problem: Text?) {
       }
     </p>
     if @weighed is some(risk) {
-      <span class="muted wide-only"><kbd>"Space"</kbd>" in its row, or"</span>
+      <span class="muted wide-only">
+        <kbd>"Space"</kbd>if is_on_mark { " for Decided, or" } else { " in its row, or" }
+      </span>
       <button
         class="small"
         on.click={store.change(register => precautions.toggled(register, risk.id))}

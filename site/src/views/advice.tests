@@ -8,12 +8,12 @@ test "each precaution shows its cut in the reserve, and whether it pays" {
   tab = open_storm()
 
   // Pumps save 20% × 50% × 90 = 9 for a price of 5, and the guard 20% × 40 = 8 for 12.
-  expect column_texts(tab, 11) == ["Yes, by 4k", "No, 4k short", ""]
+  expect column_texts(tab, 12) == ["Yes, by 4k", "No, 4k short", ""]
 
   // With pumps, 95% of totals are up to 40. With the guard only 89.5% are, so 60 is still needed.
-  expect column_texts(tab, 10) == ["20k", "none", ""]
+  expect column_texts(tab, 11) == ["20k", "none", ""]
   tab.click("99%")
-  expect column_texts(tab, 10) == ["90k", "40k", ""]
+  expect column_texts(tab, 11) == ["90k", "40k", ""]
   expect tab.attribute(css("[aria-rowindex='3'] .track span"), "style") == "width: 44%;"
 }
 
@@ -62,9 +62,9 @@ test "a precaution stays taken while its price is changed" {
   tab = open_storm()
   tab.click("Take the precaution against Flood")
   enter(tab, cell(1, 6), "9")
-  expect column_texts(tab, 11)[0] == "Breaks even" and reserve(tab) == "40k"
+  expect column_texts(tab, 12)[0] == "Breaks even" and reserve(tab) == "40k"
   enter(tab, cell(1, 6), "")
-  expect column_texts(tab, 11)[0] == "needs a price" and reserve(tab) == "40k"
+  expect column_texts(tab, 12)[0] == "needs a price" and reserve(tab) == "40k"
 }
 
 test "precautions can be chosen by buttons, one or all at once" {

@@ -11,7 +11,7 @@ fn copy_cells(tab: BrowserTab) -> List<List<Text>> {
 }
 
 test "an average is copied in thousands, as the costs are" {
-  (target, thousands) = each((cell(1, 11), 4.0), (cell(1, 3, panel: "causes"), 14.0))
+  (target, thousands) = each((cell(1, 12), 4.0), (cell(1, 3, panel: "causes"), 14.0))
   tab = open_storm()
   tab.click(target)
   expect copy_cells(tab)[0][0].to_float() == thousands
@@ -30,7 +30,7 @@ test "every figure in either grid is copied as the number that's shown" {
   tab.click(cell(1, 1, panel: panel))
   tab.press("ctrl+shift+end")
   rows = copy_cells(tab)
-  expect (rows.size, rows[0].size) == if panel == "risks" { (9, 11) } else { (2, 4) }
+  expect (rows.size, rows[0].size) == if panel == "risks" { (9, 12) } else { (2, 4) }
 
   for column in 0..rows[0].size {
     // This cell holds a cause's name, though it shows that cause's chance too.

@@ -4,11 +4,12 @@ import widgets/shortcuts { Command }
 
 const keys: List<Command<Int>> = [
   Command { id: 1, label: "Take or drop the row's precaution", keys: "space" },
-  Command { id: 2, label: "Edit a cell, or just start typing", keys: "enter" },
-  Command { id: 3, label: "Leave an edit", keys: "escape" },
-  Command { id: 4, label: "Paste from a spreadsheet", keys: "mod+v" },
-  Command { id: 5, label: "Undo", keys: "mod+z" },
-  Command { id: 6, label: "Redo", keys: "mod+shift+z" },
+  Command { id: 2, label: "Under Decided, set or clear the mark", keys: "space" },
+  Command { id: 3, label: "Edit a cell, or just start typing", keys: "enter" },
+  Command { id: 4, label: "Leave an edit", keys: "escape" },
+  Command { id: 5, label: "Paste from a spreadsheet", keys: "mod+v" },
+  Command { id: 6, label: "Undo", keys: "mod+z" },
+  Command { id: 7, label: "Redo", keys: "mod+shift+z" },
 ]
 
 pub view Help(on.close) {

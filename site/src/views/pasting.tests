@@ -168,7 +168,7 @@ test "whole rows that were copied come back as new risks, with their precautions
   paste(tab, "Leak\n{copied}")
   expect column_texts(tab, 1) == ["Flood", "Theft", "Leak", "Flood", "Theft"]
   expect saved(tab).risks.map(it => it.precaution.is_taken) == [true, false, false, false, false]
-  expect tab.has_text(css(".toast"), "Added 2 risks. 6 cells can't be edited.")
+  expect tab.has_text(css(".toast"), "Added 2 risks. 8 cells can't be edited.")
 }
 
 test "an open edit, another field, the help and the causes take no new risks" {

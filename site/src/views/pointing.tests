@@ -8,7 +8,8 @@ import ../visits { Setting, Visit }
 with test_tabs
 
 const take_column = 9
-const remove_column = 12
+const decided_column = 10
+const remove_column = 13
 
 // A point in a grid, and what a person sees there.
 data Aim { point: Point, name: Text, column: Int, is_on_control: Bool }
@@ -49,7 +50,16 @@ fn draw_aim(visit: Visit, panel: Str, edit rng: Rng) -> Aim {
 }
 
 fn taken(tab: BrowserTab) -> List<Text> {
-  tab.texts(css("tr:has(:checked) > :first-child")).sorted()
+  tab.texts(css("tr:has([role=switch]:checked) > :first-child")).sorted()
+}
+
+fn decided(tab: BrowserTab) -> List<Text> {
+  tab.texts(css("tr:has(.decided:checked) > :first-child")).sorted()
+}
+
+// What's ticked in the column that this aim would change, and then in the other.
+fn ticks(tab: BrowserTab, aim: Aim) -> (List<Text>, List<Text>) {
+  if aim.column == decided_column { (decided(tab), taken(tab)) } else { (taken(tab), decided(tab)) }
 }
 
 fn toggled(names: [Text], name: Str) -> List<Text> {
@@ -63,7 +73,8 @@ fn expect_only(tab: BrowserTab, panel: Str, selector: Str, aim: Aim) {
 }
 
 fn check_press(tab: BrowserTab, panel: Str, gesture: Gesture, aim: Aim) {
-  (names, was_taken) = (column_texts(tab, 1).sorted(), taken(tab))
+  names = column_texts(tab, 1).sorted()
+  (was_ticked, others) = ticks(tab, aim)
   place = area_of(tab, css(".{panel} table"))
   perform(tab, gesture, aim.point)
 
@@ -87,16 +98,13 @@ fn check_press(tab: BrowserTab, panel: Str, gesture: Gesture, aim: Aim) {
 
   expect_only(tab, panel, "[aria-selected=true]", aim)
   is_toggled = aim.is_on_control and gesture is not :double_click
-  now_taken = if is_toggled { toggled(was_taken, aim.name) } else { was_taken }
-  expect taken(tab) == now_taken
+  now_ticked = if is_toggled { toggled(was_ticked, aim.name) } else { was_ticked }
+  expect ticks(tab, aim) == (now_ticked, others)
 
   tab.press("space")
-  expect taken(tab)
-    == if panel == "risks" and tab.count("Take the precaution against {aim.name}") == 1 {
-      toggled(now_taken, aim.name)
-    } else {
-      now_taken
-    }
+  has_precaution = panel == "risks" and tab.count("Take the precaution against {aim.name}") == 1
+  expect ticks(tab, aim)
+    == (if has_precaution { toggled(now_ticked, aim.name) } else { now_ticked }, others)
 }
 
 fn check_any_press(visit: Visit, edit rng: Rng) {

@@ -10,3 +10,4 @@
 
 .taken .track > span { opacity: 1 }
 input { vertical-align: middle }
+.decided { display: grid; margin-inline: auto }

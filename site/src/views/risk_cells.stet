@@ -17,6 +17,7 @@ pub data Row {
   entry: Entry,
   has_precaution: Bool,
   is_taken: Bool,
+  is_decided: Bool,
   cut: Int?,
   gain: Millionths?,
 }
@@ -30,6 +31,7 @@ pub fn Row.new(register: Register, risk: Risk, cut: Int?) -> Row {
     entry: Entry.of_risk(risk),
     has_precaution: not risk.precaution.is_blank(),
     is_taken: risk.precaution.is_taken,
+    is_decided: risk.precaution.is_decided,
     cut,
     gain: precautions.appraise(register, risk).map(it => Millionths.units(it.gain)),
   }
@@ -40,22 +42,23 @@ pub fn columns_for(risks: [Risk]) -> List<Column> {
   largest = risks.map(risk => max(risk.cost else 0, risk.precaution.price else 0)).max() else 0
   extra = 8 * max(money(largest).size - 4, 0)
   [
-    column("entry.name", "Risk", width: 160),
-    column("entry.chance", "Chance", width: 86, numeric: true),
-    column("entry.cost", "Cost", width: 68 + extra, numeric: true),
-    column("entry.cause", "Shared cause", width: 146),
-    column("entry.precaution", "Precaution", width: 136),
-    column("entry.price", "Price", sortable: false, width: 56 + extra, numeric: true),
-    column("entry.chance_after", "Chance after", sortable: false, width: 96, numeric: true),
-    column("entry.cost_after", "Cost after", sortable: false, width: 80 + extra / 4, numeric: true),
-    column("is_taken", "Take", sortable: false, width: 54),
-    column("cut", "Reserve cut", width: 112 + extra, numeric: true),
-    column("gain", "Pays for itself?", width: 134 + extra, numeric: true),
+    column("entry.name", "Risk", width: 152),
+    column("entry.chance", "Chance", width: 82, numeric: true),
+    column("entry.cost", "Cost", width: 64 + extra, numeric: true),
+    column("entry.cause", "Shared cause", width: 140),
+    column("entry.precaution", "Precaution", width: 132),
+    column("entry.price", "Price", sortable: false, width: 50 + extra, numeric: true),
+    column("entry.chance_after", "Chance after", sortable: false, width: 92, numeric: true),
+    column("entry.cost_after", "Cost after", sortable: false, width: 76 + extra / 4, numeric: true),
+    column("is_taken", "Take", sortable: false, width: 48),
+    column("is_decided", "Decided", sortable: false, width: 62),
+    column("cut", "Reserve cut", width: 106 + extra, numeric: true),
+    column("gain", "Pays for itself?", width: 128 + extra, numeric: true),
     data_table.actions_column("Remove", width: 48),
   ]
 }
 
-pub view RiskCell(row: Row, field: Str, on.toggle, on.remove) {
+pub view RiskCell(row: Row, field: Str, on.toggle, on.mark, on.remove) {
   entry = row.entry
 
   match field {
@@ -81,6 +84,16 @@ pub view RiskCell(row: Row, field: Str, on.toggle, on.remove) {
         aria-label="Take the precaution against {row.title}"
         checked={row.is_taken}
         on.change={on.toggle()}
+      />
+    }
+    "is_decided" => if row.has_precaution {
+      <input
+        type="checkbox"
+        class="decided"
+        tabindex="-1"
+        aria-label="Decided: the precaution against {row.title}"
+        checked={row.is_decided}
+        on.change={on.mark()}
       />
     }
     "cut" => if row.cut is some(cut) {

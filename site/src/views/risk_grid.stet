@@ -29,6 +29,7 @@ pub view RiskGrid() {
   live cursor =
     grid.cursor(@table, can_edit: (_, field) => field.starts_with("entry."), on.edit: save(value))
   live current = row_under(@cursor.cell)
+  live is_on_mark = @cursor.cell is some(cell) and @columns[cell.column].field == "is_decided"
 
   fn save(changes: [grid.Edit<Row>]) {
     @was_refused = not store.change(register => with_edits(register, changes))
@@ -60,11 +61,17 @@ pub view RiskGrid() {
     (try @table.row_at(try line.position())).record
   }
 
-  // A row's switch and its button never have the focus, so Enter in their cells presses them.
+  // A row's switch, mark and button never have the focus, so Enter in their cells presses them.
   fn press_control() {
     (some(row), some(cell)) = (@current, @cursor.cell) else return
     column = @columns[cell.column]
-    if column.is_actions { remove(row) } else if column.field == "is_taken" { toggle(row) }
+    if column.is_actions { return remove(row) }
+    if column.field is "is_taken" | "is_decided" { press_space() }
+  }
+
+  fn press_space() {
+    row = @current else return
+    if @is_on_mark { mark(row) } else { toggle(row) }
   }
 
   action add_risk() {
@@ -113,17 +120,23 @@ pub view RiskGrid() {
           table={@table}
           cursor={@cursor}
           label="Risks"
-          on.space={if @current is some(row) { toggle(row) }}
+          on.space={press_space()}
           on.enter={press_control()}
           on.paste={paste(value)}
         >
           view cell(row, field) {
-            <RiskCell row={row} field={field} on.toggle={toggle(row)} on.remove={remove(row)}/>
+            <RiskCell
+              row={row}
+              field={field}
+              on.toggle={toggle(row)}
+              on.mark={mark(row)}
+              on.remove={remove(row)}
+            />
           }
           view editor(editing) { <RiskEditor cursor={@cursor} editing={editing}/> }
         </Sheet>
         <Warnings register={store.register}/>
-        <Advice id={@current?.id} problem={@cursor.editing?.problem}/>
+        <Advice id={@current?.id} is_on_mark={@is_on_mark} problem={@cursor.editing?.problem}/>
       </div>
     }
   </section>
@@ -188,6 +201,12 @@ fn edited(register: Register, change: grid.Edit<Row>) -> Risk? {
 fn toggle(row: Row) {
   if row.has_precaution {
     store.change(register => precautions.toggled(register, row.id))
+  }
+}
+
+fn mark(row: Row) {
+  if row.has_precaution {
+    store.change(register => precautions.with_mark_toggled(register, row.id))
   }
 }
 

@@ -105,7 +105,7 @@ test "a whole row can be typed with Tab, skipping what's optional" {
   tab = open_with(Register {})
   tab.click("Add risk")
   press_all(tab, "a tab 5 0 tab 8 tab tab b tab 1 tab tab 2 tab space")
-  expect reserve(tab) == "2k" and column_texts(tab, 11) == ["Yes, by 2k"]
+  expect reserve(tab) == "2k" and column_texts(tab, 12) == ["Yes, by 2k"]
   press_all(tab, "end tab")
   expect not tab.is_focused(css(".risks table"))
 }
@@ -148,6 +148,6 @@ test "a risk that's added to a sorted grid is the one that gets the name" {
 test "the verdicts sort by their amounts, from the worst loss up" {
   tab = open_tab("/")
   tab.click(css("th button", text: "Pays for itself?"))
-  expect column_texts(tab, 11).join("|")
+  expect column_texts(tab, 12).join("|")
     == "No, 7.5k short|No, 6.1k short|No, 3.8k short|Yes, by 3.6k|Yes, by 8.4k|Yes, by 10.3k|Yes, by 10.8k||"
 }

@@ -45,7 +45,7 @@ test "an exported register can be imported in another browser, more than once" {
   tab.click("Take the precaution against Flood")
   tab.click("Export CSV")
   file = tab.downloads()[0]
-  expect file.text().lines()[1] == "Flood,50,100,Storm,20,Pumps,5,,10,yes"
+  expect file.text().lines()[1] == "Flood,50,100,Storm,20,Pumps,5,,10,yes,no"
 
   other = open_tab("/", browser: "colleague")
   other.add_file(file.name, "text/csv", file.body)
