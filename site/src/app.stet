@@ -7,6 +7,7 @@ import ./outlook
 import ./store
 import ./views/causes { Causes }
 import ./views/charts { Charts }
+import ./views/planner { Planner }
 import ./views/presses
 import ./views/replacing
 import ./views/risk_grid { RiskGrid }
@@ -40,6 +41,7 @@ view Page() {
       if outlook.latest is some(found) { <Charts forecast={found.forecast}/> }
     </div>
     <RiskGrid/>
+    <Planner/>
     <Causes/>
     <replacing.Question/>
     <toasts.ToastList/>

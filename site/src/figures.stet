@@ -1,7 +1,7 @@
 // Reads the figures that people type, and writes those that the page shows.
 import ./averages { average_unit }
 import ./estimate { whole }
-import ./odds { Chance }
+import ./odds { Chance, Money }
 import ./risk { Amount }
 
 type Tenths = Decimal(1)
@@ -17,13 +17,15 @@ pub fn read_chance(text: Str) -> Chance? {
 
 // Reads whole thousands such as "80", "80k" or "1,200". A comma has to be where it would separate
 // thousands, so that "1,5" is never taken for 15.
-pub fn read_amount(text: Str) -> Amount? {
+pub fn read_money(text: Str) -> Money? {
   lower = text.trim().lower_ascii()
   number = (lower.strip_suffix("k") else lower).trim()
-  amount = try Amount.of(try number.replace(",", "").to_int())
+  amount = try Money.of(try number.replace(",", "").to_int())
   if number.contains(",") and amount.with_commas() != number { return none }
   amount
 }
+
+pub fn read_amount(text: Str) -> Amount? { Amount.of(try read_money(text)) }
 
 pub fn percent_digits(chance: Chance) -> Text {
   Tenths.units(chance).text().without_trailing_zeros()

@@ -65,3 +65,10 @@ pub fn import_text(tab: BrowserTab, text: Str) {
   tab.add_file("risks.csv", "text/csv", text.bytes)
   tab.type("Import CSV", "risks.csv")
 }
+
+pub const budget_field = "Budget for precautions"
+
+pub fn set_budget(tab: BrowserTab, text: Str) {
+  tab.type(budget_field, text)
+  tab.press("enter")
+}

@@ -7,7 +7,7 @@ import widgets/toasts
 import ./edits { Refusal }
 import ./example { example }
 import ./kept { are_same, needs_keeping, with_replaced }
-import ./odds { Chance }
+import ./odds { Chance, Money }
 import ./register { Register }
 import ./saved_register { SavedRegister }
 
@@ -19,10 +19,12 @@ var history = undo.History<Register>.new(max_steps: 200)
 // After another tab's change, Undo would erase that tab's work.
 live saved = storage.slot("register", SavedRegister(example()), on.outside_change: @history.clear())
 live saved_confidence = storage.slot<Chance>("confidence", usual_confidence)
+live saved_budget = storage.slot<Money?>("budget", none)
 live saved_kept = storage.slot<List<SavedRegister>>(kept_key, [])
 
 pub live register = @saved.value.restored()
 pub live confidence = @saved_confidence.value
+pub live budget = @saved_budget.value
 pub live kept_registers = @saved_kept.value.map(it => it.restored())
 pub live is_unreadable = @saved.is_unreadable
 pub live can_undo = @history.can_undo()
@@ -35,6 +37,8 @@ task guard_unsaved_changes {
 }
 
 pub fn set_confidence(chosen: Chance) { @saved_confidence.set(chosen) }
+
+pub fn set_budget(chosen: Money?) { @saved_budget.set(chosen) }
 
 // Every change to the register comes through here. If it's refused, this says why and returns
 // false.
