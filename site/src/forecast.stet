@@ -1,4 +1,5 @@
 // Everything that takes time to work out, gathered so that it's all about the same register.
+import ./averages
 import ./estimate { are_estimates }
 import ./figures
 import ./losses { is_reserve }
@@ -111,4 +112,19 @@ export fn reserve_cut(register: Register, confidence: Chance, reserve: Size, ris
   proof safer.it_needs_no_more(register, toggled, confidence, reserve, other)
   proof safer.it_needs_no_more(toggled, register, confidence, other, reserve)
   if risk.precaution.is_taken { other - reserve } else { reserve - other }
+}
+
+// The figures by which a plan is compared with the register. `average` is in millionths.
+pub data KeyFigures { reserve: Size, price: Int, average: Int, worst: Size }
+
+pub fn KeyFigures.sum(self) -> Int { @reserve + @price }
+
+export fn key_figures(register: Register, confidence: Chance) -> KeyFigures {
+  found = register.losses()
+  KeyFigures {
+    reserve: found.reserve(confidence),
+    price: precautions.total_price(register),
+    average: averages.average_loss(register),
+    worst: found.worst(),
+  }
 }

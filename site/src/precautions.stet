@@ -43,7 +43,7 @@ pub fn appraise(register: Register, risk: Risk) -> Appraisal? {
   Appraisal { saving, gain: saving - price * average_unit }
 }
 
-fn verdict_on(register: Register, risk: Risk) -> Verdict? {
+pub fn verdict_on(register: Register, risk: Risk) -> Verdict? {
   appraise(register, risk).map(appraisal => verdict(appraisal.gain))
 }
 

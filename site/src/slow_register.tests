@@ -78,6 +78,9 @@ pub fn Outcomes.new(register: Register, taken: [Bool]) -> Outcomes {
 }
 
 fn either(chance: Int, if_so: Outcome, if_not: Outcome) -> List<Outcome> {
+  // What's sure needs no die, which keeps a long register's ways within an i128.
+  if chance == 1000 { return [if_so] }
+  if chance == 0 { return [if_not] }
   [
     Outcome { ..if_so, ways: if_so.ways * chance },
     Outcome { ..if_not, ways: if_not.ways * (1000 - chance) },
