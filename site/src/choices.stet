@@ -66,8 +66,8 @@ pub fn rank(chosen: Register, figures: KeyFigures, register: Register) -> (Int, 
   (figures.sum(), figures.average + figures.price * average_unit, changes)
 }
 
-// The ids of the open risks, in an order that comes from what's in them. A search meets them in this
-// order, and so settles a tie in the same way wherever the rows are.
+// The ids of the open risks, in an order that comes from what's in them. A search meets them in
+// this order, and so settles a tie in the same way wherever the rows are.
 pub fn open_ids(register: Register) -> List<Size> {
   register.risks.filter(it => is_open(it)).sorted_by(it => contents(it)).map(it => it.id)
 }

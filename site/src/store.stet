@@ -4,10 +4,12 @@ import router
 import storage
 import extra/undo
 import widgets/toasts
+import ./choices { Terms }
 import ./edits { Refusal }
 import ./example { example }
 import ./kept { are_same, needs_keeping, with_replaced }
 import ./odds { Chance, Money }
+import ./plan { Plan }
 import ./register { Register }
 import ./saved_register { SavedRegister }
 
@@ -25,6 +27,7 @@ live saved_kept = storage.slot<List<SavedRegister>>(kept_key, [])
 pub live register = @saved.value.restored()
 pub live confidence = @saved_confidence.value
 pub live budget = @saved_budget.value
+pub live terms = Terms { register: @register, confidence: @confidence, budget: @budget }
 pub live kept_registers = @saved_kept.value.map(it => it.restored())
 pub live is_unreadable = @saved.is_unreadable
 pub live can_undo = @history.can_undo()
@@ -52,6 +55,13 @@ pub fn change(make: fn(Register) -> Register fails Refusal) -> ignorable Bool {
   if next != @register { @history.record(@register) }
   @saved.set(SavedRegister(next))
   true
+}
+
+// It's judged by what's saved, since another tab's change may not have been heard of yet.
+pub fn take_plan(plan: Plan) -> Bool {
+  @saved_confidence.read_again()
+  @saved_budget.read_again()
+  change(register => plan.applied_to(Terms { ..@terms, register }))
 }
 
 // Keeps the register before it's replaced, and returns false if that would lose it. `chosen` is the

@@ -15,7 +15,7 @@ footer {
 
 strong { color: var(--primary-text); font-variant-numeric: tabular-nums }
 p { margin: 0 }
-.advice { flex: 1 1 18rem }
+.advice { flex: 1 1 18rem; overflow-wrap: anywhere }
 
 @media (width < 40rem) {
   strong { flex: 1 }

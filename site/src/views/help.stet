@@ -35,6 +35,11 @@ pub view Help(on.close) {
       "One that doesn't, such as insurance, may still be worth having for the reserve that it frees. "
       "Each cut in the reserve assumes that the other precautions stay as they are, so cuts don't add up."
     </p>
+    <p>
+      <strong>"A plan"</strong>
+      " takes the precautions that make the reserve plus their prices the lowest, within your budget. "
+      "Mark one as Decided if it's already bought, required or ruled out, and only you can switch it."
+    </p>
     <shortcuts.Sheet commands={keys}/>
     <footer><button on.click={on.close()}>"Close"</button></footer>
   </dialog.Dialog>

@@ -1,6 +1,6 @@
-// Keeps a click with whatever was pressed in the grids' panels. A press ends any edit, which can
-// reorder the rows or bring up a warning, and the browser gives the rest of a click or a double
-// click to whatever is under the pointer by then.
+// Keeps a click with whatever was pressed in the grids' panels, or the plan's. A press ends any
+// edit, which can reorder the rows or bring up a warning, and the browser gives the rest of a click
+// or a double click to whatever is under the pointer by then.
 import browser
 
 // A hand slips by up to this many pixels in a click. Any more is a drag.
@@ -29,7 +29,8 @@ pub fn is_resting(x: F64, y: F64) -> Bool {
 
 fn begin(event: MouseEvent) {
   if event.detail > 1 and missed_by(event) is not none { return drop(event) }
-  pressed = event.target_element?.closest(":is(.risks, .causes) :is(td, button, input, a)")
+  pressed =
+    event.target_element?.closest(":is(.risks, .planner, .causes) :is(td, button, input, a)")
   @latest = pressed.map(element => Press { element, x: event.client_x, y: event.client_y })
 }
 

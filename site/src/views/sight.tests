@@ -79,7 +79,7 @@ test "the current cell is in sight after any keys" {
   visit.tab.click(css("th button", text: "Reserve cut"))
   for (panel, before) in [
     ("risks", css(".risks .primary")),
-    ("causes", css("#budget")),
+    ("causes", "Find a plan"),
   ] {
     visit.tab.click(css(".risks td", text: "Risk 1"))
     visit.tab.focus(before)
