@@ -2,13 +2,15 @@
 import ./averages { average_unit, part_of_average }
 import ./forecast { KeyFigures }
 import ./odds { Chance, Money }
-import ./precautions { differ_only_in_what_is_taken, price_paid, total_price }
+import ./precautions { differ_only_in_what_is_taken, pays, price_paid, total_price }
 import ./register { Register }
 import ./risk { Risk }
 import ./spelling { cause_key }
 
 // All that a plan depends on. With no budget, there's no limit.
 pub data Terms { register: Register, confidence: Chance, budget: Money? }
+
+pub data Choice { register: Register, figures: KeyFigures }
 
 // Whether a plan may take or drop this risk's precaution.
 pub fn is_open(risk: Risk) -> Bool {
@@ -44,6 +46,11 @@ pub fn Terms.fits(self, chosen: Register) -> Bool {
 
 // The choice that takes just the open precautions that `is_wanted` picks.
 pub fn choosing(register: Register, is_wanted: pure fn(Risk) -> Bool) -> Register {
+  claim is_choice(result, register)
+  claim every at, was in register.risks {
+    not is_open(was) or result.risks[at].precaution.is_taken == is_wanted(was)
+  }
+
   risks = register.risks.map(it => if is_open(it) { it.taking(is_wanted(it)) } else { it })
   Register { ..register, risks }
 }
@@ -59,16 +66,66 @@ pub fn Terms.excess(self) -> Int? {
 }
 
 // The lower rank is the better choice.
-pub fn rank(chosen: Register, figures: KeyFigures, register: Register) -> (Int, Int, Int) {
-  changes = List
-    .filled_by(register.risks.size, at => at)
-    .count(at => chosen.risks[at].precaution.is_taken != register.risks[at].precaution.is_taken)
-  (figures.sum(), figures.average + figures.price * average_unit, changes)
+pub fn Terms.rank(self, choice: Choice) -> (Int, Int, Int) {
+  figures = choice.figures
+  changed = choice.register.risks.count(it => not @register.risks.has(it))
+  (figures.sum(), figures.average + figures.price * average_unit, changed)
+}
+
+// Whether `choice` is one that a plan may make, with its true figures.
+pub spec fn Terms.allows(self, choice: Choice) -> Bool {
+  is_choice(choice.register, @register)
+    and @fits(choice.register)
+    and choice.figures.are_true_of(choice.register, @confidence)
+}
+
+// The reserve plus prices, then the average loss plus prices, and then the number of changes.
+pub spec fn Terms.score(self, chosen: Register, reserve: Int) -> (Int, Int, Int) {
+  price = chosen.risks.sum(price_paid)
+  average = chosen.risks.sum(it => part_of_average(chosen, it.threat()))
+  changed = chosen.risks.count(it => not @register.risks.has(it))
+  (reserve + price, average + price * average_unit, changed)
+}
+
+// Whether `other` passes the budget, or else scores no better than `best`.
+pub spec fn Terms.is_no_better(self, other: Register, best: Choice) -> Bool {
+  not @fits(other) or every reserve: Size {
+    if other.needs(reserve, @confidence) {
+      @score(best.register, best.figures.reserve) <= @score(other, reserve)
+    }
+  }
+}
+
+// Whether `other` is the present choice, or takes just those that pay, none or all of the open
+// ones.
+pub spec fn is_obvious(other: Register, register: Register) -> Bool {
+  is_choice(other, register)
+    and (other == register
+      or (every at, was in register.risks {
+        not is_open(was) or other.risks[at].precaution.is_taken == pays(register, was)
+      })
+      or (every risk in other.risks { not is_open(risk) or not risk.precaution.is_taken })
+      or every risk in other.risks { not is_open(risk) or risk.precaution.is_taken })
+}
+
+// Whether `other` takes one open precaution, drops one, or swaps one for another.
+pub spec fn is_next_to(other: Register, chosen: Register) -> Bool {
+  is_choice(other, chosen) and any first, one in chosen.risks {
+    any second, two in chosen.risks {
+      (first == second or (one.precaution.is_taken and not two.precaution.is_taken))
+        and every at, was in chosen.risks {
+          (other.risks[at] != was) == (at == first or at == second)
+        }
+    }
+  }
 }
 
 // The ids of the open risks, in an order that comes from what's in them. A search meets them in
 // this order, and so settles a tie in the same way wherever the rows are.
 pub fn open_ids(register: Register) -> List<Size> {
+  claim result.size == register.risks.count(it => is_open(it))
+  claim every risk in register.risks { not is_open(risk) or result.has(risk.id) }
+
   register.risks.filter(it => is_open(it)).sorted_by(it => contents(it)).map(it => it.id)
 }
 

@@ -1,5 +1,5 @@
 // Everything that takes time to work out, gathered so that it's all about the same register.
-import ./averages
+import ./averages { part_of_average }
 import ./estimate { are_estimates }
 import ./figures
 import ./losses { is_reserve }
@@ -119,7 +119,16 @@ pub data KeyFigures { reserve: Size, price: Int, average: Int, worst: Size }
 
 pub fn KeyFigures.sum(self) -> Int { @reserve + @price }
 
+pub spec fn KeyFigures.are_true_of(self, register: Register, confidence: Chance) -> Bool {
+  register.needs(@reserve, confidence)
+    and @price == register.risks.sum(precautions.price_paid)
+    and @average == register.risks.sum(it => part_of_average(register, it.threat()))
+    and @worst == worst_case(register.groups(), [])
+}
+
 export fn key_figures(register: Register, confidence: Chance) -> KeyFigures {
+  claim result.are_true_of(register, confidence)
+
   found = register.losses()
   KeyFigures {
     reserve: found.reserve(confidence),

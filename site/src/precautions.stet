@@ -27,6 +27,10 @@ spec fn saving_of(register: Register, risk: Risk) -> Int {
     - part_of_average(register, risk.taking(true).threat())
 }
 
+pub spec fn pays(register: Register, risk: Risk) -> Bool {
+  risk.precaution.price is some(price) and saving_of(register, risk) > price * average_unit
+}
+
 // Returns none until the row has all the figures that a verdict needs.
 pub fn appraise(register: Register, risk: Risk) -> Appraisal? {
   claim (result is not none) == (risk.is_complete() and risk.precaution.price is not none)

@@ -1,8 +1,10 @@
 // The search for a plan. It goes a little at a time, so that it can show its progress and be ended.
-import ./choices { Terms, choosing, open_ids, rank }
+import ./choices { Choice, Terms, choosing, is_choice, is_next_to, is_obvious, is_open, open_ids }
 import ./forecast { KeyFigures, key_figures }
 import ./precautions { verdict_on }
 import ./register { Register, total_cost }
+
+part proofs/search
 
 pub const max_for_best = 12
 
@@ -15,8 +17,6 @@ const steps_to_choose = 500
 // The ids of the risks whose precautions are switched.
 type Move = List<Size>
 
-pub data Choice { register: Register, figures: KeyFigures }
-
 // With few open precautions, the moves lead from the register to every choice. With more, they lead
 // from the best choice so far to those next to it, and are tried in rounds until none helps.
 pub type Search {
@@ -27,33 +27,64 @@ pub type Search {
   pub readonly moves: List<Move>,
   pub readonly tried: Size = 0,
   pub readonly round: Size = 1,
-  has_improved: Bool = false,
+  pub readonly has_improved: Bool = false,
+}
+  claim @tried <= @moves.size and not (@tries_all and @has_improved)
+  claim @tries_all == (@terms.register.risks.count(it => is_open(it)) <= max_for_best)
+  claim @now.are_true_of(@terms.register, @terms.confidence) and @terms.allows(@best)
+  claim every other: Register {
+    not is_obvious(other, @terms.register) or @terms.is_no_better(other, @best)
+  }
+  // Each choice that has to be tried is no better than the best so far, or else is still to come.
+  claim if @tries_all {
+    every other: Register {
+      not is_choice(other, @terms.register)
+        or @terms.is_no_better(other, @best)
+        or is_reached(other, @terms.register, @moves, @tried)
+    }
+  }
+  claim if not @tries_all and not @has_improved {
+    every other: Register {
+      not is_next_to(other, @best.register)
+        or @terms.is_no_better(other, @best)
+        or is_reached(other, @best.register, @moves, @tried)
+    }
+  }
+
+spec fn is_switched(other: Register, from: Register, move: [Size]) -> Bool {
+  is_choice(other, from) and every at, was in from.risks {
+    not is_open(was)
+      or (other.risks[at].precaution.is_taken != was.precaution.is_taken) == move.has(was.id)
+  }
+}
+
+spec fn is_reached(other: Register, from: Register, moves: [Move], tried: Int) -> Bool {
+  any at, move in moves { at >= tried and is_switched(other, from, move) }
 }
 
 pub fn Search.new(terms: Terms) -> Search {
   require terms.excess() is none
+  claim identical(result.terms, terms)
 
   register = terms.register
-  var best = weighed(terms, choosing(register, _ => false))
-  best = improvement(terms, best, register) else best
-  best =
-    improvement(terms, best, choosing(register, it => verdict_on(register, it) == :pays)) else best
-  best = improvement(terms, best, choosing(register, _ => true)) else best
-
+  best = best_of_the_obvious(terms)
   ids = open_ids(register)
   tries_all = ids.size <= max_for_best
-  Search {
-    terms,
-    now: key_figures(register, terms.confidence),
-    best,
-    tries_all,
-    moves: if tries_all { subsets(ids) } else { ones_and_swaps(ids, best.register) },
+  moves = if tries_all { subsets(ids) } else { ones_and_swaps(ids, best.register) }
+  prove every other: Register {
+    not tries_all or not is_choice(other, register) or is_reached(other, register, moves, 0)
+  } by {
+    if tries_all { a_choice_is_reached(other, register, ids, moves) }
   }
+
+  Search { terms, now: key_figures(register, terms.confidence), best, tries_all, moves }
 }
 
 pub fn Search.is_done(self) -> Bool { @tried == @moves.size and not @has_improved }
 
 pub fn Search.advanced(self) -> Search {
+  claim identical(result.terms, @terms)
+
   var search = copy self, steps = 0
   while steps < steps_at_a_time and not search.is_done() { steps += search.step() }
   search
@@ -61,6 +92,9 @@ pub fn Search.advanced(self) -> Search {
 
 // Returns roughly how many steps it took.
 fn Search.step(edit self) -> Int {
+  require not @is_done()
+  claim identical(@terms, old @terms)
+
   if @tried == @moves.size {
     moves = ones_and_swaps(open_ids(@terms.register), @best.register)
     self = Search { ..copy self, moves, tried: 0, round: @round + 1, has_improved: false }
@@ -77,35 +111,103 @@ fn Search.step(edit self) -> Int {
   next.risks.size * (steps_to_choose + if @terms.fits(next) { total_cost(next.risks) } else { 0 })
 }
 
+fn best_of_the_obvious(terms: Terms) -> Choice {
+  proved require terms.excess() is none
+  claim terms.allows(result)
+  claim every other: Register {
+    not is_obvious(other, terms.register) or terms.is_no_better(other, result)
+  }
+
+  register = terms.register
+  no_more = choosing(register, _ => false)
+  paying = choosing(register, it => verdict_on(register, it) == :pays)
+  all = choosing(register, _ => true)
+  prove every other: Register {
+    not is_obvious(other, register)
+      or other == no_more
+      or other == register
+      or other == paying
+      or other == all
+  }
+
+  var best = weighed(terms, no_more)
+  best = improvement(terms, best, register) else best
+  best = improvement(terms, best, paying) else best
+  improvement(terms, best, all) else best
+}
+
 fn weighed(terms: Terms, register: Register) -> Choice {
+  claim identical(result.register, register)
+  claim result.figures.are_true_of(register, terms.confidence)
+  claim every other: Register { other != register or terms.is_no_better(other, result) } by {
+    equal_choices_score_alike(terms, result, other)
+  }
+
   Choice { register, figures: key_figures(register, terms.confidence) }
 }
 
 // Returns `next` if it fits, and is better than `best`.
 fn improvement(terms: Terms, best: Choice, next: Register) -> Choice? {
+  proved require terms.allows(best), is_choice(next, terms.register)
+  claim if result is some(better) { terms.allows(better) }
+
+  claim every other: Register {
+    if other == next or terms.is_no_better(other, best) {
+      terms.is_no_better(other, result else best)
+    }
+  }
+
   if not terms.fits(next) { return none }
   found = weighed(terms, next)
-  if rank(next, found.figures, terms.register) < rank(best.register, best.figures, terms.register) {
-    found
-  } else {
-    none
-  }
+  if terms.rank(found) < terms.rank(best) { found } else { none }
 }
 
 fn switched(register: Register, move: [Size]) -> Register {
+  claim is_choice(result, register)
+  claim every other: Register { not is_switched(other, register, move) or other == result }
+
   choosing(register, it => it.precaution.is_taken != move.has(it.id))
 }
 
 fn subsets(ids: [Size]) -> List<Move> {
+  claim every wanted: List<Size> { result.has(ids.filter(id => wanted.has(id))) }
+
   var found: List<Move> = [[]]
-  for id in ids { found = found + found.map(it => it + [id]) }
+  for at, id in ids {
+    invariant every wanted: List<Size> { found.has(ids[..at].filter(it => wanted.has(it))) }
+
+    found = found + found.map(it => it + [id])
+  }
+
   found
 }
 
 fn ones_and_swaps(ids: [Size], from: Register) -> List<Move> {
+  proved require every risk in from.risks { not is_open(risk) or ids.has(risk.id) }
+  claim every other: Register {
+    not is_next_to(other, from) or is_reached(other, from, result, 0)
+  } by {
+    a_neighbor_is_reached(other, from, result)
+  }
+
   taken = ids.filter(id => is_taken(from, id))
   untaken = ids.filter(id => not is_taken(from, id))
-  ids.map(id => [id]) + taken.flat_map(one => untaken.map(other => [one, other]))
+  prove every risk in from.risks { is_taken(from, risk.id) == risk.precaution.is_taken }
+  prove every risk in from.risks {
+    not is_open(risk)
+      or if risk.precaution.is_taken { taken.has(risk.id) } else { untaken.has(risk.id) }
+  }
+
+  ones_and_pairs(ids, taken, untaken)
+}
+
+fn ones_and_pairs(ones: [Size], these: [Size], those: [Size]) -> List<Move> {
+  claim every one in ones { result.has([one]) }
+  claim every one in these {
+    every other in those { result.has([one, other]) }
+  }
+
+  ones.map(one => [one]) + these.flat_map(one => those.map(other => [one, other]))
 }
 
 fn is_taken(register: Register, id: Size) -> Bool {
