@@ -1,5 +1,5 @@
 #!/usr/bin/env python3
-"""Opens the largest register in the built site, in Chromium.
+"""Opens the largest register in the built site, in Chromium, and then finds a large plan.
 
 A page test runs a worker's job on the page's own thread. Only here do the figures come from a real
 worker, with a change that overtakes it in real time. It's also where a paste comes from the real
@@ -9,12 +9,14 @@ import functools
 import http.server
 import json
 import os
+import random
 import shutil
 import subprocess
 import tempfile
 import threading
 import time
 from fractions import Fraction
+from itertools import accumulate
 from math import comb
 
 RISKS, COST = 200, 5000
@@ -45,6 +47,33 @@ def figures(is_taken, percent):
     with_it, without_it = reserve(RISKS - 1, percent), reserve(RISKS, percent)
     cut = without_it - with_it
     return [f"{with_it if is_taken else without_it:,}k", f"{cut:,}k" if cut else "none"]
+
+
+def register_to_plan():
+    """Sixty risks that cost 10,000k together, thirty of which have an open precaution."""
+    rng = random.Random(1)
+    ends = [0, *sorted(rng.sample(range(1, 10_000), 59)), 10_000]
+    risks = [
+        {"id": id, "name": f"R{id}", "chance": rng.randint(1, 900), "cost": ends[id + 1] - ends[id]}
+        for id in range(60)
+    ]
+    for risk in risks[::2]:
+        price, cost_after = rng.randint(1, 1 + risk["cost"] // 3), risk["cost"] // 4
+        risk["precaution"] = {"price": price, "cost_after": cost_after}
+    return {"risks": risks}
+
+
+def reserve_and_prices(risks):
+    """Counts the ways to lose each total, for the reserve at 90% of independent risks."""
+    ways, prices = [1], 0
+    for risk in risks:
+        chance, cost, precaution = risk["chance"], risk["cost"], risk.get("precaution", {})
+        if precaution.get("is_taken"):
+            cost, prices = precaution["cost_after"], prices + precaution["price"]
+        missed, struck = ways + [0] * cost, [0] * cost + ways
+        ways = [(1000 - chance) * a + chance * b for a, b in zip(missed, struck)]
+    needed = 9 * 1000 ** len(risks) // 10
+    return next(total for total, within in enumerate(accumulate(ways)) if within >= needed), prices
 
 
 class Tab:
@@ -85,6 +114,29 @@ class Tab:
         assert "exceptionDetails" not in answer, answer
         return answer["result"].get("value")
 
+    def open(self, url, **saved):
+        texts = {key: json.dumps(value) for key, value in saved.items()}
+        save = f"Object.assign(localStorage, {json.dumps(texts)})"
+        self.call("Page.addScriptToEvaluateOnNewDocument", source=save)
+        self.call("Page.navigate", url=url)
+
+    def texts(self, selector):
+        return self.run(f"[...document.querySelectorAll('{selector}')].map(it => it.textContent)")
+
+    def click(self, selector):
+        self.run(f"document.querySelector('{selector}').click()")
+
+    def wait_for(self, selector, seconds):
+        """Fails if that takes longer, or if the page ever takes two seconds to answer."""
+        start = time.monotonic()
+        while True:
+            asked = time.monotonic()
+            found = self.texts(selector)
+            assert time.monotonic() < min(asked + 2, start + seconds), f"waiting for {selector}"
+            if found:
+                return time.monotonic() - start
+            time.sleep(0.02)
+
     def choose_new(self, item):
         self.run("document.querySelector('.masthead [aria-haspopup]').click()")
         time.sleep(0.3)
@@ -109,6 +161,30 @@ class Tab:
         print(f"{expected} after {time.monotonic() - start:.1f} s")
 
 
+def check_cancel(tab):
+    tab.click("#find-plan")
+    tab.wait_for(".searching button", 10)
+    tab.click(".searching button")
+    time.sleep(0.3)
+    assert tab.texts(".answer") == ["The search was cancelled."]
+
+
+def check_plan(tab, url):
+    tab.open(url, register=register_to_plan(), confidence=900, budget=400)
+    tab.wait_for(".risks tr[aria-rowindex] .cut", 30)
+    check_cancel(tab)
+    tab.click("#find-plan")
+    print(f"A plan for sixty risks after {tab.wait_for('.proposal', 60):.1f} s")
+
+    planned = tab.texts(".proposal td:nth-child(3)")
+    tab.click(".proposal button.primary")
+    reserve, prices = reserve_and_prices(json.loads(tab.run("localStorage.register"))["risks"])
+    assert 0 < prices <= 400 and planned[:2] == [f"{reserve:,}k", f"{prices}k"], planned
+    time.sleep(0.3)
+    tab.wait_for(".outlook:not([aria-busy=true])", 30)
+    assert tab.texts(".reserve, .summary dd") == planned
+
+
 class QuietHandler(http.server.SimpleHTTPRequestHandler):
     def log_message(self, *_):
         pass
@@ -127,10 +203,9 @@ def main():
 
     with tempfile.TemporaryDirectory(ignore_cleanup_errors=True) as profile:
         with Tab(chromium, profile) as tab:
-            save = f"localStorage.register = {json.dumps(json.dumps(register()))}"
+            url = f"http://127.0.0.1:{server.server_port}/"
             tab.call("Page.enable")
-            tab.call("Page.addScriptToEvaluateOnNewDocument", source=save)
-            tab.call("Page.navigate", url=f"http://127.0.0.1:{server.server_port}/")
+            tab.open(url, register=register())
             tab.expect_figures(figures(is_taken=False, percent=90))
 
             tab.run("document.querySelector('[role=switch]').click()")
@@ -144,6 +219,9 @@ def main():
             tab.expect_figures(figures(is_taken=False, percent=95))
             tab.choose_new(NEWEST_KEPT)
             tab.expect_figures(figures(is_taken=True, percent=95))
+
+            check_cancel(tab)
+            check_plan(tab, url)
 
 
 main()
