@@ -19,7 +19,7 @@ test "the page says by how much the precautions taken pass the budget" {
 }
 
 test "the budget is remembered and shared by tabs, and 0 isn't blank" {
-  (typed, shown) = each(("0", "0"), ("2,000,000", "2000000"), ("", ""))
+  (typed, shown) = each(("0", "0"), ("9,007,199,254,740,993", "9007199254740993"), ("", ""))
   (tab, other) = (open_tab("/"), open_tab("/"))
   set_budget(tab, "7")
   set_budget(tab, typed)

@@ -179,6 +179,20 @@ test "a click finds its button, though the edit that it ends brings up a warning
   expect answer(tab) == "This is the best plan at 90% confidence."
 }
 
+test "a click finds its cause, though the edit that it ends withdraws the plan above" {
+  tab = open_tab("/")
+  tab.resize(1366, 768)
+  find_plan(tab)
+  tab.double_click(cell(1, 2, panel: "causes"))
+  tab.type(css("input:focus"), "40")
+  target = cell(2, 2, panel: "causes")
+  tab.hover(target)
+  before = area_of(tab, target)
+  click_on(tab, target)
+  expect planned(tab).is_empty() and tab.attribute(target, "aria-selected") == "true"
+  expect (area_of(tab, target).top - before.top).abs() < 1.0
+}
+
 test "a plan fits a phone, with long names and large figures" {
   name = "Underpinning".repeat(6)
   risks = [
