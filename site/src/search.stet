@@ -1,7 +1,7 @@
 // The search for a plan. It goes a little at a time, so that it can show its progress and be ended.
 import ./choices { Choice, Terms, choosing, is_choice, is_next_to, is_obvious, is_open, open_ids }
 import ./forecast { KeyFigures, key_figures }
-import ./precautions { verdict_on }
+import ./precautions { appraise, total_price, verdict_on }
 import ./register { Register, total_cost }
 
 part proofs/search
@@ -133,7 +133,32 @@ fn best_of_the_obvious(terms: Terms) -> Choice {
   var best = weighed(terms, no_more)
   best = improvement(terms, best, register) else best
   best = improvement(terms, best, paying) else best
+  best = improvement(terms, best, most_for_the_budget(terms, no_more)) else best
   improvement(terms, best, all) else best
+}
+
+// Spends what `no_more` leaves of the budget, first on what saves most for its price. From a start
+// that spends little, the search may stop where no one precaution cuts the reserve, though two
+// would.
+fn most_for_the_budget(terms: Terms, no_more: Register) -> Register {
+  claim is_choice(result, terms.register)
+
+  register = terms.register
+  offers = open_ids(register).map(id => {
+    risk = register.risks.first_where(it => it.id == id) else panic("the register has this risk")
+    (some(price), some(appraisal)) = (risk.precaution.price, appraise(register, risk))
+      else panic("an open precaution has its figures")
+    (id, price, appraisal.saving / max(price, 1))
+  })
+
+  var spent = total_price(no_more), wanted = List<Size>()
+  for (id, price, _) in offers.sorted_by(((_, _, value)) => -value) {
+    if terms.budget is some(budget) and spent + price > budget { continue }
+    spent += price
+    wanted.push(id)
+  }
+
+  choosing(register, it => wanted.has(it.id))
 }
 
 fn weighed(terms: Terms, register: Register) -> Choice {

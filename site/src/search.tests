@@ -99,6 +99,16 @@ test "twelve open precautions are all tried, and give the best" {
     == model.all_choices().filter(it => model.fits(it)).map(it => model.score(it)).min()
 }
 
+test "it spends the budget where one more precaution doesn't pay, but several do" {
+  // With the first four taken, a fifth would cut the reserve by less than its price.
+  risks = List.filled_by(14, at => {
+    risk_of(at, 33, 40 + at, precaution: Precaution { price: at, cost_after: 0 })
+  })
+
+  search = finished(Terms { register: Register { risks }, confidence: 900, budget: 30 })
+  expect taken_in(search.best.register) == List.filled_by(14, at => at < 8)
+}
+
 // The rows that a search would leave, as they'd read in any order.
 fn rows_after(terms: Terms) -> List<Text> {
   finished(terms).best.register.risks.map(it => json.encode(Risk { ..it, id: 0 })).sorted()

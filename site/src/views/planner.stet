@@ -64,8 +64,8 @@ fn verdict_on(plan: Plan) -> Text {
   match (plan.changes().is_empty(), plan.is_best) {
     (false, true) => "This is the best plan {terms}."
     (true, true) => "There's nothing to change. Your choice is the best {terms}."
-    (false, false) => "This is a good plan {terms}. {caveat}"
-    (true, false) => "There's nothing to change. Your choice is a good plan {terms}. {caveat}"
+    (false, false) => "This plan has the lowest sum found {terms}. {caveat}"
+    (true, false) => "There's nothing to change. No lower sum was found {terms}. {caveat}"
   }
 }
 
