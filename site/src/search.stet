@@ -198,11 +198,7 @@ fn subsets(ids: [Size]) -> List<Move> {
   claim every wanted: List<Size> { result.has(ids.filter(id => wanted.has(id))) }
 
   var found: List<Move> = [[]]
-  for at, id in ids {
-    invariant every wanted: List<Size> { found.has(ids[..at].filter(it => wanted.has(it))) }
-
-    found = found + found.map(it => it + [id])
-  }
+  for id in ids { found = found + found.map(it => it + [id]) }
 
   found
 }
@@ -218,10 +214,6 @@ fn ones_and_swaps(ids: [Size], from: Register) -> List<Move> {
   taken = ids.filter(id => is_taken(from, id))
   untaken = ids.filter(id => not is_taken(from, id))
   prove every risk in from.risks { is_taken(from, risk.id) == risk.precaution.is_taken }
-  prove every risk in from.risks {
-    not is_open(risk)
-      or if risk.precaution.is_taken { taken.has(risk.id) } else { untaken.has(risk.id) }
-  }
 
   ones_and_pairs(ids, taken, untaken)
 }

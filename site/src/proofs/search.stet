@@ -37,7 +37,6 @@ proof fn a_choice_is_reached(other: Register, from: Register, ids: [Size], moves
     prove every at, was in from.risks { other.risks.has(was) == (other.risks[at] == was) }
     prove every at, was in from.risks { changed.has(was.id) == (other.risks[at] != was) }
     move = ids.filter(id => changed.has(id))
-    prove moves.has(move)
     prove is_switched(other, from, move)
   }
 }
