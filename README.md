@@ -1,6 +1,6 @@
 # Risk register with reserves
 
-A web page that turns a project's risks into the chance of every total loss, reads off the reserve for the confidence that you choose, and shows which precautions shrink it. It has no server, and keeps your register in the browser. It's written in Stet, whose pages are experimental, and has been tried only in Chromium.
+A web page that turns a project's risks into the chance of every total loss, reads off the reserve for the confidence that you choose, shows which precautions shrink it, and finds the best plan of them within your budget. It has no server, and keeps your register in the browser. It's written in Stet, whose pages are experimental, and has been tried only in Chromium.
 
     stet run --watch    # serves it, and prints its address
     stet test           # runs the tests, most of which need Chromium
@@ -15,6 +15,7 @@ It opens on an example. Edit that, or choose **Start your own**.
 - **Name a shared cause** for risks that can strike only after it, and give it a chance below the grid. Such a risk's own chance applies once the cause has happened. Otherwise risks and causes are independent.
 - **Describe a precaution** by its price, and the chance or cost that's left after it. **Space** takes or drops it. Its row says whether it pays for itself on average, and how far it cuts the reserve while the others stay as they are.
 - **The reserve** is the least amount that covers the total loss with at least your confidence. The precautions' prices are shown beside it, and aren't part of it.
+- **Find a plan,** below the grid, looks for the precautions that make the reserve plus their prices the lowest.
 
 There's also undo, and CSV import and export. Export the example to get a template.
 
@@ -83,7 +84,13 @@ These are **proved** for every register and confidence, whenever the calculation
 | A row's cut is exactly the reserve without its precaution less the reserve with it. The reserve with no precautions and the worst case are exact too. | forecast.stet |
 | The average loss is exactly the mean of the same odds that the reserve is read from. | averages.stet |
 | A precaution's saving is the fall in that average, and it pays for itself just if that's more than its price. | paying.stet |
-| No choice of priced precautions costs less on average, in losses and prices together, than taking just those that pay. | paying.stet |
+| No choice of priced, undecided precautions costs less on average, in losses and prices together, than taking just those that pay. | paying.stet |
+| **Take just those that pay** and **Take none** leave every decided precaution as it is. | precautions.stet |
+| A plan never passes the budget, and changes nothing but whether open precautions are taken. It's refused on any other register, confidence or budget than its own. | plan.stet |
+| A plan's figures, now and with the plan, are exact, and taking it gives the reserve, prices, average and worst case that it showed. | plan.stet |
+| A plan counts as the best just if up to 12 precautions are open. Then no choice of them that fits has a lower sum, or has the same and wins on average loss plus prices or on changes. | plan.stet, against the definitions in choices.stet |
+| With more open, it's beaten by none of these that fits: the present choice, just those that pay, none, all, or itself with one taken, dropped or swapped. | plan.stet |
+| A search is ruled out just if the prices that must stay pass the budget, and the amount by which they do is exact. | choices.stet |
 | The reserves, chances and worst case that the page keeps count as current for a register and a confidence just if they're that register's at that confidence. No cut is given out for any other. | findings.stet |
 | Given a paste's changed rows and new risks, the new ones come last and in order, no other row changes, and they're refused just if the result would pass a limit. Reading the lines, and changing the rows under them, is only tested. | edits.stet |
 | A replaced register heads the list of kept ones, unchanged and only once, and the four newest of the rest follow. An older one stays just if it's the one being opened. Which registers count as the same, and which need keeping, is only tested. | kept.stet |
@@ -97,15 +104,16 @@ The proofs stop at these, which are **only tested**:
 
 - **Which names are spellings of one cause.** They're those that differ only in case, in spacing, in characters that can't be seen, in the style of a quote, dash or letter, or in how an accent was typed. Letters of different alphabets stay different, however alike they look.
 - **The screen.** That's all that's drawn, turning figures into bars, curves and text, and that outlook.stet asks about the register and the confidence that are on the screen. sessions.tests makes changes from two tabs, some of which overtake the work, and reads back the summary, the cuts and the verdicts.
-- **That the figures arrive.** test/largest_register.py runs the built site with real workers and the real clipboard. It needs Python, and runs with `stet test --scripts`.
+- **That the figures arrive.** test/largest_register.py runs the built site with real workers and the real clipboard, and gives a plan for sixty risks a minute. It needs Python, and runs with `stet test --scripts`.
+- **The rest of a plan.** That's that row order never affects it, that a search ends, which precautions are named as passed over, and that planning.stet searches on the terms that are on the screen, and cancels and withdraws when it should.
 - **Which totals are possible,** and so when a chance is written as 0% or 100%.
-- **Getting a register in and out.** That's reading what's typed, the keys that end an edit, adding, changing and removing rows, CSV with its units and warnings, copying and pasting cells, saving, storing and listing the kept registers, asking before you leave or lose one, and undo.
+- **Getting a register in and out.** That's reading what's typed, the keys that end an edit, the budget, setting Decided marks, adding, changing and removing rows, CSV with its units and warnings, copying and pasting cells, saving, storing and listing the kept registers, asking before you leave or lose one, and undo.
 
 The tests compare with slow models that visit every outcome, and with figures worked out by hand. It hasn't been tried with a screen reader or on a real phone.
 
 These rules of both grids are **only tested** too, in Chromium, in windows from a small phone's to a desktop's.
 
-- **What you click is what you change.** A click, a double click or a tap acts on the cell, switch or button that was under the pointer when it was pressed, even if the press ends an edit that reorders the rows. Space and typing then reach that row and no other.
+- **What you click is what you change.** A click, a double click or a tap acts on the cell, switch, mark or button that was under the pointer when it was pressed, even if the press ends an edit that reorders the rows. Space and typing then reach that row and no other.
 - **Pressing on a cell selects it alone, and doesn't move the page,** even if the cell is partly hidden. Dragging selects several, once the pointer has moved more than 5 pixels.
 - **The cell that you move to by the keyboard is always in sight,** clear of the bar that shows the reserve. It's followed if a key sends its row elsewhere in a sorted grid.
 
@@ -123,11 +131,24 @@ These rules of both grids are **only tested** too, in Chromium, in windows from 
 
 - A register holds up to 200 risks, whose costs add up to at most 1,000,000 thousands, since every total up to that sum is worked out.
 - A large register is worked out in the background, with the old figures dimmed. At both limits the reserve took about 3 seconds, and each precaution's cut a second more. An exact tie at that size took from half a minute to three minutes. One risk of 10% that costs more than all the rest makes such a tie at 90% confidence. You can change the confidence meanwhile.
+- A search works out the reserve for each choice that fits, so its time grows with the risks, their costs and the choices. These times are from Chromium on a 4-core machine. Those marked \* are scaled up from the start of a run.
+
+  | Risks | Their costs | Open | A plan took |
+  |-|-|-|-|
+  | 60 | 10,000k | 30 | 1 to 2 seconds, or up to 25 if every choice has an exact tie |
+  | 60 | 10,000k | 12 | 10 seconds, or 5 minutes\* if every choice has an exact tie |
+  | 100 | 50,000k | 50 | 20 seconds |
+  | 200 | 100,000k | 30 | 45 seconds |
+  | 200 | 10,000k | 200 | 3 minutes, in four rounds |
+  | 200 | 1,000,000k | 12 | 1½ hours\* |
+  | 200 | 1,000,000k | 200 | 2½ hours\* for each round |
+
+  Twelve open precautions have 4,096 choices, which are all tried. With more, a round tries each single change and each swap, and rounds go on until one finds nothing better. Marking some as decided shortens either kind, though going from 13 to 12 lengthens it.
 - If the saved register can't be read, the page says so and shows the example. That save is replaced at the next change. It isn't among the kept registers, and the page offers no way to get at the browser's copy of it. A list of kept registers that can't be read shows as empty, and is replaced when the next one is kept.
 
 ## The code
 
-The rules are the files in site/src that have no vars or views, and odds.stet is the one to read first. The longer proofs are in site/src/proofs. store.stet and outlook.stet hold the state, and views/ draws it. There, replacing.stet is the one way to open another register, scrolling.stet decides when a grid scrolls, and presses.stet keeps a click with what was pressed. It does that by sending the click on, which is the only reason that the page uses the browser's Navigation port.
+The rules are the files in site/src that have no vars or views, and odds.stet is the one to read first. For plans, read choices.stet and then plan.stet. The longer proofs are in site/src/proofs. store.stet, outlook.stet and planning.stet hold the state, and views/ draws it. There, replacing.stet is the one way to open another register, scrolling.stet decides when a grid scrolls, and presses.stet keeps a click with what was pressed. It does that by sending the click on, which is the only reason that the page uses the browser's Navigation port.
 
 It uses Stet's data_table, tabs, menus, dialog, toasts, tooltips, shortcuts, combobox, uploads, icons and undo. Four parts were left:
 
