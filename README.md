@@ -14,10 +14,20 @@ It opens on an example. Edit that, or choose **Start your own**.
 - **Type risks into the grid,** as in a spreadsheet. Each has a chance in percent and a cost in whole thousands.
 - **Name a shared cause** for risks that can strike only after it, and give it a chance below the grid. Such a risk's own chance applies once the cause has happened. Otherwise risks and causes are independent.
 - **Describe a precaution** by its price, and the chance or cost that's left after it. **Space** takes or drops it. Its row says whether it pays for itself on average, and how far it cuts the reserve while the others stay as they are.
-- **The reserve** is the least amount that covers the total loss with at least your confidence. The precautions' prices are shown beside it, and aren't part of it.
+- **The reserve** is the least amount that covers the total loss with at least your confidence, rounded up if you ask. The precautions' prices are shown beside it, and aren't part of it.
 - **Find a plan,** below the grid, looks for the precautions that make the reserve plus their prices the lowest.
 
 There's also undo, and CSV import and export. Export the example to get a template.
+
+### Rounding the reserve
+
+**Round up to** offers None, 10k, 25k, 50k and 100k, and starts at None. Like the confidence, it's remembered in the browser and shared by its tabs, and isn't part of the register, of Undo or of an export.
+
+With a step chosen, the reserve goes up to the next multiple of it. One that's already a multiple stays, as does 0k. Whenever rounding has raised it, the exact figure is given beneath.
+
+**Rounding stops at the sum of all the costs,** since the brief says that the reserve never exceeds that. So risks that cost 650k in all never get a reserve of 700k. They get 650k, and the page says why. The sum is that of the Cost column as it's typed, before any precautions, so a rounded reserve can be above the worst case.
+
+The rounded figure is then the reserve everywhere: in the summary, the bar under the grid, the charts, the chance of going over, and plans. "Down from" and each row's cut compare rounded reserves. In **Every total**, the badge is on the highest total that the reserve covers. Prices, the budget, the average loss, the worst case and "Pays for itself?" aren't rounded.
 
 ### The budget
 
@@ -33,12 +43,12 @@ Marks are saved, undone, kept and exported with the register, as a yes or no col
 
 **Find a plan** searches among the *open* precautions: those that are priced, undecided, and on a risk with a chance and a cost. The rest stay as they are, and the prices of those taken count against the budget. If they alone pass it there's no plan, and the page says by how much. It names each undecided precaution that was passed over for a missing figure.
 
-A choice *fits* if its prices come to no more than the budget. The best has the lowest *sum*, which is the reserve at your confidence plus the prices. Ties go to the lower average loss plus prices, and then to fewer changes. Any that's left is settled by the rows' names and figures, so row order never affects the plan.
+A choice *fits* if its prices come to no more than the budget. The best has the lowest *sum*, which is the reserve, at your confidence and with your rounding, plus the prices. Ties go to the lower average loss plus prices, and then to fewer changes. Any that's left is settled by the rows' names and figures, so row order never affects the plan.
 
 - **With up to 12 open precautions,** the plan is the best that fits, and says so.
 - **With more,** it says that a better one may exist. Its sum is no higher than any of these that fits: your present choice, and just those that pay, none or all of the open ones. No taking of one, dropping of one, or swap of one for another both fits and lowers its sum.
 
-A search runs in the background, shows its progress and can be cancelled. The plan changes nothing by itself. It lists what to take and what to drop, and gives the figures now and with the plan. **Take this plan** applies it, as one Undo, and if there's nothing to change it says so instead. Any change to the register, the confidence or the budget, from any tab, withdraws the plan or ends the search. Undoing that change doesn't bring it back, and a plan doesn't outlast a reload.
+A search runs in the background, shows its progress and can be cancelled. The plan changes nothing by itself. It lists what to take and what to drop, and gives the figures now and with the plan. **Take this plan** applies it, as one Undo, and if there's nothing to change it says so instead. Any change to the register, the confidence, the rounding or the budget, from any tab, withdraws the plan or ends the search. Undoing that change doesn't bring it back, and a plan doesn't outlast a reload.
 
 ### Arrows in an edit
 
