@@ -4,7 +4,7 @@ h2 { font: 500 0.95rem var(--font-sans); margin: 0 }
 p, dl, dd { margin: 0 }
 
 .reserve {
-  font: 650 3.75rem / 1.1 var(--font-sans);
+  font: 650 min(3.75rem, 16vw) / 1.1 var(--font-sans);
   font-variant-numeric: tabular-nums;
   letter-spacing: -0.03em;
   color: var(--primary-text);
@@ -12,9 +12,9 @@ p, dl, dd { margin: 0 }
 
 .confidence { display: grid; gap: 0.4rem }
 .confidence > input { width: 100% }
-.choices { display: flex; gap: 0.5rem }
+.choices { display: flex; flex-wrap: wrap; gap: 0.5rem }
 .segmented { flex: 1 }
-.segmented button { flex: 1; padding-inline: 0.3rem }
+.segmented button { flex: 1; padding-inline: 0.15rem }
 .input { width: 4.75rem; padding-inline-end: 0.5rem }
 .input input { min-width: 0; padding-inline: 0.2rem; text-align: end }
 

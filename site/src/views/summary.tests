@@ -1,6 +1,8 @@
-import test_tabs { css }
+import test_tabs { css, open_blank_tab, wait }
 import ../pages { open_storm, open_with, reserve }
 import ../register { Register }
+import ../sample_rows { risk_of }
+import ../screen { area_of }
 
 with test_tabs
 
@@ -35,4 +37,26 @@ test "an empty register needs no reserve" {
   tab = open_with(Register {})
   expect reserve(tab) == "0k" and tab.texts(css(".summary dd")) == ["0k", "0k", "0k", "0k"]
   expect tab.is_visible("The range of losses appears here once a risk has a chance and a cost.")
+}
+
+test "the controls fit their panel on a small phone, even under the largest reserve" {
+  set_time_limit(120s)
+  (cost, shown) = each((378, "378k"), (1_000_000, "1,000,000k"))
+  open_with(Register { risks: [risk_of(1, 100, cost)] }).close()
+  tab = open_blank_tab()
+  if each(false, true) { tab.add_touch_screen() }
+  tab.visit("/")
+  wait(1s)
+  expect reserve(tab) == shown
+
+  // A scroll bar may take 15 of the window's 320 pixels.
+  for width in [320, 305] {
+    tab.resize(width, 568)
+    inside = area_of(tab, css(".summary"))
+    expect inside.right < area_of(tab, css(".outlook")).right
+    expect not tab.overflows_horizontally(css(".summary"))
+    for box in tab.bounding_boxes(css(".summary :is(input, button)")) {
+      expect inside.left <= box.x and box.x + box.width <= inside.right
+    }
+  }
 }
