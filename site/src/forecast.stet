@@ -5,52 +5,65 @@ import ./figures
 import ./losses { is_reserve }
 import ./odds { Chance, Group, sum_of_costs, worst_case }
 import ./precautions
-import ./register { Register }
+import ./register { Register, total_cost }
 import ./risk { Risk }
+import ./rounding { Rounding }
 import ./safer
 import ./spread { Spread }
 
-// The `bare` figures are those with no precautions taken.
+// The `bare` figures are those with no precautions taken. Every reserve is rounded, apart from
+// `exact_reserve`.
 pub data Forecast {
   register: Register,
   confidence: Chance,
+  rounding: Rounding,
   spread: Spread,
   totals: List<Size>,
   worst: Size,
+  exact_reserve: Size,
   reserve: Size,
   bare_spread: Spread,
   bare_reserve: Size,
 }
 
-// Whether these are the figures of this register at this confidence. It leaves out `totals`.
-pub spec fn Forecast.is_true_of(self, register: Register, confidence: Chance) -> Bool {
+// Whether these are the figures of this register, confidence and rounding. It leaves out `totals`.
+pub spec fn Forecast.is_true_of(
+  self,
+  register: Register,
+  confidence: Chance,
+  rounding: Rounding,
+) -> Bool {
   groups = register.groups()
-  bare = precautions.with_none_taken(register).groups()
+  bare = precautions.with_none_taken(register)
   @register == register
     and @confidence == confidence
-    and is_reserve(@reserve, groups, confidence)
-    and register.needs(@reserve, confidence)
+    and @rounding == rounding
+    and is_reserve(@exact_reserve, groups, confidence)
+    and register.needs(@exact_reserve, confidence)
+    and rounding.gives(@reserve, @exact_reserve, total_cost(register.risks))
     and is_spread(@spread, groups)
     and @worst == worst_case(groups, [])
-    and is_reserve(@bare_reserve, bare, confidence)
-    and is_spread(@bare_spread, bare)
+    and bare.asks_for(@bare_reserve, confidence, rounding)
+    and is_spread(@bare_spread, bare.groups())
 }
 
 spec fn is_spread(spread: Spread, groups: [Group]) -> Bool {
   spread.within.size == sum_of_costs(groups) + 1 and are_estimates(spread.within, groups, [])
 }
 
-export fn work_out(register: Register, confidence: Chance) -> Forecast {
-  claim is_reserve(result.reserve, register.groups(), confidence)
-  claim result.reserve == register.reserve(confidence)
-  claim result.is_true_of(register, confidence)
+export fn work_out(register: Register, confidence: Chance, rounding: Rounding) -> Forecast {
+  claim is_reserve(result.exact_reserve, register.groups(), confidence)
+  claim result.exact_reserve == register.reserve(confidence)
+  claim result.reserve == register.rounded_reserve(confidence, rounding)
+  claim result.is_true_of(register, confidence, rounding)
 
   // The page says "Down from" whenever these two differ.
   claim result.reserve <= result.bare_reserve by {
-    safer.it_needs_no_more(
+    safer.it_asks_for_no_more(
       register,
       precautions.with_none_taken(register),
       confidence,
+      rounding,
       result.reserve,
       result.bare_reserve,
     )
@@ -58,13 +71,17 @@ export fn work_out(register: Register, confidence: Chance) -> Forecast {
 
   found = register.losses()
   bare = precautions.with_none_taken(register).losses()
+  exact_reserve = found.reserve(confidence)
+  most = total_cost(register.risks)
   Forecast {
     register,
     confidence,
+    rounding,
     totals: found.possible_totals(),
     worst: found.worst(),
-    reserve: found.reserve(confidence),
-    bare_reserve: bare.reserve(confidence),
+    exact_reserve,
+    reserve: rounding.round_up(exact_reserve, most),
+    bare_reserve: rounding.round_up(bare.reserve(confidence), most),
     spread: found.spread(),
     bare_spread: bare.spread(),
   }
@@ -87,20 +104,29 @@ pub spec fn is_cut(
   cut: Int,
   register: Register,
   confidence: Chance,
+  rounding: Rounding,
   reserve: Size,
   risk: Risk,
 ) -> Bool {
   once_toggled = if risk.precaution.is_taken { reserve + cut } else { reserve - cut }
   once_toggled >= 0
-    and is_reserve(once_toggled, precautions.toggled(register, risk.id).groups(), confidence)
+    and precautions.toggled(register, risk.id).asks_for(once_toggled, confidence, rounding)
 }
 
-export fn reserve_cut(register: Register, confidence: Chance, reserve: Size, risk: Risk) -> Int {
-  claim is_cut(result, register, confidence, reserve, risk)
-  claim if register.risks.has(risk) and register.needs(reserve, confidence) { result >= 0 }
+export fn reserve_cut(
+  register: Register,
+  confidence: Chance,
+  rounding: Rounding,
+  reserve: Size,
+  risk: Risk,
+) -> Int {
+  claim is_cut(result, register, confidence, rounding, reserve, risk)
+  claim if register.risks.has(risk) and register.asks_for(reserve, confidence, rounding) {
+    result >= 0
+  }
 
   toggled = precautions.toggled(register, risk.id)
-  other = toggled.reserve(confidence)
+  other = toggled.rounded_reserve(confidence, rounding)
   prove if register.risks.has(risk) {
     if risk.precaution.is_taken {
       safer.is_as_safe(register, toggled)
@@ -109,8 +135,8 @@ export fn reserve_cut(register: Register, confidence: Chance, reserve: Size, ris
     }
   }
 
-  proof safer.it_needs_no_more(register, toggled, confidence, reserve, other)
-  proof safer.it_needs_no_more(toggled, register, confidence, other, reserve)
+  proof safer.it_asks_for_no_more(register, toggled, confidence, rounding, reserve, other)
+  proof safer.it_asks_for_no_more(toggled, register, confidence, rounding, other, reserve)
   if risk.precaution.is_taken { other - reserve } else { reserve - other }
 }
 

@@ -5,19 +5,28 @@ test "a forecast and its cuts agree with a visit to every outcome" (
   drawn: DrawnRegister,
   chance: Chance,
   tenths: Tenths,
+  drawn_rounding: Rounding,
 ) {
   register = drawn.register()
   outcomes = as_it_stands(register)
-  for confidence in [chance, tenths * 100] {
-    forecast = work_out(register, confidence)
-    expect forecast.reserve == outcomes.reserve(confidence)
-    expect forecast.bare_reserve == with_no_precautions(register).reserve(confidence)
+  for (confidence, rounding) in [
+    (chance, Rounding.exact),
+    (tenths * 100, Rounding.exact),
+    (chance, Rounding.ten),
+    (tenths * 100, drawn_rounding),
+  ] {
+    forecast = work_out(register, confidence, rounding)
+    expect forecast.exact_reserve == outcomes.reserve(confidence)
+    expect forecast.reserve == outcomes.rounded_reserve(confidence, rounding)
+    expect forecast.bare_reserve
+      == with_no_precautions(register).rounded_reserve(confidence, rounding)
     expect forecast.totals.map(it => Int(it)) == outcomes.totals()
       and forecast.worst == outcomes.totals().last()
     for at, risk in register.risks {
       (with_it, without_it) = with_and_without(register, at)
-      expect reserve_cut(register, confidence, forecast.reserve, risk)
-        == without_it.reserve(confidence) - with_it.reserve(confidence)
+      expect reserve_cut(register, confidence, rounding, forecast.reserve, risk)
+        == without_it.rounded_reserve(confidence, rounding)
+          - with_it.rounded_reserve(confidence, rounding)
     }
   }
 }
@@ -29,7 +38,7 @@ test "a chance is written as 0% or 100% only if it's exactly that" (
 ) {
   (low, high) = (Int(from % 20), Int(from % 20 + width % 40))
   totals = as_it_stands(drawn.register()).totals()
-  text = work_out(drawn.register(), 900).chance_text(low, high)
+  text = work_out(drawn.register(), 900, :exact).chance_text(low, high)
   expect (text == "0%") == not totals.any(total => low <= total <= high)
   expect (text == "100%") == totals.all(total => low <= total <= high)
 }

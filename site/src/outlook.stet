@@ -10,24 +10,31 @@ const quick_steps = 2_000_000
 pub var latest: Findings? = none
 var latest_cuts: Cuts? = none
 
-// This is false while the latest forecast is still that of an earlier register or confidence.
-pub live is_current = @latest is some(found) and found.are_current(store.register, store.confidence)
+// This is false while the latest forecast is still that of an earlier register, confidence or
+// rounding.
+pub live is_current =
+  @latest is some(found) and found.are_current(store.register, store.confidence, store.rounding)
 
 // How far each precaution cuts the reserve, by its risk's id. They arrive one at a time.
-pub live cuts = @latest_cuts?.current(store.register, store.confidence) else Map()
+pub live cuts = @latest_cuts?.current(store.register, store.confidence, store.rounding) else Map()
 
 task follow_register {
-  restart on store.register, store.confidence
+  restart on store.register, store.confidence, store.rounding
 
-  (register, confidence) = (store.register, store.confidence)
+  (register, confidence, rounding) = (store.register, store.confidence, store.rounding)
   is_slow = steps(register) > quick_steps
 
   // Each restart ends a worker, so let a drag of the slider settle first.
   if is_slow { await sleep(50ms) }
 
   // The page does the work itself if that's quick, or if no worker can be started.
-  from_worker = if is_slow { await worker.run(() => Findings(register, confidence)) } else { none }
-  found = from_worker else Findings(register, confidence)
+  from_worker = if is_slow {
+    await worker.run(() => Findings(register, confidence, rounding))
+  } else {
+    none
+  }
+
+  found = from_worker else Findings(register, confidence, rounding)
   var so_far = Cuts(found)
   @latest = found
 

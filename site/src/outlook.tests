@@ -1,5 +1,5 @@
 import test_tabs { css, wait }
-import ./pages { column_texts, open_with, reserve, storm_register }
+import ./pages { column_texts, open_with, reserve, set_rounding, storm_register }
 import ./sample_rows { risk_of }
 
 with test_tabs
@@ -44,6 +44,21 @@ test "a new confidence alone puts the reserve and the cuts out of date" {
   expect reserve(tab) == "320,000k" and column_texts(tab, 11) == ["180,000k", "80,000k", ""]
 }
 
+test "so does a new rounding" {
+  var register = large_register()
+  register.risks[2].cost = 40_001
+  tab = open_with(register)
+  wait(1s)
+  expect reserve(tab) == "120,001k"
+
+  set_rounding(tab, "25k")
+  expect tab.count(css(".outlook[aria-busy=true]")) == 1 and tab.is_visible("Working it out…")
+  expect column_texts(tab, 11) == ["…", "…", ""]
+
+  wait(1s)
+  expect reserve(tab) == "120,025k" and column_texts(tab, 11) == ["40,025k", "none", ""]
+}
+
 test "the largest register is worked out" {
   set_time_limit(120s)
   tab = open_with(Register { risks: List.filled_by(200, id => risk_of(id, 50, 5000)) })
@@ -63,7 +78,7 @@ test "the confidence can be changed before the first figures have arrived" {
 
 test "no field or button waits for the figures, apart from the charts' own" {
   tab = open_with(large_register())
-  controls = css(":is(input, button):not([role=tab])")
+  controls = css(":is(input, button, select):not([role=tab])")
   expect tab.is_visible("Working out the reserve…")
   meanwhile = tab.texts(controls)
   wait(1s)

@@ -72,3 +72,7 @@ pub fn set_budget(tab: BrowserTab, text: Str) {
   tab.type(budget_field, text)
   tab.press("enter")
 }
+
+pub const rounding_field = "Round up to"
+
+pub fn set_rounding(tab: BrowserTab, label: Str) { tab.type(rounding_field, label) }

@@ -76,7 +76,8 @@ pub proof fn it_never_overspends_or_undoes_a_decision(plan: Plan, terms: Terms) 
 
 // `shown` is what the page works out once the plan has been taken.
 pub proof fn taking_it_gives_its_figures(plan: Plan, terms: Terms, shown: Forecast) {
-  claim if plan.applied_to(terms) returns taken and shown.is_true_of(taken, terms.confidence) {
+  claim if plan.applied_to(terms) returns taken
+      and shown.is_true_of(taken, terms.confidence, :exact) {
     plan.chosen.figures == KeyFigures {
       reserve: shown.reserve,
       price: total_price(taken),

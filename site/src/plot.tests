@@ -1,5 +1,6 @@
 import ./example { example }
 import ./forecast { work_out }
+import ./rounding { Rounding }
 
 test "a scale has round steps" {
   expect Scale(160, 70) == Scale { step: 5, count: 32 }
@@ -8,11 +9,12 @@ test "a scale has round steps" {
 }
 
 test "the bars count each total once, and split it at the reserve" {
-  forecast = work_out(example(), each(0, 500, 900, 1000))
+  forecast = work_out(example(), each(0, 500, 900, 1000), each(Rounding.exact, :hundred))
   scale = loss_scale(forecast)
   found = bars(forecast, scale)
   expect forecast.reserve <= scale.end()
   expect found.sum(bar => bar.chance) == forecast.spread.chance_between(0, scale.end())
-  expect found.sum(bar => bar.covered) == forecast.spread.within[forecast.reserve]
+  expect found.sum(bar => bar.covered)
+    == forecast.spread.within[min(forecast.reserve, forecast.worst)]
   expect found.sum(bar => bar.bare) >= whole / 1000 * 999
 }

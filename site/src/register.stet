@@ -2,6 +2,7 @@
 import ./losses { Losses }
 import ./odds { Chance, Group, Threat, certain, sum_of_costs }
 import ./risk { Risk, max_amount }
+import ./rounding { Rounding }
 import ./spelling { spells_causes_one_way }
 
 pub const max_risks = 200
@@ -90,7 +91,7 @@ pub fn Register.groups(self) -> List<Group> {
 
 pub fn Register.losses(self) -> Losses { Losses(@groups()) }
 
-// Whether `amount` is this register's reserve, said without running the code that groups its rows.
+// Whether `amount` is the exact reserve, said without running the code that groups the rows.
 pub spec fn Register.needs(self, amount: Int, confidence: Chance) -> Bool {
   any groups: List<Group> {
     @is_grouped_as(groups) and losses.is_reserve(amount, groups, confidence)
@@ -103,4 +104,17 @@ pub fn Register.reserve(self, confidence: Chance) -> Size {
   claim result <= sum_of_costs(@groups())
 
   @losses().reserve(confidence)
+}
+
+// Whether `amount` is the reserve to ask for, which is the exact one rounded up.
+pub spec fn Register.asks_for(self, amount: Int, confidence: Chance, rounding: Rounding) -> Bool {
+  any exact: Size {
+    @needs(exact, confidence) and rounding.gives(amount, exact, total_cost(@risks))
+  }
+}
+
+pub fn Register.rounded_reserve(self, confidence: Chance, rounding: Rounding) -> Size {
+  claim @asks_for(result, confidence, rounding)
+
+  rounding.round_up(@reserve(confidence), total_cost(@risks))
 }

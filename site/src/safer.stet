@@ -1,6 +1,7 @@
 // Compares two registers that have the same risks, one of them with lower chances or costs.
 import ./odds { Chance, Group, Threat, is_enough }
-import ./register { Register }
+import ./register { Register, total_cost }
+import ./rounding { Rounding }
 
 part proofs/safer
 
@@ -36,6 +37,34 @@ pub proof fn it_needs_no_more(
       }
     } by {
       enough_stays_enough(safer, riskier, these, those, higher, confidence)
+    }
+  }
+}
+
+pub proof fn it_asks_for_no_more(
+  safer: Register,
+  riskier: Register,
+  confidence: Chance,
+  rounding: Rounding,
+  lower: Size,
+  higher: Size,
+) {
+  claim if is_as_safe(safer, riskier)
+      and total_cost(safer.risks) == total_cost(riskier.risks)
+      and safer.asks_for(lower, confidence, rounding)
+      and riskier.asks_for(higher, confidence, rounding) {
+    lower <= higher
+  } by {
+    prove every one: Size {
+      every other: Size {
+        if is_as_safe(safer, riskier)
+            and safer.needs(one, confidence)
+            and riskier.needs(other, confidence) {
+          one <= other
+        }
+      }
+    } by {
+      it_needs_no_more(safer, riskier, confidence, one, other)
     }
   }
 }

@@ -3,16 +3,17 @@ import random { Rng }
 import test_tabs { BrowserTab, css, open_tab, wait }
 import ./figures { average, money }
 import ./odds { Chance }
-import ./pages { cell, column_texts, enter, open_storm, reserve, storm_register }
+import ./pages { cell, column_texts, enter, open_storm, reserve, set_rounding, storm_register }
 import ./register { Register }
+import ./rounding { Rounding }
 import ./slow_register { as_it_stands, with_and_without, with_no_precautions }
 
 with test_tabs
 
 // What has been entered so far.
-data Entered { register: Register, confidence: Chance }
+data Entered { register: Register, confidence: Chance, rounding: Rounding = :exact }
 
-type Change = toggle | toggle_and_undo | confidence | cost | cause | cause_chance
+type Change = toggle | toggle_and_undo | confidence | rounding | cost | cause | cause_chance
 
 // Only the first two of the storm's risks have a precaution.
 const guarded_rows = 2
@@ -30,6 +31,11 @@ fn make(change: Change, tab: BrowserTab, edit entered: Entered, edit rng: Rng) {
     :confidence => {
       entered.confidence = 995 - 5 * rng.below(40)
       tab.type("Confidence", "{entered.confidence}")
+    }
+    :rounding => {
+      others = Rounding.all.filter(it => it != entered.rounding)
+      entered.rounding = others[rng.below(others.size)]
+      set_rounding(tab, entered.rounding.label)
     }
     :cost => {
       cost = rng.between(1, 300)
@@ -57,11 +63,12 @@ fn make(change: Change, tab: BrowserTab, edit entered: Entered, edit rng: Rng) {
 // A figure may still be on its way, but one that's shown as current has to be right. This returns
 // whether they've all arrived.
 fn check_figures(tab: BrowserTab, entered: Entered) -> Bool {
-  (register, confidence) = (entered.register, entered.confidence)
+  (register, confidence, rounding) = (entered.register, entered.confidence, entered.rounding)
   (cuts, verdicts) = (column_texts(tab, 11), column_texts(tab, 12))
   for at, risk in register.risks[..guarded_rows] {
     (with_it, without_it) = with_and_without(register, at)
-    cut = without_it.reserve(confidence) - with_it.reserve(confidence)
+    cut = without_it.rounded_reserve(confidence, rounding)
+      - with_it.rounded_reserve(confidence, rounding)
     if cuts[at] != "…" {
       expect cuts[at] == if cut == 0 { "none" } else { money(cut) }
     }
@@ -76,7 +83,7 @@ fn check_figures(tab: BrowserTab, entered: Entered) -> Bool {
     return false
   }
 
-  check_summary(tab, register, confidence)
+  check_summary(tab, register, confidence, rounding)
   not cuts.has("…")
 }
 
@@ -85,13 +92,16 @@ fn verdict_text(gain: Int) -> Text {
   if gain < 0 { "No, {average(-gain)} short" } else { "Breaks even" }
 }
 
-fn check_summary(tab: BrowserTab, register: Register, confidence: Chance) {
+fn check_summary(tab: BrowserTab, register: Register, confidence: Chance, rounding: Rounding) {
   outcomes = as_it_stands(register)
-  needed = outcomes.reserve(confidence)
+  needed = outcomes.rounded_reserve(confidence, rounding)
   expect reserve(tab) == money(needed)
   expect tab.texts(css(".risks footer strong")) == ["Reserve {money(needed)}"]
 
-  bare = with_no_precautions(register).reserve(confidence)
+  exact = outcomes.reserve(confidence)
+  expect tab.is_visible("Rounded up from {money(exact)}.") == (needed > exact)
+
+  bare = with_no_precautions(register).rounded_reserve(confidence, rounding)
   expect tab.has_text(css(".comparison"), "Down from {money(bare)},") == (bare > needed)
 
   taken = register.risks.filter(it => it.precaution.is_taken)

@@ -3,6 +3,7 @@
 import ./odds { Chance }
 import ./register { Register }
 import ./risk { Precaution, Risk }
+import ./rounding { Rounding }
 import ./slow_model { SmallCost, Tenths }
 
 pub table DrawnCause | label: Str {
@@ -51,7 +52,7 @@ pub fn DrawnRegister.register(self) -> Register {
 
 data Outcome { loss: Int, ways: i128, causes: List<Text> }
 
-pub type Outcomes { all: List<Outcome> }
+pub type Outcomes { all: List<Outcome>, costs: Int }
 
 // `taken` says, row by row, which precautions to suppose are taken.
 pub fn Outcomes.new(register: Register, taken: [Bool]) -> Outcomes {
@@ -74,7 +75,10 @@ pub fn Outcomes.new(register: Register, taken: [Bool]) -> Outcomes {
     })
   }
 
-  Outcomes { all: all.filter(it => it.ways > 0).sorted_by(it => it.loss) }
+  Outcomes {
+    all: all.filter(it => it.ways > 0).sorted_by(it => it.loss),
+    costs: register.risks.filter_map(it => it.cost).sum(),
+  }
 }
 
 fn either(chance: Int, if_so: Outcome, if_not: Outcome) -> List<Outcome> {
@@ -117,6 +121,15 @@ pub fn Outcomes.reserve(self, confidence: Chance) -> Int {
     needed -= outcome.ways * 1000
   }
 
+  reserve
+}
+
+// The reserve to ask for. It counts up to a multiple of the step that's named on the page, but
+// never past the sum of the costs.
+pub fn Outcomes.rounded_reserve(self, confidence: Chance, rounding: Rounding) -> Int {
+  var reserve = @reserve(confidence)
+  step = rounding.label.replace("k", "").to_int() else return reserve
+  while reserve % step != 0 and reserve < @costs { reserve += 1 }
   reserve
 }
 

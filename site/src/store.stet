@@ -11,6 +11,7 @@ import ./kept { are_same, needs_keeping, with_replaced }
 import ./odds { Chance, Money }
 import ./plan { Plan }
 import ./register { Register }
+import ./rounding { Rounding }
 import ./saved_register { SavedRegister }
 
 const usual_confidence: Chance = 900
@@ -21,11 +22,13 @@ var history = undo.History<Register>.new(max_steps: 200)
 // After another tab's change, Undo would erase that tab's work.
 live saved = storage.slot("register", SavedRegister(example()), on.outside_change: @history.clear())
 live saved_confidence = storage.slot<Chance>("confidence", usual_confidence)
+live saved_rounding = storage.slot("rounding", Rounding.exact)
 live saved_budget = storage.slot<Money?>("budget", none)
 live saved_kept = storage.slot<List<SavedRegister>>(kept_key, [])
 
 pub live register = @saved.value.restored()
 pub live confidence = @saved_confidence.value
+pub live rounding = @saved_rounding.value
 pub live budget = @saved_budget.value
 pub live terms = Terms { register: @register, confidence: @confidence, budget: @budget }
 pub live kept_registers = @saved_kept.value.map(it => it.restored())
@@ -40,6 +43,8 @@ task guard_unsaved_changes {
 }
 
 pub fn set_confidence(chosen: Chance) { @saved_confidence.set(chosen) }
+
+pub fn set_rounding(chosen: Rounding) { @saved_rounding.set(chosen) }
 
 pub fn set_budget(chosen: Money?) { @saved_budget.set(chosen) }
 

@@ -5,6 +5,7 @@ import ../forecast { Forecast }
 import ../odds { Chance }
 import ../outlook
 import ../precautions { total_price }
+import ../rounding { Rounding }
 import ../store
 
 const usual_confidences: List<Chance> = [500, 800, 900, 950, 990]
@@ -25,7 +26,19 @@ view Reserve(forecast: Forecast) {
   <div>
     <h2>"Reserve for {percent(forecast.confidence)} confidence"</h2>
     <p class="reserve" aria-live="polite">{money(forecast.reserve)}</p>
+    if forecast.rounding != :exact { <Rounded forecast={forecast}/> }
     <p class="comparison muted">{comparison(forecast)}</p>
+  </div>
+}
+
+view Rounded(forecast: Forecast) {
+  <div class="rounded muted">
+    if forecast.reserve > forecast.exact_reserve {
+      <p>"Rounded up from {money(forecast.exact_reserve)}."</p>
+    }
+    if forecast.reserve % forecast.rounding.step != 0 {
+      <p>"It stops at the sum of all the costs."</p>
+    }
   </div>
 }
 
@@ -83,5 +96,17 @@ view Confidence() {
         "%"
       </div>
     </div>
+    <RoundingChoice/>
+  </div>
+}
+
+view RoundingChoice() {
+  <div class="rounding">
+    <label for="rounding">"Round up to"</label>
+    <select id="rounding" value={store.rounding} on.change={store.set_rounding(value)}>
+      for rounding in Rounding.all {
+        <option value={rounding.name}>{rounding.label}</option>
+      }
+    </select>
   </div>
 }

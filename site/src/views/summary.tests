@@ -55,7 +55,7 @@ test "the controls fit their panel on a small phone, even under the largest rese
     inside = area_of(tab, css(".summary"))
     expect inside.right < area_of(tab, css(".outlook")).right
     expect not tab.overflows_horizontally(css(".summary"))
-    for box in tab.bounding_boxes(css(".summary :is(input, button)")) {
+    for box in tab.bounding_boxes(css(".summary :is(input, button, select, label)")) {
       expect inside.left <= box.x and box.x + box.width <= inside.right
     }
   }
