@@ -89,6 +89,11 @@ export fn work_out(register: Register, confidence: Chance, rounding: Rounding) -
 
 pub fn Forecast.has_precautions(self) -> Bool { @register.risks.any(it => it.precaution.is_taken) }
 
+// There's none if the reserve is below every total, as it can be at a confidence of 0%.
+pub fn Forecast.highest_covered(self) -> Size? {
+  @totals[..@totals.partition_point(total => total <= @reserve)].last()
+}
+
 // The chance of a total from `low` to `high`. It's 0% or 100% only if that's exactly so.
 pub fn Forecast.chance_text(self, low: Size, high: Size, places: Size = 1) -> Text {
   inside =

@@ -22,6 +22,8 @@ test "a forecast and its cuts agree with a visit to every outcome" (
       == with_no_precautions(register).rounded_reserve(confidence, rounding)
     expect forecast.totals.map(it => Int(it)) == outcomes.totals()
       and forecast.worst == outcomes.totals().last()
+    expect forecast.highest_covered().map(it => Int(it))
+      == outcomes.totals().filter(it => it <= forecast.reserve).max()
     for at, risk in register.risks {
       (with_it, without_it) = with_and_without(register, at)
       expect reserve_cut(register, confidence, rounding, forecast.reserve, risk)

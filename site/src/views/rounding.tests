@@ -60,6 +60,28 @@ test "precautions that leave the rounded reserve where it was aren't thanked" {
   expect reserve(tab) == "100k" and tab.is_visible("No lower for taking 1 precaution.")
 }
 
+fn badged(tab: BrowserTab) -> List<Text> { tab.texts(css(".totals td:has(.badge)")) }
+
+test "the badge is on the highest total that the reserve covers" {
+  tab = open_rounded("25k")
+  tab.click("80%")
+  expect headline(tab) == ["250k", "Rounded up from 226k."]
+  expect tab.has_text(css(".reading"), "Chance of going over the reserve: 18.4%.")
+  tab.click("Every total")
+  expect badged(tab) == ["Reserve 248k"]
+  tab.type("Start from a total", "249")
+  expect badged(tab).is_empty()
+}
+
+test "no total has the badge if the reserve covers none" {
+  tab = open_with(Register { risks: [risk_of(1, 100, 30)] })
+  set_rounding(tab, each("None", "50k"))
+  tab.click("Every total")
+  expect badged(tab) == ["Reserve 30k"]
+  type_confidence(tab, "0")
+  expect headline(tab) == ["0k"] and badged(tab).is_empty()
+}
+
 fn open_three_tosses() -> BrowserTab {
   tab = open_with(Register {
     risks: [risk_of(1, 50, 100), risk_of(2, 50, 200), risk_of(3, 50, 301)],
@@ -99,6 +121,8 @@ test "a reserve above the worst case is on the charts, and can't be gone over" {
   expect tab.attribute(css(".reserve-line"), "style") == "left: 100%;"
   tab.click("Confidence curve")
   expect tab.is_visible("Chance that 100k is enough: 100%.")
+  tab.click("Every total")
+  expect badged(tab) == ["Reserve 3k"]
 }
 
 test "the step is remembered and shared by tabs, and isn't in Undo or an export" {

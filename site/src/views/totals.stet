@@ -29,6 +29,7 @@ pub view Totals(forecast: Forecast) {
   live from = read_amount(@least) else 0
   live found =
     @query.page_of(forecast.totals[forecast.totals.partition_point(total => total < @from)..])
+  live highest_covered = forecast.highest_covered()
   live rows = @found.rows.map(total => TotalRow(forecast, total))
   live table = data_table.table(
     @rows,
@@ -49,7 +50,7 @@ pub view Totals(forecast: Forecast) {
     >
       view cell(row, field) {
         if field == "total" {
-          if row.total == forecast.reserve { <span class="badge primary">"Reserve"</span>" " }
+          if row.total == @highest_covered { <span class="badge primary">"Reserve"</span>" " }
           {money(row.total)}
         } else {
           {@table.cell_text(row, field)}
