@@ -5,10 +5,11 @@ import ./odds { Chance, Money }
 import ./precautions { differ_only_in_what_is_taken, pays, price_paid, total_price }
 import ./register { Register }
 import ./risk { Risk }
+import ./rounding { Rounding }
 import ./spelling { cause_key }
 
 // All that a plan depends on. With no budget, there's no limit.
-pub data Terms { register: Register, confidence: Chance, budget: Money? }
+pub data Terms { register: Register, confidence: Chance, rounding: Rounding, budget: Money? }
 
 pub data Choice { register: Register, figures: KeyFigures }
 
@@ -76,7 +77,7 @@ pub fn Terms.rank(self, choice: Choice) -> (Int, Int, Int) {
 pub spec fn Terms.allows(self, choice: Choice) -> Bool {
   is_choice(choice.register, @register)
     and @fits(choice.register)
-    and choice.figures.are_true_of(choice.register, @confidence)
+    and choice.figures.are_true_of(choice.register, @confidence, @rounding)
 }
 
 // The reserve plus prices, then the average loss plus prices, and then the number of changes.
@@ -90,7 +91,7 @@ pub spec fn Terms.score(self, chosen: Register, reserve: Int) -> (Int, Int, Int)
 // Whether `other` passes the budget, or else scores no better than `best`.
 pub spec fn Terms.is_no_better(self, other: Register, best: Choice) -> Bool {
   not @fits(other) or every reserve: Size {
-    if other.needs(reserve, @confidence) {
+    if other.asks_for(reserve, @confidence, @rounding) {
       @score(best.register, best.figures.reserve) <= @score(other, reserve)
     }
   }

@@ -150,19 +150,19 @@ pub data KeyFigures { reserve: Size, price: Int, average: Int, worst: Size }
 
 pub fn KeyFigures.sum(self) -> Int { @reserve + @price }
 
-pub spec fn KeyFigures.are_true_of(self, register: Register, confidence: Chance) -> Bool {
-  register.needs(@reserve, confidence)
+pub spec fn KeyFigures.are_true_of(self, register: Register, confidence: Chance, rounding: Rounding) -> Bool {
+  register.asks_for(@reserve, confidence, rounding)
     and @price == register.risks.sum(precautions.price_paid)
     and @average == register.risks.sum(it => part_of_average(register, it.threat()))
     and @worst == worst_case(register.groups(), [])
 }
 
-export fn key_figures(register: Register, confidence: Chance) -> KeyFigures {
-  claim result.are_true_of(register, confidence)
+export fn key_figures(register: Register, confidence: Chance, rounding: Rounding) -> KeyFigures {
+  claim result.are_true_of(register, confidence, rounding)
 
   found = register.losses()
   KeyFigures {
-    reserve: found.reserve(confidence),
+    reserve: rounding.round_up(found.reserve(confidence), total_cost(register.risks)),
     price: precautions.total_price(register),
     average: averages.average_loss(register),
     worst: found.worst(),

@@ -17,7 +17,7 @@ pub type Plan {
   pub readonly is_best: Bool,
 }
   // It keeps within the budget, changes only open precautions, and has the true figures.
-  claim @terms.allows(@chosen) and @now.are_true_of(@terms.register, @terms.confidence)
+  claim @terms.allows(@chosen) and @now.are_true_of(@terms.register, @terms.confidence, @terms.rounding)
   claim @is_best == (@terms.register.risks.count(it => is_open(it)) <= 12)
   claim if @is_best {
     every other: Register {
@@ -77,7 +77,7 @@ pub proof fn it_never_overspends_or_undoes_a_decision(plan: Plan, terms: Terms) 
 // `shown` is what the page works out once the plan has been taken.
 pub proof fn taking_it_gives_its_figures(plan: Plan, terms: Terms, shown: Forecast) {
   claim if plan.applied_to(terms) returns taken
-      and shown.is_true_of(taken, terms.confidence, :exact) {
+      and shown.is_true_of(taken, terms.confidence, terms.rounding) {
     plan.chosen.figures == KeyFigures {
       reserve: shown.reserve,
       price: total_price(taken),
@@ -86,15 +86,15 @@ pub proof fn taking_it_gives_its_figures(plan: Plan, terms: Terms, shown: Foreca
     }
   } by {
     (chosen, planned) = (plan.chosen.register, plan.chosen.figures.reserve)
-    safer.it_needs_no_more(chosen, chosen, terms.confidence, planned, shown.reserve)
-    safer.it_needs_no_more(chosen, chosen, terms.confidence, shown.reserve, planned)
+    safer.it_asks_for_no_more(chosen, chosen, terms.confidence, terms.rounding, planned, shown.reserve)
+    safer.it_asks_for_no_more(chosen, chosen, terms.confidence, terms.rounding, shown.reserve, planned)
   }
 }
 
 pub proof fn no_choice_needs_less_than_the_best(plan: Plan, other: Register) {
   require plan.is_best, is_choice(other, plan.terms.register)
   require plan.terms.budget is not some(budget) or total_price(other) <= budget
-  claim if other.reserve(plan.terms.confidence) returns reserve {
+  claim if other.rounded_reserve(plan.terms.confidence, plan.terms.rounding) returns reserve {
     plan.chosen.figures.reserve + plan.chosen.figures.price <= reserve + total_price(other)
   }
 }

@@ -2,7 +2,7 @@
 import json
 import test_tabs { BrowserTab, css, open_tab, wait }
 import ./example { example }
-import ./pages { cell, enter, open_with, reserve, set_budget }
+import ./pages { cell, enter, open_with, reserve, set_budget, set_rounding }
 import ./register { Register }
 import ./risk { Precaution }
 import ./sample_rows { risk_of }
@@ -11,7 +11,7 @@ import ./views/planner { answer, find_plan, planned, summary }
 
 with test_tabs
 
-const withdrawn = "The register, confidence or budget has changed, so find a plan again."
+const withdrawn = "The register, confidence, rounding or budget has changed, so find a plan again."
 
 fn expect_withdrawn(tab: BrowserTab) {
   expect answer(tab) == withdrawn and planned(tab).is_empty()
@@ -32,11 +32,12 @@ test "a new confidence withdraws the plan, and so does a toggle in another tab" 
   expect_withdrawn(tab)
 }
 
-type Change = confidence | budget | toggle | mark | name | cause_chance
+type Change = confidence | rounding | budget | toggle | mark | name | cause_chance
 
 fn make(change: Change, tab: BrowserTab, turn: Int) {
   match change {
     :confidence => tab.type("Confidence", "{905 + 5 * turn}")
+    :rounding => set_rounding(tab, ["10k", "None"][turn])
     :budget => set_budget(tab, "{5000 + turn}")
     :toggle => tab.click(css(".risks [aria-rowindex='2'] [role=switch]"))
     :mark => tab.click(css(".risks [aria-rowindex='2'] .decided"))
@@ -71,6 +72,7 @@ test "what changes nothing leaves the plan" {
   tab = open_tab("/")
   find_plan(tab)
   tab.click("90%")
+  set_rounding(tab, "None")
   set_budget(tab, "lots")
   tab.click(css("th button", text: "Cost"))
   tab.click("Take this plan")
@@ -79,7 +81,8 @@ test "what changes nothing leaves the plan" {
 
 test "a plan can't be taken after a change that this tab hasn't heard of yet" {
   renamed = json.encode(SavedRegister(example())).replace("Fire on site", "Fire")
-  (key, text) = each(("confidence", "990"), ("budget", "5"), ("register", renamed))
+  (key, text) =
+    each(("confidence", "990"), ("rounding", `"ten"`), ("budget", "5"), ("register", renamed))
   tab = open_tab("/")
   find_plan(tab)
   tab.store(:local, key, text, is_heard: false)

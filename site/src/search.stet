@@ -31,7 +31,8 @@ pub type Search {
 }
   claim @tried <= @moves.size and not (@tries_all and @has_improved)
   claim @tries_all == (@terms.register.risks.count(it => is_open(it)) <= max_for_best)
-  claim @now.are_true_of(@terms.register, @terms.confidence) and @terms.allows(@best)
+  claim @now.are_true_of(@terms.register, @terms.confidence, @terms.rounding)
+    and @terms.allows(@best)
   claim every other: Register {
     not is_obvious(other, @terms.register) or @terms.is_no_better(other, @best)
   }
@@ -77,7 +78,13 @@ pub fn Search.new(terms: Terms) -> Search {
     if tries_all { a_choice_is_reached(other, register, ids, moves) }
   }
 
-  Search { terms, now: key_figures(register, terms.confidence), best, tries_all, moves }
+  Search {
+    terms,
+    now: key_figures(register, terms.confidence, terms.rounding),
+    best,
+    tries_all,
+    moves,
+  }
 }
 
 pub fn Search.is_done(self) -> Bool { @tried == @moves.size and not @has_improved }
@@ -163,12 +170,12 @@ fn most_for_the_budget(terms: Terms, no_more: Register) -> Register {
 
 fn weighed(terms: Terms, register: Register) -> Choice {
   claim identical(result.register, register)
-  claim result.figures.are_true_of(register, terms.confidence)
+  claim result.figures.are_true_of(register, terms.confidence, terms.rounding)
   claim every other: Register { other != register or terms.is_no_better(other, result) } by {
     equal_choices_score_alike(terms, result, other)
   }
 
-  Choice { register, figures: key_figures(register, terms.confidence) }
+  Choice { register, figures: key_figures(register, terms.confidence, terms.rounding) }
 }
 
 // Returns `next` if it fits, and is better than `best`.

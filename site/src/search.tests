@@ -3,6 +3,7 @@ import random { Rng }
 import ./example { example }
 import ./odds { Chance }
 import ./risk { Precaution, Risk }
+import ./rounding { Rounding }
 import ./sample_rows { risk_of }
 import ./slow_plan { Model, taken_in }
 import ./slow_register { DrawnRegister, Outcomes }
@@ -16,12 +17,17 @@ fn finished(terms: Terms) -> Search {
 }
 
 fn model_of(terms: Terms) -> Model {
-  Model { register: terms.register, confidence: terms.confidence, budget: terms.budget }
+  Model {
+    register: terms.register,
+    confidence: terms.confidence,
+    rounding: terms.rounding,
+    budget: terms.budget,
+  }
 }
 
 fn expect_figures(figures: KeyFigures, model: Model, taken: [Bool]) {
   outcomes = Outcomes(model.register, taken)
-  expect figures.reserve == outcomes.reserve(model.confidence)
+  expect figures.reserve == outcomes.rounded_reserve(model.confidence, model.rounding)
   expect figures.price == model.price(taken) and figures.average == outcomes.average()
   expect figures.worst == outcomes.totals().last()
 }
@@ -31,7 +37,13 @@ test "with few open precautions, it finds the best of all that fit" (
   confidence: Chance,
   budget: SmallBudget?,
 ) {
-  terms = Terms { register: drawn.register(), confidence, budget }
+  terms = Terms {
+    register: drawn.register(),
+    confidence,
+    rounding: each(Rounding.exact, :ten, :twenty_five),
+    budget,
+  }
+
   model = model_of(terms)
   fitting = model.all_choices().filter(it => model.fits(it))
   if fitting.is_empty() {
@@ -49,7 +61,7 @@ test "with few open precautions, it finds the best of all that fit" (
 
 // All but a few of the risks are certain, which keeps the model's outcomes few. The figures are
 // alike enough for many choices to tie.
-fn drawn_terms(open: Size, edit rng: Rng) -> Terms {
+fn drawn_terms(open: Size, rounding: Rounding, edit rng: Rng) -> Terms {
   var register = Register {}
   register.cause_chances["Storm"] = 300
   for id in 0..open + 2 {
@@ -67,13 +79,13 @@ fn drawn_terms(open: Size, edit rng: Rng) -> Terms {
   }
 
   budget = if rng.chance(0.3) { none } else { some(rng.between(4, 20)) }
-  Terms { register, confidence: [500, 700, 900][rng.below(3)], budget }
+  Terms { register, confidence: [500, 700, 900][rng.below(3)], rounding, budget }
 }
 
 test "with more, no obvious choice is better, and nor is one next to it" (seed: Int) {
   set_time_limit(5m)
   var rng = random.new(seed)
-  terms = drawn_terms(13, edit rng)
+  terms = drawn_terms(13, each(Rounding.exact, :ten), edit rng)
   (model, search) = (model_of(terms), finished(terms))
   taken = taken_in(search.best.register)
   expect not search.tries_all and model.fits(taken)
@@ -92,7 +104,7 @@ test "with more, no obvious choice is better, and nor is one next to it" (seed: 
 test "twelve open precautions are all tried, and give the best" {
   set_time_limit(2m)
   var rng = random.new(each(1, 2))
-  terms = drawn_terms(12, edit rng)
+  terms = drawn_terms(12, each(Rounding.exact, :ten), edit rng)
   (model, search) = (model_of(terms), finished(terms))
   expect search.tries_all and search.moves.size == 4096
   expect model.score(taken_in(search.best.register))
@@ -105,7 +117,8 @@ test "it spends the budget where one more precaution doesn't pay, but several do
     risk_of(at, 33, 40 + at, precaution: Precaution { price: at, cost_after: 0 })
   })
 
-  search = finished(Terms { register: Register { risks }, confidence: 900, budget: 30 })
+  search =
+    finished(Terms { register: Register { risks }, confidence: 900, rounding: :exact, budget: 30 })
   expect taken_in(search.best.register) == List.filled_by(14, at => at < 8)
 }
 
@@ -117,7 +130,7 @@ fn rows_after(terms: Terms) -> List<Text> {
 test "row order never affects it, even among rows that have no names" (seed: Int) {
   set_time_limit(5m)
   var rng = random.new(seed)
-  var terms = drawn_terms([5, 13][rng.below(2)], edit rng)
+  var terms = drawn_terms([5, 13][rng.below(2)], each(Rounding.exact, :ten), edit rng)
   if rng.chance(0.5) {
     terms.register.risks = terms.register.risks.map(it => Risk { ..it, name: "" })
   }
@@ -136,7 +149,8 @@ test "nor does the spelling that a cause got from its first row" {
     Risk { id: 2, chance: 1000, cost: 9, cause: each("Storm", "storm"), precaution },
   ]
 
-  search = finished(Terms { register: Register { risks }, confidence: 900, budget: 1 })
+  search =
+    finished(Terms { register: Register { risks }, confidence: 900, rounding: :exact, budget: 1 })
   expect taken_in(search.best.register) == [false, true]
 }
 

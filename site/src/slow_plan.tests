@@ -2,9 +2,10 @@
 // that says, row by row, which precautions are taken.
 import ./odds { Chance }
 import ./register { Register }
+import ./rounding { Rounding }
 import ./slow_register { Outcomes }
 
-pub data Model { register: Register, confidence: Chance, budget: Int? }
+pub data Model { register: Register, confidence: Chance, rounding: Rounding, budget: Int? }
 
 pub fn taken_in(register: Register) -> List<Bool> {
   register.risks.map(it => it.precaution.is_taken)
@@ -42,7 +43,7 @@ pub fn Model.score(self, taken: [Bool]) -> (Int, Int, Int) {
   }
 
   price = @price(taken)
-  (outcomes.reserve(@confidence) + price, outcomes.average() + price * 1_000_000, changes)
+  (outcomes.rounded_reserve(@confidence, @rounding) + price, outcomes.average() + price * 1_000_000, changes)
 }
 
 pub fn Model.all_choices(self) -> List<List<Bool>> {

@@ -30,7 +30,7 @@ pub live register = @saved.value.restored()
 pub live confidence = @saved_confidence.value
 pub live rounding = @saved_rounding.value
 pub live budget = @saved_budget.value
-pub live terms = Terms { register: @register, confidence: @confidence, budget: @budget }
+pub live terms = Terms { register: @register, confidence: @confidence, rounding: @rounding, budget: @budget }
 pub live kept_registers = @saved_kept.value.map(it => it.restored())
 pub live is_unreadable = @saved.is_unreadable
 pub live can_undo = @history.can_undo()
@@ -65,6 +65,7 @@ pub fn change(make: fn(Register) -> Register fails Refusal) -> ignorable Bool {
 // It's judged by what's saved, since another tab's change may not have been heard of yet.
 pub fn take_plan(plan: Plan) -> Bool {
   @saved_confidence.read_again()
+  @saved_rounding.read_again()
   @saved_budget.read_again()
   change(register => plan.applied_to(Terms { ..@terms, register }))
 }

@@ -7,7 +7,7 @@ import ../safer
 
 // Equal registers may hold their causes' chances in different orders, which changes no score.
 proof fn equal_choices_score_alike(terms: Terms, found: Choice, other: Register) {
-  require found.figures.are_true_of(found.register, terms.confidence)
+  require found.figures.are_true_of(found.register, terms.confidence, terms.rounding)
   claim if other == found.register { terms.is_no_better(other, found) } by {
     prove every cause: Text { other.chance_of(cause) == found.register.chance_of(cause) }
     sum_same(
@@ -17,10 +17,11 @@ proof fn equal_choices_score_alike(terms: Terms, found: Choice, other: Register)
     )
     prove safer.is_as_safe(found.register, other)
     prove every reserve: Size {
-      not other.needs(reserve, terms.confidence) or found.figures.reserve <= reserve
+      not other.asks_for(reserve, terms.confidence, terms.rounding)
+        or found.figures.reserve <= reserve
     } by {
-      safer.it_needs_no_more(
-        found.register, other, terms.confidence, found.figures.reserve, reserve,
+      safer.it_asks_for_no_more(
+        found.register, other, terms.confidence, terms.rounding, found.figures.reserve, reserve,
       )
     }
   }

@@ -25,6 +25,11 @@ pub view Help(on.close) {
       "Every combination of risks is counted, so the same register always gives the same answer."
     </p>
     <p>
+      <strong>"Round up to"</strong>
+      " raises the reserve to the next multiple of a step, but never past the sum of all the costs. "
+      "The cuts, the charts and a plan then use the rounded figure."
+    </p>
+    <p>
       <strong>"A shared cause"</strong>
       " has to happen before its risks can, and their chances apply once it has. "
       "Apart from that, risks and causes are taken to be independent."

@@ -46,7 +46,7 @@ view Answer() {
     :over_budget(excess) =>
       "There's no plan, since the precautions that must stay are {money(excess)} over the budget."
     :cancelled => "The search was cancelled."
-    :withdrawn => "The register, confidence or budget has changed, so find a plan again."
+    :withdrawn => "The register, confidence, rounding or budget has changed, so find a plan again."
   }
 
   <p class="answer">{text}</p>

@@ -2,6 +2,7 @@
 import test_tabs { BrowserTab, css, open_tab, wait }
 import ../pages {
   budget_field, cell, column_texts, enter, import_text, open_with, reserve, set_budget,
+  set_rounding,
 }
 import ../register { Register }
 import ../risk { Precaution }
@@ -78,6 +79,43 @@ test "a plan keeps within the budget" {
   expect tab.is_visible("The precautions taken are 22k over the budget.")
   expect changes(tab) == ("", "Temporary drains, Early survey")
   expect planned(tab)[..2] == ["410k", "0k"] and figures_now(tab)[..2] == ["378k", "22k"]
+}
+
+test "a plan looks for the lowest rounded reserve plus prices" {
+  tab = open_tab("/")
+  set_rounding(tab, "100k")
+  find_plan(tab)
+  expect answer(tab) == "This is the best plan at 90% confidence."
+  expect changes(tab) == ("Performance bond, Standby supplier, Design freeze, Site insurance", "")
+  expect figures_now(tab)[..3] == ["400k", "22k", "422k"]
+  shown = planned(tab)
+  expect shown[..3] == ["200k", "73k", "273k"]
+  tab.click("Take this plan")
+  expect summary(tab) == shown and tab.is_visible("Rounded up from 196k.")
+}
+
+test "another tab's step withdraws the plan, and leads to another" {
+  tab = open_tab("/")
+  set_rounding(tab, "50k")
+  set_budget(tab, "40")
+  find_plan(tab)
+  expect changes(tab) == ("Performance bond, Design freeze", "Early survey")
+  expect planned(tab)[..2] == ["300k", "38k"]
+
+  set_rounding(open_tab("/"), "25k")
+  expect planned(tab).is_empty() and answer(tab).ends_with("so find a plan again.")
+  find_plan(tab)
+  expect changes(tab) == ("Performance bond", "") and planned(tab)[..2] == ["275k", "40k"]
+}
+
+test "a plan's reserves stop at the sum of all the costs too" {
+  // The precaution would be worth its price if the 110k were rounded up to 200k.
+  precaution = Precaution { price: 20, cost_after: 100 }
+  tab = open_with(Register { risks: [risk_of(1, 50, 110, precaution: precaution)] })
+  set_rounding(tab, "100k")
+  find_plan(tab)
+  expect answer(tab).starts_with("There's nothing to change.")
+  expect figures_now(tab)[..3] == ["110k", "0k", "110k"] and summary(tab) == planned(tab)
 }
 
 test "a plan leaves what's decided, and counts its price" {
