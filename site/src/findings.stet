@@ -26,7 +26,11 @@ pub fn Findings.are_current(
   claim result == @forecast.is_true_of(register, confidence, rounding)
 
   proof equal_registers_have_equal_groups(@forecast.register, register)
+  proof equal_registers_ask_alike(@forecast.register, register, confidence, rounding)
   proof equal_registers_have_equal_bare_groups(@forecast.register, register)
+  proof equal_registers_ask_alike_when_bare(
+    @forecast.register, register, @forecast.bare_reserve, confidence, rounding,
+  )
   @forecast.register == register
     and @forecast.confidence == confidence
     and @forecast.rounding == rounding
@@ -84,7 +88,7 @@ pub fn Cuts.current(
       cut >= 0 and is_cut(cut, register, confidence, rounding, @reserve, risk)
     }
   } by {
-    equal_registers_toggle_alike(@register, register, risk.id)
+    equal_registers_toggle_alike(@register, register, risk.id, confidence, rounding)
   }
 
   claim if register == @register and confidence == @confidence and rounding == @rounding {
@@ -92,6 +96,6 @@ pub fn Cuts.current(
   }
 
   if @register != register or @confidence != confidence or @rounding != rounding { return Map() }
-  proof equal_registers_have_equal_groups(@register, register)
+  proof equal_registers_ask_alike(@register, register, confidence, rounding)
   @by_id
 }

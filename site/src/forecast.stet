@@ -73,6 +73,8 @@ export fn work_out(register: Register, confidence: Chance, rounding: Rounding) -
   bare = precautions.with_none_taken(register).losses()
   exact_reserve = found.reserve(confidence)
   most = total_cost(register.risks)
+  exact_bare = bare.reserve(confidence)
+  prove precautions.with_none_taken(register).needs(exact_bare, confidence)
   Forecast {
     register,
     confidence,
@@ -81,7 +83,7 @@ export fn work_out(register: Register, confidence: Chance, rounding: Rounding) -
     worst: found.worst(),
     exact_reserve,
     reserve: rounding.round_up(exact_reserve, most),
-    bare_reserve: rounding.round_up(bare.reserve(confidence), most),
+    bare_reserve: rounding.round_up(exact_bare, most),
     spread: found.spread(),
     bare_spread: bare.spread(),
   }
@@ -150,7 +152,12 @@ pub data KeyFigures { reserve: Size, price: Int, average: Int, worst: Size }
 
 pub fn KeyFigures.sum(self) -> Int { @reserve + @price }
 
-pub spec fn KeyFigures.are_true_of(self, register: Register, confidence: Chance, rounding: Rounding) -> Bool {
+pub spec fn KeyFigures.are_true_of(
+  self,
+  register: Register,
+  confidence: Chance,
+  rounding: Rounding,
+) -> Bool {
   register.asks_for(@reserve, confidence, rounding)
     and @price == register.risks.sum(precautions.price_paid)
     and @average == register.risks.sum(it => part_of_average(register, it.threat()))

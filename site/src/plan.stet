@@ -17,7 +17,8 @@ pub type Plan {
   pub readonly is_best: Bool,
 }
   // It keeps within the budget, changes only open precautions, and has the true figures.
-  claim @terms.allows(@chosen) and @now.are_true_of(@terms.register, @terms.confidence, @terms.rounding)
+  claim @terms.allows(@chosen)
+    and @now.are_true_of(@terms.register, @terms.confidence, @terms.rounding)
   claim @is_best == (@terms.register.risks.count(it => is_open(it)) <= 12)
   claim if @is_best {
     every other: Register {
@@ -86,8 +87,12 @@ pub proof fn taking_it_gives_its_figures(plan: Plan, terms: Terms, shown: Foreca
     }
   } by {
     (chosen, planned) = (plan.chosen.register, plan.chosen.figures.reserve)
-    safer.it_asks_for_no_more(chosen, chosen, terms.confidence, terms.rounding, planned, shown.reserve)
-    safer.it_asks_for_no_more(chosen, chosen, terms.confidence, terms.rounding, shown.reserve, planned)
+    safer.it_asks_for_no_more(
+      chosen, chosen, terms.confidence, terms.rounding, planned, shown.reserve,
+    )
+    safer.it_asks_for_no_more(
+      chosen, chosen, terms.confidence, terms.rounding, shown.reserve, planned,
+    )
   }
 }
 

@@ -1,13 +1,28 @@
-// The brief's rules, each proved for every register and every confidence.
+// The brief's rules, each proved for every register, confidence and rounding.
 import big { power }
 import ./losses { is_reserve }
 import ./odds { Chance, Group, Threat, certain, is_enough, ways_within }
-import ./register { Register }
+import ./register { Register, total_cost }
 import ./risk { Risk }
+import ./rounding { Rounding }
 import ./safer
 import ./spelling { cause_key }
 
 part proofs/promises
+
+// Only the sum of all the costs can keep it from being a multiple of the step.
+pub proof fn rounding_adds_less_than_a_step(
+  register: Register,
+  confidence: Chance,
+  rounding: Rounding,
+) {
+  claim if register.reserve(confidence) returns exact
+      and register.rounded_reserve(confidence, rounding) returns rounded {
+    exact <= rounded < exact + rounding.step
+      and (rounded % rounding.step == 0 or rounded == register.risks.sum(risk => risk.cost else 0))
+      and if rounding == :exact or exact % rounding.step == 0 { rounded == exact }
+  }
+}
 
 // Rows that are typed or imported in another order get other ids too, so it's enough that their
 // threats match.
@@ -26,24 +41,79 @@ pub proof fn row_order_is_ignored(a: Register, b: Register, confidence: Chance) 
   }
 }
 
-pub proof fn more_confidence_never_lowers_it(register: Register, low: Chance, high: Chance) {
+// Rounding looks at the Cost column too, which has costs that no threat does.
+pub proof fn rounding_ignores_row_order(
+  a: Register,
+  b: Register,
+  confidence: Chance,
+  rounding: Rounding,
+) {
+  require a.cause_chances == b.cause_chances
+  require is_permutation(a.risks, b.risks)
+    or is_permutation(
+      a.risks.map(it => (it.threat(), it.cost)),
+      b.risks.map(it => (it.threat(), it.cost)),
+    )
+  claim if a.rounded_reserve(confidence, rounding) returns first
+      and b.rounded_reserve(confidence, rounding) returns second {
+    first == second
+  } by {
+    (these, those) =
+      (a.risks.map(it => (it.threat(), it.cost)), b.risks.map(it => (it.threat(), it.cost)))
+    if is_permutation(a.risks, b.risks) {
+      permutation_map(a.risks, b.risks, it => (it.threat(), it.cost))
+    }
+
+    permutation_map(these, those, it => it.0)
+    permutation_sum(these, those, it => it.1 else 0)
+    prove these.map(it => it.0) == a.risks.map(it => it.threat())
+    prove those.map(it => it.0) == b.risks.map(it => it.threat())
+    row_order_is_ignored(a, b, confidence)
+    prove a.reserve(confidence) == b.reserve(confidence)
+    prove these.sum(it => it.1 else 0) == total_cost(a.risks)
+    prove those.sum(it => it.1 else 0) == total_cost(b.risks)
+    prove total_cost(a.risks) == total_cost(b.risks)
+  }
+}
+
+pub proof fn more_confidence_never_lowers_it(
+  register: Register,
+  low: Chance,
+  high: Chance,
+  rounding: Rounding,
+) {
   require low <= high
   claim if register.reserve(low) returns first and register.reserve(high) returns second {
     first <= second
   }
+
+  claim if register.rounded_reserve(low, rounding) returns first
+      and register.rounded_reserve(high, rounding) returns second {
+    first <= second
+  }
 }
 
-pub proof fn it_never_exceeds_all_the_costs(register: Register, confidence: Chance) {
+pub proof fn it_never_exceeds_all_the_costs(
+  register: Register,
+  confidence: Chance,
+  rounding: Rounding,
+) {
   claim if register.reserve(confidence) returns reserve {
     reserve <= register.risks.sum(risk => risk.cost else 0)
-  } by {
-    permutation_sum(register.threats(), register.risks.map(it => it.threat()), it => it.cost)
-    sum_le(register.risks, risk => risk.threat().cost, risk => risk.cost else 0)
+  }
+
+  claim if register.rounded_reserve(confidence, rounding) returns reserve {
+    reserve <= register.risks.sum(risk => risk.cost else 0)
   }
 }
 
 // However many precautions are taken at once, and whatever their figures are.
-pub proof fn precautions_never_raise_it(before: Register, after: Register, confidence: Chance) {
+pub proof fn precautions_never_raise_it(
+  before: Register,
+  after: Register,
+  confidence: Chance,
+  rounding: Rounding,
+) {
   require after.cause_chances == before.cause_chances, after.risks.size == before.risks.size
   require every at, was in before.risks {
     after.risks[at] == was or after.risks[at] == was.taking(true)
@@ -60,6 +130,23 @@ pub proof fn precautions_never_raise_it(before: Register, after: Register, confi
       confidence,
       after.reserve(confidence),
       before.reserve(confidence),
+    )
+  }
+
+  claim if before.rounded_reserve(confidence, rounding) returns was
+      and after.rounded_reserve(confidence, rounding) returns now {
+    now <= was
+  } by {
+    prove safer.is_as_safe(after, before)
+    prove after.risks.map(it => it.cost else 0) == before.risks.map(it => it.cost else 0)
+    prove total_cost(after.risks) == total_cost(before.risks)
+    safer.it_asks_for_no_more(
+      after,
+      before,
+      confidence,
+      rounding,
+      after.rounded_reserve(confidence, rounding),
+      before.rounded_reserve(confidence, rounding),
     )
   }
 }

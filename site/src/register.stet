@@ -89,7 +89,14 @@ pub fn Register.groups(self) -> List<Group> {
   groups.sorted_by(group => group.cause)
 }
 
-pub fn Register.losses(self) -> Losses { Losses(@groups()) }
+pub fn Register.losses(self) -> Losses {
+  claim sum_of_costs(result.groups) <= total_cost(@risks) by {
+    permutation_sum(@threats(), @risks.map(it => it.threat()), it => it.cost)
+    sum_le(@risks, risk => risk.threat().cost, risk => risk.cost else 0)
+  }
+
+  Losses(@groups())
+}
 
 // Whether `amount` is the exact reserve, said without running the code that groups the rows.
 pub spec fn Register.needs(self, amount: Int, confidence: Chance) -> Bool {

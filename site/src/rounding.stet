@@ -21,7 +21,7 @@ pub spec fn Rounding.gives(self, amount: Int, exact: Int, most: Int) -> Bool {
 
 // `most` is the sum of all the costs, which no reserve may pass.
 pub fn Rounding.round_up(self, exact: Size, most: Int) -> Size {
-  require exact <= most
+  proved require exact <= most
   claim @gives(result, exact, most)
   claim exact <= result < exact + @step
 

@@ -43,7 +43,11 @@ pub fn Model.score(self, taken: [Bool]) -> (Int, Int, Int) {
   }
 
   price = @price(taken)
-  (outcomes.rounded_reserve(@confidence, @rounding) + price, outcomes.average() + price * 1_000_000, changes)
+  (
+    outcomes.rounded_reserve(@confidence, @rounding) + price,
+    outcomes.average() + price * 1_000_000,
+    changes,
+  )
 }
 
 pub fn Model.all_choices(self) -> List<List<Bool>> {

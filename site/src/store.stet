@@ -30,7 +30,14 @@ pub live register = @saved.value.restored()
 pub live confidence = @saved_confidence.value
 pub live rounding = @saved_rounding.value
 pub live budget = @saved_budget.value
-pub live terms = Terms { register: @register, confidence: @confidence, rounding: @rounding, budget: @budget }
+
+pub live terms = Terms {
+  register: @register,
+  confidence: @confidence,
+  rounding: @rounding,
+  budget: @budget,
+}
+
 pub live kept_registers = @saved_kept.value.map(it => it.restored())
 pub live is_unreadable = @saved.is_unreadable
 pub live can_undo = @history.can_undo()
