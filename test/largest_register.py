@@ -1,5 +1,5 @@
 #!/usr/bin/env python3
-"""Opens the largest register in the built site, in Chromium, and then finds a large plan.
+"""Opens the largest register in the built site, in Chromium, rounds it, and finds a large plan.
 
 A page test runs a worker's job on the page's own thread. Only here do the figures come from a real
 worker, with a change that overtakes it in real time. It's also where a paste comes from the real
@@ -28,23 +28,27 @@ READ_FIGURES = """[
 ].map(element => element?.textContent ?? null)"""
 
 
-def register():
+def register(cost=COST):
     """Each risk is a coin toss, and a precaution does away with the first."""
-    risks = [{"id": id, "chance": 500, "cost": COST} for id in range(RISKS)]
+    risks = [{"id": id, "chance": 500, "cost": cost} for id in range(RISKS)]
     risks[0]["precaution"] = {"price": 1, "cost_after": 0}
     return {"risks": risks}
 
 
-def reserve(tosses, percent):
+def round_up(amount, step):
+    return amount + -amount % step
+
+
+def reserve(tosses, percent, cost, step):
     ways = 0
     for heads in range(tosses + 1):
         ways += comb(tosses, heads)
         if Fraction(ways, 2**tosses) >= Fraction(percent, 100):
-            return heads * COST
+            return round_up(heads * cost, step)
 
 
-def figures(is_taken, percent):
-    with_it, without_it = reserve(RISKS - 1, percent), reserve(RISKS, percent)
+def figures(is_taken, percent, cost=COST, step=1):
+    with_it, without_it = (reserve(tosses, percent, cost, step) for tosses in (RISKS - 1, RISKS))
     cut = without_it - with_it
     return [f"{with_it if is_taken else without_it:,}k", f"{cut:,}k" if cut else "none"]
 
@@ -169,8 +173,17 @@ def check_cancel(tab):
     assert tab.texts(".answer") == ["The search was cancelled."]
 
 
-def check_plan(tab, url):
-    tab.open(url, register=register_to_plan(), confidence=900, budget=400)
+def check_rounding(tab, url):
+    """These costs are 1k short of the largest, so that there's something to round."""
+    tab.open(url, register=register(COST - 1), confidence=950, rounding="ten")
+    tab.expect_figures(figures(is_taken=False, percent=95, cost=COST - 1, step=10))
+    tab.run("rounding.value = 'hundred'; rounding.dispatchEvent(new Event('change', {bubbles: true}))")
+    time.sleep(0.3)
+    tab.expect_figures(figures(is_taken=False, percent=95, cost=COST - 1, step=100))
+
+
+def check_plan(tab, url, rounding, step):
+    tab.open(url, register=register_to_plan(), confidence=900, rounding=rounding, budget=400)
     tab.wait_for(".risks tr[aria-rowindex] .cut", 30)
     check_cancel(tab)
     tab.click("#find-plan")
@@ -179,7 +192,8 @@ def check_plan(tab, url):
     planned = tab.texts(".proposal td:nth-child(3)")
     tab.click(".proposal button.primary")
     reserve, prices = reserve_and_prices(json.loads(tab.run("localStorage.register"))["risks"])
-    assert 0 < prices <= 400 and planned[:2] == [f"{reserve:,}k", f"{prices}k"], planned
+    assert 0 < prices <= 400, prices
+    assert planned[:2] == [f"{round_up(reserve, step):,}k", f"{prices}k"], planned
     time.sleep(0.3)
     tab.wait_for(".outlook:not([aria-busy=true])", 30)
     assert tab.texts(".reserve, .summary dd") == planned
@@ -221,7 +235,9 @@ def main():
             tab.expect_figures(figures(is_taken=True, percent=95))
 
             check_cancel(tab)
-            check_plan(tab, url)
+            check_rounding(tab, url)
+            check_plan(tab, url, "exact", 1)
+            check_plan(tab, url, "hundred", 100)
 
 
 main()

@@ -60,17 +60,15 @@ pub proof fn rounding_ignores_row_order(
   } by {
     (these, those) =
       (a.risks.map(it => (it.threat(), it.cost)), b.risks.map(it => (it.threat(), it.cost)))
-    if is_permutation(a.risks, b.risks) {
-      permutation_map(a.risks, b.risks, it => (it.threat(), it.cost))
-    }
 
+    // They have the same threats, and so the same exact reserve.
     permutation_map(these, those, it => it.0)
-    permutation_sum(these, those, it => it.1 else 0)
     prove these.map(it => it.0) == a.risks.map(it => it.threat())
-    prove those.map(it => it.0) == b.risks.map(it => it.threat())
     row_order_is_ignored(a, b, confidence)
     prove a.reserve(confidence) == b.reserve(confidence)
-    prove these.sum(it => it.1 else 0) == total_cost(a.risks)
+
+    // They have the same costs too, so rounding stops at the same sum.
+    permutation_sum(these, those, it => it.1 else 0)
     prove those.sum(it => it.1 else 0) == total_cost(b.risks)
     prove total_cost(a.risks) == total_cost(b.risks)
   }
@@ -137,9 +135,7 @@ pub proof fn precautions_never_raise_it(
       and after.rounded_reserve(confidence, rounding) returns now {
     now <= was
   } by {
-    prove safer.is_as_safe(after, before)
     prove after.risks.map(it => it.cost else 0) == before.risks.map(it => it.cost else 0)
-    prove total_cost(after.risks) == total_cost(before.risks)
     safer.it_asks_for_no_more(
       after,
       before,
@@ -191,8 +187,6 @@ pub proof fn a_shared_cause_strikes_as_one(group: Group, confidence: Chance, res
   require is_reserve(reserve, [group], confidence)
   claim reserve
     == if confidence <= certain - group.chance { 0 } else { group.threats.sum(it => it.cost) }
-
-  all_or_nothing(group, reserve, confidence)
 
   // The reserve is the least amount that's enough, so compare it with both ends.
   all_or_nothing(group, 0, confidence)

@@ -90,10 +90,7 @@ pub fn Register.groups(self) -> List<Group> {
 }
 
 pub fn Register.losses(self) -> Losses {
-  claim sum_of_costs(result.groups) <= total_cost(@risks) by {
-    permutation_sum(@threats(), @risks.map(it => it.threat()), it => it.cost)
-    sum_le(@risks, risk => risk.threat().cost, risk => risk.cost else 0)
-  }
+  claim sum_of_costs(result.groups) <= total_cost(@risks)
 
   Losses(@groups())
 }

@@ -28,8 +28,6 @@ proof fn equal_registers_ask_alike(
 
   if a == b {
     prove every cause: Text { a.chance_of(cause) == b.chance_of(cause) }
-    prove every groups: List<Group> { a.is_grouped_as(groups) == b.is_grouped_as(groups) }
-    prove every amount: Int { a.needs(amount, confidence) == b.needs(amount, confidence) }
   }
 }
 
