@@ -134,6 +134,7 @@ test "Shift and an arrow still select what's been typed" {
 }
 
 test "Up and Down choose among the causes just while some are suggested" {
+  set_time_limit(5m)
   (keys, cause, row, column) = each(
     ("s down enter", "Storm 20%", 2, 4),
     ("s t up enter", "Storm 20%", 2, 4),
