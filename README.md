@@ -7,6 +7,8 @@ A web page that turns a project's risks into the chance of every total loss, rea
     stet prove          # proves the claims
     stet release        # writes the site to site/dist
 
+**An open question for the owner:** may a rounded reserve exceed the sum of all the costs? The brief says that a reserve never does, so for now [rounding stops at that sum](#rounding-the-reserve), even if it isn't round.
+
 ## Using it
 
 It opens on an example. Edit that, or choose **Start your own**.
@@ -79,29 +81,30 @@ The same register is listed only once. Two are the same if they have the same ro
 
 ## The rules that it keeps
 
-These are **proved** for every register and confidence, whenever the calculation returns. The proofs don't rule out a panic, as from running out of memory.
+These are **proved** for every register, confidence and rounding, whenever the calculation returns. The proofs don't rule out a panic, as from running out of memory.
 
 | Rule | Where, in site/src |
 |-|-|
-| The reserve is exactly the least amount that's enough, even when a total's chance ties with the confidence. | losses.stet, against the definition in odds.stet |
+| Before rounding, the reserve is exactly the least amount that's enough, even when a total's chance ties with the confidence. | losses.stet, against the definition in odds.stet |
+| Rounding gives the next multiple of the step, or the sum of all the costs if that's less. It never lowers the reserve, adds less than one step, and changes nothing at None or at a multiple. | rounding.stet and promises.stet |
 | The same register gives the same reserve, whatever the row order. | promises.stet |
 | More confidence never lowers the reserve. | promises.stet |
-| The reserve never exceeds the sum of all the costs. | promises.stet |
+| The reserve never exceeds the sum of all the costs, rounded or not. | promises.stet |
 | Risks that name the same cause are never treated as independent: the cause happens or doesn't, once for all of them. It has the chance that it was given, or else is certain. | register.stet |
 | If a cause is likelier than what your confidence leaves uncovered, the reserve covers all the risks that are sure to follow it, together. | promises.stet |
 | A risk that names a known cause in another spelling joins it, and gets its chance. One that names no cause is never given one, and a new cause starts with no chance. A renamed cause keeps its risks and its chance, and a rename is refused only for no name or another cause's. | edits.stet |
 | Taking precautions never raises the reserve, whether one or many. | promises.stet |
-| A row's cut is exactly the reserve without its precaution less the reserve with it. The reserve with no precautions and the worst case are exact too. | forecast.stet |
+| A row's cut is exactly the rounded reserve without its precaution less the rounded reserve with it. The rounded reserve with no precautions, the figure before rounding and the worst case are right too. | forecast.stet |
 | The average loss is exactly the mean of the same odds that the reserve is read from. | averages.stet |
 | A precaution's saving is the fall in that average, and it pays for itself just if that's more than its price. | paying.stet |
 | No choice of priced, undecided precautions costs less on average, in losses and prices together, than taking just those that pay. | paying.stet |
 | **Take just those that pay** and **Take none** leave every decided precaution as it is. | precautions.stet |
-| A plan never passes the budget, and changes nothing but whether open precautions are taken. It's refused on any other register, confidence or budget than its own. | plan.stet |
-| A plan's figures, now and with the plan, are exact, and taking it gives the reserve, prices, average and worst case that it showed. | plan.stet |
-| A plan counts as the best just if up to 12 precautions are open. Then no choice of them that fits has a lower sum, or has the same and wins on average loss plus prices or on changes. | plan.stet, against the definitions in choices.stet |
+| A plan never passes the budget, and changes nothing but whether open precautions are taken. It's refused on any other register, confidence, rounding or budget than its own. | plan.stet |
+| A plan's figures, now and with the plan, are exact apart from the reserve's rounding, and taking it gives the reserve, prices, average and worst case that it showed. | plan.stet |
+| A plan counts as the best just if up to 12 precautions are open. Then no choice of them that fits has a lower rounded reserve plus prices, or has the same and wins on average loss plus prices or on changes. | plan.stet, against the definitions in choices.stet |
 | With more open, it's beaten by none of these that fits: the present choice, just those that pay, none, all, or itself with one taken, dropped or swapped. | plan.stet |
 | A search is ruled out just if the prices that must stay pass the budget, and the amount by which they do is exact. | choices.stet |
-| The reserves, chances and worst case that the page keeps count as current for a register and a confidence just if they're that register's at that confidence. No cut is given out for any other. | findings.stet |
+| The reserves, chances and worst case that the page keeps count as current for a register, a confidence and a rounding just if they're that register's at that confidence and rounding. No cut is given out for any other. | findings.stet |
 | Given a paste's changed rows and new risks, the new ones come last and in order, no other row changes, and they're refused just if the result would pass a limit. Reading the lines, and changing the rows under them, is only tested. | edits.stet |
 | A replaced register heads the list of kept ones, unchanged and only once, and the four newest of the rest follow. An older one stays just if it's the one being opened. Which registers count as the same, and which need keeping, is only tested. | kept.stet |
 | The chance of staying within an amount is short of the true one by at most a trillionth for each risk and cause, and one more. | estimate.stet |
@@ -113,11 +116,11 @@ These are **checked at run time,** whenever a register is made or changed: it sp
 The proofs stop at these, which are **only tested**:
 
 - **Which names are spellings of one cause.** They're those that differ only in case, in spacing, in characters that can't be seen, in the style of a quote, dash or letter, or in how an accent was typed. Letters of different alphabets stay different, however alike they look.
-- **The screen.** That's all that's drawn, turning figures into bars, curves and text, and that outlook.stet asks about the register and the confidence that are on the screen. sessions.tests makes changes from two tabs, some of which overtake the work, and reads back the summary, the cuts and the verdicts.
+- **The screen.** That's all that's drawn, turning figures into bars, curves and text, and that outlook.stet asks about the register, the confidence and the rounding that are on the screen. sessions.tests makes changes from two tabs, some of which overtake the work, and reads back the summary, the cuts and the verdicts.
 - **That the figures arrive.** test/largest_register.py runs the built site with real workers and the real clipboard, and gives a plan for sixty risks a minute. It needs Python, and runs with `stet test --scripts`.
 - **The rest of a plan.** That's that row order never affects it, that a search ends, which precautions are named as passed over, and that planning.stet searches on the terms that are on the screen, and cancels and withdraws when it should.
-- **Which totals are possible,** and so when a chance is written as 0% or 100%.
-- **Getting a register in and out.** That's reading what's typed, the keys that end an edit, the budget, setting Decided marks, adding, changing and removing rows, CSV with its units and warnings, copying and pasting cells, saving, storing and listing the kept registers, asking before you leave or lose one, and undo.
+- **Which totals are possible,** and so when a chance is written as 0% or 100%, and which total has the Reserve badge.
+- **Getting a register in and out.** That's reading what's typed, the keys that end an edit, the budget, choosing and remembering the step, setting Decided marks, adding, changing and removing rows, CSV with its units and warnings, copying and pasting cells, saving, storing and listing the kept registers, asking before you leave or lose one, and undo.
 
 The tests compare with slow models that visit every outcome, and with figures worked out by hand. It hasn't been tried with a screen reader or on a real phone.
 
@@ -140,7 +143,7 @@ These rules of both grids are **only tested** too, in Chromium, in windows from 
 ## Limits
 
 - A register holds up to 200 risks, whose costs add up to at most 1,000,000 thousands, since every total up to that sum is worked out.
-- A large register is worked out in the background, with the old figures dimmed. At both limits the reserve took about 3 seconds, and each precaution's cut a second more. An exact tie at that size took from half a minute to three minutes. One risk of 10% that costs more than all the rest makes such a tie at 90% confidence. You can change the confidence meanwhile.
+- A large register is worked out in the background, with the old figures dimmed. At both limits the reserve took about 3 seconds, and each precaution's cut a second more. An exact tie at that size took from half a minute to three minutes. One risk of 10% that costs more than all the rest makes such a tie at 90% confidence. You can change the confidence meanwhile. A new step for rounding starts the work again, as a new confidence does.
 - A search works out the reserve for each choice that fits, so its time grows with the risks, their costs and the choices. These times are from Chromium on a 4-core machine. Those marked \* are scaled up from the start of a run.
 
   | Risks | Their costs | Open | A plan took |
