@@ -81,46 +81,61 @@ The same register is listed only once. Two are the same if they have the same ro
 
 ## The rules that it keeps
 
-These are **proved** for every register, confidence and rounding, whenever the calculation returns. The proofs don't rule out a panic, as from running out of memory.
+These are **proved** for every register, confidence and rounding. The proofs are about the figures and not the screen, and they don't rule out a calculation that stops with no answer, as from running out of memory. The list after them says what's only tested.
 
-| Rule | Where, in site/src |
+"The sum of all the costs" is that of the whole Cost column, before any precautions. It includes a risk that's left out for want of a chance.
+
+| The reserve and its figures | Where, in site/src |
 |-|-|
 | Before rounding, the reserve is exactly the least amount that's enough, even when a total's chance ties with the confidence. | losses.stet, against the definition in odds.stet |
 | Rounding gives the next multiple of the step, or the sum of all the costs if that's less. It never lowers the reserve, adds less than one step, and changes nothing at None or at a multiple. | rounding.stet and promises.stet |
 | The same register gives the same reserve, whatever the row order. | promises.stet |
 | More confidence never lowers the reserve. | promises.stet |
 | The reserve never exceeds the sum of all the costs, rounded or not. | promises.stet |
+| The worst case, the reserve with no precautions and the "Rounded up from" figure are right. | forecast.stet |
+| The average loss is exact, and comes from the same odds as the reserve. | averages.stet |
+| The chance of staying within an amount is never overstated. It's too low by at most a trillionth for each risk and cause, and one more. | estimate.stet |
+| Reserves, chances, cuts and a worst case that were worked out for another register, confidence or rounding never count as up to date. | findings.stet |
+
+| Shared causes | Where |
+|-|-|
 | Risks that name the same cause are never treated as independent: the cause happens or doesn't, once for all of them. It has the chance that it was given, or else is certain. | register.stet |
-| If a cause is likelier than what your confidence leaves uncovered, the reserve covers all the risks that are sure to follow it, together. | promises.stet |
-| A risk that names a known cause in another spelling joins it, and gets its chance. One that names no cause is never given one, and a new cause starts with no chance. A renamed cause keeps its risks and its chance, and a rename is refused only for no name or another cause's. | edits.stet |
+| At 90% confidence, if a cause's chance is over 10%, the reserve covers all the risks that are sure to follow it, together. The same goes for any other confidence and what it leaves uncovered. | promises.stet |
+| A risk joins a known cause, and gets its chance, in any spelling that the page recognizes. A risk that names no cause is never given one, and a new cause starts with no chance. | edits.stet |
+| A renamed cause keeps its risks and its chance. A rename is refused only if the name is blank or another cause's. | edits.stet |
+
+| Precautions | Where |
+|-|-|
 | Taking precautions never raises the reserve, whether one or many. | promises.stet |
-| A row's cut is exactly the rounded reserve without its precaution less the rounded reserve with it. The rounded reserve with no precautions, the figure before rounding and the worst case are right too. | forecast.stet |
-| The average loss is exactly the mean of the same odds that the reserve is read from. | averages.stet |
-| A precaution's saving is the fall in that average, and it pays for itself just if that's more than its price. | paying.stet |
-| No choice of priced, undecided precautions costs less on average, in losses and prices together, than taking just those that pay. | paying.stet |
+| A row's cut is exactly the rounded reserve without its precaution less the rounded reserve with it. | forecast.stet |
+| A precaution's saving is the fall in the average loss. It pays for itself if that's more than its price, and not otherwise. | paying.stet |
+| **Take just those that pay** gives the lowest average loss plus prices of any choice among the priced, undecided precautions. It drops any undecided one that has no price, so it can still leave you worse off than you were. | paying.stet and precautions.stet |
 | **Take just those that pay** and **Take none** leave every decided precaution as it is. | precautions.stet |
-| A plan never passes the budget, and changes nothing but whether open precautions are taken. It's refused on any other register, confidence, rounding or budget than its own. | plan.stet |
-| A plan's figures, now and with the plan, are exact apart from the reserve's rounding, and taking it gives the reserve, prices, average and worst case that it showed. | plan.stet |
-| A plan counts as the best just if up to 12 precautions are open. Then no choice of them that fits has a lower rounded reserve plus prices, or has the same and wins on average loss plus prices or on changes. | plan.stet, against the definitions in choices.stet |
-| With more open, it's beaten by none of these that fits: the present choice, just those that pay, none, all, or itself with one taken, dropped or swapped. | plan.stet |
-| A search is ruled out just if the prices that must stay pass the budget, and the amount by which they do is exact. | choices.stet |
-| The reserves, chances and worst case that the page keeps count as current for a register, a confidence and a rounding just if they're that register's at that confidence and rounding. No cut is given out for any other. | findings.stet |
-| Given a paste's changed rows and new risks, the new ones come last and in order, no other row changes, and they're refused just if the result would pass a limit. Reading the lines, and changing the rows under them, is only tested. | edits.stet |
-| A replaced register heads the list of kept ones, unchanged and only once, and the four newest of the rest follow. An older one stays just if it's the one being opened. Which registers count as the same, and which need keeping, is only tested. | kept.stet |
-| The chance of staying within an amount is short of the true one by at most a trillionth for each risk and cause, and one more. | estimate.stet |
 
-Those quick estimates nearly always settle the reserve. When one is too close to call, exact.stet counts the outcomes in integers of any size.
+| Plans | Where |
+|-|-|
+| A plan never passes the budget, and only takes or drops open precautions. It can't be taken on a different register, confidence, rounding or budget. | plan.stet |
+| A plan's figures, now and with the plan, are right. Taking it gives the reserve, prices, average loss and worst case that it showed. | plan.stet |
+| With up to 12 open precautions, a plan is the best. No choice that fits has a lower rounded reserve plus prices. Ties go to the lower average loss plus prices, and then to fewer changes. | plan.stet, against the definitions in choices.stet |
+| With more, a plan never counts as the best. It's still no worse than any of these that fits: your present choice; just those that pay, none or all of the open ones; and the plan with one taken, dropped or swapped. | plan.stet |
+| A search is refused if the prices that must stay pass the budget, and not otherwise. The amount over is exact. | choices.stet |
 
-These are **checked at run time,** whenever a register is made or changed: it spells each cause in one way, no cause has a blank name, its rows have different ids, and it's within the limits below. It's proved that the first two checks let no second spelling or blank name through, and that merged spellings pass them.
+| Pasting and replacing | Where |
+|-|-|
+| A paste's new risks come last and in order, and rows that it doesn't lie over stay as they are. Once its lines have been read, it's refused if the result would pass a limit, and not otherwise. | edits.stet |
+| When a register is kept, it heads the list, unchanged and only once, and the four newest of the rest follow. An older one stays if it's the one being opened, and not otherwise. | kept.stet |
+
+These are **checked at run time,** whenever a register is made or changed: it spells each cause in one way, no cause has a blank name, its rows have different ids, and it's within the limits below. The first two checks are proved right, for the spellings that the page recognizes.
 
 The proofs stop at these, which are **only tested**:
 
-- **Which names are spellings of one cause.** They're those that differ only in case, in spacing, in characters that can't be seen, in the style of a quote, dash or letter, or in how an accent was typed. Letters of different alphabets stay different, however alike they look.
+- **Which names are spellings of one cause.** They're those that differ only in case, in spacing, in characters that can't be seen, in the style of a quote, dash or letter, or in how an accent was typed. Letters of different alphabets stay different, however alike they look. The page misses some, such as "Design / build" and "Design/build" ([REVIEWS.md](REVIEWS.md)). Their risks then count as independent, so check that each cause is listed once below the grid.
+- **The other chances.** That's the chance of going over the reserve, of one exact total and of each bar, which are worked out from the proved chances of staying within an amount.
 - **The screen.** That's all that's drawn, turning figures into bars, curves and text, and that outlook.stet asks about the register, the confidence and the rounding that are on the screen. sessions.tests makes changes from two tabs, some of which overtake the work, and reads back the summary, the cuts and the verdicts.
 - **That the figures arrive.** test/largest_register.py runs the built site with real workers and the real clipboard, and gives a plan for sixty risks a minute. It needs Python, and runs with `stet test --scripts`.
 - **The rest of a plan.** That's that row order never affects it, that a search ends, which precautions are named as passed over, and that planning.stet searches on the terms that are on the screen, and cancels and withdraws when it should.
 - **Which totals are possible,** and so when a chance is written as 0% or 100%, and which total has the Reserve badge.
-- **Getting a register in and out.** That's reading what's typed, the keys that end an edit, the budget, choosing and remembering the step, setting Decided marks, adding, changing and removing rows, CSV with its units and warnings, copying and pasting cells, saving, storing and listing the kept registers, asking before you leave or lose one, and undo.
+- **Getting a register in and out.** That's reading what's typed, the keys that end an edit, the budget, choosing and remembering the step, setting Decided marks, adding, changing and removing rows, CSV with its units and warnings, copying cells, reading a paste and changing the rows under it, saving, which registers are kept and which count as the same, storing and listing those, asking before you leave or lose one, and undo.
 
 The tests compare with slow models that visit every outcome, and with figures worked out by hand. It hasn't been tried with a screen reader or on a real phone.
 
@@ -161,7 +176,7 @@ These rules of both grids are **only tested** too, in Chromium, in windows from 
 
 ## The code
 
-The rules are the files in site/src that have no vars or views, and odds.stet is the one to read first. For plans, read choices.stet and then plan.stet. The longer proofs are in site/src/proofs. store.stet, outlook.stet and planning.stet hold the state, and views/ draws it. There, replacing.stet is the one way to open another register, scrolling.stet decides when a grid scrolls, and presses.stet keeps a click with what was pressed. It does that by sending the click on, which is the only reason that the page uses the browser's Navigation port.
+The rules are the files in site/src that have no vars or views, and odds.stet is the one to read first. The quick estimates of estimate.stet nearly always settle the reserve, and when one is too close to call, exact.stet counts the outcomes in integers of any size. For plans, read choices.stet and then plan.stet. The longer proofs are in site/src/proofs. store.stet, outlook.stet and planning.stet hold the state, and views/ draws it. There, replacing.stet is the one way to open another register, scrolling.stet decides when a grid scrolls, and presses.stet keeps a click with what was pressed. It does that by sending the click on, which is the only reason that the page uses the browser's Navigation port.
 
 It uses Stet's data_table, tabs, menus, dialog, toasts, tooltips, shortcuts, combobox, uploads, icons and undo. Four parts were left:
 
