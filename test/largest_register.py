@@ -5,19 +5,14 @@ A page test runs a worker's job on the page's own thread. Only here do the figur
 worker, with a change that overtakes it in real time. It's also where a paste comes from the real
 clipboard.
 """
-import functools
-import http.server
 import json
-import os
 import random
-import shutil
-import subprocess
-import tempfile
-import threading
 import time
 from fractions import Fraction
 from itertools import accumulate
 from math import comb
+
+import built_site
 
 RISKS, COST = 200, 5000
 EMPTY_REGISTER, NEWEST_KEPT = 0, 2  # Their places in the New menu.
@@ -80,52 +75,12 @@ def reserve_and_prices(risks):
     return next(total for total, within in enumerate(accumulate(ways)) if within >= needed), prices
 
 
-class Tab:
-    """Speaks the DevTools protocol, which Chromium reads from descriptor 3 and writes to 4."""
-
-    def __init__(self, chromium, profile):
-        flags = ["--headless", "--remote-debugging-pipe", f"--user-data-dir={profile}"]
-        if os.environ.get("STET_NO_BROWSER_SANDBOX"):
-            flags.append("--no-sandbox")  # As for the Chromium that Stet's own tests start.
-        self.process = subprocess.Popen(
-            ["sh", "-c", 'exec "$@" 3<&0 4>&1 </dev/null >/dev/null 2>&1', "sh", chromium, *flags],
-            stdin=subprocess.PIPE,
-            stdout=subprocess.PIPE,
-        )
-        self.last_id, self.session = 0, {}
-
-    def __enter__(self):
-        target = self.call("Target.createTarget", url="about:blank")
-        self.session = self.call("Target.attachToTarget", flatten=True, **target)
-        return self
-
-    def __exit__(self, *_):
-        self.process.terminate()
-        self.process.wait()
-
-    def call(self, method, **params):
-        self.last_id += 1
-        request = {"id": self.last_id, "method": method, "params": params, **self.session}
-        self.process.stdin.write(json.dumps(request).encode() + b"\0")
-        self.process.stdin.flush()
-        while True:
-            reply = json.loads(b"".join(iter(lambda: self.process.stdout.read(1) or b"\0", b"\0")))
-            if reply.get("id") == self.last_id:
-                return reply["result"]
-
-    def run(self, script):
-        answer = self.call("Runtime.evaluate", expression=script, returnByValue=True)
-        assert "exceptionDetails" not in answer, answer
-        return answer["result"].get("value")
-
+class Tab(built_site.Tab):
     def open(self, url, **saved):
         texts = {key: json.dumps(value) for key, value in saved.items()}
         save = f"Object.assign(localStorage, {json.dumps(texts)})"
         self.call("Page.addScriptToEvaluateOnNewDocument", source=save)
         self.call("Page.navigate", url=url)
-
-    def texts(self, selector):
-        return self.run(f"[...document.querySelectorAll('{selector}')].map(it => it.textContent)")
 
     def click(self, selector):
         self.run(f"document.querySelector('{selector}').click()")
@@ -199,45 +154,27 @@ def check_plan(tab, url, rounding, step):
     assert tab.texts(".reserve, .summary dd") == planned
 
 
-class QuietHandler(http.server.SimpleHTTPRequestHandler):
-    def log_message(self, *_):
-        pass
+def main(browser, url):
+    tab = Tab(browser)
+    tab.open(url, register=register())
+    tab.expect_figures(figures(is_taken=False, percent=90))
+
+    tab.run("document.querySelector('[role=switch]').click()")
+    time.sleep(0.3)
+    tab.run("document.querySelector('.segmented button:nth-child(4)').click()")
+    tab.expect_figures(figures(is_taken=True, percent=95))
+
+    # The same risks are pasted into an empty register, and then the kept one is reopened.
+    tab.choose_new(EMPTY_REGISTER)
+    tab.paste(f"\t50\t{COST}\t\t\t1\t\t0\n" + f"\t50\t{COST}\n" * (RISKS - 1))
+    tab.expect_figures(figures(is_taken=False, percent=95))
+    tab.choose_new(NEWEST_KEPT)
+    tab.expect_figures(figures(is_taken=True, percent=95))
+
+    check_cancel(tab)
+    check_rounding(tab, url)
+    check_plan(tab, url, "exact", 1)
+    check_plan(tab, url, "hundred", 100)
 
 
-def main():
-    chromium = os.environ.get("CHROME_PATH") or shutil.which("chromium")
-    if not chromium:
-        with open(os.environ["SKIP_FILE"], "w") as file:
-            file.write("Chromium isn't installed.")
-        return
-
-    handler = functools.partial(QuietHandler, directory=os.environ["SITE"])
-    server = http.server.ThreadingHTTPServer(("127.0.0.1", 0), handler)
-    threading.Thread(target=server.serve_forever, daemon=True).start()
-
-    with tempfile.TemporaryDirectory(ignore_cleanup_errors=True) as profile:
-        with Tab(chromium, profile) as tab:
-            url = f"http://127.0.0.1:{server.server_port}/"
-            tab.call("Page.enable")
-            tab.open(url, register=register())
-            tab.expect_figures(figures(is_taken=False, percent=90))
-
-            tab.run("document.querySelector('[role=switch]').click()")
-            time.sleep(0.3)
-            tab.run("document.querySelector('.segmented button:nth-child(4)').click()")
-            tab.expect_figures(figures(is_taken=True, percent=95))
-
-            # The same risks are pasted into an empty register, and then the kept one is reopened.
-            tab.choose_new(EMPTY_REGISTER)
-            tab.paste(f"\t50\t{COST}\t\t\t1\t\t0\n" + f"\t50\t{COST}\n" * (RISKS - 1))
-            tab.expect_figures(figures(is_taken=False, percent=95))
-            tab.choose_new(NEWEST_KEPT)
-            tab.expect_figures(figures(is_taken=True, percent=95))
-
-            check_cancel(tab)
-            check_rounding(tab, url)
-            check_plan(tab, url, "exact", 1)
-            check_plan(tab, url, "hundred", 100)
-
-
-main()
+built_site.run(main)
