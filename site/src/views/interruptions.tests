@@ -1,0 +1,60 @@
+// Leaving an edit for another tab or window. test/other_tabs.py does it in a real one.
+import test_tabs { BrowserTab, css, open_tab }
+import ../pages { average_and_worst, budget_field, cell, column_texts, editor, press_all, reserve }
+
+with test_tabs
+
+// A browser tells the field that it's been left, though it's still the page's focused element.
+fn leave(tab: BrowserTab) {
+  if tab.count(editor()) == 1 { tab.fire_event(editor(), "blur") }
+  tab.hide()
+}
+
+fn come_back(tab: BrowserTab) {
+  tab.show()
+  if tab.count(editor()) == 1 { tab.fire_event(editor(), "focus") }
+}
+
+fn look_away(tab: BrowserTab) {
+  leave(tab)
+  come_back(tab)
+}
+
+test "a new risk gets what's typed after a look at another tab" {
+  tab = open_tab("/")
+  tab.click("Add risk")
+  look_away(tab)
+  press_all(tab, "S t r i k e tab 5 0 tab 3 0 0 enter")
+  expect [1, 2, 3].map(column => column_texts(tab, column)[9]) == ["Strike", "50%", "300k"]
+  expect reserve(tab) == "543k" and tab.value(budget_field) == "" and tab.count(css(".answer")) == 0
+}
+
+test "half a cost isn't saved, and the rest can follow" {
+  (keys, cost, needed) = each(("5 0 enter", "250k", "397k"), ("escape", "220k", "378k"))
+  (tab, other) = (open_tab("/"), open_tab("/"))
+  tab.click(cell(4, 3))
+  tab.press("2")
+  leave(tab)
+  expect column_texts(other, 3)[3] == "220k" and tab.stored(:local, "register") is none
+  come_back(tab)
+  press_all(tab, keys)
+  expect column_texts(tab, 3)[3] == cost and reserve(tab) == needed
+}
+
+test "so can the rest of a cause's chance" {
+  tab = open_tab("/")
+  tab.click(cell(1, 2, panel: "causes"))
+  tab.press("4")
+  look_away(tab)
+  press_all(tab, "5 enter")
+  expect column_texts(tab, 2, panel: "causes")[0] == "45%" and average_and_worst(tab)[0] == "155.1k"
+}
+
+test "a click elsewhere still ends the edit, and keeps it" {
+  tab = open_tab("/")
+  tab.click(cell(4, 3))
+  tab.press("2")
+  look_away(tab)
+  tab.click(css("h1"))
+  expect tab.count(editor()) == 0 and reserve(tab) == "226k"
+}
