@@ -1,4 +1,5 @@
 // Leaving an edit for another tab or window. test/other_tabs.py does it in a real one.
+import random
 import test_tabs { BrowserTab, css, open_tab }
 import ../pages { average_and_worst, budget_field, cell, column_texts, editor, press_all, reserve }
 
@@ -57,4 +58,34 @@ test "a click elsewhere still ends the edit, and keeps it" {
   look_away(tab)
   tab.click(css("h1"))
   expect tab.count(editor()) == 0 and reserve(tab) == "226k"
+}
+
+// All that a person could notice. The caret shows in where the next key's text goes.
+fn noticed(tab: BrowserTab) -> (Text, Text?, List<Text>) {
+  (tab.screen(), tab.stored(:local, "register"), tab.texts(css(":focus, [aria-selected=true]")))
+}
+
+test "in any kind of cell, keys do the same however often the person looks away" {
+  set_time_limit(3m)
+  (seed, target) = each(
+    (1, cell(1, 1)),
+    (2, cell(2, 2)),
+    (3, cell(4, 3)),
+    (4, cell(6, 4)),
+    (5, cell(1, 1, panel: "causes")),
+    (6, cell(2, 2, panel: "causes")),
+  )
+  (stayer, leaver) = (open_tab("/", browser: "one"), open_tab("/", browser: "another"))
+  for tab in [stayer, leaver] { tab.click(target) }
+
+  var rng = random.new(seed)
+  var edits: List<Text> = ["f2 left 1 enter", "4 right", "f2 shift+left 7 up", "2 5 escape"]
+  rng.shuffle(edit edits)
+
+  // A "w" is a bad figure, and brings up the list of causes.
+  for key in "w down enter escape {edits.join(" ")}".words() {
+    for tab in [stayer, leaver] { tab.press(key) }
+    look_away(leaver)
+    expect noticed(leaver) == noticed(stayer)
+  }
 }
