@@ -58,6 +58,10 @@ In both grids, Up or Down keeps the edit and moves one row. Left or Right keeps 
 
 While a list of causes shows, Up and Down choose among them. It appears as soon as what's typed matches one, or at a click in the field or Alt+Down. Escape closes it.
 
+### An edit and other tabs
+
+In both grids, an edit stays open while you're in another tab or window, with its text and caret, and saves nothing. When you return, the keys act as if you'd never left. A click elsewhere on the page keeps the edit and ends it.
+
 ### Pasting risks
 
 In the risks' grid, lines that lie over rows change those rows, as they're shown. The remaining lines become new risks at the register's end, in order, with their precautions neither taken nor decided, and the page says how many. A remaining line that's wholly blank adds nothing. Cells that fall on the columns from Take on are skipped, and counted in that message. An empty register takes a paste wherever the focus is, outside a field or a dialog, starting at the Risk column.
@@ -144,6 +148,7 @@ These rules of both grids are **only tested** too, in Chromium, in windows from 
 - **What you click is what you change.** A click, a double click or a tap acts on the cell, switch, mark or button that was under the pointer when it was pressed, even if the press ends an edit that reorders the rows. Space and typing then reach that row and no other.
 - **Pressing on a cell selects it alone, and doesn't move the page,** even if the cell is partly hidden. Dragging selects several, once the pointer has moved more than 5 pixels.
 - **The cell that you move to by the keyboard is always in sight,** clear of the bar that shows the reserve. It's followed if a key sends its row elsewhere in a sorted grid.
+- **A look at another tab changes nothing in an edit.** test/other_tabs.py tries that with real tabs.
 
 ## Where the brief was silent
 

@@ -45,6 +45,12 @@ pub view Sheet<T: fields.Fields + Owned + Copy>(
 
     // A tap's pointerup comes before the mousedown that begins a drag, so it couldn't end one.
     window.on_mouseup(_ => cursor.end_drag())
+
+    // An editor saves when it's left. One that's still the page's focused element has only been
+    // left for another tab or window, and gets the focus back afterward, so it isn't told.
+    box.on_blur(event => if event.target_element == document.active_element {
+      event.stop_propagation()
+    }, capture: true)
   }
 
   // The cursor goes to where the pressed row was, but ending an edit may have moved it.
