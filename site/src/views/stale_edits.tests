@@ -1,6 +1,6 @@
 // An edit that's still open when its register is replaced, or another tab changes it.
 import test_tabs { BrowserTab, css, open_tab }
-import ../pages { cell, column_texts, editor, import_text, press_all, reserve }
+import ../pages { cell, column_texts, editor, enter, import_text, press_all, reserve }
 
 with test_tabs
 
@@ -55,4 +55,103 @@ test "another tab's ordinary change leaves it open" {
   open_tab("/").click("Take the precaution against Glazing is reordered")
   tab.show()
   expect tab.value(editor()) == "7" and reserve(tab) == "258k"
+}
+
+// Its rows have the example's ids, and its cause has the same name as one there.
+const lookalike = "Risk,Chance,Cost,Cause\nIce,50,3,Wet winter\nMud,50,4,Wet winter"
+
+// What happens while the edit is open. Only the last three leave it in its own register.
+type Event =
+  | import_file
+  | import_the_same
+  | start_empty
+  | open_example
+  | open_kept
+  | undo_import
+  | redo_import
+  | undo_new
+  | redo_new
+  | undo_toggle
+  | redo_toggle
+  | toggle
+
+// Leaves the lookalike or the example open, with whatever `event` is to undo or redo.
+fn prepare(tab: BrowserTab, event: Event) {
+  if event != :toggle { import_text(tab, lookalike) }
+  if event is not :import_the_same | :open_example | :undo_import | :redo_import {
+    choose(tab, "Example register")
+  }
+
+  if event is :undo_toggle | :redo_toggle { tab.click("Take the precaution against Fire on site") }
+  if event is :redo_import | :redo_new | :redo_toggle { tab.click("Undo") }
+}
+
+fn bring_about(tab: BrowserTab, event: Event) {
+  match event {
+    :import_file | :import_the_same => import_text(tab, lookalike)
+    :start_empty => choose(tab, "Empty register")
+    :open_example => choose(tab, "Example register")
+    :open_kept => choose(tab, "Ice 2 risks")
+    :undo_import | :undo_new | :undo_toggle => tab.click("Undo")
+    :redo_import | :redo_new | :redo_toggle => tab.click("Redo")
+    :toggle => tab.click("Take the precaution against Fire on site")
+  }
+}
+
+test "an edit and its message last just as long as its register, whatever either tab does" {
+  set_time_limit(5m)
+  (panel, is_elsewhere) = (each("risks", "causes"), each(false, true))
+  (tab, other) = (open_tab("/"), open_tab("/"))
+  actor = if is_elsewhere { other } else { tab }
+  for event in Event.all {
+    // A click on another row moves the cursor, and so is no way to change one in mid-edit.
+    if event == :toggle and not is_elsewhere { continue }
+    prepare(actor, event)
+    tab.click(cell(1, 2, panel: panel))
+    press_all(tab, "7 x enter")
+    bring_about(actor, event)
+
+    stays = event is :undo_toggle | :redo_toggle | :toggle
+    expect (event, tab.count(editor())) == (event, if stays { 1 } else { 0 })
+    expect tab.screen().contains("7x") == stays
+    expect tab.has_text(css("body"), "Enter a percentage") == stays
+    if stays { tab.press_in(editor(), "escape") }
+    if event == :start_empty {
+      actor.click("Undo")
+      expect tab.count(editor()) == 0 and not tab.screen().contains("7x")
+    }
+  }
+}
+
+type Absence = replace | replace_and_undo | swap_the_risk | remove_another | rename_the_risk
+
+// A tab that's frozen gets all that happened meanwhile as one change, or finds it only on saving.
+test "what's typed reaches only its own risk, however late its tab hears of another's changes" {
+  set_time_limit(120s)
+  (absence, is_heard) = (each(Absence.all), each(true, false))
+  (tab, other) = (open_tab("/"), open_tab("/", browser: "unheard"))
+  tab.click(cell(9, 3))
+  press_all(tab, "7 7")
+  match absence {
+    :replace | :replace_and_undo => {
+      import_text(other, "Risk,Chance,Cost" + "\nStrike,50,9".repeat(9))
+      if absence == :replace_and_undo { other.click("Undo") }
+    }
+    :swap_the_risk => {
+      other.click("Remove Fire on site")
+      other.click("Add risk")
+      press_all(other, "x enter")
+    }
+    :remove_another => other.click("Remove Crane stands idle")
+    :rename_the_risk => enter(other, cell(9, 1), "Blaze")
+  }
+
+  tab.store(:local, "register", other.stored(:local, "register"), is_heard: is_heard)
+  stays = absence is :remove_another | :rename_the_risk
+  expect tab.count(editor()) == if stays or not is_heard { 1 } else { 0 }
+  if tab.count(editor()) == 1 { tab.press("enter") }
+
+  var costs = column_texts(other, 3)
+  if stays { costs[costs.size - 1] = "77k" }
+  expect column_texts(tab, 3) == costs and tab.count(editor()) == 0
 }
