@@ -62,6 +62,8 @@ While a list of causes shows, Up and Down choose among them. It appears as soon 
 
 In both grids, an edit stays open while you're in another tab or window, with its text and caret, and saves nothing. When you return, the keys act as if you'd never left. A click elsewhere on the page keeps the edit and ends it.
 
+An edit that's still open is discarded, with its message, when the register is replaced by an import, by New, or by undoing or redoing either, in this tab or another. Any other change leaves it open, unless its risk or cause has gone. The grid then says that it wasn't kept.
+
 ### Pasting risks
 
 In the risks' grid, lines that lie over rows change those rows, as they're shown. The remaining lines become new risks at the register's end, in order, with their precautions neither taken nor decided, and the page says how many. A remaining line that's wholly blank adds nothing. Cells that fall on the columns from Take on are skipped, and counted in that message. An empty register takes a paste wherever the focus is, outside a field or a dialog, starting at the Risk column.
@@ -149,6 +151,7 @@ These rules of both grids are **only tested** too, in Chromium, in windows from 
 - **Pressing on a cell selects it alone, and doesn't move the page,** even if the cell is partly hidden. Dragging selects several, once the pointer has moved more than 5 pixels.
 - **The cell that you move to by the keyboard is always in sight,** clear of the bar that shows the reserve. It's followed if a key sends its row elsewhere in a sorted grid.
 - **A look at another tab changes nothing in an edit.** test/other_tabs.py tries that with real tabs.
+- **What you type reaches only the cell and the register that you typed it for,** even in a tab that was frozen and hears of several changes at once.
 
 ## Where the brief was silent
 

@@ -3,6 +3,7 @@
 
 A page test's tabs never take the focus from one another, so only here is that the browser's doing.
 """
+import json
 import time
 
 import built_site
@@ -54,6 +55,14 @@ class Tab(built_site.Tab):
             self.call("Input.dispatchKeyEvent", type="keyUp", key=key)
             self.settle()
 
+    def import_text(self, text):
+        self.run(f"""{{
+          const chosen = new DataTransfer(), field = document.querySelector('[type=file]')
+          chosen.items.add(new File([{json.dumps(text)}], 'risks.csv', {{type: 'text/csv'}}))
+          field.files = chosen.files
+          field.dispatchEvent(new Event('change', {{bubbles: true}}))
+        }}""")
+
     def expect(self, selector, *texts):
         expect(lambda: self.texts(selector), list(texts))
 
@@ -103,8 +112,41 @@ def check_a_click_elsewhere(tab, other):
     tab.expect(f".reserve, {cell(4, 3)}", "226k", "2k")
 
 
+def check_an_ordinary_change(tab, other):
+    tab.click(".risks th:nth-child(3) button")
+    tab.click(cell(1, 3))
+    tab.press("7")
+    other.show()
+    other.click(cell(8, 3))
+    other.press("9 9 9 Enter")
+    tab.show()
+
+    # The other tab has sent this row from the top of the sorted grid to the bottom.
+    expect(lambda: tab.values(f"{cell(9, 3)} input"), ["7"])
+    tab.press("7 7 Enter")
+    tab.expect(f"{cell(9, 1)}, {cell(9, 3)}", "Wiring fails inspection", "777k")
+
+
+def check_a_replacement(tab, other):
+    tab.click(cell(1, 3))
+    tab.press("7")
+    other.show()
+    other.import_text("Risk,Chance,Cost\nStrike,50,900")
+    other.expect(".reserve", "900k")
+    tab.show()
+    tab.expect(f".reserve, {cell(1, 3)}, .grid-news", "900k", "900k", "")
+    assert tab.values(EDITOR) == []
+
+
 def main(browser, url):
-    for check in (check_a_new_risk, check_a_cost, check_the_caret, check_a_click_elsewhere):
+    for check in (
+        check_a_new_risk,
+        check_a_cost,
+        check_the_caret,
+        check_a_click_elsewhere,
+        check_an_ordinary_change,
+        check_a_replacement,
+    ):
         other, tab = Tab(browser, url), Tab(browser, url)
         check(tab, other)
         tab.run("localStorage.clear()")

@@ -1,6 +1,7 @@
 // Opens the page on a register that's small enough to work out by hand.
 import json
 import test_tabs { BrowserTab, css, open_tab }
+import ./edition { Edition }
 import ./register { Register }
 import ./risk { Precaution, Risk }
 import ./saved_register { SavedRegister }
@@ -34,6 +35,12 @@ pub fn open_with(register: Register) -> BrowserTab {
 }
 
 pub fn open_storm() -> BrowserTab { open_with(storm_register()) }
+
+// The saved register, without its edition, which Undo and New don't take back.
+pub fn saved(tab: BrowserTab) -> SavedRegister {
+  text = tab.stored(:local, "register") else panic("it has been saved")
+  SavedRegister { ..json.decode<SavedRegister>(text), edition: Edition {} }
+}
 
 pub fn reserve(tab: BrowserTab) -> Text { tab.texts(css(".reserve")).join("") }
 

@@ -1,20 +1,24 @@
 // A register as the browser keeps it. That text may have been written by hand, so it can spell one
 // cause in several ways.
 import json { Json }
+import ./edition { Edition }
 import ./odds { Chance }
 import ./register { Register, has_unique_ids, max_risks, total_cost }
 import ./risk { Risk, max_amount }
 import ./spelling { cause_key, respelled, spells_causes_one_way }
 
-pub data SavedRegister { risks: List<Risk> = [], cause_chances: Map<Text, Chance> = Map() }
-  where risks.size <= max_risks and total_cost(risks) <= max_amount and has_unique_ids(risks)
+pub data SavedRegister {
+  risks: List<Risk> = [],
+  cause_chances: Map<Text, Chance> = Map(),
+  edition: Edition = Edition {},
+} where risks.size <= max_risks and total_cost(risks) <= max_amount and has_unique_ids(risks)
 
 pub SavedRegister is Json
 
-pub fn SavedRegister.new(register: Register) -> SavedRegister {
+pub fn SavedRegister.new(register: Register, edition: Edition = Edition {}) -> SavedRegister {
   claim if result.restored() returns restored { identical(restored, register) }
 
-  SavedRegister { risks: register.risks, cause_chances: register.cause_chances }
+  SavedRegister { risks: register.risks, cause_chances: register.cause_chances, edition }
 }
 
 pub fn SavedRegister.restored(self) -> Register {

@@ -32,8 +32,9 @@ test "nor does it spread to a risk that's added later" {
   expect added.risks[2].cause == "" and added.reserve(900) >= 500
 }
 
-test "an older save has no marks" {
+test "an older save has no marks, and is of the first edition" {
   saved =
     json.decode<SavedRegister>(`{"risks":[{"id":1,"precaution":{"price":5,"is_taken":true}}]}`)
   expect saved.restored().risks[0].precaution == risk.Precaution { price: 5, is_taken: true }
+  expect saved.edition == Edition {}
 }

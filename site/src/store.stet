@@ -5,6 +5,7 @@ import storage
 import extra/undo
 import widgets/toasts
 import ./choices { Terms }
+import ./edition { Edition }
 import ./edits { Refusal }
 import ./example { example }
 import ./kept { are_same, needs_keeping, with_replaced }
@@ -17,7 +18,11 @@ import ./saved_register { SavedRegister }
 const usual_confidence: Chance = 900
 const kept_key = "kept"
 
-var history = undo.History<Register>.new(max_steps: 200)
+// Two neighbors in the history have different `opening`s just if one replaced the other.
+data Version { register: Register, opening: Size }
+
+var history = undo.History<Version>.new(max_steps: 200)
+var opening: Size = 0
 
 // After another tab's change, Undo would erase that tab's work.
 live saved = storage.slot("register", SavedRegister(example()), on.outside_change: @history.clear())
@@ -27,6 +32,7 @@ live saved_budget = storage.slot<Money?>("budget", none)
 live saved_kept = storage.slot<List<SavedRegister>>(kept_key, [])
 
 pub live register = @saved.value.restored()
+pub live edition = @saved.value.edition
 pub live confidence = @saved_confidence.value
 pub live rounding = @saved_rounding.value
 pub live budget = @saved_budget.value
@@ -55,18 +61,44 @@ pub fn set_rounding(chosen: Rounding) { @saved_rounding.set(chosen) }
 
 pub fn set_budget(chosen: Money?) { @saved_budget.set(chosen) }
 
-// Every change to the register comes through here. If it's refused, this says why and returns
+// Every change within the register comes through here. If it's refused, this says why and returns
 // false.
 pub fn change(make: fn(Register) -> Register fails Refusal) -> ignorable Bool {
+  shown = copy @edition
   @saved.read_again()
+  if not @edition.continues(shown, @register) {
+    explain("Nothing was changed, since another tab has just replaced what was shown here.")
+    return false
+  }
+
   next = make(@register) catch refusal {
     explain(refusal.reason)
     return false
   }
 
-  if next != @register { @history.record(@register) }
-  @saved.set(SavedRegister(next))
+  if next != @register { @history.record(present_version()) }
+  save(next, is_replacement: false)
   true
+}
+
+pub fn replace_register(next: Register) {
+  @saved.read_again()
+  if next != @register {
+    @history.record(present_version())
+    @opening += 1
+  }
+
+  save(next, is_replacement: true)
+}
+
+fn save(next: Register, is_replacement: Bool) {
+  next_edition = if is_replacement {
+    @edition.after_replacement()
+  } else {
+    @edition.after_change(@register, next)
+  }
+
+  @saved.set(SavedRegister(next, edition: next_edition))
 }
 
 // It's judged by what's saved, since another tab's change may not have been heard of yet.
@@ -94,11 +126,18 @@ pub fn keep_register(chosen: read Register?) -> Bool {
 pub fn explain(problem: Str) { toasts.show(problem, kind: :error, duration: 10s) }
 
 pub fn undo_change() {
-  var shown = copy @register
-  if @history.undo(edit shown) { @saved.set(SavedRegister(shown)) }
+  var version = present_version()
+  if @history.undo(edit version) { return_to(version) }
 }
 
 pub fn redo_change() {
-  var shown = copy @register
-  if @history.redo(edit shown) { @saved.set(SavedRegister(shown)) }
+  var version = present_version()
+  if @history.redo(edit version) { return_to(version) }
+}
+
+fn present_version() -> Version { Version { register: @register, opening: @opening } }
+
+fn return_to(version: Version) {
+  save(version.register, is_replacement: version.opening != @opening)
+  @opening = version.opening
 }

@@ -1,9 +1,8 @@
 // Pasting lines from a spreadsheet into the risks' grid.
-import json
 import random { Rng }
 import test_tabs { BrowserTab, css, open_tab, wait }
 import ../pages {
-  average_and_worst, cell, column_texts, editor, open_storm, open_with, press_all, reserve,
+  average_and_worst, cell, column_texts, editor, open_storm, open_with, press_all, reserve, saved,
   storm_register,
 }
 import ../risk { Risk }
@@ -92,10 +91,6 @@ fn drawn_line(left: Size, edit rng: Rng) -> List<Text> {
   List.filled_by(rng.between(1, 8 - left), at => {
     if is_blank or rng.below(4) == 0 { "" } else { Text(samples[left + at][rng.below(2)]) }
   })
-}
-
-fn saved(tab: BrowserTab) -> SavedRegister {
-  json.decode<SavedRegister>(tab.stored(:local, "register") else panic("it has been saved"))
 }
 
 test "any paste changes the rows that it lies over and adds the rest, or else changes nothing" {

@@ -24,7 +24,7 @@ pub fn start(next: Replacement, is_agreed: Bool = false) {
   }
 
   @in_question = none
-  store.change(_ => next.register)
+  store.replace_register(next.register)
   if next.news is some(news) { toasts.show("{news} Undo brings back what was here.") }
 
   // This stays until it's dismissed.

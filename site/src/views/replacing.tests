@@ -1,8 +1,10 @@
 // What becomes of a register that New or Import replaces.
+import json
 import random
 import test_tabs { BrowserTab, css, open_tab }
 import ../pages {
-  cell, column_texts, enter, import_text, open_storm, open_with, press_all, reserve, storm_register,
+  cell, column_texts, enter, import_text, open_storm, open_with, press_all, reserve, saved,
+  storm_register,
 }
 import ../risk { Risk }
 
@@ -105,7 +107,7 @@ test "a register comes back exactly, at the present confidence" {
   tab.click("95%")
   tab.reload()
   choose(tab, "Unnamed risk 4 risks")
-  expect tab.stored(:local, "register") == before
+  expect json.encode(saved(tab)) == before
   expect tab.is_visible("Reserve for 95% confidence") and listed(tab) == ["Unnamed risk 4 risks"]
 }
 

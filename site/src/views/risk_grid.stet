@@ -25,7 +25,8 @@ pub view RiskGrid() {
   var was_refused = false
   live rows = store.register.risks.map(risk => Row(store.register, risk, outlook.cuts.get(risk.id)))
   live columns = columns_for(store.register.risks)
-  live table = data_table.table(@rows, row => "{row.id}", @columns, is_paged: false)
+  live table =
+    data_table.table(@rows, row => store.edition.risk_key(row.id), @columns, is_paged: false)
   live cursor =
     grid.cursor(@table, can_edit: (_, field) => field.starts_with("entry."), on.edit: save(value))
   live current = row_under(@cursor.cell)

@@ -6,6 +6,7 @@ import router
 import extra/data_table
 import extra/data_table/cells { Cell }
 import extra/data_table/grid
+import ../store
 import ./presses
 import ./scrolling
 
@@ -20,6 +21,8 @@ pub view Sheet<T: fields.Fields + Owned + Copy>(
   on.paste: TextEvent,
 ) {
   var is_typed_over = false
+  var replacements_at_edit: Size? = none
+  var hidden_news = cursor.news
   live current_id = cursor.cell.map(current => cursor.id_of(current))
   live scroll = scrolling.keeper(cursor.cell, @current_id, cursor.editing is not none)
 
@@ -27,6 +30,19 @@ pub view Sheet<T: fields.Fields + Owned + Copy>(
     run while cursor.editing is not none
 
     await router.ask_before_leaving("Leave without keeping what you're typing?")
+  }
+
+  // A replacement gives every row a new key, so the cursor drops any edit. It also tells of that,
+  // and its `cancel` would take the focus as well as the news.
+  task hide_news_of_replaced_edit {
+    restart on cursor.editing is none
+
+    if cursor.editing is not none {
+      @replacements_at_edit = store.edition.replacements
+      @hidden_news = ""
+    } else if @replacements_at_edit != store.edition.replacements {
+      @hidden_news = cursor.news
+    }
   }
 
   // The next edit may begin with no key at all.
@@ -48,9 +64,10 @@ pub view Sheet<T: fields.Fields + Owned + Copy>(
 
     // An editor saves when it's left. One that's still the page's focused element has only been
     // left for another tab or window, and gets the focus back afterward, so it isn't told.
-    box.on_blur(event => if event.target_element == document.active_element {
-      event.stop_propagation()
-    }, capture: true)
+    box.on_blur(
+      event => if event.target_element == document.active_element { event.stop_propagation() },
+      capture: true,
+    )
   }
 
   // The cursor goes to where the pressed row was, but ending an edit may have moved it.
@@ -141,7 +158,9 @@ pub view Sheet<T: fields.Fields + Owned + Copy>(
       </tbody>
     </table>
   </div>
-  <p class="grid-news" role="status">{cursor.news}</p>
+  <p class="grid-news" role="status">
+    if cursor.news != @hidden_news { {cursor.news} }
+  </p>
 }
 
 // With another key held, an arrow is the field's, to select or to skip a word.

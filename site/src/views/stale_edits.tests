@@ -1,6 +1,6 @@
 // An edit that's still open when its register is replaced, or another tab changes it.
 import test_tabs { BrowserTab, css, open_tab }
-import ../pages { cell, column_texts, editor, enter, import_text, press_all, reserve }
+import ../pages { budget_field, cell, column_texts, editor, enter, import_text, press_all, reserve }
 
 with test_tabs
 
@@ -55,6 +55,17 @@ test "another tab's ordinary change leaves it open" {
   open_tab("/").click("Take the precaution against Glazing is reordered")
   tab.show()
   expect tab.value(editor()) == "7" and reserve(tab) == "258k"
+}
+
+test "discarding an edit leaves the focus where it is, or else with the grid" {
+  tab = open_tab("/")
+  tab.click(cell(1, 3))
+  press_all(tab, "2 . 5 enter")
+  is_in_budget = each(true, false)
+  if is_in_budget { tab.click(budget_field) }
+  import_text(open_tab("/"), strike)
+  expect_just_strike(tab)
+  expect tab.is_focused(if is_in_budget { budget_field } else { css(".risks table") })
 }
 
 // Its rows have the example's ids, and its cause has the same name as one there.
