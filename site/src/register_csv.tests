@@ -71,6 +71,29 @@ test "two causes that look the same are imported as one" {
   expect register.reserve(900) == 80
 }
 
+fn register_with_causes(one: Str, other: Str) -> Register {
+  register_in("Risk,Chance,Cost,Shared cause,Cause chance\nA,100,80,{one},20\nB,100,120,{other},20")
+}
+
+test "two spellings of a cause need the reserve of one, and the first is shown" {
+  (one, other) = each(
+    ("Design / build", "Design/build"),
+    ("Ground water", "Groundwater"),
+    ("Supplier - late", "Supplier–late"),
+    ("„Nord“", "“Nord”"),
+    ("O'Neil", "Oʼneil"),
+    ("Kış", "KIŞ"),
+  )
+  register = register_with_causes(one, other)
+  expect edits.causes(register.risks) == [one] and register.reserve(900) == 200
+}
+
+test "a gap between digits, or a sign, makes another cause" {
+  (one, other) = each(("Zone 1 1", "Zone 11"), ("Level -1", "Level 1"))
+  register = register_with_causes(one, other)
+  expect edits.causes(register.risks) == [one, other] and register.reserve(900) == 120
+}
+
 test "a register that had a cause with a blank name can be exported and imported" {
   saved = SavedRegister {
     risks: [Risk { id: 1, chance: 500, cost: 30, cause: "\u{200b}" }],

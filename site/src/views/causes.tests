@@ -1,5 +1,7 @@
-import test_tabs { css }
-import ../pages { cell, column_texts, enter, open_storm, open_with, reserve, storm_register }
+import test_tabs { css, open_tab }
+import ../pages {
+  cell, column_texts, enter, import_text, open_storm, open_with, reserve, storm_register,
+}
 
 with test_tabs
 
@@ -81,4 +83,34 @@ test "a new cause doesn't take a chance that was left over in a saved register" 
   tab = open_with(register)
   enter(tab, cell(2, 4), "Strike")
   expect reserve(tab) == "60k" and tab.has_text(css(".alert"), "“Strike” counts as certain")
+}
+
+test "a cause that's typed without its space joins the known one" {
+  tab = open_tab("/")
+  enter(tab, cell(6, 4), "Wetwinter")
+  expect column_texts(tab, 4)[5] == "Wet winter 30%"
+  expect column_texts(tab, 1, panel: "causes") == ["Wet winter", "Supplier fails"]
+}
+
+test "two spellings are one cause, whether they're imported, saved or kept" {
+  tab = open_tab("/")
+  first = `{"id":1,"name":"A","chance":1000,"cost":80,"cause":"Design / build"}`
+  second = `{"id":2,"name":"B","chance":1000,"cost":120,"cause":"Design/build"}`
+  chances = `{"Design / build":200,"Design/build":200}`
+  earlier = "\{\"risks\":[{first},{second}],\"cause_chances\":{chances}}"
+  match each("imported", "saved", "kept") {
+    "imported" => import_text(
+      tab,
+      "Risk,Chance,Cost,Shared cause,Cause chance\nA,100,80,Design / build,20\nB,100,120,Design/build,20",
+    )
+    "saved" => tab.store(:local, "register", earlier)
+    else => {
+      tab.store(:local, "kept", "[{earlier}]")
+      tab.click("New")
+      tab.click("A 2 risks")
+    }
+  }
+
+  expect tab.texts(css(".causes td")) == ["Design / build", "20%", "40k", "A, B"]
+  expect reserve(tab) == "200k"
 }
