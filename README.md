@@ -21,6 +21,17 @@ It opens on an example. Edit that, or choose **Start your own**.
 
 There's also undo, and CSV import and export. Export the example to get a template.
 
+### Spellings of a cause
+
+Wherever a cause is typed, pasted, imported or opened, two names are one cause if they differ only in these ways:
+
+- In case. I, i, İ and ı count as the same letter.
+- In spaces, except that a gap between two digits counts. So "Ground water" is "Groundwater", but "Zone 1 1" isn't "Zone 11".
+- In which quotation mark or apostrophe they use. All count as the same mark, including „ ‚ « » ‹ › and ʼ.
+- In characters that can't be seen, the style of a dash or letter, or how an accent was typed.
+
+[Any other difference makes another cause](#limits).
+
 ### Rounding the reserve
 
 **Round up to** offers None, 10k, 25k, 50k and 100k, and starts at None. Like the confidence, it's remembered in the browser and shared by its tabs, and isn't part of the register, of Undo or of an export.
@@ -135,7 +146,7 @@ These are **checked at run time,** whenever a register is made or changed: it sp
 
 The proofs stop at these, which are **only tested**:
 
-- **Which names are spellings of one cause.** They're those that differ only in case, in spacing, in characters that can't be seen, in the style of a quote, dash or letter, or in how an accent was typed. Letters of different alphabets stay different, however alike they look. The page misses some, such as "Design / build" and "Design/build" ([REVIEWS.md](REVIEWS.md)). Their risks then count as independent, so check that each cause is listed once below the grid.
+- **Which names are spellings of one cause.** That's [the rules above](#spellings-of-a-cause).
 - **The other chances.** That's the chance of going over the reserve, of one exact total and of each bar, which are worked out from the proved chances of staying within an amount.
 - **The screen.** That's all that's drawn, turning figures into bars, curves and text, and that outlook.stet asks about the register, the confidence and the rounding that are on the screen. sessions.tests makes changes from two tabs, some of which overtake the work, and reads back the summary, the cuts and the verdicts.
 - **That the figures arrive.** test/largest_register.py runs the built site with real workers and the real clipboard, and gives a plan for sixty risks a minute. It needs Python, and runs with `stet test --scripts`.
@@ -166,6 +177,7 @@ These rules of both grids are **only tested** too, in Chromium, in windows from 
 ## Limits
 
 - A register holds up to 200 risks, whose costs add up to at most 1,000,000 thousands, since every total up to that sum is worked out.
+- Names that differ in any way but [their spelling](#spellings-of-a-cause) are different causes, and their risks count as independent. A typing slip, a missing accent, hyphen or apostrophe, an accent mark that stands in for an apostrophe, or a look-alike letter from another alphabet is enough. So check that each cause is listed once below the grid.
 - A large register is worked out in the background, with the old figures dimmed. At both limits the reserve took about 3 seconds, and each precaution's cut a second more. An exact tie at that size took from half a minute to three minutes. One risk of 10% that costs more than all the rest makes such a tie at 90% confidence. You can change the confidence meanwhile. A new step for rounding starts the work again, as a new confidence does.
 - A search works out the reserve for each choice that fits, so its time grows with the risks, their costs and the choices. These times are from Chromium on a 4-core machine. Those marked \* are scaled up from the start of a run.
 

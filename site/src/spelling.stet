@@ -8,7 +8,43 @@ pub fn tidy(name: Str) -> Text {
 }
 
 // Two names are spellings of one cause if they have the same key.
-pub fn cause_key(name: Str) -> Text { unicode.name_key(as_seen(name)) }
+pub fn cause_key(name: Str) -> Text {
+  var key = ""
+  for character in unicode.nfd(without_spaces(unicode.name_key(as_seen(name)))).chars {
+    // By now İ is an i with a dot after it.
+    if character == '\u{307}' and key.ends_with("i") { continue }
+    key.push_char(
+      if character == 'ı' { 'i' } else if is_quote(character) { '\'' } else { character }
+    )
+  }
+
+  key
+}
+
+// A gap between two digits stays, since "Zone 1 1" isn't "Zone 11".
+fn without_spaces(name: Str) -> Text {
+  var joined = "", ends_in_digit = false
+  for word in unicode.words(name) {
+    for at, character in word.chars.list() {
+      if at == 0 and ends_in_digit and unicode.is_digit(character) { joined.push(' ') }
+      joined.push_char(character)
+      ends_in_digit = unicode.is_digit(character)
+    }
+  }
+
+  joined
+}
+
+// Whatever Unicode calls a quotation mark or an apostrophe, and `as_seen` leaves.
+fn is_quote(character: Char) -> Bool {
+  match character {
+    '"' | '«' | '»' | '‹' | '›' | '\u{2018}'..='\u{201f}' | '\u{2e42}' => true
+    '\u{2bc}' | '\u{2ee}' | '\u{55a}' | '\u{7f4}' | '\u{7f5}' => true
+    '「'..='』' | '\u{301d}'..='\u{301f}' => true
+    '\u{275b}'..='\u{2760}' | '\u{276e}' | '\u{276f}' | '\u{1f676}'..='\u{1f678}' => true
+    else => false
+  }
+}
 
 // What someone would type who copied `name` by eye.
 pub fn as_seen(name: Str) -> Text {
