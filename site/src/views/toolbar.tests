@@ -134,3 +134,27 @@ test "whichever heading of an export is changed, the import says so" {
     }
   }
 }
+
+test "chances that look like fractions aren't converted, and the warning stays" {
+  tab = open_tab("/")
+  import_text(tab, "Risk,Chance,Cost\nA,0.3,100\nB,0.5,200")
+  wait(1m)
+  expect column_texts(tab, 2) == ["0.3%", "0.5%"] and reserve(tab) == "0k"
+  expect tab.has_text(css(".toast"), "“Chance”")
+  expect tab.has_text(css(".toast"), "0.3 is read as 0.3%, not 30%.")
+  tab.click(css(".toast button"))
+  wait(1s)
+  expect tab.count(css(".toast")) == 0
+}
+
+test "a unit, or a figure over 1, shows that they aren't fractions" {
+  (heading, first, second, needed) = each(
+    ("Chance (%)", "0.3", "0.5", "0k"),
+    ("Chance", "0.3%", "0.5", "0k"),
+    ("Chance", "0.3", "50", "200k"),
+  )
+  tab = open_tab("/")
+  import_text(tab, "Risk,{heading},Cost\nA,{first},100\nB,{second},200")
+  wait(1m)
+  expect tab.count(css(".toast")) == 0 and reserve(tab) == needed
+}
