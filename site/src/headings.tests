@@ -98,3 +98,47 @@ test "any other note brings just a warning" {
   )
   expect decode("Chance,{headings}\n5,Ice,1,2").warnings.has(warning)
 }
+
+// Whether a cell is above 0, and whether it shows that its column is in percent.
+table Figure | text: Str | is_positive: Bool | settles_it: Bool {
+  blank      | " "       | false             | false
+  zero       | "0.0"     | false             | false
+  least      | "0,1"     | true              | false
+  one        | "1"       | true              | false
+  over_one   | "1.1"     | true              | true
+  marked     | "0.3 % "  | true              | true
+  marked_0   | "0%"      | false             | true
+}
+
+test "any column of chances is warned of just if it could be in fractions, and none is converted" {
+  title = each(chance_titles + amount_titles)
+  note = each("", " ()", " (%)", " ( Percent )")
+  is_chance = chance_titles.has(title)
+  if not is_chance and note != "" { return }
+
+  heading = "{title.upper_ascii()}{note}"
+  others = (chance_titles + amount_titles).filter(it => it != title).join(";")
+  figures: List<Figure> = if is_chance { Figure.all } else { [:blank, :one] }
+  for first in figures {
+    for second in figures {
+      lines = "A;X;5;5;5;5;5;{first.text}\nB;Y;5;5;5;5;5;{second.text}"
+      imported = decode("Risk;Cause;{others};{heading}\n{lines}")
+      unit = if is_chance { "%" } else { "k" }
+      expect imported.register == decode("Risk;Cause;{others};{title} ({unit})\n{lines}").register
+
+      is_doubtful = is_chance
+        and note is "" | " ()"
+        and (first.is_positive or second.is_positive)
+        and not (first.settles_it or second.settles_it)
+      said = imported.warnings.filter(it => it.contains("0.3 is read as 0.3%, not 30%"))
+      expect said.size == if is_doubtful { 1 } else { 0 }
+      expect said.all(it => it.contains("“{heading}”"))
+    }
+  }
+}
+
+test "each column is judged by itself, and each that's in doubt is named" {
+  imported = decode("Risk,Chance,Cost,Cause,Cause chance,Chance after\nA,0.3,1,X,20,0.1")
+  expect imported.warnings
+    == ["“Chance” and “Chance after” may be in fractions, but 0.3 is read as 0.3%, not 30%."]
+}
