@@ -88,6 +88,8 @@ Nothing is converted. A file is refused if a column of chances or amounts has an
 - **For chances:** % or percent.
 - **For amounts:** k, thousands, 000, 000s or '000, with a straight or curled apostrophe, and at most one £, $ or € before or after.
 
+Chances that look like fractions bring a warning, which stays until it's dismissed. It names the heading, and says that 0.3 is read as 0.3%, not 30%. That's for any column of chances that has no unit, in its heading or in any cell, and whose figures are all 1 or less, and not all 0. Typing and pasting bring no such warning.
+
 ### Replaced registers
 
 Whenever New or Import replaces a register, it's kept in the browser, unless it's empty or the example, whichever precautions are taken or decided. The New menu lists the five most recently replaced, newest first, each by its first risk's name and its number of risks. Choosing one opens it exactly as it was, without unlisting it or changing the confidence. That's a replacement too, and can be undone. If a register can't be kept, as when the browser's storage is full, the page asks before replacing it.

@@ -1,6 +1,10 @@
 // What the headings of a CSV file mean, and what to say of those that weren't understood.
 import ./edits { Refusal }
+import ./figures { read_chance }
+import ./odds { certain }
 import ./spelling { as_seen, tidy }
+
+const one_percent = certain / 100
 
 pub table Unit | mark: Str {
   percent      | "%"
@@ -113,6 +117,29 @@ pub fn warnings(headings: [Text], are_filled: [Bool]) -> List<Text> {
   }
 
   said
+}
+
+// A spreadsheet keeps 30% as 0.3, and may export it so. `lines` has each line's cells.
+pub fn fraction_warnings(headings: [Text], lines: [Map<Column, Text>]) -> List<Text> {
+  var doubtful = List<Text>()
+  for heading in headings {
+    column = column_of(heading) else continue
+    if column.unit != :percent or notes_in(heading).any(it => Unit.percent.is_written_as(it)) {
+      continue
+    }
+
+    if could_be_fractions(lines.filter_map(cells => cells.get(column))) {
+      doubtful.push("“{as_seen(heading)}”")
+    }
+  }
+
+  if doubtful.is_empty() { return [] }
+  ["{doubtful.join(" and ")} may be in fractions, but 0.3 is read as 0.3%, not 30%."]
+}
+
+fn could_be_fractions(cells: [Text]) -> Bool {
+  highest = cells.filter_map(it => read_chance(it)).max() else return false
+  0 < highest <= one_percent and not cells.any(it => it.contains("%"))
 }
 
 // Whether there's anything from the first bracket on, apart from the column's unit.

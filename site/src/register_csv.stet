@@ -42,7 +42,7 @@ data Line { number: Size, cells: Map<Column, Text> }
 
 // Columns are found by name, in any order, and only the first three have to be there.
 pub fn decode(text: Str) -> Imported fails Refusal {
-  (lines, warnings) = read_lines(text) catch csv.ParseError(error) {
+  (names, lines, warnings) = read_lines(text) catch csv.ParseError(error) {
     fail Refusal { reason: "That isn't a CSV file that can be read: {error}." }
   }
 
@@ -51,10 +51,12 @@ pub fn decode(text: Str) -> Imported fails Refusal {
     fail Refusal { reason: "{refusal.reason} {warnings.join(" ")}".trim() }
   }
 
-  Imported { register, warnings }
+  doubts = headings.fraction_warnings(names, lines.map(it => it.cells))
+  Imported { register, warnings: doubts + warnings }
 }
 
-fn read_lines(text: Str) -> (List<Line>, List<Text>) {
+// Returns the headings, the lines under them, and the warnings about those headings.
+fn read_lines(text: Str) -> (List<Text>, List<Line>, List<Text>) {
   var reader = at_headings(text), lines = List<Line>()
   names = copy reader.row
   places = headings.places(names)
@@ -77,7 +79,7 @@ fn read_lines(text: Str) -> (List<Line>, List<Text>) {
   }
 
   headings.check_units(names, are_filled)
-  (lines, headings.warnings(names, are_filled))
+  (names, lines, headings.warnings(names, are_filled))
 }
 
 // The separator is told by the headings alone, since a cell may be full of another.
