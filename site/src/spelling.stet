@@ -9,10 +9,11 @@ pub fn tidy(name: Str) -> Text {
 
 // Two names are spellings of one cause if they have the same key.
 pub fn cause_key(name: Str) -> Text {
-  var key = ""
+  var key = "", follows_i = false
   for character in unicode.nfd(without_spaces(unicode.name_key(as_seen(name)))).chars {
     // By now İ is an i with a dot after it.
-    if character == '\u{307}' and key.ends_with("i") { continue }
+    if character == '\u{307}' and follows_i { continue }
+    follows_i = character is 'i' | 'ı'
     key.push_char(
       if character == 'ı' { 'i' } else if is_quote(character) { '\'' } else { character }
     )
