@@ -1,6 +1,9 @@
 // The ticket's cases for rounding the reserve up.
 import test_tabs { BrowserTab, css, open_tab }
-import ../pages { column_texts, open_storm, open_with, reserve, rounding_field, set_rounding }
+import ../pages {
+  cell, column_texts, enter, open_storm, open_with, press_all, reserve, rounding_field,
+  set_rounding,
+}
 import ../register { Register }
 import ../sample_rows { risk_of }
 import ../screen { area_of }
@@ -111,6 +114,15 @@ test "the reserve never passes the sum of all the costs, and says when it stops 
 
   other = open_with(Register { risks: [risk_of(1, 50, 610), risk_of(2, 1, 40)] })
   expect headline(other) == ["650k", "Rounded up from 610k.", stop]
+}
+
+test "a risk that's left out doesn't move where rounding stops, until it has a chance" {
+  tab = open_three_tosses()
+  tab.click("Add risk")
+  press_all(tab, "x tab tab 1 0 0 enter")
+  expect column_texts(tab, 3)[3] == "100k" and reserve(tab) == "601k"
+  enter(tab, cell(4, 2), each("1", "0"))
+  expect headline(tab) == ["700k", "Rounded up from 601k."]
 }
 
 test "a reserve above the worst case is on the charts, and can't be gone over" {
