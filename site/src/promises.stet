@@ -105,6 +105,28 @@ pub proof fn it_never_exceeds_all_the_costs(
   }
 }
 
+// Wherever its row is, and whatever its cause, its precaution and its one figure are.
+pub proof fn a_left_out_risk_changes_nothing(
+  with_it: Register,
+  without_it: Register,
+  at: Int,
+  confidence: Chance,
+  rounding: Rounding,
+) {
+  require safer.lacks_a_left_out_risk(without_it, with_it, at)
+  claim if with_it.reserve(confidence) returns first
+      and without_it.reserve(confidence) returns second {
+    first == second
+  }
+
+  claim if with_it.rounded_reserve(confidence, rounding) returns first
+      and without_it.rounded_reserve(confidence, rounding) returns second {
+    first == second
+  }
+
+  safer.it_needs_the_same(with_it, without_it, at, confidence)
+}
+
 // However many precautions are taken at once, and whatever their figures are.
 pub proof fn precautions_never_raise_it(
   before: Register,

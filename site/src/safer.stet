@@ -1,8 +1,10 @@
-// Compares two registers that have the same risks, one of them with lower chances or costs.
+// Compares two registers that have the same risks, one of them with lower chances or costs, or
+// without one that's left out.
 import ./odds { Chance, Group, Threat, is_enough }
 import ./register { Register, total_cost }
 import ./rounding { Rounding }
 
+part proofs/left_out
 part proofs/safer
 
 pub spec fn is_no_worse(safer: Threat, riskier: Threat) -> Bool {
@@ -66,5 +68,34 @@ pub proof fn it_asks_for_no_more(
     } by {
       it_needs_no_more(safer, riskier, confidence, one, other)
     }
+  }
+}
+
+// The risk's cause may have been forgotten with it, so only the others' have to keep their chances.
+pub spec fn lacks_a_left_out_risk(without_it: Register, with_it: Register, at: Int) -> Bool {
+  0 <= at < with_it.risks.size
+    and (with_it.risks[at].chance is none or with_it.risks[at].cost is none)
+    and without_it.risks == with_it.risks.without(at)
+    and every risk in without_it.risks {
+      without_it.chance_of(risk.cause) == with_it.chance_of(risk.cause)
+    }
+}
+
+pub proof fn it_needs_the_same(
+  with_it: Register,
+  without_it: Register,
+  at: Int,
+  confidence: Chance,
+) {
+  require lacks_a_left_out_risk(without_it, with_it, at)
+  claim if with_it.reserve(confidence) returns first
+      and without_it.reserve(confidence) returns second {
+    first == second
+  } by {
+    (more, fewer) = (with_it.groups(), without_it.groups())
+    lower = min(with_it.reserve(confidence), without_it.reserve(confidence))
+    the_groups_pair_up(with_it, without_it, at, more, fewer)
+    paired_groups_add_dice(more, fewer, with_it.risks[at].threat(), lower)
+    the_same_amounts_are_enough(more, fewer, lower, confidence)
   }
 }

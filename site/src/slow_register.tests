@@ -15,6 +15,8 @@ pub table DrawnCause | label: Str {
 pub data DrawnRow {
   tenths: Tenths,
   cost: SmallCost?,
+  // With no `cost` a row is left out anyway, so it may have this one and no chance instead.
+  lone_cost: SmallCost?,
   cause: DrawnCause,
   price: SmallCost?,
   tenths_after: Tenths?,
@@ -38,10 +40,11 @@ pub fn DrawnRegister.register(self) -> Register {
       is_decided: row.is_decided,
     }
 
+    lacks_chance = row.cost is none and row.lone_cost is not none
     register.risks.push(Risk {
       id,
-      chance: row.tenths * 100,
-      cost: row.cost,
+      chance: if lacks_chance { none } else { row.tenths * 100 },
+      cost: if lacks_chance { row.lone_cost } else { row.cost },
       cause: row.cause.label,
       precaution,
     })
@@ -77,7 +80,7 @@ pub fn Outcomes.new(register: Register, taken: [Bool]) -> Outcomes {
 
   Outcomes {
     all: all.filter(it => it.ways > 0).sorted_by(it => it.loss),
-    costs: register.risks.filter_map(it => it.cost).sum(),
+    costs: register.risks.filter(it => it.chance is not none).filter_map(it => it.cost).sum(),
   }
 }
 
@@ -125,7 +128,7 @@ pub fn Outcomes.reserve(self, confidence: Chance) -> Int {
 }
 
 // The reserve to ask for. It counts up to a multiple of the step that's named on the page, but
-// never past the sum of the costs.
+// never past the sum of the costs that have a chance beside them.
 pub fn Outcomes.rounded_reserve(self, confidence: Chance, rounding: Rounding) -> Int {
   var reserve = @reserve(confidence)
   step = rounding.label.replace("k", "").to_int() else return reserve
