@@ -7,8 +7,6 @@ A web page that turns a project's risks into the chance of every total loss, rea
     stet prove          # proves the claims
     stet release        # writes the site to site/dist
 
-**An open question for the owner:** may a rounded reserve exceed the sum of all the costs? The brief says that a reserve never does, so for now [rounding stops at that sum](#rounding-the-reserve), even if it isn't round.
-
 ## Using it
 
 It opens on an example. Edit that, or choose **Start your own**.
@@ -38,7 +36,7 @@ Wherever a cause is typed, pasted, imported or opened, two names are one cause i
 
 With a step chosen, the reserve goes up to the next multiple of it. One that's already a multiple stays, as does 0k. Whenever rounding has raised it, the exact figure is given beneath.
 
-**Rounding stops at the sum of all the costs,** since the brief says that the reserve never exceeds that. So risks that cost 650k in all never get a reserve of 700k. They get 650k, and the page says why. The sum is that of the Cost column as it's typed, before any precautions, so a rounded reserve can be above the worst case.
+**Rounding stops at the sum of all the costs,** since the brief says that the reserve never exceeds that. So risks that cost 650k in all never get a reserve of 700k. They get 650k, and the page says why. The sum counts only risks that have both a chance and a cost, so one that's left out never moves the reserve. A chance of 0% counts, and the costs are taken before any precautions, so a rounded reserve can be above the worst case.
 
 The rounded figure is then the reserve everywhere: in the summary, the bar under the grid, the charts, the chance of going over, and plans. "Down from" and each row's cut compare rounded reserves. In **Every total**, the badge is on the highest total that the reserve covers. Prices, the budget, the average loss, the worst case and "Pays for itself?" aren't rounded.
 
@@ -102,7 +100,7 @@ The same register is listed only once. Two are the same if they have the same ro
 
 These are **proved** for every register, confidence and rounding. The proofs are about the figures and not the screen, and they don't rule out a calculation that stops with no answer, as from running out of memory. The list after them says what's only tested.
 
-"The sum of all the costs" is that of the whole Cost column, before any precautions. It includes a risk that's left out for want of a chance.
+"The sum of all the costs" is that of the risks that have both a chance and a cost, before any precautions.
 
 | The reserve and its figures | Where, in site/src |
 |-|-|
@@ -111,6 +109,7 @@ These are **proved** for every register, confidence and rounding. The proofs are
 | The same register gives the same reserve, whatever the row order. | promises.stet |
 | More confidence never lowers the reserve. | promises.stet |
 | The reserve never exceeds the sum of all the costs, rounded or not. | promises.stet |
+| A risk that's left out never changes the reserve, rounded or not. A register has the same one with that row as without it, if its other risks' causes have the same chances. | promises.stet |
 | The worst case, the reserve with no precautions and the "Rounded up from" figure are right. | forecast.stet |
 | The average loss is exact, and comes from the same odds as the reserve. | averages.stet |
 | The chance of staying within an amount is never overstated. It's too low by at most a trillionth for each risk and cause, and one more. | estimate.stet |
@@ -178,7 +177,7 @@ These rules of both grids are **only tested** too, in Chromium, in windows from 
 
 ## Limits
 
-- A register holds up to 200 risks, whose costs add up to at most 1,000,000 thousands, since every total up to that sum is worked out.
+- A register holds up to 200 risks, whose costs add up to at most 1,000,000 thousands, since every total up to that sum is worked out. That limit covers the whole Cost column, even risks that are left out.
 - Names that differ in any way but [their spelling](#spellings-of-a-cause) are different causes, and their risks count as independent. A typing slip, a missing accent, hyphen or apostrophe, an accent mark that stands in for an apostrophe, or a look-alike letter from another alphabet is enough. So check that each cause is listed once below the grid.
 - A large register is worked out in the background, with the old figures dimmed. At both limits the reserve took about 3 seconds, and each precaution's cut a second more. An exact tie at that size took from half a minute to three minutes. One risk of 10% that costs more than all the rest makes such a tie at 90% confidence. You can change the confidence meanwhile. A new step for rounding starts the work again, as a new confidence does.
 - A search works out the reserve for each choice that fits, so its time grows with the risks, their costs and the choices. These times are from Chromium on a 4-core machine. Those marked \* are scaled up from the start of a run.

@@ -5,7 +5,7 @@ import ./figures
 import ./losses { is_reserve }
 import ./odds { Chance, Group, sum_of_costs, worst_case }
 import ./precautions
-import ./register { Register, total_cost }
+import ./register { Register }
 import ./risk { Risk }
 import ./rounding { Rounding }
 import ./safer
@@ -40,7 +40,7 @@ pub spec fn Forecast.is_true_of(
     and @rounding == rounding
     and is_reserve(@exact_reserve, groups, confidence)
     and register.needs(@exact_reserve, confidence)
-    and rounding.gives(@reserve, @exact_reserve, total_cost(register.risks))
+    and rounding.gives(@reserve, @exact_reserve, register.counted_cost())
     and is_spread(@spread, groups)
     and @worst == worst_case(groups, [])
     and bare.asks_for(@bare_reserve, confidence, rounding)
@@ -72,7 +72,7 @@ export fn work_out(register: Register, confidence: Chance, rounding: Rounding) -
   found = register.losses()
   bare = precautions.with_none_taken(register).losses()
   exact_reserve = found.reserve(confidence)
-  most = total_cost(register.risks)
+  most = register.counted_cost()
   exact_bare = bare.reserve(confidence)
   prove precautions.with_none_taken(register).needs(exact_bare, confidence)
   Forecast {
@@ -169,7 +169,7 @@ export fn key_figures(register: Register, confidence: Chance, rounding: Rounding
 
   found = register.losses()
   KeyFigures {
-    reserve: rounding.round_up(found.reserve(confidence), total_cost(register.risks)),
+    reserve: rounding.round_up(found.reserve(confidence), register.counted_cost()),
     price: precautions.total_price(register),
     average: averages.average_loss(register),
     worst: found.worst(),

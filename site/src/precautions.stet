@@ -1,6 +1,6 @@
 // What precautions cost, and what they save on average.
 import ./averages { average_of, average_unit, part_of_average }
-import ./register { Register, total_cost }
+import ./register { Register }
 import ./risk { Risk }
 
 // `saving` is the fall in the average loss, and `gain` is what's left of that after the price.
@@ -60,7 +60,7 @@ pub spec fn differ_only_in_what_is_taken(one: Register, other: Register) -> Bool
 // The register as it would be with one risk's precaution switched the other way.
 pub fn toggled(register: Register, id: Size) -> Register {
   claim differ_only_in_what_is_taken(result, register)
-  claim total_cost(result.risks) == total_cost(register.risks)
+  claim result.counted_cost() == register.counted_cost()
   claim every at, was in register.risks {
     (result.risks[at].precaution.is_taken != was.precaution.is_taken) == (was.id == id)
   }
@@ -81,7 +81,7 @@ pub fn with_mark_toggled(register: Register, id: Size) -> Register {
 pub fn with_none_taken(register: Register) -> Register {
   claim differ_only_in_what_is_taken(result, register)
   claim every risk in result.risks { not risk.precaution.is_taken }
-  claim total_cost(result.risks) == total_cost(register.risks)
+  claim result.counted_cost() == register.counted_cost()
 
   Register { ..register, risks: register.risks.map(it => it.taking(false)) }
 }

@@ -2,7 +2,7 @@
 import big { power }
 import ./losses { is_reserve }
 import ./odds { Chance, Group, Threat, certain, is_enough, ways_within }
-import ./register { Register, total_cost }
+import ./register { Register }
 import ./risk { Risk }
 import ./rounding { Rounding }
 import ./safer
@@ -10,7 +10,12 @@ import ./spelling { cause_key }
 
 part proofs/promises
 
-// Only the sum of all the costs can keep it from being a multiple of the step.
+// The costs of the risks that have both a chance and a cost, before any precautions.
+spec fn costs_with_a_chance(register: Register) -> Int {
+  register.risks.sum(risk => if risk.chance is none { 0 } else { risk.cost else 0 })
+}
+
+// Only the sum of those costs can keep it from being a multiple of the step.
 pub proof fn rounding_adds_less_than_a_step(
   register: Register,
   confidence: Chance,
@@ -19,7 +24,7 @@ pub proof fn rounding_adds_less_than_a_step(
   claim if register.reserve(confidence) returns exact
       and register.rounded_reserve(confidence, rounding) returns rounded {
     exact <= rounded < exact + rounding.step
-      and (rounded % rounding.step == 0 or rounded == register.risks.sum(risk => risk.cost else 0))
+      and (rounded % rounding.step == 0 or rounded == costs_with_a_chance(register))
       and if rounding == :exact or exact % rounding.step == 0 { rounded == exact }
   }
 }
@@ -41,7 +46,7 @@ pub proof fn row_order_is_ignored(a: Register, b: Register, confidence: Chance) 
   }
 }
 
-// Rounding looks at the Cost column too, which has costs that no threat does.
+// Rounding looks at the costs before any precautions too, which no threat has.
 pub proof fn rounding_ignores_row_order(
   a: Register,
   b: Register,
@@ -51,15 +56,17 @@ pub proof fn rounding_ignores_row_order(
   require a.cause_chances == b.cause_chances
   require is_permutation(a.risks, b.risks)
     or is_permutation(
-      a.risks.map(it => (it.threat(), it.cost)),
-      b.risks.map(it => (it.threat(), it.cost)),
+      a.risks.map(it => (it.threat(), it.counted_cost())),
+      b.risks.map(it => (it.threat(), it.counted_cost())),
     )
   claim if a.rounded_reserve(confidence, rounding) returns first
       and b.rounded_reserve(confidence, rounding) returns second {
     first == second
   } by {
-    (these, those) =
-      (a.risks.map(it => (it.threat(), it.cost)), b.risks.map(it => (it.threat(), it.cost)))
+    (these, those) = (
+      a.risks.map(it => (it.threat(), it.counted_cost())),
+      b.risks.map(it => (it.threat(), it.counted_cost())),
+    )
 
     // They have the same threats, and so the same exact reserve.
     permutation_map(these, those, it => it.0)
@@ -68,9 +75,9 @@ pub proof fn rounding_ignores_row_order(
     prove a.reserve(confidence) == b.reserve(confidence)
 
     // They have the same costs too, so rounding stops at the same sum.
-    permutation_sum(these, those, it => it.1 else 0)
-    prove those.sum(it => it.1 else 0) == total_cost(b.risks)
-    prove total_cost(a.risks) == total_cost(b.risks)
+    permutation_sum(these, those, it => it.1)
+    prove those.sum(it => it.1) == b.counted_cost()
+    prove a.counted_cost() == b.counted_cost()
   }
 }
 
@@ -102,6 +109,7 @@ pub proof fn it_never_exceeds_all_the_costs(
 
   claim if register.rounded_reserve(confidence, rounding) returns reserve {
     reserve <= register.risks.sum(risk => risk.cost else 0)
+      and reserve <= costs_with_a_chance(register)
   }
 }
 
@@ -125,6 +133,7 @@ pub proof fn a_left_out_risk_changes_nothing(
   }
 
   safer.it_needs_the_same(with_it, without_it, at, confidence)
+  sum_without(with_it.risks, at, it => it.counted_cost())
 }
 
 // However many precautions are taken at once, and whatever their figures are.
@@ -157,7 +166,7 @@ pub proof fn precautions_never_raise_it(
       and after.rounded_reserve(confidence, rounding) returns now {
     now <= was
   } by {
-    prove after.risks.map(it => it.cost else 0) == before.risks.map(it => it.cost else 0)
+    prove after.risks.map(it => it.counted_cost()) == before.risks.map(it => it.counted_cost())
     safer.it_asks_for_no_more(
       after,
       before,

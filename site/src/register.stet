@@ -17,6 +17,9 @@ pub fn total_cost(risks: [Risk]) -> Int { risks.sum(it => it.cost else 0) }
 
 pub fn has_unique_ids(risks: [Risk]) -> Bool { Set.of(risks.map(it => it.id)).size == risks.size }
 
+// Where rounding stops. A risk that's left out of the reserve is left out of this too.
+pub fn Register.counted_cost(self) -> Int { @risks.sum(it => it.counted_cost()) }
+
 // A cause whose chance hasn't been typed yet counts as certain, which errs toward a larger reserve.
 pub fn Register.chance_of(self, cause: Str) -> Chance {
   // A risk that needs no cause is never discounted, even if a chance is saved under no name.
@@ -90,7 +93,7 @@ pub fn Register.groups(self) -> List<Group> {
 }
 
 pub fn Register.losses(self) -> Losses {
-  claim sum_of_costs(result.groups) <= total_cost(@risks)
+  claim sum_of_costs(result.groups) <= @counted_cost()
 
   Losses(@groups())
 }
@@ -113,12 +116,12 @@ pub fn Register.reserve(self, confidence: Chance) -> Size {
 // Whether `amount` is the reserve to ask for, which is the exact one rounded up.
 pub spec fn Register.asks_for(self, amount: Int, confidence: Chance, rounding: Rounding) -> Bool {
   any exact: Size {
-    @needs(exact, confidence) and rounding.gives(amount, exact, total_cost(@risks))
+    @needs(exact, confidence) and rounding.gives(amount, exact, @counted_cost())
   }
 }
 
 pub fn Register.rounded_reserve(self, confidence: Chance, rounding: Rounding) -> Size {
   claim @asks_for(result, confidence, rounding)
 
-  rounding.round_up(@reserve(confidence), total_cost(@risks))
+  rounding.round_up(@reserve(confidence), @counted_cost())
 }

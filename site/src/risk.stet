@@ -48,6 +48,11 @@ pub fn Risk.title(self) -> Text {
 
 pub fn Risk.is_complete(self) -> Bool { @chance is not none and @cost is not none }
 
+// This is before any precaution.
+pub fn Risk.counted_cost(self) -> Amount {
+  if @is_complete() { @cost else 0 } else { 0 }
+}
+
 pub fn Risk.has_ignored_effect(self) -> Bool {
   is_worse(@precaution.chance_after, @chance) or is_worse(@precaution.cost_after, @cost)
 }

@@ -1,7 +1,7 @@
 // Compares two registers that have the same risks, one of them with lower chances or costs, or
 // without one that's left out.
 import ./odds { Chance, Group, Threat, is_enough }
-import ./register { Register, total_cost }
+import ./register { Register }
 import ./rounding { Rounding }
 
 part proofs/left_out
@@ -52,7 +52,7 @@ pub proof fn it_asks_for_no_more(
   higher: Size,
 ) {
   claim if is_as_safe(safer, riskier)
-      and total_cost(safer.risks) == total_cost(riskier.risks)
+      and safer.counted_cost() == riskier.counted_cost()
       and safer.asks_for(lower, confidence, rounding)
       and riskier.asks_for(higher, confidence, rounding) {
     lower <= higher

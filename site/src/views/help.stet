@@ -27,6 +27,7 @@ pub view Help(on.close) {
     <p>
       <strong>"Round up to"</strong>
       " raises the reserve to the next multiple of a step, but never past the sum of all the costs. "
+      "A risk that lacks a chance or a cost doesn't count toward that sum. "
       "The cuts, the charts and a plan then use the rounded figure."
     </p>
     <p>
