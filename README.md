@@ -179,7 +179,8 @@ These rules of both grids are **only tested** too, in Chromium, in windows from 
 
 - A register holds up to 200 risks, whose costs add up to at most 1,000,000 thousands, since every total up to that sum is worked out. That limit covers the whole Cost column, even risks that are left out.
 - Names that differ in any way but [their spelling](#spellings-of-a-cause) are different causes, and their risks count as independent. A typing slip, a missing accent, hyphen or apostrophe, an accent mark that stands in for an apostrophe, or a look-alike letter from another alphabet is enough. So check that each cause is listed once below the grid.
-- A large register is worked out in the background, with the old figures dimmed. At both limits the reserve took about 3 seconds, and each precaution's cut a second more. An exact tie at that size took from half a minute to three minutes. One risk of 10% that costs more than all the rest makes such a tie at 90% confidence. You can change the confidence meanwhile. A new step for rounding starts the work again, as a new confidence does.
+- A large register is worked out in the background, with the old figures dimmed. At both limits the reserve took about 3 seconds, and each precaution's cut a second more. A new confidence starts the work again, as does a new step for rounding.
+- An exact tie between a total's chance and the confidence can take many minutes in a large register, and one has taken seven. One risk of 10% that costs more than all the rest makes such a tie at 90% confidence. Moving the confidence by 0.1% usually avoids it, and you can do that while it's working.
 - A search works out the reserve for each choice that fits, so its time grows with the risks, their costs and the choices. These times are from Chromium on a 4-core machine. Those marked \* are scaled up from the start of a run.
 
   | Risks | Their costs | Open | A plan took |
@@ -193,11 +194,14 @@ These rules of both grids are **only tested** too, in Chromium, in windows from 
   | 200 | 1,000,000k | 200 | 2½ hours\* for each round |
 
   Twelve open precautions have 4,096 choices, which are all tried. With more, a round tries each single change and each swap, and rounds go on until one finds nothing better. Marking some as decided shortens either kind, though going from 13 to 12 lengthens it.
+- Ditto marks in a paste can join lines. A cell that's just `"` is read as the start of a quoted one, which runs on to the next such mark, so a risk can end up in another's cell.
+- Exported rows are for importing, and not for pasting. They have a Cause chance column that the grid lacks, so the later cells would land one column out.
+- An input method, as for Japanese or Chinese, needs an edit opened first, by Enter, F2 or a double click. Typing over a cell with one doesn't begin an edit.
 - If the saved register can't be read, the page says so and shows the example. That save is replaced at the next change. It isn't among the kept registers, and the page offers no way to get at the browser's copy of it. A list of kept registers that can't be read shows as empty, and is replaced when the next one is kept.
 
 ## The code
 
-The rules are the files in site/src that have no vars or views, and odds.stet is the one to read first. The quick estimates of estimate.stet nearly always settle the reserve, and when one is too close to call, exact.stet counts the outcomes in integers of any size. For plans, read choices.stet and then plan.stet. The longer proofs are in site/src/proofs. store.stet, outlook.stet and planning.stet hold the state, and views/ draws it. There, replacing.stet is the one way to open another register, scrolling.stet decides when a grid scrolls, and presses.stet keeps a click with what was pressed. It does that by sending the click on, which is the only reason that the page uses the browser's Navigation port.
+The rules are the files in site/src that have no vars or views, and odds.stet is the one to read first. The quick estimates of estimate.stet nearly always settle the reserve, and when one is too close to call, exact.stet counts the outcomes in integers of any size. For plans, read choices.stet and then plan.stet. The longer proofs are in site/src/proofs. store.stet, outlook.stet and planning.stet hold the state, and views/ draws it. edition.stet tells a row from one that has taken its place. In views/, replacing.stet is the one way to open another register, scrolling.stet decides when a grid scrolls, and presses.stet keeps a click with what was pressed. It does that by sending the click on, which is the only reason that the page uses the browser's Navigation port.
 
 It uses Stet's data_table, tabs, menus, dialog, toasts, tooltips, shortcuts, combobox, uploads, icons and undo. Four parts were left:
 
