@@ -76,7 +76,6 @@ pub proof fn rounding_ignores_row_order(
 
     // They have the same costs too, so rounding stops at the same sum.
     permutation_sum(these, those, it => it.1)
-    prove those.sum(it => it.1) == b.counted_cost()
     prove a.counted_cost() == b.counted_cost()
   }
 }

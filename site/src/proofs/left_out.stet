@@ -46,14 +46,11 @@ proof fn an_idle_threat_scales(
   claim ways_within(groups, these, amount)
     == power(certain, these.size - those.size) * ways_within(groups, those, amount)
 
+  // Order doesn't matter, so the idle threat can go last, where its die is rolled first.
   if is_permutation(these, those) {
-    permutation_size(these, those)
     order_is_ignored(groups, these, those, amount)
   } else {
-    permutation_size(these, those + [idle])
     order_is_ignored(groups, these, those + [idle], amount)
-    prove (those + [idle])[..those.size] == those
-    prove power(certain, these.size - those.size) == certain
   }
 }
 
@@ -80,35 +77,12 @@ proof fn a_shared_group_adds_dice(more: [Group], fewer: [Group], idle: Threat, m
   added = this.threats.size - that.threats.size
   (earlier, own) = (extra_ways(these, those), power(certain, added))
   big.exponents_add(certain, added, that.threats.size)
-  big.exponents_add(certain, added, rolls(these, []) - rolls(those, []))
-  prove extra_ways(more, fewer) == own * earlier
   prove every amount in 0..=most {
     ways_within(more, [], amount) == own * earlier * ways_within(fewer, [], amount)
   } by {
     an_idle_threat_scales(these, this.threats, that.threats, idle, amount)
     threats_keep_the_scale(these, those, earlier, that.threats, amount)
     prove ways_within(these, [], amount) == earlier * ways_within(those, [], amount)
-  }
-}
-
-proof fn an_idle_group_adds_dice(more: [Group], fewer: [Group], idle: Threat, most: Int) {
-  require more.size > 0
-
-  spec (these, this) = (more[..more.size - 1], more[more.size - 1])
-
-  require only_add_dice(these, fewer, most), add_at_most(this.threats, [], idle)
-
-  claim only_add_dice(more, fewer, most)
-
-  (earlier, own) = (extra_ways(these, fewer), power(certain, 1 + this.threats.size))
-  big.exponents_add(certain, 1 + this.threats.size, rolls(these, []) - rolls(fewer, []))
-  prove extra_ways(more, fewer) == own * earlier
-  prove every amount in 0..=most {
-    ways_within(more, [], amount) == own * earlier * ways_within(fewer, [], amount)
-  } by {
-    an_idle_threat_scales(these, this.threats, [], idle, amount)
-    prove ways_within(more, [], amount) == own * ways_within(these, [], amount)
-    prove ways_within(these, [], amount) == earlier * ways_within(fewer, [], amount)
   }
 }
 
@@ -143,9 +117,9 @@ proof fn paired_groups_add_dice(more: [Group], fewer: [Group], idle: Threat, mos
       paired_groups_add_dice(these, fewer[..fewer.size - 1], idle, most)
       a_shared_group_adds_dice(more, fewer, idle, most)
     } else {
+      // This group has no like, so it's idle, and loses nothing however its dice fall.
       prove every that in fewer { that.cause < this.cause }
       paired_groups_add_dice(these, fewer, idle, most)
-      an_idle_group_adds_dice(more, fewer, idle, most)
     }
   }
 }
@@ -153,10 +127,6 @@ proof fn paired_groups_add_dice(more: [Group], fewer: [Group], idle: Threat, mos
 proof fn each_cause_adds_at_most(threats: [Threat], at: Int, cause: Str) {
   require 0 <= at < threats.size, threats[at].chance == 0
   claim add_at_most(caused_by(threats, cause), caused_by(threats.without(at), cause), threats[at])
-
-  prove is_permutation(threats, threats.without(at) + [threats[at]])
-
-  permutation_filter(threats, threats.without(at) + [threats[at]], it => it.cause == cause)
 }
 
 proof fn drawn_groups_pair_up(more: [Group], fewer: [Group], threats: [Threat], at: Int) {
@@ -217,6 +187,4 @@ proof fn the_same_amounts_are_enough(
   claim is_enough(more, amount, confidence) == is_enough(fewer, amount, confidence)
 
   big.exponents_add(certain, rolls(more, []) - rolls(fewer, []), rolls(fewer, []))
-  prove all_ways(more, []) == extra_ways(more, fewer) * all_ways(fewer, [])
-  prove ways_within(more, [], amount) == extra_ways(more, fewer) * ways_within(fewer, [], amount)
 }
