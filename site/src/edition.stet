@@ -20,15 +20,15 @@ pub fn Edition.after_change(self, before: Register, after: Register) -> Edition 
   Edition { ..self, removals }
 }
 
-pub fn Edition.risk_key(self, id: Size) -> Text {
+pub fn Edition.key_of_risk(self, id: Size) -> Text {
   "{@replacements} {@removals.get(id) else 0} {id}"
 }
 
-pub fn Edition.cause_key(self, name: Str) -> Text { "{@replacements} {name}" }
+pub fn Edition.key_of_cause(self, name: Str) -> Text { "{@replacements} {name}" }
 
 // Whether the ids and names in `register`, which is this edition's, mean what they did in
 // `earlier`.
 pub fn Edition.continues(self, earlier: Edition, register: Register) -> Bool {
   @replacements == earlier.replacements
-    and register.risks.all(it => @risk_key(it.id) == earlier.risk_key(it.id))
+    and register.risks.all(it => @key_of_risk(it.id) == earlier.key_of_risk(it.id))
 }

@@ -34,7 +34,7 @@ const columns: List<Column> = [
 pub view Causes() {
   live rows = edits.causes(store.register.risks).map(name => CauseRow(store.register, name))
   live table =
-    data_table.table(@rows, row => store.edition.cause_key(row.name), columns, is_paged: false)
+    data_table.table(@rows, row => store.edition.key_of_cause(row.name), columns, is_paged: false)
   live cursor = grid.cursor(
     @table,
     can_edit: (_, field) => field is "name" | "chance",

@@ -26,7 +26,7 @@ pub view RiskGrid() {
   live rows = store.register.risks.map(risk => Row(store.register, risk, outlook.cuts.get(risk.id)))
   live columns = columns_for(store.register.risks)
   live table =
-    data_table.table(@rows, row => store.edition.risk_key(row.id), @columns, is_paged: false)
+    data_table.table(@rows, row => store.edition.key_of_risk(row.id), @columns, is_paged: false)
   live cursor =
     grid.cursor(@table, can_edit: (_, field) => field.starts_with("entry."), on.edit: save(value))
   live current = row_under(@cursor.cell)

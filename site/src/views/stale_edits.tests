@@ -57,6 +57,21 @@ test "another tab's ordinary change leaves it open" {
   expect tab.value(editor()) == "7" and reserve(tab) == "258k"
 }
 
+test "an edit ends if another tab takes its risk or its cause away, and the grid says so" {
+  (tab, other) = (open_tab("/"), open_tab("/"))
+  panel = each("risks", "causes")
+  tab.click(cell(1, 2, panel: panel))
+  tab.press("7")
+  if panel == "risks" {
+    other.click("Remove Basement floods")
+  } else {
+    enter(other, cell(1, 1, panel: "causes"), "Rain")
+  }
+
+  expect tab.count(editor()) == 0 and tab.is_visible("“7” wasn't kept.")
+  expect column_texts(tab, 2, panel: panel)[0] == if panel == "risks" { "80%" } else { "30%" }
+}
+
 test "discarding an edit leaves the focus where it is, or else with the grid" {
   tab = open_tab("/")
   tab.click(cell(1, 3))
