@@ -1,5 +1,6 @@
 // The units in a file's headings. What's accepted is written out here from README.md.
 import csv
+import ./csv_files { refusal_of }
 import ./register_csv { decode }
 
 const chance_titles: List<Text> = ["Chance", "Cause chance", "Chance after"]
@@ -26,11 +27,6 @@ fn file_with(title: Str, note: Str, figure: Str = "5") -> Text {
     titles.map(it => if it == title { Text(figure) } else { "5" }) + ["Ice", "Frost"]
   )
   writer.take_text()
-}
-
-fn refusal_of(text: Str) -> Text {
-  _ = decode(text) catch refusal { return refusal.reason }
-  "It was imported."
 }
 
 fn check(title: Str, unit: Str, is_right: Bool) {

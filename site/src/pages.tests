@@ -1,6 +1,7 @@
-// Opens the page on a register that's small enough to work out by hand.
+// The steps and readings that the page's tests share, and a register that's small enough to work
+// out by hand.
 import json
-import test_tabs { BrowserTab, css, open_tab }
+import test_tabs { BrowserTab, css, open_tab, wait }
 import ./edition { Edition }
 import ./register { Register }
 import ./risk { Precaution, Risk }
@@ -66,11 +67,24 @@ pub fn press_all(tab: BrowserTab, keys: Str) {
   for key in keys.words() { tab.press(key) }
 }
 
+// The reserve, the prices, those two together, the average loss and the worst case.
+pub fn summary(tab: BrowserTab) -> List<Text> { [reserve(tab)] + tab.texts(css(".summary dd")) }
+
 pub fn average_and_worst(tab: BrowserTab) -> List<Text> { tab.texts(css(".summary dd"))[2..] }
+
+pub fn choose_new(tab: BrowserTab, item: Str) {
+  tab.click("New")
+  tab.click(item)
+}
 
 pub fn import_text(tab: BrowserTab, text: Str) {
   tab.add_file("risks.csv", "text/csv", text.bytes)
   tab.type("Import CSV", "risks.csv")
+}
+
+pub fn type_confidence(tab: BrowserTab, percent: Str) {
+  tab.type("Confidence in percent", percent)
+  tab.press("enter")
 }
 
 pub const budget_field = "Budget for precautions"
@@ -83,3 +97,13 @@ pub fn set_budget(tab: BrowserTab, text: Str) {
 pub const rounding_field = "Round up to"
 
 pub fn set_rounding(tab: BrowserTab, label: Str) { tab.type(rounding_field, label) }
+
+pub fn find_plan(tab: BrowserTab) {
+  tab.click("Find a plan")
+  wait(5s)
+}
+
+pub fn answer(tab: BrowserTab) -> Text { tab.texts(css(".planner .answer")).join("") }
+
+// The figures with the plan, in the order of `summary`.
+pub fn planned(tab: BrowserTab) -> List<Text> { tab.texts(css(".proposal td:nth-child(3)")) }

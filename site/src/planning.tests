@@ -2,12 +2,13 @@
 import json
 import test_tabs { BrowserTab, css, open_tab, wait }
 import ./example { example }
-import ./pages { cell, enter, open_with, reserve, set_budget, set_rounding }
+import ./pages {
+  answer, cell, enter, find_plan, open_with, planned, reserve, set_budget, set_rounding, summary,
+}
 import ./register { Register }
 import ./risk { Precaution }
 import ./sample_rows { risk_of }
 import ./saved_register { SavedRegister }
-import ./views/planner { answer, find_plan, planned, summary }
 
 with test_tabs
 

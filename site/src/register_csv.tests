@@ -1,8 +1,7 @@
+import ./csv_files { refusal_of, register_in }
 import ./example { example }
 import ./saved_register { SavedRegister }
 import ./slow_register { DrawnRegister }
-
-fn register_in(text: Str) -> Register { decode(text).register }
 
 test "a register reads back as it was written" {
   var register = example()
@@ -56,11 +55,6 @@ test "what isn't a register is refused" {
     "Risk,Chance,Cost" + "\nA,1,1".repeat(201),
   )
   expect decode(text) fails Refusal { .. }
-}
-
-fn refusal_of(text: Str) -> Text? {
-  _ = decode(text) catch refusal { return refusal.reason }
-  none
 }
 
 test "two causes that look the same are imported as one" {

@@ -1,4 +1,4 @@
-// A slow and obvious model of what a plan has to be, written from the ticket. A choice is a list
+// A slow and obvious model of what a plan has to be, written from README.md. A choice is a list
 // that says, row by row, which precautions are taken.
 import ./odds { Chance }
 import ./register { Register }

@@ -1,6 +1,6 @@
 // Visits to the page in windows of all sizes, with registers of all lengths.
 import random { Rng }
-import test_tabs { BrowserTab, css }
+import test_tabs { BrowserTab, css, open_tab }
 import ./pages { open_with }
 import ./register { Register }
 import ./risk { Precaution }
@@ -35,7 +35,11 @@ pub fn Visit.new(setting: Setting) -> Visit {
   Visit.in_window(open_with(Register { risks }), setting.width, setting.height)
 }
 
-pub fn Visit.in_window(tab: BrowserTab, width: Int, height: Int) -> Visit {
+pub fn Visit.to_example(width: Int = 1366, height: Int = 768) -> Visit {
+  Visit.in_window(open_tab("/"), width, height)
+}
+
+fn Visit.in_window(tab: BrowserTab, width: Int, height: Int) -> Visit {
   tab.resize(width, height)
   Visit { tab, window: Area { left: 0.0, top: 0.0, right: F64(width), bottom: F64(height) } }
 }

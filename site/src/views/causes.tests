@@ -1,6 +1,7 @@
 import test_tabs { css, open_tab }
 import ../pages {
-  cell, column_texts, enter, import_text, open_storm, open_with, reserve, storm_register,
+  cell, choose_new, column_texts, enter, import_text, open_storm, open_with, reserve,
+  storm_register,
 }
 
 with test_tabs
@@ -106,8 +107,7 @@ test "two spellings are one cause, whether they're imported, saved or kept" {
     "saved" => tab.store(:local, "register", earlier)
     else => {
       tab.store(:local, "kept", "[{earlier}]")
-      tab.click("New")
-      tab.click("A 2 risks")
+      choose_new(tab, "A 2 risks")
     }
   }
 

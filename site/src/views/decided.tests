@@ -1,6 +1,6 @@
 // The Decided mark in the risks' grid.
 import test_tabs { BrowserTab, css, open_tab }
-import ../pages { cell, enter, import_text, open_storm, press_all, reserve }
+import ../pages { cell, choose_new, enter, import_text, open_storm, press_all, reserve }
 
 with test_tabs
 
@@ -77,10 +77,6 @@ test "a mark outlasts an edit or a paste in its row, but not its precaution" {
 test "a kept register has its marks" {
   tab = open_storm()
   tab.click("Decided: the precaution against Theft")
-  for item in ["Empty register", "Flood 3 risks"] {
-    tab.click("New")
-    tab.click(item)
-  }
-
+  for item in ["Empty register", "Flood 3 risks"] { choose_new(tab, item) }
   expect decided(tab) == ["Guard"]
 }

@@ -2,8 +2,8 @@
 import random { Rng }
 import test_tabs { BrowserTab, css, open_tab, wait }
 import ../pages {
-  average_and_worst, cell, column_texts, editor, open_storm, open_with, press_all, reserve, saved,
-  storm_register,
+  average_and_worst, cell, choose_new, column_texts, editor, open_storm, open_with, press_all,
+  reserve, saved, storm_register,
 }
 import ../risk { Risk }
 import ../saved_register { SavedRegister }
@@ -177,8 +177,7 @@ test "an open edit, another field, the help and the causes take no new risks" {
   paste_on_page(tab, "a\nb\nc\nd")
   expect tab.is_disabled("Undo")
 
-  tab.click("New")
-  tab.click("Empty register")
+  choose_new(tab, "Empty register")
   tab.paste("Confidence in percent", "95")
   tab.click("Help")
   tab.paste("Close", "a")

@@ -1,22 +1,16 @@
-// The ticket's cases for Find a plan, and what the plan looks like.
+// The plans that Find a plan gives for registers whose best one is known, and how they're shown.
 import test_tabs { BrowserTab, css, open_tab, wait }
 import ../pages {
-  budget_field, cell, column_texts, enter, import_text, open_with, reserve, set_budget,
-  set_rounding,
+  answer, budget_field, cell, column_texts, enter, find_plan, import_text, open_with, planned,
+  reserve, set_budget, set_rounding, summary,
 }
 import ../register { Register }
 import ../risk { Precaution }
 import ../sample_rows { risk_of }
 import ../screen { area_of, click_on }
+import ../visits { Visit }
 
 with test_tabs
-
-pub fn find_plan(tab: BrowserTab) {
-  tab.click("Find a plan")
-  wait(5s)
-}
-
-pub fn answer(tab: BrowserTab) -> Text { tab.texts(css(".planner .answer")).join("") }
 
 // The names of the precautions to take, and of those to drop.
 fn changes(tab: BrowserTab) -> (Text, Text) { (listed(tab, "take"), listed(tab, "drop")) }
@@ -27,10 +21,6 @@ fn listed(tab: BrowserTab, verb: Str) -> Text {
 }
 
 fn figures_now(tab: BrowserTab) -> List<Text> { tab.texts(css(".proposal td:nth-child(2)")) }
-
-pub fn planned(tab: BrowserTab) -> List<Text> { tab.texts(css(".proposal td:nth-child(3)")) }
-
-pub fn summary(tab: BrowserTab) -> List<Text> { [reserve(tab)] + tab.texts(css(".summary dd")) }
 
 test "the example's best plan changes nothing until it's taken, and is one Undo" {
   tab = open_tab("/")
@@ -208,8 +198,7 @@ test "with no open precautions there's nothing to change" {
 }
 
 test "a click finds its button, though the edit that it ends brings up a warning" {
-  tab = open_tab("/")
-  tab.resize(1366, 1300)
+  tab = Visit.to_example(1366, 1300).tab
   tab.double_click(cell(3, 3))
   tab.type(css("input:focus"), "")
   click_on(tab, "Find a plan")
@@ -218,8 +207,7 @@ test "a click finds its button, though the edit that it ends brings up a warning
 }
 
 test "a click finds its cause, though the edit that it ends withdraws the plan above" {
-  tab = open_tab("/")
-  tab.resize(1366, 768)
+  tab = Visit.to_example(1366, 768).tab
   find_plan(tab)
   tab.double_click(cell(1, 2, panel: "causes"))
   tab.type(css("input:focus"), "40")

@@ -3,17 +3,12 @@ import json
 import random
 import test_tabs { BrowserTab, css, open_tab }
 import ../pages {
-  cell, column_texts, enter, import_text, open_storm, open_with, press_all, reserve, saved,
-  storm_register,
+  cell, choose_new, column_texts, enter, import_text, open_storm, open_with, press_all, reserve,
+  saved, storm_register,
 }
 import ../risk { Risk }
 
 with test_tabs
-
-fn choose(tab: BrowserTab, item: Str) {
-  tab.click("New")
-  tab.click(item)
-}
 
 // What the New menu has after its two fixed items.
 fn listed(tab: BrowserTab) -> List<Text> {
@@ -28,11 +23,11 @@ fn import_named(tab: BrowserTab, name: Str) { import_text(tab, "Risk,Chance,Cost
 test "a register outlasts a look at the example, and a reload" {
   tab = open_tab("/")
   import_text(tab, "Risk,Chance (percent),Cost (£'000)\nTunnel,50,2000\nBridge,20,5000")
-  choose(tab, "Example register")
-  choose(tab, "Empty register")
+  choose_new(tab, "Example register")
+  choose_new(tab, "Empty register")
   tab.reload()
   expect listed(tab) == ["Tunnel 2 risks"]
-  choose(tab, "Tunnel 2 risks")
+  choose_new(tab, "Tunnel 2 risks")
   expect reserve(tab) == "5,000k"
   tab.click("Undo")
   expect reserve(tab) == "0k" and column_texts(tab, 1).is_empty()
@@ -43,7 +38,7 @@ test "the five most recently replaced are listed, newest first" {
   tab = open_tab("/")
   for number in 1..=7 { import_named(tab, "R{number}") }
   expect listed(tab) == [6, 5, 4, 3, 2].map(it => "R{it} 1 risk")
-  choose(tab, "R4 1 risk")
+  choose_new(tab, "R4 1 risk")
   expect column_texts(tab, 1) == ["R4"]
   expect listed(tab) == [7, 6, 5, 4, 3].map(it => "R{it} 1 risk")
 }
@@ -68,10 +63,10 @@ test "after any steps in two tabs, both list the registers that were replaced la
       }
       :reopen => {
         next = kept.get(rng.below(5)) else continue
-        choose(tab, "{next} 1 risk")
+        choose_new(tab, "{next} 1 risk")
       }
-      :empty => choose(tab, "Empty register")
-      :example => choose(tab, "Example register")
+      :empty => choose_new(tab, "Empty register")
+      :example => choose_new(tab, "Example register")
       :rename => {
         if open == "" { continue }
         open = "Edit {at}"
@@ -103,10 +98,10 @@ test "a register comes back exactly, at the present confidence" {
   register.risks.insert(1, Risk { id: 9, name: "“Odd”, \\ name", cause: "Strike" })
   tab = open_with(register)
   before = tab.stored(:local, "register")
-  choose(tab, "Empty register")
+  choose_new(tab, "Empty register")
   tab.click("95%")
   tab.reload()
-  choose(tab, "Unnamed risk 4 risks")
+  choose_new(tab, "Unnamed risk 4 risks")
   expect json.encode(saved(tab)) == before
   expect tab.is_visible("Reserve for 95% confidence") and listed(tab) == ["Unnamed risk 4 risks"]
 }
@@ -114,10 +109,10 @@ test "a register comes back exactly, at the present confidence" {
 test "the example is kept once it's been edited, but not for its precautions" {
   tab = open_tab("/")
   tab.click("Take the precaution against Fire on site")
-  choose(tab, "Example register")
+  choose_new(tab, "Example register")
   expect listed(tab).is_empty()
   enter(tab, cell(1, 2, panel: "causes"), "31")
-  choose(tab, "Example register")
+  choose_new(tab, "Example register")
   expect listed(tab) == ["Basement floods 9 risks"]
 }
 
@@ -131,7 +126,7 @@ test "the oldest stays listed when it's chosen, and pushes no other out" {
   set_time_limit(120s)
   tab = open_tab("/")
   for number in 1..=6 { import_named(tab, "R{number}") }
-  choose(tab, "R1 1 risk")
+  choose_new(tab, "R1 1 risk")
   expect listed(tab) == [6, 5, 4, 3, 2, 1].map(it => "R{it} 1 risk")
 }
 
@@ -143,7 +138,7 @@ test "a register that can't be kept is replaced only after a yes, whichever way"
   way = each("Empty register", "Example register", "Old 1 risk", "Import")
 
   for answer in ["Cancel", "Replace it"] {
-    if way == "Import" { import_named(tab, "Theirs") } else { choose(tab, way) }
+    if way == "Import" { import_named(tab, "Theirs") } else { choose_new(tab, way) }
     expect tab.has_text(css("dialog"), "can't be kept") and column_texts(tab, 1) == ["Mine"]
     tab.click(answer)
     expect (column_texts(tab, 1) == ["Mine"]) == (answer == "Cancel")
@@ -156,23 +151,23 @@ test "a register that can't be kept is replaced only after a yes, whichever way"
 
 test "nothing is asked if there's nothing to lose" {
   tab = open_storm()
-  choose(tab, "Example register")
+  choose_new(tab, "Example register")
   tab.set_storage_full(true)
-  choose(tab, "Flood 3 risks")
-  choose(tab, "Empty register")
+  choose_new(tab, "Flood 3 risks")
+  choose_new(tab, "Empty register")
   expect tab.count(css("dialog")) == 0 and reserve(tab) == "0k"
 }
 
 test "what another tab has just saved is kept, even if this one hasn't heard of it" {
   tab = open_tab("/")
   tab.store(:local, "register", `{"risks":[{"id":1,"name":"Theirs"}]}`, is_heard: false)
-  if each(true, false) { tab.click("Start your own") } else { choose(tab, "Empty register") }
+  if each(true, false) { tab.click("Start your own") } else { choose_new(tab, "Empty register") }
   expect listed(tab) == ["Theirs 1 risk"]
 }
 
 test "a kept register can be reached by the keys" {
   tab = open_storm()
-  choose(tab, "Empty register")
+  choose_new(tab, "Empty register")
   tab.press_in("New", "enter")
   press_all(tab, "down down enter")
   expect reserve(tab) == "60k"

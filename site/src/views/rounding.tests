@@ -1,8 +1,8 @@
-// The ticket's cases for rounding the reserve up.
+// Rounding the reserve up, wherever the page shows it.
 import test_tabs { BrowserTab, css, open_tab }
 import ../pages {
   cell, column_texts, enter, open_storm, open_with, press_all, reserve, rounding_field,
-  set_rounding,
+  set_rounding, type_confidence,
 }
 import ../register { Register }
 import ../sample_rows { risk_of }
@@ -18,11 +18,6 @@ fn open_rounded(label: Str) -> BrowserTab {
 
 // The reserve, and what's said of its rounding.
 fn headline(tab: BrowserTab) -> List<Text> { tab.texts(css(".reserve, .rounded p")) }
-
-fn type_confidence(tab: BrowserTab, percent: Str) {
-  tab.type("Confidence in percent", percent)
-  tab.press("enter")
-}
 
 test "the rounded figure is the reserve in the summary, the bar and the charts" {
   tab = open_tab("/")

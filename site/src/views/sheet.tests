@@ -1,16 +1,11 @@
-import test_tabs { BrowserTab, css, open_tab }
-import ../pages { cell, column_texts, editor, open_with, reserve }
+import test_tabs { BrowserTab, css }
+import ../pages { cell, column_texts, editor, import_text, open_with, press_all, reserve }
 import ../register { Register }
 import ../sample_rows { risk_of }
 import ../screen { Gesture, Point, area_of, click_on, current_cell, move_to, perform }
+import ../visits { Visit }
 
 with test_tabs
-
-fn open_example(width: Int = 1366, height: Int = 768) -> BrowserTab {
-  tab = open_tab("/")
-  tab.resize(width, height)
-  tab
-}
 
 fn taken(tab: BrowserTab) -> List<Text> { tab.texts(css("tr:has(:checked) > :nth-child(5)")) }
 
@@ -18,7 +13,7 @@ fn selected(tab: BrowserTab) -> List<Text> { tab.texts(css(".risks td[aria-selec
 
 test "a click leaves its row where it was, and Space reaches that row" {
   (width, height) = each((1366, 768), (1366, 650), (1536, 730))
-  tab = open_example(width, height)
+  tab = Visit.to_example(width, height).tab
   before = tab.bounding_box(cell(1, 1))
   click_on(tab, cell(1, 1))
   expect tab.bounding_box(cell(1, 1)) == before and selected(tab) == ["Basement floods"]
@@ -27,27 +22,27 @@ test "a click leaves its row where it was, and Space reaches that row" {
 }
 
 test "typing reaches the cell that was clicked" {
-  tab = open_example()
+  tab = Visit.to_example().tab
   click_on(tab, cell(1, 3))
-  for key in ["5", "0", "0", "enter"] { tab.press(key) }
+  press_all(tab, "5 0 0 enter")
   expect column_texts(tab, 3)[0..4] == ["500k", "90k", "37k", "220k"] and reserve(tab) == "401k"
 }
 
 test "a double click opens the cell under it" {
-  tab = open_example()
+  tab = Visit.to_example().tab
   click_on(tab, cell(1, 3), :double_click)
   expect tab.value(editor()) == "180"
 }
 
 test "a first click on a switch takes its precaution" {
-  tab = open_example()
+  tab = Visit.to_example().tab
   click_on(tab, "Take the precaution against Glazing is reordered")
   expect taken(tab) == ["Temporary drains", "Performance bond", "Early survey"]
   expect reserve(tab) == "258k"
 }
 
 test "a click finds its row after the focus has been elsewhere" {
-  tab = open_example()
+  tab = Visit.to_example().tab
   click_on(tab, cell(3, 1))
   click_on(tab, "95%")
   expect reserve(tab) == "443k"
@@ -58,11 +53,10 @@ test "a click finds its row after the focus has been elsewhere" {
 }
 
 test "a click finds its row in a long register" {
-  tab = open_example()
+  tab = Visit.to_example().tab
   header = "Risk,Chance,Cost,Precaution,Price,Cost after\n"
   lines = List.filled_by(30, at => "R{at + 1},100,{at + 1},P{at + 1},1,0\n")
-  tab.add_file("risks.csv", "text/csv", (header + lines.join("")).bytes)
-  tab.type("Import CSV", "risks.csv")
+  import_text(tab, header + lines.join(""))
   expect reserve(tab) == "465k"
   click_on(tab, cell(2, 1))
   tab.press("space")
@@ -76,12 +70,12 @@ test "a click finds its row at the end of the largest register" {
   tab.scroll_by(css(".risks .sheet"), 0.0, 10_000.0)
   tab.scroll_by(css("h1"), 0.0, -10_000.0)
   click_on(tab, cell(189, 3))
-  for key in ["7", "enter"] { tab.press(key) }
+  press_all(tab, "7 enter")
   expect column_texts(tab, 3).find("7k") == 188 and reserve(tab) == "7k"
 }
 
 test "the arrows bring the last row out from under the bar" {
-  tab = open_example()
+  tab = Visit.to_example().tab
   click_on(tab, cell(1, 1))
   for _ in 0..8 { tab.press("down") }
   expect tab.texts(current_cell(tab)) == ["Fire on site"]
@@ -92,7 +86,7 @@ test "the arrows bring the last row out from under the bar" {
 }
 
 test "dragging selects the cells between its ends" {
-  tab = open_example()
+  tab = Visit.to_example().tab
   end = area_of(tab, cell(3, 3)).middle()
   move_to(tab, area_of(tab, cell(2, 2)).middle())
   tab.pointer_down()
@@ -103,7 +97,7 @@ test "dragging selects the cells between its ends" {
 }
 
 test "a drag follows the pointer every way, and back to where it began" {
-  tab = open_example()
+  tab = Visit.to_example().tab
   move_to(tab, area_of(tab, cell(3, 3)).middle())
   tab.pointer_down()
   for row in 2..=4 {
@@ -115,7 +109,7 @@ test "a drag follows the pointer every way, and back to where it began" {
 }
 
 test "a finger that comes down after a tap doesn't drag from it" {
-  tab = open_example()
+  tab = Visit.to_example().tab
   click_on(tab, cell(1, 1), :tap)
   tab.finger_down(cell(4, 1), 20.0, 20.0)
   expect selected(tab) == ["Basement floods"]
@@ -123,10 +117,10 @@ test "a finger that comes down after a tap doesn't drag from it" {
 
 // The cheapest risk is about to become the dearest, which will move every other row up.
 fn open_sorted_with_edit() -> BrowserTab {
-  tab = open_example()
+  tab = Visit.to_example().tab
   click_on(tab, css(".risks th:nth-child(3) button"))
   click_on(tab, cell(1, 3))
-  for key in ["9", "9", "9"] { tab.press(key) }
+  press_all(tab, "9 9 9")
   tab
 }
 
@@ -145,7 +139,7 @@ test "a press finds its switch though the edit that it ends reorders the rows" {
 }
 
 test "a click finds the bar's button though the edit that it ends brings up a warning" {
-  tab = open_example(1920, 1000)
+  tab = Visit.to_example(1920, 1000).tab
   click_on(tab, cell(4, 4))
   tab.press("x")
   click_on(tab, "Take it")
@@ -154,7 +148,7 @@ test "a click finds the bar's button though the edit that it ends brings up a wa
 }
 
 test "a double click opens its cell though the bar grows over it" {
-  tab = open_example(700, 1100)
+  tab = Visit.to_example(700, 1100).tab
   click_on(tab, cell(3, 1))
   row = area_of(tab, cell(4, 3))
   tab.resize(700, (row.bottom + 53.0).to_int_clamped(0, 2000))
@@ -166,7 +160,7 @@ test "a double click opens its cell though the bar grows over it" {
 
 test "a click that slips over its row's edge stays in its row, until it's a drag" {
   (slip, expected) = each((3.0, "180k"), (12.0, "180k 90k"))
-  tab = open_example()
+  tab = Visit.to_example().tab
   area = area_of(tab, cell(1, 3))
   start = Point { x: area.middle().x, y: area.bottom - 1.5 }
   move_to(tab, start)
@@ -177,16 +171,16 @@ test "a click that slips over its row's edge stays in its row, until it's a drag
 }
 
 test "picking a suggested cause doesn't move the page" {
-  tab = open_example()
+  tab = Visit.to_example().tab
   before = area_of(tab, cell(1, 4))
   click_on(tab, cell(1, 4))
-  for key in ["s", "u"] { tab.press(key) }
+  press_all(tab, "s u")
   click_on(tab, test_tabs.role(:option, "Supplier fails"))
   expect column_texts(tab, 4)[0] == "Supplier fails 15%" and area_of(tab, cell(1, 4)) == before
 }
 
 test "a cause opens in place at the very bottom of the window" {
-  tab = open_example()
+  tab = Visit.to_example().tab
   target = cell(1, 2, panel: "causes")
   tab.scroll_by(css("h1"), 0.0, area_of(tab, target).bottom - 760.0)
   before = area_of(tab, target)

@@ -1,6 +1,6 @@
 // The cell that the keys move to is always in sight.
 import random
-import test_tabs { css, open_tab }
+import test_tabs { css }
 import ../pages { cell }
 import ../screen { area_of, click_on, current_cell }
 import ../visits { Setting, Visit }
@@ -26,7 +26,7 @@ fn check_keys(visit: Visit, keys: Str, panel: Str = "risks") {
 }
 
 test "the arrows keep clear of a bar that takes several lines" {
-  visit = Visit.in_window(open_tab("/"), each(1024, 700, 390), 768)
+  visit = Visit.to_example(each(1024, 700, 390), 768)
   visit.tab.click(cell(1, 1))
   check_keys(visit, "down ".repeat(8))
 }
@@ -46,7 +46,7 @@ test "the current cell is followed when an edit sends its row far away" {
 }
 
 test "ending an edit in full view doesn't move the page" {
-  tab = Visit.in_window(open_tab("/"), 1366, 768).tab
+  tab = Visit.to_example().tab
   before = area_of(tab, cell(1, 3))
   click_on(tab, cell(1, 3))
   tab.press("5")

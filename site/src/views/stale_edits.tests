@@ -1,16 +1,13 @@
 // An edit that's still open when its register is replaced, or another tab changes it.
 import test_tabs { BrowserTab, css, open_tab }
-import ../pages { budget_field, cell, column_texts, editor, enter, import_text, press_all, reserve }
+import ../pages {
+  budget_field, cell, choose_new, column_texts, editor, enter, import_text, press_all, reserve,
+}
 
 with test_tabs
 
 const strike = "Risk,Chance,Cost\nStrike,50,900"
 const bad_cost = "Enter whole thousands"
-
-fn choose(tab: BrowserTab, item: Str) {
-  tab.click("New")
-  tab.click(item)
-}
 
 fn expect_just_strike(tab: BrowserTab) {
   expect tab.count(editor()) == 0 and not tab.has_text(css("body"), bad_cost)
@@ -24,13 +21,13 @@ test "a bad entry doesn't move to another register" {
   way = each(Way.all)
   tab = open_tab("/")
   import_text(tab, strike)
-  choose(tab, "Example register")
+  choose_new(tab, "Example register")
   tab.click(cell(1, 3))
   press_all(tab, "2 . 5 enter")
   expect tab.has_text(css("body"), bad_cost)
   match way {
     :import_here => import_text(tab, strike)
-    :new_menu => choose(tab, "Strike 1 risk")
+    :new_menu => choose_new(tab, "Strike 1 risk")
     :import_there => import_text(open_tab("/"), strike)
   }
 
@@ -105,7 +102,7 @@ type Event =
 fn prepare(tab: BrowserTab, event: Event) {
   if event != :toggle { import_text(tab, lookalike) }
   if event is not :import_the_same | :open_example | :undo_import | :redo_import {
-    choose(tab, "Example register")
+    choose_new(tab, "Example register")
   }
 
   if event is :undo_toggle | :redo_toggle { tab.click("Take the precaution against Fire on site") }
@@ -115,9 +112,9 @@ fn prepare(tab: BrowserTab, event: Event) {
 fn bring_about(tab: BrowserTab, event: Event) {
   match event {
     :import_file | :import_the_same => import_text(tab, lookalike)
-    :start_empty => choose(tab, "Empty register")
-    :open_example => choose(tab, "Example register")
-    :open_kept => choose(tab, "Ice 2 risks")
+    :start_empty => choose_new(tab, "Empty register")
+    :open_example => choose_new(tab, "Example register")
+    :open_kept => choose_new(tab, "Ice 2 risks")
     :undo_import | :undo_new | :undo_toggle => tab.click("Undo")
     :redo_import | :redo_new | :redo_toggle => tab.click("Redo")
     :toggle => tab.click("Take the precaution against Fire on site")

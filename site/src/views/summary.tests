@@ -1,5 +1,5 @@
 import test_tabs { css, open_blank_tab, wait }
-import ../pages { open_storm, open_with, reserve }
+import ../pages { open_storm, open_with, reserve, type_confidence }
 import ../register { Register }
 import ../sample_rows { risk_of }
 import ../screen { area_of }
@@ -19,16 +19,14 @@ test "the confidence can be picked, slid or typed, and is remembered" {
   expect reserve(tab) == "40k"
   tab.type("Confidence", "975")
   expect reserve(tab) == "120k" and tab.value("Confidence in percent") == "97.5"
-  tab.type("Confidence in percent", "97.6")
-  tab.press("enter")
+  type_confidence(tab, "97.6")
   tab.reload()
   expect tab.is_visible("Reserve for 97.6% confidence") and reserve(tab) == "160k"
 }
 
 test "a confidence that isn't a percentage is turned down" {
   tab = open_storm()
-  tab.type("Confidence in percent", "110")
-  tab.press("enter")
+  type_confidence(tab, "110")
   expect tab.is_visible("Enter a percentage from 0 to 100, such as 97.5.")
   expect reserve(tab) == "60k" and tab.value("Confidence in percent") == "90"
 }

@@ -1,5 +1,5 @@
 import test_tabs { css, open_tab, wait }
-import ../pages { cell, column_texts, import_text, open_storm, reserve }
+import ../pages { cell, choose_new, column_texts, import_text, open_storm, reserve }
 
 with test_tabs
 
@@ -23,13 +23,11 @@ test "changes are undone and redone, by the buttons or the keys" {
 
 test "starting again can be undone" {
   tab = open_storm()
-  tab.click("New")
-  tab.click("Empty register")
+  choose_new(tab, "Empty register")
   expect reserve(tab) == "0k"
   tab.click("Undo")
   expect reserve(tab) == "60k"
-  tab.click("New")
-  tab.click("Example register")
+  choose_new(tab, "Example register")
   expect reserve(tab) == "378k"
 }
 
@@ -58,8 +56,7 @@ test "an exported register can be imported in another browser, more than once" {
 
 test "a faulty file changes nothing" {
   tab = open_storm()
-  tab.add_file("risks.csv", "text/csv", "Risk,Chance,Cost\nIce,often,3".bytes)
-  tab.type("Import CSV", "risks.csv")
+  import_text(tab, "Risk,Chance,Cost\nIce,often,3")
   expect tab.has_text(css(".toast"), "On line 2, the chance isn't") and reserve(tab) == "60k"
 }
 
