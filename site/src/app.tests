@@ -1,5 +1,6 @@
 import test_tabs { css, open_tab }
-import ./pages { cell, enter, reserve }
+import ./grids { cell, enter }
+import ./pages { reserve }
 
 with test_tabs
 
@@ -57,7 +58,7 @@ test "the page fits a phone, and the whole grid fits a laptop" {
   expect not tab.overflows_horizontally(css(".risks .sheet"))
 
   // The columns of money are wider from 1,000k on.
-  enter(tab, cell(1, 3), "9000")
+  enter(tab, cell(1, :cost), "9000")
   tab.resize(1366, 768)
   expect not tab.overflows_horizontally(css(".risks .sheet"))
 }

@@ -1,6 +1,7 @@
 // Leaving the page while there's work that isn't saved.
 import test_tabs { BrowserTab }
-import ./pages { cell, editor, open_storm }
+import ./grids { cell, editor }
+import ./pages { open_storm }
 
 with test_tabs
 
@@ -11,14 +12,14 @@ fn asks_at_a_reload(tab: BrowserTab) -> Bool {
 
 test "a reload asks before it drops what's being typed" {
   tab = open_storm()
-  tab.double_click(cell(1, 1))
+  tab.double_click(cell(1, :risk))
   tab.type(editor(), "The river bursts its banks")
   expect asks_at_a_reload(tab)
 }
 
 test "the page asks just if something typed isn't saved, in any kind of cell" {
   set_time_limit(120s)
-  target = each(cell(2, 2), cell(2, 4), cell(1, 2, panel: "causes"))
+  target = each(cell(2, :chance), cell(2, :cause), cell(1, :cause_chance))
   ending = each("still open", "enter", "escape")
   is_storage_full = each(false, true)
 

@@ -1,5 +1,6 @@
 import test_tabs { css, wait }
-import ./pages { column_texts, open_with, reserve, set_rounding, storm_register }
+import ./grids { column_texts }
+import ./pages { open_with, reserve, set_rounding, storm_register }
 import ./sample_rows { risk_of }
 
 with test_tabs
@@ -22,26 +23,26 @@ test "a large register is worked out in the background, and old figures are mark
 
   tab.click("Take the precaution against Flood")
   expect tab.count(css(".outlook[aria-busy=true]")) == 1 and tab.is_visible("Working it out…")
-  expect column_texts(tab, 11) == ["…", "…", ""]
+  expect column_texts(tab, :cut) == ["…", "…", ""]
 
   // A second change overtakes the first. With the guard too, exactly 99% of totals are up to
   // 80,000k.
   tab.click("99%")
   wait(1s)
-  expect reserve(tab) == "140,000k" and column_texts(tab, 11) == ["180,000k", "60,000k", ""]
+  expect reserve(tab) == "140,000k" and column_texts(tab, :cut) == ["180,000k", "60,000k", ""]
 }
 
 test "a new confidence alone puts the reserve and the cuts out of date" {
   tab = open_with(large_register())
   wait(1s)
-  expect column_texts(tab, 11) == ["40,000k", "none", ""]
+  expect column_texts(tab, :cut) == ["40,000k", "none", ""]
 
   tab.click("99%")
   expect tab.count(css(".outlook[aria-busy=true]")) == 1 and tab.is_visible("Working it out…")
-  expect column_texts(tab, 11) == ["…", "…", ""]
+  expect column_texts(tab, :cut) == ["…", "…", ""]
 
   wait(1s)
-  expect reserve(tab) == "320,000k" and column_texts(tab, 11) == ["180,000k", "80,000k", ""]
+  expect reserve(tab) == "320,000k" and column_texts(tab, :cut) == ["180,000k", "80,000k", ""]
 }
 
 test "so does a new rounding" {
@@ -53,10 +54,10 @@ test "so does a new rounding" {
 
   set_rounding(tab, "25k")
   expect tab.count(css(".outlook[aria-busy=true]")) == 1 and tab.is_visible("Working it out…")
-  expect column_texts(tab, 11) == ["…", "…", ""]
+  expect column_texts(tab, :cut) == ["…", "…", ""]
 
   wait(1s)
-  expect reserve(tab) == "120,025k" and column_texts(tab, 11) == ["40,025k", "none", ""]
+  expect reserve(tab) == "120,025k" and column_texts(tab, :cut) == ["40,025k", "none", ""]
 }
 
 test "the largest register is worked out" {

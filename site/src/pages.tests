@@ -45,24 +45,6 @@ pub fn saved(tab: BrowserTab) -> SavedRegister {
 
 pub fn reserve(tab: BrowserTab) -> Text { tab.texts(css(".reserve")).join("") }
 
-// Rows and columns count from 1. ARIA counts the header as a row too.
-pub fn cell(row: Int, column: Int, panel: Str = "risks") -> Text {
-  css(".{panel} tr[aria-rowindex='{row + 1}'] > :nth-child({column})")
-}
-
-pub fn column_texts(tab: BrowserTab, column: Int, panel: Str = "risks") -> List<Text> {
-  tab.texts(css(".{panel} tbody tr[aria-rowindex] > :nth-child({column})"))
-}
-
-// Replaces what's in a cell.
-pub fn enter(tab: BrowserTab, target: Str, text: Str) {
-  tab.double_click(target)
-  tab.type(editor(), text)
-  tab.press("enter")
-}
-
-pub fn editor() -> Text { css("td input:not([type=checkbox])") }
-
 pub fn press_all(tab: BrowserTab, keys: Str) {
   for key in keys.words() { tab.press(key) }
 }

@@ -2,9 +2,8 @@
 import json
 import test_tabs { BrowserTab, css, open_tab, wait }
 import ./example { example }
-import ./pages {
-  answer, cell, enter, find_plan, open_with, planned, reserve, set_budget, set_rounding, summary,
-}
+import ./grids { cell, enter }
+import ./pages { answer, find_plan, open_with, planned, reserve, set_budget, set_rounding, summary }
 import ./register { Register }
 import ./risk { Precaution }
 import ./sample_rows { risk_of }
@@ -42,8 +41,8 @@ fn make(change: Change, tab: BrowserTab, turn: Int) {
     :budget => set_budget(tab, "{5000 + turn}")
     :toggle => tab.click(css(".risks [aria-rowindex='2'] [role=switch]"))
     :mark => tab.click(css(".risks [aria-rowindex='2'] .decided"))
-    :name => enter(tab, cell(1, 1), "Name {turn}")
-    :cause_chance => enter(tab, cell(1, 2, panel: "causes"), "{41 + turn}")
+    :name => enter(tab, cell(1, :risk), "Name {turn}")
+    :cause_chance => enter(tab, cell(1, :cause_chance), "{41 + turn}")
   }
 }
 

@@ -2,8 +2,9 @@
 import random { Rng }
 import test_tabs { BrowserTab, css, open_tab, wait }
 import ./figures { average, money }
+import ./grids { cell, column_texts, enter }
 import ./odds { Chance }
-import ./pages { cell, column_texts, enter, open_storm, reserve, set_rounding, storm_register }
+import ./pages { open_storm, reserve, set_rounding, storm_register }
 import ./register { Register }
 import ./rounding { Rounding }
 import ./slow_register { as_it_stands, with_and_without, with_no_precautions }
@@ -22,7 +23,7 @@ fn make(change: Change, tab: BrowserTab, edit entered: Entered, edit rng: Rng) {
   at = rng.below(guarded_rows)
   match change {
     :toggle | :toggle_and_undo => {
-      tab.click(cell(at + 1, 1))
+      tab.click(cell(at + 1, :risk))
       tab.press("space")
       if change == :toggle_and_undo { return tab.press("ctrl+z") }
       entered.register.risks[at].precaution.is_taken =
@@ -39,7 +40,7 @@ fn make(change: Change, tab: BrowserTab, edit entered: Entered, edit rng: Rng) {
     }
     :cost => {
       cost = rng.between(1, 300)
-      enter(tab, cell(at + 1, 3), "{cost}")
+      enter(tab, cell(at + 1, :cost), "{cost}")
       entered.register.risks[at].cost = cost
     }
     :cause => {
@@ -49,12 +50,12 @@ fn make(change: Change, tab: BrowserTab, edit entered: Entered, edit rng: Rng) {
         ("", "")
       }
 
-      enter(tab, cell(at + 1, 4), typed)
+      enter(tab, cell(at + 1, :cause), typed)
       entered.register.risks[at].cause = meant
     }
     :cause_chance => {
       percent = rng.between(5, 95)
-      enter(tab, cell(1, 2, panel: "causes"), "{percent}")
+      enter(tab, cell(1, :cause_chance), "{percent}")
       entered.register.cause_chances["Storm"] = percent * 10
     }
   }
@@ -64,7 +65,7 @@ fn make(change: Change, tab: BrowserTab, edit entered: Entered, edit rng: Rng) {
 // whether they've all arrived.
 fn check_figures(tab: BrowserTab, entered: Entered) -> Bool {
   (register, confidence, rounding) = (entered.register, entered.confidence, entered.rounding)
-  (cuts, verdicts) = (column_texts(tab, 11), column_texts(tab, 12))
+  (cuts, verdicts) = (column_texts(tab, :cut), column_texts(tab, :verdict))
   for at, risk in register.risks[..guarded_rows] {
     (with_it, without_it) = with_and_without(register, at)
     cut = without_it.rounded_reserve(confidence, rounding)
@@ -118,7 +119,7 @@ test "whatever is shown as current is true of what's been entered, in either tab
   (seed, leak_cost) = each((1, 20), (2, 230_000), (3, 230_000))
   var rng = random.new(seed), entered = Entered { register: storm_register(), confidence: 900 }
   tabs = [open_storm(), open_tab("/")]
-  enter(tabs[0], cell(3, 3), "{leak_cost}")
+  enter(tabs[0], cell(3, :cost), "{leak_cost}")
   entered.register.risks[2].cost = leak_cost
 
   var changes = Change.all[..] + Change.all, has_lagged = false

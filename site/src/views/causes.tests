@@ -1,21 +1,19 @@
 import test_tabs { css, open_tab }
-import ../pages {
-  cell, choose_new, column_texts, enter, import_text, open_storm, open_with, reserve,
-  storm_register,
-}
+import ../grids { cell, column_texts, enter }
+import ../pages { choose_new, import_text, open_storm, open_with, reserve, storm_register }
 
 with test_tabs
 
 test "a cause lists its risks, and its chance moves the reserve" {
   tab = open_storm()
   expect tab.texts(css(".causes td")) == ["Storm", "20%", "14k", "Flood, Leak"]
-  enter(tab, cell(1, 2, panel: "causes"), "40")
-  expect reserve(tab) == "120k" and column_texts(tab, 4) == ["Storm 40%", "", "Storm 40%"]
+  enter(tab, cell(1, :cause_chance), "40")
+  expect reserve(tab) == "120k" and column_texts(tab, :cause) == ["Storm 40%", "", "Storm 40%"]
 }
 
 test "a risk joins a cause however its name is typed" {
   tab = open_storm()
-  enter(tab, cell(2, 4), " STORM ")
+  enter(tab, cell(2, :cause), " STORM ")
   expect tab.texts(css(".causes td")) == ["Storm", "20%", "16k", "Flood, Theft, Leak"]
   tab.click("80%")
   expect reserve(tab) == "0k"
@@ -23,30 +21,30 @@ test "a risk joins a cause however its name is typed" {
 
 test "a new cause counts as certain, and says so, until it has a chance" {
   tab = open_storm()
-  enter(tab, cell(2, 4), "Strike")
+  enter(tab, cell(2, :cause), "Strike")
   expect tab.has_text(css(".alert"), "“Strike” counts as certain") and reserve(tab) == "60k"
-  enter(tab, cell(2, 2, panel: "causes"), "0")
+  enter(tab, cell(2, :cause_chance), "0")
   expect tab.count(css(".alert")) == 0 and reserve(tab) == "20k"
 }
 
 test "a cause is renamed in all its risks, but can't be left nameless" {
   tab = open_storm()
-  enter(tab, cell(1, 1, panel: "causes"), "Gale")
-  enter(tab, cell(1, 1, panel: "causes"), " ")
+  enter(tab, cell(1, :cause_name), "Gale")
+  enter(tab, cell(1, :cause_name), " ")
   expect tab.has_text(css(".toast"), "A cause needs a name.")
-  expect column_texts(tab, 4) == ["Gale 20%", "", "Gale 20%"] and reserve(tab) == "60k"
+  expect column_texts(tab, :cause) == ["Gale 20%", "", "Gale 20%"] and reserve(tab) == "60k"
 }
 
 test "a cause goes with the last risk that names it" {
   tab = open_storm()
   tab.click("Remove Flood")
-  enter(tab, cell(2, 4), "")
+  enter(tab, cell(2, :cause), "")
   expect tab.is_visible("To add a cause, type its name in a risk's Shared cause cell.")
 }
 
 test "a known cause can be picked, by the keys or the pointer" {
   tab = open_storm()
-  tab.click(cell(2, 4))
+  tab.click(cell(2, :cause))
   tab.press("s")
   tab.press("t")
   if each(true, false) {
@@ -56,41 +54,41 @@ test "a known cause can be picked, by the keys or the pointer" {
     tab.click(test_tabs.role(:option, "Storm"))
   }
 
-  expect column_texts(tab, 4) == ["Storm 20%", "Storm 20%", "Storm 20%"]
+  expect column_texts(tab, :cause) == ["Storm 20%", "Storm 20%", "Storm 20%"]
   expect tab.is_focused(css(".risks table"))
 }
 
 test "a typed cause is kept on leaving its cell, and dropped by Escape" {
   tab = open_storm()
-  tab.click(cell(2, 4))
+  tab.click(cell(2, :cause))
   tab.press("x")
   tab.press("escape")
-  expect column_texts(tab, 4)[1] == ""
+  expect column_texts(tab, :cause)[1] == ""
   tab.press("x")
   tab.press("y")
   tab.click(css("h1"))
-  expect column_texts(tab, 4)[1] == "xy"
+  expect column_texts(tab, :cause)[1] == "xy"
 }
 
 test "a cause's average loss allows for the precautions that are taken" {
   tab = open_storm()
   tab.click("Take the precaution against Flood")
-  expect column_texts(tab, 3, panel: "causes") == ["5k"]
+  expect column_texts(tab, :cause_average) == ["5k"]
 }
 
 test "a new cause doesn't take a chance that was left over in a saved register" {
   var register = storm_register()
   register.cause_chances["Strike"] = 0
   tab = open_with(register)
-  enter(tab, cell(2, 4), "Strike")
+  enter(tab, cell(2, :cause), "Strike")
   expect reserve(tab) == "60k" and tab.has_text(css(".alert"), "“Strike” counts as certain")
 }
 
 test "a cause that's typed without its space joins the known one" {
   tab = open_tab("/")
-  enter(tab, cell(6, 4), "Wetwinter")
-  expect column_texts(tab, 4)[5] == "Wet winter 30%"
-  expect column_texts(tab, 1, panel: "causes") == ["Wet winter", "Supplier fails"]
+  enter(tab, cell(6, :cause), "Wetwinter")
+  expect column_texts(tab, :cause)[5] == "Wet winter 30%"
+  expect column_texts(tab, :cause_name) == ["Wet winter", "Supplier fails"]
 }
 
 test "two spellings are one cause, whether they're imported, saved or kept" {

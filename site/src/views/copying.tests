@@ -1,7 +1,8 @@
 // What a spreadsheet gets when cells are copied from the grids.
 import test_tabs { BrowserTab, open_tab }
 import extra/data_table/clipboard_text
-import ../pages { cell, column_texts, open_storm }
+import ../grids { cell, column_at, column_texts }
+import ../pages { open_storm }
 
 with test_tabs
 
@@ -11,7 +12,7 @@ fn copy_cells(tab: BrowserTab) -> List<List<Text>> {
 }
 
 test "an average is copied in thousands, as the costs are" {
-  (target, thousands) = each((cell(1, 12), 4.0), (cell(1, 3, panel: "causes"), 14.0))
+  (target, thousands) = each((cell(1, :verdict), 4.0), (cell(1, :cause_average), 14.0))
   tab = open_storm()
   tab.click(target)
   expect copy_cells(tab)[0][0].to_float() == thousands
@@ -27,17 +28,19 @@ fn figure_in(shown: Str) -> F64? {
 test "every figure in either grid is copied as the number that's shown" {
   panel = each("risks", "causes")
   tab = open_tab("/")
-  tab.click(cell(1, 1, panel: panel))
+  tab.click(cell(1, column_at(1, panel)))
   tab.press("ctrl+shift+end")
   rows = copy_cells(tab)
   expect (rows.size, rows[0].size) == if panel == "risks" { (9, 12) } else { (2, 4) }
 
-  for column in 0..rows[0].size {
+  for at in 0..rows[0].size {
+    column = column_at(at + 1, panel)
+
     // This cell holds a cause's name, though it shows that cause's chance too.
-    if panel == "risks" and column == 3 { continue }
-    for row, shown in column_texts(tab, column + 1, panel: panel) {
+    if column == :cause { continue }
+    for row, shown in column_texts(tab, column) {
       figure = figure_in(shown) else continue
-      copied = rows[row][column].to_float() else panic("a figure is copied as a number")
+      copied = rows[row][at].to_float() else panic("a figure is copied as a number")
 
       // The screen rounds to one decimal place.
       expect (copied * 10.0).round() == (figure * 10.0).round()

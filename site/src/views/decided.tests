@@ -1,12 +1,9 @@
 // The Decided mark in the risks' grid.
 import test_tabs { BrowserTab, css, open_tab }
-import ../pages { cell, choose_new, enter, import_text, open_storm, press_all, reserve }
+import ../grids { cell, decided, enter, paste }
+import ../pages { choose_new, import_text, open_storm, press_all, reserve }
 
 with test_tabs
-
-fn decided(tab: BrowserTab) -> List<Text> {
-  tab.texts(css(".risks tr:has(.decided:checked) > :nth-child(5)"))
-}
 
 fn reserve_and_prices(tab: BrowserTab) -> (Text, Text) {
   (reserve(tab), tab.texts(css(".summary dd"))[0])
@@ -24,7 +21,7 @@ fn open_with_two_decided() -> BrowserTab {
 test "Space or Enter in its cell sets the mark, which takes nothing and can be undone" {
   key = each("space", "enter")
   tab = open_storm()
-  tab.click(cell(1, 8))
+  tab.click(cell(1, :cost_after))
   press_all(tab, "right right {key}")
   expect decided(tab) == ["Pumps"] and reserve(tab) == "60k"
   expect tab.has_text(css(".risks footer"), "for Decided")
@@ -64,13 +61,13 @@ test "marks outlast a reload, and an export and import" {
 test "a mark outlasts an edit or a paste in its row, but not its precaution" {
   tab = open_storm()
   tab.click("Decided: the precaution against Theft")
-  enter(tab, cell(2, 6), "")
-  tab.click(cell(2, 1))
-  tab.paste(css(".risks [role=grid]"), "Burglary\nLeak\nIce\t5\t5\t\tSalt")
+  enter(tab, cell(2, :price), "")
+  tab.click(cell(2, :risk))
+  paste(tab, "Burglary\nLeak\nIce\t5\t5\t\tSalt")
   expect decided(tab) == ["Guard"] and tab.count(css("td .decided")) == 3
-  enter(tab, cell(2, 5), "")
-  enter(tab, cell(2, 7), "")
-  enter(tab, cell(2, 5), "Dog")
+  enter(tab, cell(2, :precaution), "")
+  enter(tab, cell(2, :chance_after), "")
+  enter(tab, cell(2, :precaution), "Dog")
   expect decided(tab).is_empty()
 }
 

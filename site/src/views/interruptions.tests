@@ -1,7 +1,8 @@
 // Leaving an edit for another tab or window. test/other_tabs.py does it in a real one.
 import random
 import test_tabs { BrowserTab, css, open_tab }
-import ../pages { average_and_worst, budget_field, cell, column_texts, editor, press_all, reserve }
+import ../grids { GridColumn, cell, column_texts, editor }
+import ../pages { average_and_worst, budget_field, press_all, reserve }
 
 with test_tabs
 
@@ -26,34 +27,35 @@ test "a new risk gets what's typed after a look at another tab" {
   tab.click("Add risk")
   look_away(tab)
   press_all(tab, "S t r i k e tab 5 0 tab 3 0 0 enter")
-  expect [1, 2, 3].map(column => column_texts(tab, column)[9]) == ["Strike", "50%", "300k"]
+  expect [GridColumn.risk, :chance, :cost].map(column => column_texts(tab, column)[9])
+    == ["Strike", "50%", "300k"]
   expect reserve(tab) == "543k" and tab.value(budget_field) == "" and tab.count(css(".answer")) == 0
 }
 
 test "half a cost isn't saved, and the rest can follow" {
   (keys, cost, needed) = each(("5 0 enter", "250k", "397k"), ("escape", "220k", "378k"))
   (tab, other) = (open_tab("/"), open_tab("/"))
-  tab.click(cell(4, 3))
+  tab.click(cell(4, :cost))
   tab.press("2")
   leave(tab)
-  expect column_texts(other, 3)[3] == "220k" and tab.stored(:local, "register") is none
+  expect column_texts(other, :cost)[3] == "220k" and tab.stored(:local, "register") is none
   come_back(tab)
   press_all(tab, keys)
-  expect column_texts(tab, 3)[3] == cost and reserve(tab) == needed
+  expect column_texts(tab, :cost)[3] == cost and reserve(tab) == needed
 }
 
 test "so can the rest of a cause's chance" {
   tab = open_tab("/")
-  tab.click(cell(1, 2, panel: "causes"))
+  tab.click(cell(1, :cause_chance))
   tab.press("4")
   look_away(tab)
   press_all(tab, "5 enter")
-  expect column_texts(tab, 2, panel: "causes")[0] == "45%" and average_and_worst(tab)[0] == "155.1k"
+  expect column_texts(tab, :cause_chance)[0] == "45%" and average_and_worst(tab)[0] == "155.1k"
 }
 
 test "a click elsewhere still ends the edit, and keeps it" {
   tab = open_tab("/")
-  tab.click(cell(4, 3))
+  tab.click(cell(4, :cost))
   tab.press("2")
   look_away(tab)
   tab.click(css("h1"))
@@ -68,12 +70,12 @@ fn noticed(tab: BrowserTab) -> (Text, Text?, List<Text>) {
 test "in any kind of cell, keys do the same however often the person looks away" {
   set_time_limit(3m)
   (seed, target) = each(
-    (1, cell(1, 1)),
-    (2, cell(2, 2)),
-    (3, cell(4, 3)),
-    (4, cell(6, 4)),
-    (5, cell(1, 1, panel: "causes")),
-    (6, cell(2, 2, panel: "causes")),
+    (1, cell(1, :risk)),
+    (2, cell(2, :chance)),
+    (3, cell(4, :cost)),
+    (4, cell(6, :cause)),
+    (5, cell(1, :cause_name)),
+    (6, cell(2, :cause_chance)),
   )
   (stayer, leaver) = (open_tab("/", browser: "one"), open_tab("/", browser: "another"))
   for tab in [stayer, leaver] { tab.click(target) }

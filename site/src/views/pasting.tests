@@ -1,16 +1,14 @@
 // Pasting lines from a spreadsheet into the risks' grid.
 import random { Rng }
 import test_tabs { BrowserTab, css, open_tab, wait }
+import ../grids { cell, column_at, column_texts, editor, paste, sort_button }
 import ../pages {
-  average_and_worst, cell, choose_new, column_texts, editor, open_storm, open_with, press_all,
-  reserve, saved, storm_register,
+  average_and_worst, choose_new, open_storm, open_with, press_all, reserve, saved, storm_register,
 }
 import ../risk { Risk }
 import ../saved_register { SavedRegister }
 
 with test_tabs
-
-fn paste(tab: BrowserTab, text: Str) { tab.paste(css(".risks [role=grid]"), text) }
 
 // Nothing has the focus, as after Start your own.
 fn paste_on_page(tab: BrowserTab, text: Str) { tab.paste(css("h1"), text) }
@@ -26,21 +24,21 @@ const three_lines =
 
 test "lines that run past the last row become new risks, which one Undo takes back" {
   tab = open_tab("/")
-  tab.click(cell(9, 1))
+  tab.click(cell(9, :risk))
   paste(tab, three_lines)
-  expect column_texts(tab, 1)[8..] == ["Fire on site", "Pump fails", "Permit is late"]
-  expect column_texts(tab, 1, panel: "causes") == ["Wet winter", "Supplier fails"]
+  expect column_texts(tab, :risk)[8..] == ["Fire on site", "Pump fails", "Permit is late"]
+  expect column_texts(tab, :cause_name) == ["Wet winter", "Supplier fails"]
   expect reserve(tab) == "401k" and average_and_worst(tab) == ["164.5k", "1,333k"]
   expect tab.has_text(css(".toast"), "Added 2 risks.")
   tab.click("Undo")
-  expect column_texts(tab, 1).size == 9 and reserve(tab) == "378k" and tab.is_disabled("Undo")
+  expect column_texts(tab, :risk).size == 9 and reserve(tab) == "378k" and tab.is_disabled("Undo")
 }
 
 test "one bad cell stops the whole paste, and is named" {
   tab = open_tab("/")
-  tab.click(cell(9, 1))
+  tab.click(cell(9, :risk))
   paste(tab, three_lines.replace("20", "high"))
-  expect column_texts(tab, 1).size == 9 and reserve(tab) == "378k" and tab.is_disabled("Undo")
+  expect column_texts(tab, :risk).size == 9 and reserve(tab) == "378k" and tab.is_disabled("Undo")
   expect tab.has_text(css(".toast"), "Nothing was changed. In line 3, Chance: Enter a percentage")
 }
 
@@ -48,7 +46,7 @@ test "an empty register takes a paste, and says so" {
   tab = open_empty()
   expect tab.has_text(css(".risks .empty"), "paste rows from a spreadsheet")
   paste_on_page(tab, "A\t50\t100\nB\t50\t200\nC\t50\t300")
-  expect column_texts(tab, 1) == ["A", "B", "C"] and reserve(tab) == "600k"
+  expect column_texts(tab, :risk) == ["A", "B", "C"] and reserve(tab) == "600k"
 }
 
 test "it takes 200 lines, but not 201" {
@@ -58,7 +56,7 @@ test "it takes 200 lines, but not 201" {
   expect tab.has_text(css(".toast"), "A register holds up to 200 risks.") and reserve(tab) == "0k"
   paste_on_page(tab, "R\t50\t1\n".repeat(200))
   wait(1s)
-  expect column_texts(tab, 1).size == 200 and reserve(tab) == "109k"
+  expect column_texts(tab, :risk).size == 200 and reserve(tab) == "109k"
 }
 
 // For each of a risk's cells, two things that could be in it. Any of them may be blank too.
@@ -99,7 +97,7 @@ test "any paste changes the rows that it lies over and adds the rest, or else ch
   var before = storm_register(), rng = random.new(sorts)
   before.risks[0].precaution.is_taken = true
   tab = open_with(before)
-  for _ in 0..sorts { tab.click(css(".risks th:nth-child(3) button")) }
+  for _ in 0..sorts { tab.click(sort_button(:cost)) }
 
   for trial in 0..24 {
     (top, left) = (rng.below(3), if trial % 2 == 0 { 0 } else { rng.below(7) })
@@ -122,7 +120,7 @@ test "any paste changes the rows that it lies over and adds the rest, or else ch
       lines.push(["Mud", "5", "2"])
     }
 
-    tab.click(cell(top + 1, left + 1))
+    tab.click(cell(top + 1, column_at(left + 1)))
     paste(tab, lines.map(it => "{it.join("\t")}\r\n").join(""))
     if not is_spoiled and expected != before.risks {
       expect saved(tab).risks == expected
@@ -137,42 +135,42 @@ test "any paste changes the rows that it lies over and adds the rest, or else ch
 
 test "the grid never says that cells were changed by a paste that was refused" {
   tab = open_storm()
-  tab.click(cell(1, 3))
+  tab.click(cell(1, :cost))
   paste(tab, "7")
   expect tab.texts(css(".risks .grid-news")) == ["Changed 1 cell"]
   paste(tab, "999999\n".repeat(each(2, 4)))
   expect tab.has_text(css(".toast"), "The costs can add up to")
   expect tab.texts(css(".risks .grid-news")) == [""]
-    and column_texts(tab, 3) == ["7k", "40k", "20k"]
+    and column_texts(tab, :cost) == ["7k", "40k", "20k"]
 }
 
 test "a paste starts at the corner of the selected block, which one value still fills" {
   (text, costs) = each(("7", "100k 7k 7k"), ("7\n8\n9", "100k 7k 8k 9k"))
   tab = open_storm()
-  tab.click(cell(3, 3))
+  tab.click(cell(3, :cost))
   tab.press("shift+up")
   paste(tab, text)
-  expect column_texts(tab, 3).join(" ") == costs
+  expect column_texts(tab, :cost).join(" ") == costs
 }
 
 test "whole rows that were copied come back as new risks, with their precautions not taken" {
   tab = open_storm()
-  tab.click(cell(1, 1))
+  tab.click(cell(1, :risk))
   press_all(tab, "space shift+down shift+end ctrl+c ctrl+down home")
   copied = tab.copied() else panic("two rows were copied")
   paste(tab, "Leak\n{copied}")
-  expect column_texts(tab, 1) == ["Flood", "Theft", "Leak", "Flood", "Theft"]
+  expect column_texts(tab, :risk) == ["Flood", "Theft", "Leak", "Flood", "Theft"]
   expect saved(tab).risks.map(it => it.precaution.is_taken) == [true, false, false, false, false]
   expect tab.has_text(css(".toast"), "Added 2 risks. 8 cells can't be edited.")
 }
 
 test "an open edit, another field, the help and the causes take no new risks" {
   tab = open_storm()
-  tab.double_click(cell(3, 1))
+  tab.double_click(cell(3, :risk))
   tab.paste(editor(), "a\nb\nc")
   tab.press("escape")
-  tab.click(cell(1, 2, panel: "causes"))
-  tab.paste(css(".causes [role=grid]"), "1\n2")
+  tab.click(cell(1, :cause_chance))
+  paste(tab, "1\n2", panel: "causes")
   expect tab.has_text(css(".causes .grid-news"), "Nothing was pasted, since it doesn't fit here.")
   paste_on_page(tab, "a\nb\nc\nd")
   expect tab.is_disabled("Undo")

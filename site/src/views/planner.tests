@@ -1,8 +1,9 @@
 // The plans that Find a plan gives for registers whose best one is known, and how they're shown.
 import test_tabs { BrowserTab, css, open_tab, wait }
+import ../grids { cell, column_texts, enter }
 import ../pages {
-  answer, budget_field, cell, column_texts, enter, find_plan, import_text, open_with, planned,
-  reserve, set_budget, set_rounding, summary,
+  answer, budget_field, find_plan, import_text, open_with, planned, reserve, set_budget,
+  set_rounding, summary,
 }
 import ../register { Register }
 import ../risk { Precaution }
@@ -137,7 +138,7 @@ test "a plan leaves what's decided, and counts its price" {
 
 test "a precaution with no price is named as passed over" {
   tab = open_tab("/")
-  enter(tab, cell(4, 6), "")
+  enter(tab, cell(4, :price), "")
   find_plan(tab)
   expect tab.texts(css(".planner .alert"))
     == ["Passed over, for want of a price or of the risk's chance or cost: “Performance bond”."]
@@ -147,7 +148,7 @@ test "a precaution with no price is named as passed over" {
 
 test "one that's taken on a risk with no cost stays, and counts against the budget" {
   tab = open_tab("/")
-  enter(tab, cell(1, 3), "")
+  enter(tab, cell(1, :cost), "")
   set_budget(tab, "10")
   find_plan(tab)
   expect answer(tab).ends_with("must stay are 4k over the budget.")
@@ -159,7 +160,7 @@ const headings = "Risk,Chance,Cost,Precaution,Price,Chance after,Cost after"
 test "two precautions that cut nothing alone are taken together" {
   tab = open_tab("/")
   import_text(tab, "{headings}\nA,20,100,a,10,0,\nB,20,100,b,10,0,")
-  expect reserve(tab) == "100k" and column_texts(tab, 11) == ["none", "none"]
+  expect reserve(tab) == "100k" and column_texts(tab, :cut) == ["none", "none"]
   find_plan(tab)
   expect changes(tab) == ("a, b", "") and planned(tab)[..2] == ["0k", "20k"]
 }
@@ -199,7 +200,7 @@ test "with no open precautions there's nothing to change" {
 
 test "a click finds its button, though the edit that it ends brings up a warning" {
   tab = Visit.to_example(1366, 1300).tab
-  tab.double_click(cell(3, 3))
+  tab.double_click(cell(3, :cost))
   tab.type(css("input:focus"), "")
   click_on(tab, "Find a plan")
   wait(5s)
@@ -209,9 +210,9 @@ test "a click finds its button, though the edit that it ends brings up a warning
 test "a click finds its cause, though the edit that it ends withdraws the plan above" {
   tab = Visit.to_example(1366, 768).tab
   find_plan(tab)
-  tab.double_click(cell(1, 2, panel: "causes"))
+  tab.double_click(cell(1, :cause_chance))
   tab.type(css("input:focus"), "40")
-  target = cell(2, 2, panel: "causes")
+  target = cell(2, :cause_chance)
   tab.hover(target)
   before = area_of(tab, target)
   click_on(tab, target)

@@ -1,18 +1,14 @@
 // What's clicked is what changes, wherever it is on the screen and whatever came before.
 import random { Rng }
 import test_tabs { BrowserTab, css, wait }
-import ../pages { cell, column_texts, editor }
+import ../grids { GridColumn, cell, column_at, column_texts, decided, taken }
 import ../screen { Area, Gesture, Point, area_of, perform }
 import ../visits { Setting, Visit }
 
 with test_tabs
 
-const take_column = 9
-const decided_column = 10
-const remove_column = 13
-
 // A point in a grid, and what a person sees there.
-data Aim { point: Point, name: Text, column: Int, is_on_control: Bool }
+data Aim { point: Point, name: Text, column: GridColumn, is_on_control: Bool }
 
 // The rows and columns at the edges of what's in sight are the likeliest to move.
 fn favoring_ends(numbers: [Int], edit rng: Rng) -> Int {
@@ -39,27 +35,20 @@ fn draw_aim(visit: Visit, panel: Str, edit rng: Rng) -> Aim {
     edit rng,
   )
 
-  name = column_texts(tab, 1, panel)[row]
+  name = column_texts(tab, column_at(1, panel))[row]
   seen = Area { ..columns[column], top: rows[row].top, bottom: rows[row].bottom }
   control =
     css(".{panel} [aria-rowindex='{row + 2}'] > :nth-child({column + 1}) :is(button, input)")
   part = if tab.count(control) == 1 { area_of(tab, control).within(seen) } else { seen }
   is_on_control = part != seen and part.has(part.middle())
   point = if is_on_control { part.middle() } else { seen.middle() }
-  Aim { point, name, column: column + 1, is_on_control }
-}
-
-fn taken(tab: BrowserTab) -> List<Text> {
-  tab.texts(css("tr:has([role=switch]:checked) > :first-child")).sorted()
-}
-
-fn decided(tab: BrowserTab) -> List<Text> {
-  tab.texts(css("tr:has(.decided:checked) > :first-child")).sorted()
+  Aim { point, name, column: column_at(column + 1, panel), is_on_control }
 }
 
 // What's ticked in the column that this aim would change, and then in the other.
 fn ticks(tab: BrowserTab, aim: Aim) -> (List<Text>, List<Text>) {
-  if aim.column == decided_column { (decided(tab), taken(tab)) } else { (taken(tab), decided(tab)) }
+  (switched, marked) = (taken(tab, :risk).sorted(), decided(tab, :risk).sorted())
+  if aim.column == :decided { (marked, switched) } else { (switched, marked) }
 }
 
 fn toggled(names: [Text], name: Str) -> List<Text> {
@@ -69,24 +58,25 @@ fn toggled(names: [Text], name: Str) -> List<Text> {
 // Expects that the cell aimed at is the only one in its grid that matches the selector.
 fn expect_only(tab: BrowserTab, panel: Str, selector: Str, aim: Aim) {
   expect tab.texts(css(".{panel} tr:has({selector}) > :first-child")) == [aim.name]
-  expect tab.count(css(".{panel} td{selector}:not(:nth-child({aim.column}))")) == 0
+  expect tab.count(css(".{panel} td{selector}:not(:nth-child({aim.column.number}))")) == 0
 }
 
 fn check_press(tab: BrowserTab, panel: Str, gesture: Gesture, aim: Aim) {
-  names = column_texts(tab, 1).sorted()
+  names = column_texts(tab, :risk).sorted()
   (was_ticked, others) = ticks(tab, aim)
   place = area_of(tab, css(".{panel} table"))
   perform(tab, gesture, aim.point)
 
-  if aim.is_on_control and aim.column == remove_column {
-    expect column_texts(tab, 1).sorted() == names.filter(it => it != aim.name)
+  if aim.is_on_control and aim.column == :remove {
+    expect column_texts(tab, :risk).sorted() == names.filter(it => it != aim.name)
     return
   }
 
   // The edit that the press ended may have taken this cause from the last risk that named it.
-  if panel == "causes" and not column_texts(tab, 1, panel).has(aim.name) { return }
+  if panel == "causes" and not column_texts(tab, column_at(1, panel)).has(aim.name) { return }
 
-  is_editable = aim.column < if panel == "risks" { take_column } else { 3 }
+  is_editable =
+    aim.column is not :take | :decided | :cut | :verdict | :remove | :cause_average | :cause_risks
   if gesture is :double_click and is_editable {
     expect tab.is_focused(css(".{panel} [aria-selected=true] input"))
     tab.press("escape")
@@ -131,10 +121,10 @@ test "a press acts on what was under it, and moves nothing" {
 // the columns, or adds or removes a warning above the causes.
 fn leave_unfinished(tab: BrowserTab, edit rng: Rng) {
   (target, text) = [
-    (cell(1, 3), "{rng.between(11, 99)}"),
-    (cell(2, 6), "{rng.between(1000, 99_999)}"),
-    (cell(1, 4), "x{rng.below(1000)}"),
-    (cell(rng.between(1, 2), 2, panel: "causes"), "{rng.below(100)}"),
+    (cell(1, :cost), "{rng.between(11, 99)}"),
+    (cell(2, :price), "{rng.between(1000, 99_999)}"),
+    (cell(1, :cause), "x{rng.below(1000)}"),
+    (cell(rng.between(1, 2), :cause_chance), "{rng.below(100)}"),
     (css(".choices input"), "{rng.below(100)}"),
   ][rng.below(5)]
 

@@ -2,9 +2,9 @@
 import json
 import random
 import test_tabs { BrowserTab, css, open_tab }
+import ../grids { cell, column_texts, enter }
 import ../pages {
-  cell, choose_new, column_texts, enter, import_text, open_storm, open_with, press_all, reserve,
-  saved, storm_register,
+  choose_new, import_text, open_storm, open_with, press_all, reserve, saved, storm_register,
 }
 import ../risk { Risk }
 
@@ -30,7 +30,7 @@ test "a register outlasts a look at the example, and a reload" {
   choose_new(tab, "Tunnel 2 risks")
   expect reserve(tab) == "5,000k"
   tab.click("Undo")
-  expect reserve(tab) == "0k" and column_texts(tab, 1).is_empty()
+  expect reserve(tab) == "0k" and column_texts(tab, :risk).is_empty()
 }
 
 test "the five most recently replaced are listed, newest first" {
@@ -39,7 +39,7 @@ test "the five most recently replaced are listed, newest first" {
   for number in 1..=7 { import_named(tab, "R{number}") }
   expect listed(tab) == [6, 5, 4, 3, 2].map(it => "R{it} 1 risk")
   choose_new(tab, "R4 1 risk")
-  expect column_texts(tab, 1) == ["R4"]
+  expect column_texts(tab, :risk) == ["R4"]
   expect listed(tab) == [7, 6, 5, 4, 3].map(it => "R{it} 1 risk")
 }
 
@@ -70,7 +70,7 @@ test "after any steps in two tabs, both list the registers that were replaced la
       :rename => {
         if open == "" { continue }
         open = "Edit {at}"
-        enter(tab, cell(1, 1), open)
+        enter(tab, cell(1, :risk), open)
         continue
       }
       :reload => {
@@ -86,7 +86,7 @@ test "after any steps in two tabs, both list the registers that were replaced la
     }
 
     open = next
-    if open != "" { expect column_texts(tab, 1) == [open] }
+    if open != "" { expect column_texts(tab, :risk) == [open] }
     expect listed(tabs[at % 2]) == kept.map(it => "{it} 1 risk")
   }
 }
@@ -111,7 +111,7 @@ test "the example is kept once it's been edited, but not for its precautions" {
   tab.click("Take the precaution against Fire on site")
   choose_new(tab, "Example register")
   expect listed(tab).is_empty()
-  enter(tab, cell(1, 2, panel: "causes"), "31")
+  enter(tab, cell(1, :cause_chance), "31")
   choose_new(tab, "Example register")
   expect listed(tab) == ["Basement floods 9 risks"]
 }
@@ -139,14 +139,14 @@ test "a register that can't be kept is replaced only after a yes, whichever way"
 
   for answer in ["Cancel", "Replace it"] {
     if way == "Import" { import_named(tab, "Theirs") } else { choose_new(tab, way) }
-    expect tab.has_text(css("dialog"), "can't be kept") and column_texts(tab, 1) == ["Mine"]
+    expect tab.has_text(css("dialog"), "can't be kept") and column_texts(tab, :risk) == ["Mine"]
     tab.click(answer)
-    expect (column_texts(tab, 1) == ["Mine"]) == (answer == "Cancel")
+    expect (column_texts(tab, :risk) == ["Mine"]) == (answer == "Cancel")
     expect tab.count(css("dialog")) == 0
   }
 
   tab.click("Undo")
-  expect column_texts(tab, 1) == ["Mine"] and listed(tab) == ["Old 1 risk"]
+  expect column_texts(tab, :risk) == ["Mine"] and listed(tab) == ["Old 1 risk"]
 }
 
 test "nothing is asked if there's nothing to lose" {

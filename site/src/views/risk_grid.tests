@@ -1,14 +1,13 @@
 import test_tabs { css, open_tab }
-import ../pages {
-  cell, column_texts, editor, enter, open_storm, open_with, press_all, reserve, storm_register,
-}
+import ../grids { GridColumn, cell, column_at, column_texts, editor, enter, paste, sort_button }
+import ../pages { open_storm, open_with, press_all, reserve, storm_register }
 import ../register { Register }
 
 with test_tabs
 
 test "the grid shows what's in the register" {
   tab = open_storm()
-  expect List.filled_by(8, at => column_texts(tab, at + 1).join("|")) == [
+  expect List.filled_by(8, at => column_texts(tab, column_at(at + 1)).join("|")) == [
     "Flood|Theft|Leak",
     "50%|25%|100%",
     "100k|40k|20k",
@@ -29,102 +28,102 @@ test "a risk is added with the keys alone, and counts once it's whole" {
   expect reserve(tab) == "0k"
   press_all(tab, "7 5 enter")
   tab.reload()
-  expect reserve(tab) == "75k" and column_texts(tab, 1) == ["ice"]
+  expect reserve(tab) == "75k" and column_texts(tab, :risk) == ["ice"]
   expect tab.count(css(".alert")) == 0
 }
 
 test "a mistyped figure is explained, and changes nothing" {
   (column, text, advice) = each(
-    (2, "140", "Enter a percentage"),
-    (3, "12.5", "Enter whole thousands"),
-    (3, "1,000,000", "The costs can add up to 1,000,000k"),
+    (GridColumn.chance, "140", "Enter a percentage"),
+    (GridColumn.cost, "12.5", "Enter whole thousands"),
+    (GridColumn.cost, "1,000,000", "The costs can add up to 1,000,000k"),
   )
   tab = open_storm()
   enter(tab, cell(1, column), text)
   expect tab.has_text(css("body"), advice)
   tab.press("escape")
-  expect reserve(tab) == "60k" and column_texts(tab, 3) == ["100k", "40k", "20k"]
+  expect reserve(tab) == "60k" and column_texts(tab, :cost) == ["100k", "40k", "20k"]
 }
 
 test "an effect that would make its risk worse is struck out and ignored" {
   var register = storm_register()
   register.risks[1].precaution.is_taken = true
   tab = open_with(register)
-  enter(tab, cell(2, 2), "0")
+  enter(tab, cell(2, :chance), "0")
   expect tab.texts(css("td s")) == ["5%"] and tab.has_text(css(".alert"), "struck out is ignored")
   expect reserve(tab) == "20k"
 }
 
 test "a block can be pasted from a spreadsheet" {
   tab = open_storm()
-  tab.click(cell(1, 2))
-  tab.paste(css(".risks [role=grid]"), "100%\t1,200\n0%\t5k\n")
-  expect column_texts(tab, 3) == ["1,200k", "5k", "20k"] and reserve(tab) == "1,220k"
+  tab.click(cell(1, :chance))
+  paste(tab, "100%\t1,200\n0%\t5k\n")
+  expect column_texts(tab, :cost) == ["1,200k", "5k", "20k"] and reserve(tab) == "1,220k"
 }
 
 test "sorting leaves the reserve alone, and an edit still finds its row" {
   tab = open_storm()
-  tab.click(css(".risks th:nth-child(3) button"))
-  expect column_texts(tab, 1) == ["Leak", "Theft", "Flood"] and reserve(tab) == "60k"
-  enter(tab, cell(1, 3), "25")
-  expect column_texts(tab, 3) == ["25k", "40k", "100k"] and reserve(tab) == "65k"
+  tab.click(sort_button(:cost))
+  expect column_texts(tab, :risk) == ["Leak", "Theft", "Flood"] and reserve(tab) == "60k"
+  enter(tab, cell(1, :cost), "25")
+  expect column_texts(tab, :cost) == ["25k", "40k", "100k"] and reserve(tab) == "65k"
 }
 
 test "a risk can be removed" {
   tab = open_storm()
   tab.click("Remove Theft")
-  expect column_texts(tab, 1) == ["Flood", "Leak"] and reserve(tab) == "20k"
+  expect column_texts(tab, :risk) == ["Flood", "Leak"] and reserve(tab) == "20k"
 }
 
 test "an open edit doesn't erase what another tab did to its row" {
   tab = open_storm()
-  tab.double_click(cell(2, 1))
+  tab.double_click(cell(2, :risk))
   tab.type(editor(), "Burglary")
   other = open_tab("/")
-  enter(other, cell(2, 3), "45")
+  enter(other, cell(2, :cost), "45")
   tab.press_in(editor(), "enter")
-  expect column_texts(tab, 1)[1] == "Burglary" and column_texts(tab, 3)[1] == "45k"
+  expect column_texts(tab, :risk)[1] == "Burglary" and column_texts(tab, :cost)[1] == "45k"
 }
 
 test "Enter presses a row's switch or its Remove button" {
   tab = open_storm()
-  tab.click(cell(1, 8))
+  tab.click(cell(1, :cost_after))
   press_all(tab, "right enter")
   expect reserve(tab) == "40k"
   press_all(tab, "end enter")
-  expect column_texts(tab, 1) == ["Theft", "Leak"]
+  expect column_texts(tab, :risk) == ["Theft", "Leak"]
 }
 
 test "a double click removes just one risk" {
   tab = open_storm()
   tab.double_click("Remove Flood")
-  expect column_texts(tab, 1) == ["Theft", "Leak"]
+  expect column_texts(tab, :risk) == ["Theft", "Leak"]
 }
 
 test "a whole row can be typed with Tab, skipping what's optional" {
   tab = open_with(Register {})
   tab.click("Add risk")
   press_all(tab, "a tab 5 0 tab 8 tab tab b tab 1 tab tab 2 tab space")
-  expect reserve(tab) == "2k" and column_texts(tab, 12) == ["Yes, by 2k"]
+  expect reserve(tab) == "2k" and column_texts(tab, :verdict) == ["Yes, by 2k"]
   press_all(tab, "end tab")
   expect not tab.is_focused(css(".risks table"))
 }
 
 test "adding a risk in the middle of a faulty edit leaves the other rows alone" {
   tab = open_storm()
-  enter(tab, cell(1, 2), "often")
+  enter(tab, cell(1, :chance), "often")
   tab.click("Add risk")
   press_all(tab, "7 enter")
-  expect column_texts(tab, 1) == ["Flood", "Theft", "Leak", "7"] and reserve(tab) == "60k"
+  expect column_texts(tab, :risk) == ["Flood", "Theft", "Leak", "7"] and reserve(tab) == "60k"
 }
 
 test "a paste into an open editor stays in that editor" {
   tab = open_storm()
-  tab.double_click(cell(3, 5))
+  tab.double_click(cell(3, :precaution))
   tab.paste(editor(), "Tarpaulin")
   expect tab.value(editor()) == "Tarpaulin"
   tab.press("escape")
-  expect column_texts(tab, 5) == ["Pumps", "Guard", ""]
+  expect column_texts(tab, :precaution) == ["Pumps", "Guard", ""]
 }
 
 test "the cursor stays with its row when a toggle reorders the cuts" {
@@ -139,15 +138,15 @@ test "the cursor stays with its row when a toggle reorders the cuts" {
 
 test "a risk that's added to a sorted grid is the one that gets the name" {
   tab = open_storm()
-  tab.click(css(".risks th:nth-child(3) button"))
+  tab.click(sort_button(:cost))
   tab.click("Add risk")
   press_all(tab, "x enter")
-  expect column_texts(tab, 1) == ["Flood", "Theft", "Leak", "x"]
+  expect column_texts(tab, :risk) == ["Flood", "Theft", "Leak", "x"]
 }
 
 test "the verdicts sort by their amounts, from the worst loss up" {
   tab = open_tab("/")
   tab.click(css("th button", text: "Pays for itself?"))
-  expect column_texts(tab, 12).join("|")
+  expect column_texts(tab, :verdict).join("|")
     == "No, 7.5k short|No, 6.1k short|No, 3.8k short|Yes, by 3.6k|Yes, by 8.4k|Yes, by 10.3k|Yes, by 10.8k||"
 }

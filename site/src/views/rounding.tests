@@ -1,8 +1,8 @@
 // Rounding the reserve up, wherever the page shows it.
 import test_tabs { BrowserTab, css, open_tab }
+import ../grids { cell, column_texts, enter }
 import ../pages {
-  cell, column_texts, enter, open_storm, open_with, press_all, reserve, rounding_field,
-  set_rounding, type_confidence,
+  open_storm, open_with, press_all, reserve, rounding_field, set_rounding, type_confidence,
 }
 import ../register { Register }
 import ../sample_rows { risk_of }
@@ -23,7 +23,7 @@ test "the rounded figure is the reserve in the summary, the bar and the charts" 
   tab = open_tab("/")
   expect tab.texts(css(".rounding option")) == ["None", "10k", "25k", "50k", "100k"]
   expect tab.value(rounding_field) == "exact" and headline(tab) == ["378k"]
-  verdicts = column_texts(tab, 12)
+  verdicts = column_texts(tab, :verdict)
 
   set_rounding(tab, "50k")
   expect headline(tab) == ["400k", "Rounded up from 378k."]
@@ -31,7 +31,7 @@ test "the rounded figure is the reserve in the summary, the bar and the charts" 
   expect tab.texts(css(".summary dd")) == ["22k", "422k", "137.5k", "1,173k"]
   expect tab.has_text(css(".reading"), "Chance of going over the reserve: 7.5%.")
   expect tab.texts(css(".reserve-line, .risks footer strong")) == ["Reserve 400k", "Reserve 400k"]
-  expect column_texts(tab, 12) == verdicts
+  expect column_texts(tab, :verdict) == verdicts
   tab.click("Confidence curve")
   expect tab.is_visible("Chance that 400k is enough: 92.5%.")
 
@@ -44,10 +44,10 @@ test "the rounded figure is the reserve in the summary, the bar and the charts" 
 
 test "a cut is how far the rounded reserve moves" {
   tab = open_rounded("50k")
-  expect column_texts(tab, 11) == ["none", "none", "", "100k", "50k", "none", "none", "", "none"]
+  expect column_texts(tab, :cut) == ["none", "none", "", "100k", "50k", "none", "none", "", "none"]
   expect tab.has_text(css(".advice"), "It makes no difference to this reserve.")
   tab.click("Take the precaution against Glazing is reordered")
-  expect headline(tab) == ["300k", "Rounded up from 258k."] and column_texts(tab, 11)[3] == "100k"
+  expect headline(tab) == ["300k", "Rounded up from 258k."] and column_texts(tab, :cut)[3] == "100k"
 }
 
 test "precautions that leave the rounded reserve where it was aren't thanked" {
@@ -115,8 +115,8 @@ test "a risk that's left out doesn't move where rounding stops, until it has a c
   tab = open_three_tosses()
   tab.click("Add risk")
   press_all(tab, "x tab tab 1 0 0 enter")
-  expect column_texts(tab, 3)[3] == "100k" and reserve(tab) == "601k"
-  enter(tab, cell(4, 2), each("1", "0"))
+  expect column_texts(tab, :cost)[3] == "100k" and reserve(tab) == "601k"
+  enter(tab, cell(4, :chance), each("1", "0"))
   expect headline(tab) == ["700k", "Rounded up from 601k."]
 }
 

@@ -1,7 +1,7 @@
 // The cell that the keys move to is always in sight.
 import random
 import test_tabs { css }
-import ../pages { cell }
+import ../grids { cell, column_at }
 import ../screen { area_of, click_on, current_cell }
 import ../visits { Setting, Visit }
 
@@ -11,7 +11,7 @@ with test_tabs
 // wide for a phone has only to fill the room that there is.
 fn hidden_pixels(visit: Visit, panel: Str) -> F64 {
   area = area_of(visit.tab, current_cell(visit.tab, panel))
-  sight = visit.sight(panel, area.left == area_of(visit.tab, cell(1, 1, panel)).left)
+  sight = visit.sight(panel, area.left == area_of(visit.tab, cell(1, column_at(1, panel))).left)
   excess = max((area.right - area.left) - (sight.right - sight.left), 0.0)
   across = max(sight.left - area.left, area.right - sight.right) - excess
   max(across, max(sight.top - area.top, area.bottom - sight.bottom))
@@ -27,7 +27,7 @@ fn check_keys(visit: Visit, keys: Str, panel: Str = "risks") {
 
 test "the arrows keep clear of a bar that takes several lines" {
   visit = Visit.to_example(each(1024, 700, 390), 768)
-  visit.tab.click(cell(1, 1))
+  visit.tab.click(cell(1, :risk))
   check_keys(visit, "down ".repeat(8))
 }
 
@@ -41,23 +41,23 @@ test "Tab into a grid shows its current cell" {
 test "the current cell is followed when an edit sends its row far away" {
   visit = Visit(:laptop)
   click_on(visit.tab, css("th button", text: "Cost"))
-  click_on(visit.tab, cell(1, 3))
+  click_on(visit.tab, cell(1, :cost))
   check_keys(visit, each("9 9 enter", "9 9 tab", "9 9 down", "9 9 up", "9 9 left", "delete"))
 }
 
 test "ending an edit in full view doesn't move the page" {
   tab = Visit.to_example().tab
-  before = area_of(tab, cell(1, 3))
-  click_on(tab, cell(1, 3))
+  before = area_of(tab, cell(1, :cost))
+  click_on(tab, cell(1, :cost))
   tab.press("5")
   tab.press(each("enter", "escape"))
-  expect area_of(tab, cell(1, 3)) == before
+  expect area_of(tab, cell(1, :cost)) == before
 }
 
 test "a new risk is in sight, even if adding it ends a faulty edit" {
   visit = Visit(:laptop)
   click_on(visit.tab, css("th button", text: "Cost"))
-  click_on(visit.tab, cell(1, 3))
+  click_on(visit.tab, cell(1, :cost))
   visit.tab.press("x")
   click_on(visit.tab, "Add risk")
   expect hidden_pixels(visit, "risks") < 1.0

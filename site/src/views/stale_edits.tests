@@ -1,8 +1,7 @@
 // An edit that's still open when its register is replaced, or another tab changes it.
 import test_tabs { BrowserTab, css, open_tab }
-import ../pages {
-  budget_field, cell, choose_new, column_texts, editor, enter, import_text, press_all, reserve,
-}
+import ../grids { GridColumn, cell, column_texts, editor, enter }
+import ../pages { budget_field, choose_new, import_text, press_all, reserve }
 
 with test_tabs
 
@@ -11,7 +10,7 @@ const bad_cost = "Enter whole thousands"
 
 fn expect_just_strike(tab: BrowserTab) {
   expect tab.count(editor()) == 0 and not tab.has_text(css("body"), bad_cost)
-  expect column_texts(tab, 3) == ["900k"] and reserve(tab) == "900k"
+  expect column_texts(tab, :cost) == ["900k"] and reserve(tab) == "900k"
 }
 
 type Way = import_here | new_menu | import_there
@@ -22,7 +21,7 @@ test "a bad entry doesn't move to another register" {
   tab = open_tab("/")
   import_text(tab, strike)
   choose_new(tab, "Example register")
-  tab.click(cell(1, 3))
+  tab.click(cell(1, :cost))
   press_all(tab, "2 . 5 enter")
   expect tab.has_text(css("body"), bad_cost)
   match way {
@@ -36,7 +35,7 @@ test "a bad entry doesn't move to another register" {
 
 test "another tab's import discards what's being typed" {
   tab = open_tab("/")
-  tab.click(cell(1, 3))
+  tab.click(cell(1, :cost))
   tab.press("7")
   tab.hide()
   import_text(open_tab("/"), strike)
@@ -46,7 +45,7 @@ test "another tab's import discards what's being typed" {
 
 test "another tab's ordinary change leaves it open" {
   tab = open_tab("/")
-  tab.click(cell(1, 3))
+  tab.click(cell(1, :cost))
   tab.press("7")
   tab.hide()
   open_tab("/").click("Take the precaution against Glazing is reordered")
@@ -56,22 +55,22 @@ test "another tab's ordinary change leaves it open" {
 
 test "an edit ends if another tab takes its risk or its cause away, and the grid says so" {
   (tab, other) = (open_tab("/"), open_tab("/"))
-  panel = each("risks", "causes")
-  tab.click(cell(1, 2, panel: panel))
+  column = each(GridColumn.chance, GridColumn.cause_chance)
+  tab.click(cell(1, column))
   tab.press("7")
-  if panel == "risks" {
+  if column.panel == "risks" {
     other.click("Remove Basement floods")
   } else {
-    enter(other, cell(1, 1, panel: "causes"), "Rain")
+    enter(other, cell(1, :cause_name), "Rain")
   }
 
   expect tab.count(editor()) == 0 and tab.is_visible("“7” wasn't kept.")
-  expect column_texts(tab, 2, panel: panel)[0] == if panel == "risks" { "80%" } else { "30%" }
+  expect column_texts(tab, column)[0] == if column.panel == "risks" { "80%" } else { "30%" }
 }
 
 test "discarding an edit leaves the focus where it is, or else with the grid" {
   tab = open_tab("/")
-  tab.click(cell(1, 3))
+  tab.click(cell(1, :cost))
   press_all(tab, "2 . 5 enter")
   is_in_budget = each(true, false)
   if is_in_budget { tab.click(budget_field) }
@@ -123,14 +122,14 @@ fn bring_about(tab: BrowserTab, event: Event) {
 
 test "an edit and its message last just as long as its register, whatever either tab does" {
   set_time_limit(5m)
-  (panel, is_elsewhere) = (each("risks", "causes"), each(false, true))
+  (column, is_elsewhere) = (each(GridColumn.chance, GridColumn.cause_chance), each(false, true))
   (tab, other) = (open_tab("/"), open_tab("/"))
   actor = if is_elsewhere { other } else { tab }
   for event in Event.all {
     // A click on another row moves the cursor, and so is no way to change one in mid-edit.
     if event == :toggle and not is_elsewhere { continue }
     prepare(actor, event)
-    tab.click(cell(1, 2, panel: panel))
+    tab.click(cell(1, column))
     press_all(tab, "7 x enter")
     bring_about(actor, event)
 
@@ -153,7 +152,7 @@ test "what's typed reaches only its own risk, however late its tab hears of anot
   set_time_limit(120s)
   (absence, is_heard) = (each(Absence.all), each(true, false))
   (tab, other) = (open_tab("/"), open_tab("/", browser: "unheard"))
-  tab.click(cell(9, 3))
+  tab.click(cell(9, :cost))
   press_all(tab, "7 7")
   match absence {
     :replace | :replace_and_undo => {
@@ -166,7 +165,7 @@ test "what's typed reaches only its own risk, however late its tab hears of anot
       press_all(other, "x enter")
     }
     :remove_another => other.click("Remove Crane stands idle")
-    :rename_the_risk => enter(other, cell(9, 1), "Blaze")
+    :rename_the_risk => enter(other, cell(9, :risk), "Blaze")
   }
 
   tab.store(:local, "register", other.stored(:local, "register"), is_heard: is_heard)
@@ -174,7 +173,7 @@ test "what's typed reaches only its own risk, however late its tab hears of anot
   expect tab.count(editor()) == if stays or not is_heard { 1 } else { 0 }
   if tab.count(editor()) == 1 { tab.press("enter") }
 
-  var costs = column_texts(other, 3)
+  var costs = column_texts(other, :cost)
   if stays { costs[costs.size - 1] = "77k" }
-  expect column_texts(tab, 3) == costs and tab.count(editor()) == 0
+  expect column_texts(tab, :cost) == costs and tab.count(editor()) == 0
 }

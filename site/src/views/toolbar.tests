@@ -1,12 +1,13 @@
 import test_tabs { css, open_tab, wait }
-import ../pages { cell, choose_new, column_texts, import_text, open_storm, reserve }
+import ../grids { cell, column_texts }
+import ../pages { choose_new, import_text, open_storm, reserve }
 
 with test_tabs
 
 test "changes are undone and redone, by the buttons or the keys" {
   tab = open_storm()
   expect tab.is_disabled("Undo") and tab.is_disabled("Redo")
-  tab.click(cell(1, 1))
+  tab.click(cell(1, :risk))
   tab.press("space")
   tab.press("ctrl+z")
   expect reserve(tab) == "60k"
@@ -15,10 +16,10 @@ test "changes are undone and redone, by the buttons or the keys" {
 
   tab.click("Remove Theft")
   tab.click("Undo")
-  expect column_texts(tab, 1) == ["Flood", "Theft", "Leak"]
+  expect column_texts(tab, :risk) == ["Flood", "Theft", "Leak"]
   tab.click("Redo")
   tab.reload()
-  expect column_texts(tab, 1) == ["Flood", "Leak"]
+  expect column_texts(tab, :risk) == ["Flood", "Leak"]
 }
 
 test "starting again can be undone" {
@@ -35,7 +36,7 @@ test "Undo can't erase another tab's work" {
   tab = open_storm()
   tab.click("Remove Theft")
   open_tab("/").click("Remove Leak")
-  expect column_texts(tab, 1) == ["Flood"] and tab.is_disabled("Undo")
+  expect column_texts(tab, :risk) == ["Flood"] and tab.is_disabled("Undo")
 }
 
 test "an exported register can be imported in another browser, more than once" {
@@ -71,7 +72,7 @@ test "the help opens and closes" {
 test "a column called “Shared causes” keeps its risks together" {
   tab = open_storm()
   import_text(tab, "Risk,Chance,Cost,Shared causes\nIce,50,30,Frost\nBurst,50,20,Frost")
-  expect column_texts(tab, 4) == ["Frost", "Frost"]
+  expect column_texts(tab, :cause) == ["Frost", "Frost"]
 }
 
 test "an import says which columns it skipped, and what that does to the risks" {
@@ -107,7 +108,7 @@ test "columns that are skipped may have headings alike" {
     tab,
     "Risk,Chance,Cost,{each("Notes,Notes", "Owner (risk),Owner (action)")}\nIce,50,3,a,b",
   )
-  expect column_texts(tab, 1) == ["Ice"]
+  expect column_texts(tab, :risk) == ["Ice"]
 }
 
 test "whichever heading of an export is changed, the import says so" {
@@ -136,7 +137,7 @@ test "chances that look like fractions aren't converted, and the warning stays" 
   tab = open_tab("/")
   import_text(tab, "Risk,Chance,Cost\nA,0.3,100\nB,0.5,200")
   wait(1m)
-  expect column_texts(tab, 2) == ["0.3%", "0.5%"] and reserve(tab) == "0k"
+  expect column_texts(tab, :chance) == ["0.3%", "0.5%"] and reserve(tab) == "0k"
   expect tab.has_text(css(".toast"), "“Chance”")
   expect tab.has_text(css(".toast"), "0.3 is read as 0.3%, not 30%.")
   tab.click(css(".toast button"))
