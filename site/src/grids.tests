@@ -56,6 +56,12 @@ fn texts_in_rows(tab: BrowserTab, selector: Str, column: GridColumn) -> List<Tex
   tab.texts(css(".{column.panel} tbody tr{selector} > :nth-child({column.number})"))
 }
 
+// The line under a grid, which says what it has just done.
+pub fn news(tab: BrowserTab, panel: Str = "risks") -> Text {
+  [line] = tab.texts(css(".{panel} .grid-news")) else panic("a grid has one line of news")
+  line
+}
+
 // Replaces what's in a cell.
 pub fn enter(tab: BrowserTab, target: Str, text: Str) {
   tab.double_click(target)

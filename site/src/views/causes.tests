@@ -1,6 +1,9 @@
 import test_tabs { css, open_tab }
-import ../grids { cell, column_texts, enter }
-import ../pages { choose_new, import_text, open_storm, open_with, reserve, storm_register }
+import ../grids { cell, column_texts, enter, paste }
+import ../pages {
+  average_and_worst, choose_new, import_text, open_storm, open_with, press_all, reserve,
+  storm_register,
+}
 
 with test_tabs
 
@@ -111,4 +114,28 @@ test "two spellings are one cause, whether they're imported, saved or kept" {
 
   expect tab.texts(css(".causes td")) == ["Design / build", "20%", "40k", "A, B"]
   expect reserve(tab) == "200k"
+}
+
+test "a cause whose chance is deleted counts as certain" {
+  tab = open_tab("/")
+  tab.click(cell(1, :cause_chance))
+  tab.press("delete")
+  expect tab.has_text(css(".alert"), "“Wet winter” counts as certain")
+  expect reserve(tab) == "443k" and average_and_worst(tab)[0] == "219.8k"
+}
+
+test "a cause can be given another spelling of its own name" {
+  tab = open_tab("/")
+  tab.click(cell(1, :cause_name))
+  paste(tab, "WETWINTER", panel: "causes")
+  expect column_texts(tab, :cause)[..3] == ["WETWINTER 30%", "WETWINTER 30%", "WETWINTER 30%"]
+  expect reserve(tab) == "378k"
+}
+
+test "it can't be given a spelling of another's" {
+  tab = open_tab("/")
+  tab.click(cell(1, :cause_name))
+  press_all(tab, "s u p p l i e r f a i l s enter")
+  expect tab.has_text(css(".toast"), "There's already a cause called “supplierfails”.")
+  expect column_texts(tab, :cause_name) == ["Wet winter", "Supplier fails"]
 }

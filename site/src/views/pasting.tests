@@ -1,7 +1,7 @@
 // Pasting lines from a spreadsheet into the risks' grid.
 import random { Rng }
 import test_tabs { BrowserTab, css, open_tab, wait }
-import ../grids { cell, column_at, column_texts, editor, paste, sort_button }
+import ../grids { cell, column_at, column_texts, editor, news, paste, sort_button }
 import ../pages {
   average_and_worst, choose_new, open_storm, open_with, press_all, reserve, saved, storm_register,
 }
@@ -40,6 +40,15 @@ test "one bad cell stops the whole paste, and is named" {
   paste(tab, three_lines.replace("20", "high"))
   expect column_texts(tab, :risk).size == 9 and reserve(tab) == "378k" and tab.is_disabled("Undo")
   expect tab.has_text(css(".toast"), "Nothing was changed. In line 3, Chance: Enter a percentage")
+}
+
+test "a bad cell in a paste that fits is named under the grid, and not in a toast" {
+  tab = open_tab("/")
+  tab.click(cell(1, :chance))
+  paste(tab, "10\t200\nhigh\t50")
+  expect column_texts(tab, :chance)[..2] == ["60%", "80%"] and reserve(tab) == "378k"
+  expect news(tab).starts_with("Nothing was changed. In Roof work slips, Chance:")
+  expect tab.count(css(".toast")) == 0
 }
 
 test "an empty register takes a paste, and says so" {
@@ -137,11 +146,14 @@ test "the grid never says that cells were changed by a paste that was refused" {
   tab = open_storm()
   tab.click(cell(1, :cost))
   paste(tab, "7")
-  expect tab.texts(css(".risks .grid-news")) == ["Changed 1 cell"]
+  expect news(tab) == "Changed 1 cell"
   paste(tab, "999999\n".repeat(each(2, 4)))
   expect tab.has_text(css(".toast"), "The costs can add up to")
-  expect tab.texts(css(".risks .grid-news")) == [""]
-    and column_texts(tab, :cost) == ["7k", "40k", "20k"]
+  expect news(tab) == "" and column_texts(tab, :cost) == ["7k", "40k", "20k"]
+
+  // It may then say just what it would have said of that one.
+  paste(tab, "8\n9")
+  expect news(tab) == "Changed 2 cells"
 }
 
 test "a paste starts at the corner of the selected block, which one value still fills" {

@@ -1,6 +1,6 @@
 // The plans that Find a plan gives for registers whose best one is known, and how they're shown.
 import test_tabs { BrowserTab, css, open_tab, wait }
-import ../grids { cell, column_texts, enter }
+import ../grids { cell, column_texts, enter, taken }
 import ../pages {
   answer, budget_field, find_plan, import_text, open_with, planned, reserve, set_budget,
   set_rounding, summary,
@@ -144,6 +144,23 @@ test "a precaution with no price is named as passed over" {
     == ["Passed over, for want of a price or of the risk's chance or cost: “Performance bond”."]
   expect changes(tab) == ("Scaffold canopy, Standby supplier, Design freeze, Site insurance", "")
   expect planned(tab)[..2] == ["257k", "80k"]
+}
+
+test "a plan leaves a taken precaution that has no price, and the two Take buttons drop it" {
+  tab = open_tab("/")
+  enter(tab, cell(6, :price), "")
+  find_plan(tab)
+  expect tab.has_text(css(".planner .alert"), "chance or cost: “Early survey”.")
+  expect changes(tab).1 == "" and planned(tab)[..2] == ["150k", "90k"]
+
+  if each(true, false) {
+    tab.click("Take just those that pay")
+    expect taken(tab) == ["Temporary drains", "Performance bond", "Design freeze"]
+    expect summary(tab)[..2] == ["290k", "38k"]
+  } else {
+    tab.click("Take none")
+    expect taken(tab).is_empty() and summary(tab)[..2] == ["410k", "0k"]
+  }
 }
 
 test "one that's taken on a risk with no cost stays, and counts against the budget" {

@@ -1,7 +1,7 @@
 // What becomes of a register that New or Import replaces.
 import json
 import random
-import test_tabs { BrowserTab, css, open_tab }
+import test_tabs { BrowserTab, css, open_tab, wait }
 import ../grids { cell, column_texts, enter }
 import ../pages {
   choose_new, import_text, open_storm, open_with, press_all, reserve, saved, storm_register,
@@ -171,4 +171,30 @@ test "a kept register can be reached by the keys" {
   tab.press_in("New", "enter")
   press_all(tab, "down down enter")
   expect reserve(tab) == "60k"
+}
+
+test "each way of opening a register says what it did, apart from Start your own" {
+  tab = open_tab("/")
+  tab.click("Start your own")
+  import_named(tab, "Ice")
+  var said = tab.texts(css(".toast"))
+  for item in ["Example register", "Ice 1 risk", "Empty register"] {
+    wait(1m)
+    choose_new(tab, item)
+    said += tab.texts(css(".toast"))
+  }
+
+  expect said.map(it => Text(it.cut_text(" Undo brings back what was here.").0)) == [
+    "Imported 1 risk.",
+    "Opened the example.",
+    "Opened a kept register.",
+    "Started an empty register.",
+  ]
+}
+
+test "importing the oldest again isn't choosing it, and so doesn't keep it listed" {
+  set_time_limit(120s)
+  tab = open_tab("/")
+  for number in [1, 2, 3, 4, 5, 6, 1] { import_named(tab, "R{number}") }
+  expect listed(tab) == [6, 5, 4, 3, 2].map(it => "R{it} 1 risk")
 }

@@ -1,6 +1,8 @@
 import test_tabs { css, open_tab }
-import ../grids { GridColumn, cell, column_at, column_texts, editor, enter, paste, sort_button }
-import ../pages { open_storm, open_with, press_all, reserve, storm_register }
+import ../grids {
+  GridColumn, cell, column_at, column_texts, editor, enter, news, paste, sort_button,
+}
+import ../pages { average_and_worst, open_storm, open_with, press_all, reserve, storm_register }
 import ../register { Register }
 
 with test_tabs
@@ -149,4 +151,15 @@ test "the verdicts sort by their amounts, from the worst loss up" {
   tab.click(css("th button", text: "Pays for itself?"))
   expect column_texts(tab, :verdict).join("|")
     == "No, 7.5k short|No, 6.1k short|No, 3.8k short|Yes, by 3.6k|Yes, by 8.4k|Yes, by 10.3k|Yes, by 10.8k||"
+}
+
+test "Delete clears a block, which one Undo brings back" {
+  tab = open_tab("/")
+  tab.click(cell(1, :cost))
+  press_all(tab, "shift+down delete")
+  expect news(tab) == "Changed 2 cells"
+  expect tab.is_visible("Left out of the reserve, for want of a chance or a cost: 2 risks.")
+  expect reserve(tab) == "353k" and average_and_worst(tab) == ["107.8k", "903k"]
+  tab.click("Undo")
+  expect reserve(tab) == "378k" and tab.is_disabled("Undo")
 }

@@ -2,7 +2,8 @@
 import test_tabs { BrowserTab, css, open_tab }
 import ../grids { cell, column_texts, enter }
 import ../pages {
-  open_storm, open_with, press_all, reserve, rounding_field, set_rounding, type_confidence,
+  average_and_worst, open_storm, open_with, press_all, reserve, rounding_field, set_rounding,
+  type_confidence,
 }
 import ../register { Register }
 import ../sample_rows { risk_of }
@@ -151,4 +152,14 @@ test "a saved step that can't be read opens as None" {
   tab.store(:local, "rounding", each("0", `"seven"`))
   tab.reload()
   expect tab.value(rounding_field) == "exact" and headline(tab) == ["378k"]
+}
+
+test "full confidence needs the worst case, which is rounded too, and none needs nothing" {
+  tab = open_tab("/")
+  type_confidence(tab, "100")
+  expect headline(tab) == ["1,173k"] and average_and_worst(tab)[1] == "1,173k"
+  set_rounding(tab, "100k")
+  expect headline(tab) == ["1,200k", "Rounded up from 1,173k."]
+  type_confidence(tab, "0")
+  expect headline(tab) == ["0k"]
 }

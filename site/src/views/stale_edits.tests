@@ -1,6 +1,6 @@
 // An edit that's still open when its register is replaced, or another tab changes it.
 import test_tabs { BrowserTab, css, open_tab }
-import ../grids { GridColumn, cell, column_texts, editor, enter }
+import ../grids { GridColumn, cell, column_texts, editor, enter, news, paste }
 import ../pages { budget_field, choose_new, import_text, press_all, reserve }
 
 with test_tabs
@@ -41,6 +41,38 @@ test "another tab's import discards what's being typed" {
   import_text(open_tab("/"), strike)
   tab.show()
   expect_just_strike(tab)
+}
+
+test "the grid says nothing of an edit that went with its register, but tells of what follows" {
+  tab = open_tab("/")
+  tab.click(cell(1, :cost))
+  tab.press("7")
+  import_text(open_tab("/"), strike)
+  expect tab.count(editor()) == 0 and news(tab) == ""
+  tab.click(cell(1, :cost))
+  paste(tab, "800")
+  expect news(tab) == "Changed 1 cell" and reserve(tab) == "800k"
+}
+
+test "Undo and Redo discard an edit at just the steps that replaced the register" {
+  tab = open_tab("/")
+  tab.click("Take the precaution against Fire on site")
+  import_text(tab, strike)
+  enter(tab, cell(1, :risk), "Walkout")
+  enter(tab, cell(1, :risk), "Strike")
+
+  // This opens what's already there, and so is no step.
+  import_text(tab, strike)
+  for (button, steps) in [("Undo", "stays stays goes stays"), ("Redo", "stays goes stays stays")] {
+    for step in steps.words() {
+      enter(tab, cell(1, :chance), "often")
+      tab.click(button)
+      expect tab.count(editor()) == if step == "stays" { 1 } else { 0 }
+      if step == "stays" { tab.press_in(editor(), "escape") }
+    }
+
+    expect tab.is_disabled(button)
+  }
 }
 
 test "another tab's ordinary change leaves it open" {

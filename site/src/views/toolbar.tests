@@ -61,6 +61,13 @@ test "a faulty file changes nothing" {
   expect tab.has_text(css(".toast"), "On line 2, the chance isn't") and reserve(tab) == "60k"
 }
 
+test "a file that's too large changes nothing" {
+  tab = open_tab("/")
+  import_text(tab, "Risk,Chance,Cost\nStrike,50,900" + "\n".repeat(2_000_000))
+  expect tab.has_text(css(".toast"), "That file is too large, or wasn't saved as “CSV UTF-8”.")
+  expect reserve(tab) == "378k"
+}
+
 test "the help opens and closes" {
   tab = open_storm()
   tab.click("Help")
