@@ -9,6 +9,7 @@ import ../figures { Millionths, average, percent, read_chance }
 import ../spelling { tidy }
 import ../register { Register }
 import ../store
+import ./grid_news
 import ./sheet { Sheet }
 
 data CauseRow { name: Text, chance: ChanceText, risks: Text, average: Millionths }
@@ -40,6 +41,7 @@ pub view Causes() {
     can_edit: (_, field) => field is "name" | "chance",
     on.edit: store.change(register => edited(register, value)),
   )
+  live news = grid_news.line(@cursor, store.edition.replacements)
 
   <section class="panel causes" id="causes">
     <div>
@@ -57,6 +59,7 @@ pub view Causes() {
           table={@table}
           cursor={@cursor}
           label="Shared causes"
+          news={@news.text}
           on.paste={@cursor.paste(value)}
         >
           view cell(row, field) {

@@ -16,24 +16,25 @@ import ../register { Register }
 import ../risk { Risk }
 import ../store
 import ./advice { Advice }
+import ./grid_news
 import ./replacing { Replacement }
 import ./risk_cells { RiskCell, Row, columns_for }
 import ./risk_editor { RiskEditor }
 import ./sheet { Sheet }
 
 pub view RiskGrid() {
-  var was_refused = false
   live rows = store.register.risks.map(risk => Row(store.register, risk, outlook.cuts.get(risk.id)))
   live columns = columns_for(store.register.risks)
   live table =
     data_table.table(@rows, row => store.edition.key_of_risk(row.id), @columns, is_paged: false)
   live cursor =
     grid.cursor(@table, can_edit: (_, field) => field.starts_with("entry."), on.edit: save(value))
+  live news = grid_news.line(@cursor, store.edition.replacements)
   live current = row_under(@cursor.cell)
   live is_on_mark = @cursor.cell is some(cell) and @columns[cell.column].field == "is_decided"
 
   fn save(changes: [grid.Edit<Row>]) {
-    @was_refused = not store.change(register => with_edits(register, changes))
+    if not store.change(register => with_edits(register, changes)) { @news.note_refusal() }
   }
 
   fn paste(event: TextEvent) {
@@ -41,20 +42,15 @@ pub view RiskGrid() {
     block = @cursor.block else return
     lines = clipboard_text.read(event.text)
     under = @cursor.lines[block.top..].filter_map(line => @table.row_at(try line.position()))
-    overflows = lines.size > under.size
-    @was_refused = false
-    if overflows {
-      add_lines(event, Paste {
-        lines,
-        ids: under.map(it => it.record.id),
-        columns: @columns[block.left..],
-      })
-    } else {
-      @cursor.paste(event)
-    }
+    if lines.size <= under.size { return @news.paste(event) }
+    add_lines(event, Paste {
+      lines,
+      ids: under.map(it => it.record.id),
+      columns: @columns[block.left..],
+    })
 
-    // This clears the cursor's news, which would tell of an earlier paste, or of changes not made.
-    if overflows or @was_refused { @cursor.cancel() }
+    // A toast tells of this paste, and the news is of something earlier.
+    @news.clear()
   }
 
   fn row_under(cell: Cell?) -> Row? {
@@ -121,6 +117,7 @@ pub view RiskGrid() {
           table={@table}
           cursor={@cursor}
           label="Risks"
+          news={@news.text}
           on.space={press_space()}
           on.enter={press_control()}
           on.paste={paste(value)}

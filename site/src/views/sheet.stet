@@ -6,7 +6,6 @@ import router
 import extra/data_table
 import extra/data_table/cells { Cell }
 import extra/data_table/grid
-import ../store
 import ./presses
 import ./scrolling
 
@@ -14,6 +13,7 @@ pub view Sheet<T: fields.Fields + Owned + Copy>(
   table: data_table.table<T>,
   cursor: grid.cursor<T>,
   label: Str,
+  news: Str,
   cell: view(T, Text),
   editor: view(grid.Editing<T>),
   on.space,
@@ -21,8 +21,6 @@ pub view Sheet<T: fields.Fields + Owned + Copy>(
   on.paste: TextEvent,
 ) {
   var is_typed_over = false
-  var replacements_at_edit: Size? = none
-  var hidden_news = cursor.news
   live current_id = cursor.cell.map(current => cursor.id_of(current))
   live scroll = scrolling.keeper(cursor.cell, @current_id, cursor.editing is not none)
 
@@ -30,19 +28,6 @@ pub view Sheet<T: fields.Fields + Owned + Copy>(
     run while cursor.editing is not none
 
     await router.ask_before_leaving("Leave without keeping what you're typing?")
-  }
-
-  // A replacement gives every row a new key, so the cursor drops any edit. It also tells of that,
-  // and its `cancel` would take the focus as well as the news.
-  task hide_news_of_replaced_edit {
-    restart on cursor.editing is none
-
-    if cursor.editing is not none {
-      @replacements_at_edit = store.edition.replacements
-      @hidden_news = ""
-    } else if @replacements_at_edit != store.edition.replacements {
-      @hidden_news = cursor.news
-    }
   }
 
   // The next edit may begin with no key at all.
@@ -158,9 +143,7 @@ pub view Sheet<T: fields.Fields + Owned + Copy>(
       </tbody>
     </table>
   </div>
-  <p class="grid-news" role="status">
-    if cursor.news != @hidden_news { {cursor.news} }
-  </p>
+  <p class="grid-news" role="status">{news}</p>
 }
 
 // With another key held, an arrow is the field's, to select or to skip a word.

@@ -54,6 +54,17 @@ test "the grid says nothing of an edit that went with its register, but tells of
   expect news(tab) == "Changed 1 cell" and reserve(tab) == "800k"
 }
 
+test "a grid that has been empty comes back with nothing to say" {
+  column = each(GridColumn.chance, GridColumn.cause_chance)
+  tab = open_tab("/")
+  tab.click(cell(1, column))
+  tab.press("delete")
+  expect news(tab, column.panel) == "Changed 1 cell"
+  choose_new(tab, "Empty register")
+  tab.click("Undo")
+  expect news(tab, column.panel) == ""
+}
+
 test "Undo and Redo discard an edit at just the steps that replaced the register" {
   tab = open_tab("/")
   tab.click("Take the precaution against Fire on site")
