@@ -4,8 +4,8 @@ import extra/data_table/grid
 import widgets/combobox
 import ../edits
 import ../store
+import ./keys { is_plain_arrow }
 import ./risk_cells { Row }
-import ./sheet { is_plain_arrow }
 
 pub view RiskEditor(cursor: grid.cursor<Row>, editing: grid.Editing<Row>) {
   if editing.column.field == "entry.cause" {
