@@ -20,7 +20,7 @@ view Page() {
   var listener = shortcuts.Listener()
 
   <main
-    on.mount={presses.listen(element)}
+    on.mount={presses.listen_to_page(element)}
     on.keydown={if @listener.press(event, toolbar.commands) is some(id) { toolbar.run(id) }}
     on.paste={risk_grid.paste_if_empty(event)}
   >

@@ -1,5 +1,5 @@
 // When a grid scrolls. It never does at a press, and after a key it goes just far enough to show
-// the current cell.
+// the current cell. presses.stet tells it of a press.
 import browser
 import extra/data_table/cells { Cell }
 
@@ -16,19 +16,12 @@ pub fn keep_clear_of(bar: HTMLElement) {
 // `current` is the grid's current cell, and `current_id` is that cell's element.
 pub helper keeper(current: Cell?, current_id: HtmlName?, is_editing: Bool) {
   var scroller: HTMLElement? = none
-  var before_press: Place? = none
   var follows_keys = false
 
   // `box` is the element in which the grid's table scrolls.
   pub fn listen(box: HTMLElement) {
     @scroller = box
-
-    // At a press, the cursor scrolls to the cell, and then to the whole table by focusing it.
-    box.on_mousedown(_ => @before_press = Place(box), capture: true)
-    box.on_mousedown(_ => if @before_press is some(place) { hold_still(place) })
-
-    window.on_pointerdown(_ => @follows_keys = false)
-    window.on_wheel(_ => @follows_keys = false, passive: true)
+    window.on_wheel(_ => stop_following(), passive: true)
     window.on_keydown(event => @follows_keys = box.contains(event.target_element), capture: true)
 
     // Tab is let go in the element that it has moved to.
@@ -38,8 +31,10 @@ pub helper keeper(current: Cell?, current_id: HtmlName?, is_editing: Bool) {
     })
   }
 
+  pub fn stop_following() { @follows_keys = false }
+
   // Takes back any scroll that's on its way, before that's shown.
-  action hold_still(place: Place) {
+  pub action hold_still(place: Place) {
     skip if running
 
     await next_draw()
@@ -71,9 +66,9 @@ pub helper keeper(current: Cell?, current_id: HtmlName?, is_editing: Bool) {
 
 // Where a box is in the window, how far what's inside it has been scrolled, and how far down the
 // page the window reaches.
-type Place { box: HTMLElement, top: F64, scroll_left: F64, scroll_top: F64, reach: F64 }
+pub type Place { box: HTMLElement, top: F64, scroll_left: F64, scroll_top: F64, reach: F64 }
 
-fn Place.new(box: HTMLElement) -> Place {
+pub fn Place.new(box: HTMLElement) -> Place {
   Place {
     box,
     top: box.get_bounding_client_rect().top,

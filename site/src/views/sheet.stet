@@ -1,9 +1,9 @@
 // Takes the place of data_table's Grid, which keeps the space bar for itself. The header, the rows,
-// the editor and the cursor are still the package's.
+// the editor and the cursor are still the package's. This only draws the table, and hands its
+// events to the helpers that it imports.
 import browser
 import fields
 import extra/data_table
-import extra/data_table/cells { Cell }
 import extra/data_table/grid
 import ./edit_guard
 import ./keys
@@ -23,35 +23,15 @@ pub view Sheet<T: fields.Fields + Owned + Copy>(
 ) {
   live current_id = cursor.cell.map(current => cursor.id_of(current))
   live scroll = scrolling.keeper(cursor.cell, @current_id, cursor.editing is not none)
+  live pointer = presses.in_grid(cursor, @scroll)
   live guard = edit_guard.guard(cursor.editing is not none)
   live keyboard =
     keys.listener(cursor, table.visible_columns.size, on.space: on.space(), on.enter: on.enter())
 
   fn listen(box: HTMLElement) {
     @scroll.listen(box)
+    @pointer.listen(box)
     @guard.listen(box)
-
-    // The cursor takes any cell that the pointer enters for a drag, even one that came to it. So
-    // `drag_over` tells it instead.
-    box.on_pointerenter(event => event.stop_propagation(), capture: true)
-
-    // A tap's pointerup comes before the mousedown that begins a drag, so it couldn't end one.
-    window.on_mouseup(_ => cursor.end_drag())
-  }
-
-  // The cursor goes to where the pressed row was, but ending an edit may have moved it.
-  fn stay_with(key: Str, event: PointerEvent) {
-    (some(current), some(line)) =
-      (cursor.cell, cursor.lines.find_where(it => cursor.key_of(it) == key)) else return
-    if event.button == 0 and line != current.line {
-      cursor.go_to(Cell { ..current, line }, extend: event.shift)
-    }
-  }
-
-  fn drag_over(line: Size, event: PointerEvent) {
-    if presses.is_resting(event.client_x, event.client_y) { return }
-    under = browser.event_of(event.handle)?.target_element?.closest("td") else return
-    cursor.drag_to(Cell { line, column: under.cell_index }, event)
   }
 
   <div class="data-table data-grid pin-first sheet" on.mount={listen(element)}>
@@ -85,8 +65,8 @@ pub view Sheet<T: fields.Fields + Owned + Copy>(
             row={row}
             cell={cell}
             editor={editor}
-            on.mousedown={stay_with(cursor.key_of(line), event)}
-            on.pointermove={drag_over(index, event)}
+            on.mousedown={@pointer.stay_with(cursor.key_of(line), event)}
+            on.pointermove={@pointer.drag_over(index, event)}
           />
         }
       </tbody>
