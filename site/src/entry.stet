@@ -64,16 +64,6 @@ pub fn Entry.cells(self) -> Map<Text, Text> {
   Map.of(fields.values(self), cell => (cell.name, cell.text))
 }
 
-// Takes just the named cells from `edited`, whose others may be out of date.
-pub fn Entry.with_cells(self, edited: Entry, names: [Text]) -> Entry {
-  var cells = @cells()
-  for cell in fields.values(edited) {
-    if names.has(cell.name) { cells[cell.name] = cell.text }
-  }
-
-  fields.read<Entry>(cells) else panic("each cell has been checked")
-}
-
 pub fn chance_text(chance: Chance?) -> Text { chance.map(percent_digits) else "" }
 
 fn amount_text(amount: Int?) -> Text { amount.map(it => "{it}") else "" }

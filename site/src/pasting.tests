@@ -1,10 +1,9 @@
 import ./figures { read_amount }
 import ./pages { storm_register }
-import ./views/risk_cells { columns_for }
 
 fn pasted(text: Str, ids: List<Size>, left: Size = 0) -> Paste {
   lines = text.lines().map(line => line.split('|').list().map(it => Text(it)))
-  Paste { lines, ids, columns: columns_for([])[left..] }
+  Paste { lines, ids, columns: RiskColumn.all[left..] }
 }
 
 test "a cause that moves from its last rows to a new one keeps its chance" {
@@ -35,10 +34,10 @@ test "a line that's wider than the grid, or whose row has gone, stops the paste"
 
 test "whatever is in a cell, it's taken, or the refusal says just what's wrong" (text: Text) {
   column = each(0..8)
-  paste = Paste { lines: [[text], ["1"]], ids: [2], columns: columns_for([])[column..] }
+  paste = Paste { lines: [[text], ["1"]], ids: [2], columns: RiskColumn.all[column..] }
 
   // The other costs come to 121.
-  is_too_dear = column == 2 and read_amount(text) is some(cost) and cost > 999_879
+  is_too_dear = paste.columns[0] == :cost and read_amount(text) is some(cost) and cost > 999_879
   register = paste.applied_to(storm_register()) catch refusal {
     expect refusal.reason.contains(
       if is_too_dear {

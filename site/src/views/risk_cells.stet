@@ -1,13 +1,14 @@
-// The register's columns, and what's drawn in each.
+// How wide the risks' columns are, and what's drawn in each.
 import fields
 import icons { Icon }
-import extra/data_table { Column, column }
+import extra/data_table { Column }
 import ../entry { Entry }
 import ../figures { Millionths, average, money, percent, read_amount, read_chance }
 import ../outlook
 import ../precautions
 import ../register { Register }
 import ../risk { Risk, is_worse }
+import ../risk_columns { RiskColumn }
 import ./causes { CauseBadge }
 
 // `cut` and `gain` are none until they're known.
@@ -41,42 +42,56 @@ pub fn Row.new(register: Register, risk: Risk, cut: Int?) -> Row {
 pub fn columns_for(risks: [Risk]) -> List<Column> {
   largest = risks.map(risk => max(risk.cost else 0, risk.precaution.price else 0)).max() else 0
   extra = 8 * max(money(largest).size - 4, 0)
-  [
-    column("entry.name", "Risk", width: 152),
-    column("entry.chance", "Chance", width: 82, numeric: true),
-    column("entry.cost", "Cost", width: 64 + extra, numeric: true),
-    column("entry.cause", "Shared cause", width: 140),
-    column("entry.precaution", "Precaution", width: 132),
-    column("entry.price", "Price", sortable: false, width: 50 + extra, numeric: true),
-    column("entry.chance_after", "Chance after", sortable: false, width: 92, numeric: true),
-    column("entry.cost_after", "Cost after", sortable: false, width: 76 + extra / 4, numeric: true),
-    column("is_taken", "Take", sortable: false, width: 48),
-    column("is_decided", "Decided", sortable: false, width: 62),
-    column("cut", "Reserve cut", width: 106 + extra, numeric: true),
-    column("gain", "Pays for itself?", width: 128 + extra, numeric: true),
-    data_table.actions_column("Remove", width: 48),
-  ]
+  RiskColumn.all.map(it => drawn(it, width_of(it, extra)))
 }
 
-pub view RiskCell(row: Row, field: Str, on.toggle, on.mark, on.remove) {
+fn drawn(column: RiskColumn, width: data_table.Width) -> Column {
+  if column.source == :button { return data_table.actions_column(column.label, width: width) }
+  data_table.column(
+    column.field(),
+    column.label,
+    sortable: column.sorts,
+    width: width,
+    numeric: column.is_figure,
+  )
+}
+
+fn width_of(column: RiskColumn, extra: Int) -> Int {
+  match column {
+    :risk => 152
+    :chance => 82
+    :cost => 64 + extra
+    :cause => 140
+    :precaution => 132
+    :price => 50 + extra
+    :chance_after => 92
+    :cost_after => 76 + extra / 4
+    :taken | :remove => 48
+    :decided => 62
+    :cut => 106 + extra
+    :gain => 128 + extra
+  }
+}
+
+pub view RiskCell(row: Row, column: RiskColumn, on.toggle, on.mark, on.remove) {
   entry = row.entry
 
-  match field {
-    "entry.name" => <span class.muted={entry.name.is_empty()}>{row.title}</span>
-    "entry.chance" => <Needed text={chance_shown(entry.chance)}/>
-    "entry.cost" => <Needed text={amount_shown(entry.cost)}/>
-    "entry.cause" => <CauseBadge cause={entry.cause} shows_chance={true}/>
-    "entry.precaution" => "{entry.precaution}"
-    "entry.price" => "{amount_shown(entry.price)}"
-    "entry.chance_after" => <After
+  match column {
+    :risk => <span class.muted={entry.name.is_empty()}>{row.title}</span>
+    :chance => <Needed text={chance_shown(entry.chance)}/>
+    :cost => <Needed text={amount_shown(entry.cost)}/>
+    :cause => <CauseBadge cause={entry.cause} shows_chance={true}/>
+    :precaution => "{entry.precaution}"
+    :price => "{amount_shown(entry.price)}"
+    :chance_after => <After
       text={chance_shown(entry.chance_after)}
       is_ignored={is_worse(read_chance(entry.chance_after), read_chance(entry.chance))}
     />
-    "entry.cost_after" => <After
+    :cost_after => <After
       text={amount_shown(entry.cost_after)}
       is_ignored={is_worse(read_amount(entry.cost_after), read_amount(entry.cost))}
     />
-    "is_taken" => if row.has_precaution {
+    :taken => if row.has_precaution {
       <input
         type="checkbox"
         role="switch"
@@ -86,7 +101,7 @@ pub view RiskCell(row: Row, field: Str, on.toggle, on.mark, on.remove) {
         on.change={on.toggle()}
       />
     }
-    "is_decided" => if row.has_precaution {
+    :decided => if row.has_precaution {
       <input
         type="checkbox"
         class="decided"
@@ -96,14 +111,14 @@ pub view RiskCell(row: Row, field: Str, on.toggle, on.mark, on.remove) {
         on.change={on.mark()}
       />
     }
-    "cut" => if row.cut is some(cut) {
+    :cut => if row.cut is some(cut) {
       <Cut cut={cut} is_taken={row.is_taken}/>
     } else if row.has_precaution {
       "…"
     }
-    "gain" => if row.has_precaution { <Gain row={row}/> }
+    :gain => if row.has_precaution { <Gain row={row}/> }
     // The second half of a double click would land on the row that has moved up.
-    else => <button
+    :remove => <button
       class="ghost icon small"
       tabindex="-1"
       aria-label="Remove {row.title}"

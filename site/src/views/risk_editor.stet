@@ -3,12 +3,13 @@ import text_search
 import extra/data_table/grid
 import widgets/combobox
 import ../edits
+import ../risk_columns { RiskColumn }
 import ../store
 import ./keys { is_plain_arrow }
 import ./risk_cells { Row }
 
 pub view RiskEditor(cursor: grid.cursor<Row>, editing: grid.Editing<Row>) {
-  if editing.column.field == "entry.cause" {
+  if RiskColumn.of_field(editing.column.field) == :cause {
     <CauseEditor cursor={cursor} editing={editing}/>
   } else {
     <grid.Editor cursor={cursor} editing={editing}/>

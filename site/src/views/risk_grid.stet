@@ -1,5 +1,6 @@
 // The grid in which risks and precautions are typed.
 import browser
+import fields
 import icons { Icon }
 import extra/data_table
 import extra/data_table/cells { Cell }
@@ -7,13 +8,13 @@ import extra/data_table/clipboard_text
 import extra/data_table/grid
 import widgets/toasts
 import ../edits
-import ../entry { Entry }
 import ../example { is_example }
 import ../outlook
 import ../pasting { Paste }
 import ../precautions
 import ../register { Register }
 import ../risk { Risk }
+import ../risk_columns { RiskColumn, with_cells }
 import ../store
 import ./advice { Advice }
 import ./grid_news
@@ -27,11 +28,15 @@ pub view RiskGrid() {
   live columns = columns_for(store.register.risks)
   live table =
     data_table.table(@rows, row => store.edition.key_of_risk(row.id), @columns, is_paged: false)
-  live cursor =
-    grid.cursor(@table, can_edit: (_, field) => field.starts_with("entry."), on.edit: save(value))
+  live cursor = grid.cursor(
+    @table,
+    can_edit: (_, field) => RiskColumn.of_field(field).is_typed(),
+    on.edit: save(value),
+  )
   live news = grid_news.line(@cursor, store.edition.replacements)
   live current = row_under(@cursor.cell)
-  live is_on_mark = @cursor.cell is some(cell) and @columns[cell.column].field == "is_decided"
+  live current_column = @cursor.cell.map(cell => RiskColumn.all[cell.column])
+  live is_on_mark = @current_column == :decided
 
   fn save(changes: [grid.Edit<Row>]) {
     if not store.change(register => with_edits(register, changes)) { @news.note_refusal() }
@@ -46,7 +51,7 @@ pub view RiskGrid() {
     add_lines(event, Paste {
       lines,
       ids: under.map(it => it.record.id),
-      columns: @columns[block.left..],
+      columns: RiskColumn.all[block.left..],
     })
 
     // A toast tells of this paste, and the news is of something earlier.
@@ -60,10 +65,9 @@ pub view RiskGrid() {
 
   // A row's switch, mark and button never have the focus, so Enter in their cells presses them.
   fn press_control() {
-    (some(row), some(cell)) = (@current, @cursor.cell) else return
-    column = @columns[cell.column]
-    if column.is_actions { return remove(row) }
-    if column.field is "is_taken" | "is_decided" { press_space() }
+    row = @current else return
+    if @current_column == :remove { return remove(row) }
+    if @current_column is :taken | :decided { press_space() }
   }
 
   fn press_space() {
@@ -125,7 +129,7 @@ pub view RiskGrid() {
           view cell(row, field) {
             <RiskCell
               row={row}
-              field={field}
+              column={RiskColumn.of_field(field)}
               on.toggle={toggle(row)}
               on.mark={mark(row)}
               on.remove={remove(row)}
@@ -176,7 +180,7 @@ pub fn paste_if_empty(event: TextEvent) {
   if event.in_text_field or not store.register.risks.is_empty() { return }
   lines = clipboard_text.read(event.text)
   if lines.is_empty() or document.query_selector("dialog[open]") is not none { return }
-  add_lines(event, Paste { lines, ids: [], columns: columns_for([]) })
+  add_lines(event, Paste { lines, ids: [], columns: RiskColumn.all })
 }
 
 fn add_lines(event: TextEvent, paste: Paste) {
@@ -188,12 +192,14 @@ fn with_edits(register: Register, changes: [grid.Edit<Row>]) -> Register {
   edits.with_changed_risks(register, changes.filter_map(change => edited(register, change)))
 }
 
-// Another tab may have changed or removed the risk since the edit began.
+// Another tab may have changed or removed the risk since the edit began, so only the cells that
+// were changed are taken.
 fn edited(register: Register, change: grid.Edit<Row>) -> Risk? {
   risk = try register.risks.first_where(it => it.id == change.after.id)
-  names = change.fields.map(field => field.replace("entry.", ""))
-  entry = Entry.of_risk(risk).with_cells(change.after.entry, names)
-  entry.to_risk(risk.id, risk.precaution.is_taken, risk.precaution.is_decided)
+  changed = fields.values(change.after).filter(it => change.fields.has(it.name))
+  with_cells(risk, changed.map(it => (RiskColumn.of_field(it.name), it.text))) catch _ {
+    panic("the cursor has checked each cell")
+  }
 }
 
 fn toggle(row: Row) {
