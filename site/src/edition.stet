@@ -4,7 +4,8 @@
 import json { Json }
 import ./register { Register }
 
-// `removals` says how often a risk with each id has gone, since the last replacement.
+// `replacements` counts each time that another register is opened, by any tab, and each Undo or
+// Redo of that. `removals` says how often a risk with each id has gone, since the last replacement.
 pub data Edition { replacements: Size = 0, removals: Map<Size, Size> = Map() }
 
 pub Edition is Json

@@ -18,11 +18,12 @@ import ./saved_register { SavedRegister }
 const usual_confidence: Chance = 900
 const kept_key = "kept"
 
-// Two neighbors in the history have different `opening`s just if one replaced the other.
-data Version { register: Register, opening: Size }
+// Undoing or redoing a replacement is a replacement too, so the history notes which steps were.
+// The edition can't say, since it counts those as well, and so never goes back.
+data Version { register: Register, came_by_replacement: Bool }
 
 var history = undo.History<Version>.new(max_steps: 200)
-var opening: Size = 0
+var came_by_replacement = false
 
 // After another tab's change, Undo would erase that tab's work.
 live saved = storage.slot("register", SavedRegister(example()), on.outside_change: @history.clear())
@@ -76,19 +77,38 @@ pub fn change(make: fn(Register) -> Register fails Refusal) -> ignorable Bool {
     return false
   }
 
-  if next != @register { @history.record(present_version()) }
-  save(next, is_replacement: false)
+  step_to(next, is_replacement: false)
   true
 }
 
+// Keeps the register before it's replaced, and returns false if that would lose it. `chosen` is the
+// kept one that's to take its place, if one is.
+pub fn keep_register(chosen: read Register?) -> Bool {
+  @saved.read_again()
+  if not needs_keeping(@register) { return true }
+  @saved_kept.read_again()
+  listed = with_replaced(@kept_registers, @register, chosen).map(it => SavedRegister(it))
+
+  // If the slot's own save failed, it would go on listing a register that wasn't kept.
+  _ = Storage.set(:local, kept_key, json.encode(listed))
+  @saved_kept.read_again()
+  @kept_registers.any(it => are_same(it, @register))
+}
+
+// views/replacing.stet calls this, once it has tried `keep_register`.
 pub fn replace_register(next: Register) {
   @saved.read_again()
+  step_to(next, is_replacement: true)
+}
+
+// Undo gets no step if the register stays as it is. A replacement still ends any edit then.
+fn step_to(next: Register, is_replacement: Bool) {
   if next != @register {
     @history.record(present_version())
-    @opening += 1
+    @came_by_replacement = is_replacement
   }
 
-  save(next, is_replacement: true)
+  save(next, is_replacement)
 }
 
 fn save(next: Register, is_replacement: Bool) {
@@ -109,35 +129,23 @@ pub fn take_plan(plan: Plan) -> Bool {
   change(register => plan.applied_to(Terms { ..@terms, register }))
 }
 
-// Keeps the register before it's replaced, and returns false if that would lose it. `chosen` is the
-// kept one that's to take its place, if one is.
-pub fn keep_register(chosen: read Register?) -> Bool {
-  @saved.read_again()
-  if not needs_keeping(@register) { return true }
-  @saved_kept.read_again()
-  listed = with_replaced(@kept_registers, @register, chosen).map(it => SavedRegister(it))
-
-  // If the slot's own save failed, it would go on listing a register that wasn't kept.
-  _ = Storage.set(:local, kept_key, json.encode(listed))
-  @saved_kept.read_again()
-  @kept_registers.any(it => are_same(it, @register))
-}
-
 pub fn explain(problem: Str) { toasts.show(problem, kind: :error, duration: 10s) }
 
 pub fn undo_change() {
-  var version = present_version()
-  if @history.undo(edit version) { return_to(version) }
+  var earlier = present_version()
+  if @history.undo(edit earlier) { return_to(earlier, is_replacement: @came_by_replacement) }
 }
 
 pub fn redo_change() {
-  var version = present_version()
-  if @history.redo(edit version) { return_to(version) }
+  var later = present_version()
+  if @history.redo(edit later) { return_to(later, is_replacement: later.came_by_replacement) }
 }
 
-fn present_version() -> Version { Version { register: @register, opening: @opening } }
+fn present_version() -> Version {
+  Version { register: @register, came_by_replacement: @came_by_replacement }
+}
 
-fn return_to(version: Version) {
-  save(version.register, is_replacement: version.opening != @opening)
-  @opening = version.opening
+fn return_to(version: Version, is_replacement: Bool) {
+  save(version.register, is_replacement)
+  @came_by_replacement = version.came_by_replacement
 }

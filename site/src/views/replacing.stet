@@ -1,35 +1,52 @@
-// Opens another register in place of this one, and asks first if this one can't be kept.
+// The one way to open another register in place of this one. It keeps this one for the New menu,
+// asks first if that fails, has the store replace it, and says what it did.
 import widgets/dialog
 import widgets/toasts
+import ../example { example }
 import ../register { Register }
+import ../register_csv { Imported }
 import ../store
 
-// `is_chosen` says that it's one of the kept registers. The news and warnings follow its opening.
-pub data Replacement {
-  register: Register,
-  news: Text? = none,
-  warnings: List<Text> = [],
-  is_chosen: Bool = false,
-}
+// `own` is the empty register of Start your own.
+pub type Replacement = own | empty | example | kept(Register) | imported(Imported)
 
 // dialog.confirm won't do, since it declines a question that follows the choice of a file.
 var in_question: Replacement? = none
 
 // It tries to keep the register even after a yes, since another tab may have changed it meanwhile.
 pub fn start(next: Replacement, is_agreed: Bool = false) {
-  is_safe = store.keep_register(if next.is_chosen { some(next.register) } else { none })
+  is_safe = store.keep_register(if next is :kept(chosen) { some(chosen) } else { none })
   if not is_safe and not is_agreed {
     @in_question = next
     return
   }
 
   @in_question = none
-  store.replace_register(next.register)
-  if next.news is some(news) { toasts.show("{news} Undo brings back what was here.") }
+  store.replace_register(next.register())
+  if next.news() is some(news) { toasts.show("{news} Undo brings back what was here.") }
 
   // This stays until it's dismissed.
-  if not next.warnings.is_empty() {
-    toasts.show(next.warnings.join(" "), kind: :warning, duration: 0s)
+  if next is :imported(file) and not file.warnings.is_empty() {
+    toasts.show(file.warnings.join(" "), kind: :warning, duration: 0s)
+  }
+}
+
+fn Replacement.register(self) -> Register {
+  match self {
+    :own | :empty => Register {}
+    :example => example()
+    :kept(chosen) => chosen
+    :imported(file) => file.register
+  }
+}
+
+fn Replacement.news(self) -> Text? {
+  match self {
+    :own => none
+    :empty => "Started an empty register."
+    :example => "Opened the example."
+    :kept(_) => "Opened a kept register."
+    :imported(file) => "Imported {file.register.risks.size.with_noun("risk", "risks")}."
   }
 }
 

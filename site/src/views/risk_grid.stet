@@ -18,7 +18,7 @@ import ../risk_columns { RiskColumn, with_cells }
 import ../store
 import ./advice { Advice }
 import ./grid_news
-import ./replacing { Replacement }
+import ./replacing
 import ./risk_cells { RiskCell, Row, columns_for }
 import ./risk_editor { RiskEditor }
 import ./sheet { Sheet }
@@ -95,9 +95,7 @@ pub view RiskGrid() {
           "Amounts are in whole thousands. "
           if is_example(store.register) {
             "This example is a library's refit. "
-            <button class="link" on.click={replacing.start(Replacement { register: Register {} })}>
-              "Start your own"
-            </button>
+            <button class="link" on.click={replacing.start(:own)}>"Start your own"</button>
           }
         </p>
       </hgroup>

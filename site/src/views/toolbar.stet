@@ -4,12 +4,10 @@ import icons { Icon }
 import uploads
 import widgets/menus
 import widgets/shortcuts { Command }
-import ../example { example }
-import ../register { Register }
 import ../register_csv
 import ../store
 import ./help { Help }
-import ./replacing { Replacement }
+import ./replacing
 
 // A full register's file is a small fraction of this.
 const max_file_bytes = 2_000_000
@@ -52,12 +50,8 @@ pub view Toolbar() {
     </button>
     <menus.Menu class="ghost">
       view label() { <Icon name={icons.file_plus}/>"New" }
-      <menus.MenuItem on.click={start(Register {}, "Started an empty register.")}>
-        "Empty register"
-      </menus.MenuItem>
-      <menus.MenuItem on.click={start(example(), "Opened the example.")}>
-        "Example register"
-      </menus.MenuItem>
+      <menus.MenuItem on.click={replacing.start(:empty)}>"Empty register"</menus.MenuItem>
+      <menus.MenuItem on.click={replacing.start(:example)}>"Example register"</menus.MenuItem>
       if not store.kept_registers.is_empty() { <KeptRegisters/> }
     </menus.Menu>
     <uploads.FileButton
@@ -91,7 +85,7 @@ view KeptRegisters() {
     <small id="kept-heading" class="muted">"Recently replaced"</small>
     for at, register in store.kept_registers key at {
       first = register.risks.first() else continue
-      <menus.MenuItem on.click={start(register, "Opened a kept register.", is_chosen: true)}>
+      <menus.MenuItem on.click={replacing.start(:kept(register))}>
         <span>{first.title()}</span>
         " "
         <span class="muted">{register.risks.size.with_noun("risk", "risks")}</span>
@@ -106,13 +100,5 @@ action import_file(file: File) {
   found = if Files.size(file) > max_file_bytes { none } else { await Files.read_text(file) }
   text = found else return store.explain("That file is too large, or wasn't saved as “CSV UTF-8”.")
   imported = register_csv.decode(text) catch refusal { return store.explain(refusal.reason) }
-  replacing.start(Replacement {
-    register: imported.register,
-    news: "Imported {imported.register.risks.size.with_noun("risk", "risks")}.",
-    warnings: imported.warnings,
-  })
-}
-
-fn start(register: Register, news: Str, is_chosen: Bool = false) {
-  replacing.start(Replacement { register, news: Text(news), is_chosen })
+  replacing.start(:imported(imported))
 }

@@ -1,4 +1,5 @@
 import test_tabs { css, open_tab, wait }
+import ../example { example }
 import ../grids { cell, column_texts }
 import ../pages { choose_new, import_text, open_storm, reserve }
 
