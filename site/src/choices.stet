@@ -2,7 +2,7 @@
 import ./averages { average_unit, part_of_average }
 import ./forecast { KeyFigures }
 import ./odds { Chance, Money }
-import ./precautions { differ_only_in_what_is_taken, pays, price_paid, total_price }
+import ./precautions { differ_only_in_what_is_taken, pays, price_paid, total_price, with_taken_set }
 import ./register { Register }
 import ./risk { Risk }
 import ./rounding { Rounding }
@@ -45,15 +45,15 @@ pub fn Terms.fits(self, chosen: Register) -> Bool {
   @budget is not some(budget) or total_price(chosen) <= budget
 }
 
-// The choice that takes just the open precautions that `is_wanted` picks.
-pub fn choosing(register: Register, is_wanted: pure fn(Risk) -> Bool) -> Register {
+// The choice that takes just the open precautions that `is_wanted` picks. Unlike the two Take
+// buttons, it leaves alone one that lacks a figure.
+pub fn with_open_ones_taken_if(register: Register, is_wanted: pure fn(Risk) -> Bool) -> Register {
   claim is_choice(result, register)
   claim every at, was in register.risks {
     not is_open(was) or result.risks[at].precaution.is_taken == is_wanted(was)
   }
 
-  risks = register.risks.map(it => if is_open(it) { it.taking(is_wanted(it)) } else { it })
-  Register { ..register, risks }
+  with_taken_set(register, it => is_open(it), is_wanted)
 }
 
 // How far the prices of the precautions that must stay pass the budget, if they do.
@@ -62,7 +62,7 @@ pub fn Terms.excess(self) -> Int? {
   claim (result is not none) == (@budget is some(budget) and staying > budget)
   claim if result is some(excess) and @budget is some(budget) { excess == staying - budget }
 
-  excess = total_price(choosing(@register, _ => false)) - try @budget
+  excess = total_price(with_open_ones_taken_if(@register, _ => false)) - try @budget
   if excess > 0 { excess } else { none }
 }
 

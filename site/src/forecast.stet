@@ -34,7 +34,7 @@ pub spec fn Forecast.is_true_of(
   rounding: Rounding,
 ) -> Bool {
   groups = register.groups()
-  bare = precautions.with_none_taken(register)
+  bare = precautions.with_every_one_dropped(register)
   @register == register
     and @confidence == confidence
     and @rounding == rounding
@@ -61,7 +61,7 @@ export fn work_out(register: Register, confidence: Chance, rounding: Rounding) -
   claim result.reserve <= result.bare_reserve by {
     safer.it_asks_for_no_more(
       register,
-      precautions.with_none_taken(register),
+      precautions.with_every_one_dropped(register),
       confidence,
       rounding,
       result.reserve,
@@ -70,11 +70,11 @@ export fn work_out(register: Register, confidence: Chance, rounding: Rounding) -
   }
 
   found = register.losses()
-  bare = precautions.with_none_taken(register).losses()
+  bare = precautions.with_every_one_dropped(register).losses()
   exact_reserve = found.reserve(confidence)
   most = register.counted_cost()
   exact_bare = bare.reserve(confidence)
-  prove precautions.with_none_taken(register).needs(exact_bare, confidence)
+  prove precautions.with_every_one_dropped(register).needs(exact_bare, confidence)
   Forecast {
     register,
     confidence,

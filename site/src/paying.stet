@@ -2,7 +2,7 @@
 import ./averages { average_loss, average_unit, part_of_average }
 import ./precautions {
   appraise, keeps_what_is_decided, price_paid, toggled, total_price, verdict,
-  with_paying_ones_taken,
+  with_undecided_ones_taken_if_they_pay,
 }
 import ./register { Register }
 import ./risk { Risk }
@@ -41,7 +41,7 @@ pub proof fn no_choice_is_cheaper_than_those_that_pay(
   advised: Register,
   other: Register,
 ) {
-  require identical(advised, with_paying_ones_taken(register)),
+  require identical(advised, with_undecided_ones_taken_if_they_pay(register)),
     keeps_what_is_decided(other, register)
   require every risk in other.risks {
     risk.precaution.is_decided or risk.precaution.price is not none or not risk.precaution.is_taken

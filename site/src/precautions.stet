@@ -1,4 +1,4 @@
-// What precautions cost, and what they save on average.
+// What precautions cost, what they save on average, and the ways to take and drop them.
 import ./averages { average_of, average_unit, part_of_average }
 import ./register { Register }
 import ./risk { Risk }
@@ -57,6 +57,16 @@ pub spec fn differ_only_in_what_is_taken(one: Register, other: Register) -> Bool
     and every at, risk in one.risks { risk == other.risks[at].taking(risk.precaution.is_taken) }
 }
 
+// Takes or drops the precautions of the rows that `may_switch` picks, and leaves the rest alone.
+pub fn with_taken_set(
+  register: Register,
+  may_switch: pure fn(Risk) -> Bool,
+  is_wanted: pure fn(Risk) -> Bool,
+) -> Register {
+  risks = register.risks.map(it => if may_switch(it) { it.taking(is_wanted(it)) } else { it })
+  Register { ..register, risks }
+}
+
 // The register as it would be with one risk's precaution switched the other way.
 pub fn toggled(register: Register, id: Size) -> Register {
   claim differ_only_in_what_is_taken(result, register)
@@ -65,9 +75,7 @@ pub fn toggled(register: Register, id: Size) -> Register {
     (result.risks[at].precaution.is_taken != was.precaution.is_taken) == (was.id == id)
   }
 
-  risks =
-    register.risks.map(it => if it.id == id { it.taking(not it.precaution.is_taken) } else { it })
-  Register { ..register, risks }
+  with_taken_set(register, it => it.id == id, it => not it.precaution.is_taken)
 }
 
 // The register with one risk's Decided mark switched the other way.
@@ -77,13 +85,13 @@ pub fn with_mark_toggled(register: Register, id: Size) -> Register {
   Register { ..register, risks }
 }
 
-// This is only for comparison, so it drops even those that are decided.
-pub fn with_none_taken(register: Register) -> Register {
+// This is only for the figures with no precautions, so it drops even those that are decided.
+pub fn with_every_one_dropped(register: Register) -> Register {
   claim differ_only_in_what_is_taken(result, register)
   claim every risk in result.risks { not risk.precaution.is_taken }
   claim result.counted_cost() == register.counted_cost()
 
-  Register { ..register, risks: register.risks.map(it => it.taking(false)) }
+  with_taken_set(register, _ => true, _ => false)
 }
 
 pub spec fn keeps_what_is_decided(changed: Register, register: Register) -> Bool {
@@ -92,25 +100,24 @@ pub spec fn keeps_what_is_decided(changed: Register, register: Register) -> Bool
   }
 }
 
+// The Take none button.
 pub fn with_undecided_ones_dropped(register: Register) -> Register {
   claim keeps_what_is_decided(result, register)
   claim every risk in result.risks { risk.precaution.is_decided or not risk.precaution.is_taken }
 
-  risks = register.risks.map(it => if it.precaution.is_decided { it } else { it.taking(false) })
-  Register { ..register, risks }
+  with_taken_set(register, it => not it.precaution.is_decided, _ => false)
 }
 
-pub fn with_paying_ones_taken(register: Register) -> Register {
+// The Take just those that pay button. One that lacks a figure doesn't pay, and so is dropped.
+pub fn with_undecided_ones_taken_if_they_pay(register: Register) -> Register {
   claim keeps_what_is_decided(result, register)
   claim every at, was in register.risks {
-    was.precaution.is_decided
-      or result.risks[at].precaution.is_taken
-        == (was.precaution.price is some(price) and saving_of(register, was) > price * average_unit)
+    was.precaution.is_decided or result.risks[at].precaution.is_taken == pays(register, was)
   }
 
-  risks = register.risks.map(it => {
-    if it.precaution.is_decided { it } else { it.taking(verdict_on(register, it) == :pays) }
-  })
-
-  Register { ..register, risks }
+  with_taken_set(
+    register,
+    it => not it.precaution.is_decided,
+    it => verdict_on(register, it) == :pays,
+  )
 }

@@ -38,9 +38,9 @@ test "a saving allows for the chance of the cause" {
 test "only precautions that are taken are paid for" {
   expect total_price(storm(24)) == 0
   expect total_price(toggled(storm(24), 1)) == 24
-  expect total_price(with_none_taken(toggled(storm(24), 1))) == 0
-  expect total_price(with_paying_ones_taken(storm(24))) == 24
-  expect total_price(with_paying_ones_taken(toggled(storm(25), 1))) == 0
+  expect total_price(with_every_one_dropped(toggled(storm(24), 1))) == 0
+  expect total_price(with_undecided_ones_taken_if_they_pay(storm(24))) == 24
+  expect total_price(with_undecided_ones_taken_if_they_pay(toggled(storm(25), 1))) == 0
 }
 
 test "the average loss is the mean of all the totals" (drawn: Drawn) {
@@ -68,7 +68,7 @@ test "a precaution never raises the reserve" (
 
 test "savings and verdicts agree with a visit to every outcome" (drawn: DrawnRegister) {
   register = drawn.register()
-  advised = with_paying_ones_taken(register)
+  advised = with_undecided_ones_taken_if_they_pay(register)
   expect average_loss(register) == as_it_stands(register).average()
   for at, risk in register.risks {
     (with_it, without_it) = with_and_without(register, at)
@@ -82,8 +82,8 @@ test "savings and verdicts agree with a visit to every outcome" (drawn: DrawnReg
 
 test "a precaution that's decided is dropped only for the comparison with none" {
   decided = with_mark_toggled(toggled(storm(26), 1), 1)
-  expect with_paying_ones_taken(decided) == decided
+  expect with_undecided_ones_taken_if_they_pay(decided) == decided
   expect with_undecided_ones_dropped(decided) == decided
   expect total_price(with_undecided_ones_dropped(with_mark_toggled(decided, 1))) == 0
-  expect total_price(with_none_taken(decided)) == 0
+  expect total_price(with_every_one_dropped(decided)) == 0
 }

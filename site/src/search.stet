@@ -1,5 +1,7 @@
 // The search for a plan. It goes a little at a time, so that it can show its progress and be ended.
-import ./choices { Choice, Terms, choosing, is_choice, is_next_to, is_obvious, is_open, open_ids }
+import ./choices {
+  Choice, Terms, is_choice, is_next_to, is_obvious, is_open, open_ids, with_open_ones_taken_if,
+}
 import ./forecast { KeyFigures, key_figures }
 import ./precautions { appraise, total_price, verdict_on }
 import ./register { Register, total_cost }
@@ -126,9 +128,9 @@ fn best_of_the_obvious(terms: Terms) -> Choice {
   }
 
   register = terms.register
-  no_more = choosing(register, _ => false)
-  paying = choosing(register, it => verdict_on(register, it) == :pays)
-  all = choosing(register, _ => true)
+  no_more = with_open_ones_taken_if(register, _ => false)
+  paying = with_open_ones_taken_if(register, it => verdict_on(register, it) == :pays)
+  all = with_open_ones_taken_if(register, _ => true)
   prove every other: Register {
     not is_obvious(other, register)
       or other == no_more
@@ -165,7 +167,7 @@ fn most_for_the_budget(terms: Terms, no_more: Register) -> Register {
     wanted.push(id)
   }
 
-  choosing(register, it => wanted.has(it.id))
+  with_open_ones_taken_if(register, it => wanted.has(it.id))
 }
 
 fn weighed(terms: Terms, register: Register) -> Choice {
@@ -198,7 +200,7 @@ fn switched(register: Register, move: [Size]) -> Register {
   claim is_choice(result, register)
   claim every other: Register { not is_switched(other, register, move) or other == result }
 
-  choosing(register, it => it.precaution.is_taken != move.has(it.id))
+  with_open_ones_taken_if(register, it => it.precaution.is_taken != move.has(it.id))
 }
 
 fn subsets(ids: [Size]) -> List<Move> {

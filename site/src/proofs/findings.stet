@@ -2,7 +2,7 @@
 part of findings
 
 import ../odds { Group }
-import ../precautions { toggled, with_none_taken }
+import ../precautions { toggled, with_every_one_dropped }
 
 proof fn equal_registers_have_equal_groups(a: Register, b: Register) {
   claim if a == b { identical(a.groups(), b.groups()) } by {
@@ -33,9 +33,9 @@ proof fn equal_registers_ask_alike(
 
 proof fn equal_registers_have_equal_bare_groups(a: Register, b: Register) {
   claim if a == b {
-    identical(with_none_taken(a).groups(), with_none_taken(b).groups())
+    identical(with_every_one_dropped(a).groups(), with_every_one_dropped(b).groups())
   } by {
-    equal_registers_have_equal_groups(with_none_taken(a), with_none_taken(b))
+    equal_registers_have_equal_groups(with_every_one_dropped(a), with_every_one_dropped(b))
   }
 }
 
@@ -47,10 +47,15 @@ proof fn equal_registers_ask_alike_when_bare(
   rounding: Rounding,
 ) {
   claim if a == b {
-    with_none_taken(a).asks_for(amount, confidence, rounding)
-      == with_none_taken(b).asks_for(amount, confidence, rounding)
+    with_every_one_dropped(a).asks_for(amount, confidence, rounding)
+      == with_every_one_dropped(b).asks_for(amount, confidence, rounding)
   } by {
-    equal_registers_ask_alike(with_none_taken(a), with_none_taken(b), confidence, rounding)
+    equal_registers_ask_alike(
+      with_every_one_dropped(a),
+      with_every_one_dropped(b),
+      confidence,
+      rounding,
+    )
   }
 }
 

@@ -102,7 +102,7 @@ pub view RiskGrid() {
       <div class="toolbar">
         <Choice
           label="Take just those that pay"
-          chosen={precautions.with_paying_ones_taken(store.register)}
+          chosen={precautions.with_undecided_ones_taken_if_they_pay(store.register)}
         />
         <Choice label="Take none" chosen={precautions.with_undecided_ones_dropped(store.register)}/>
         <button class="primary" on.click={add_risk()}><Icon name={icons.plus}/>"Add risk"</button>
