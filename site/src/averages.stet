@@ -1,6 +1,6 @@
 // The average loss. It's added up row by row, and is proved to be the mean of the very odds that
 // the reserve is read from.
-import ./odds { Group, Threat, all_ways, certain, sum_of_costs, ways_within }
+import ./odds { Group, Threat, all_ways, certain, costs_after_precautions, ways_within }
 import ./register { Register }
 
 part proofs/averages
@@ -19,7 +19,8 @@ spec fn sum_of_totals(groups: [Group], most: Int) -> Int {
 
 // Whether `average` is the mean of what's lost, over all the ways in which the dice can fall.
 pub spec fn is_average(average: Int, groups: [Group]) -> Bool {
-  average * all_ways(groups, []) == average_unit * sum_of_totals(groups, sum_of_costs(groups))
+  average * all_ways(groups, [])
+    == average_unit * sum_of_totals(groups, costs_after_precautions(groups))
 }
 
 // One threat's part of the average.

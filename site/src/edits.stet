@@ -2,7 +2,7 @@
 import ./figures { money }
 import ./spelling { cause_key, differ_only_in_spelling, respelled }
 import ./odds { Chance, certain }
-import ./register { Register, max_risks, total_cost }
+import ./register { Register, all_typed_costs, max_risks }
 import ./risk { Risk, max_amount }
 
 pub data Refusal { reason: Text }
@@ -56,10 +56,11 @@ fn changed_rows(register: Register, changed: [Risk]) -> List<Risk> {
   register.risks.map(was => changed.first_where(it => it.id == was.id) else was)
 }
 
-// A cause that's typed again in another case takes its earlier spelling, since otherwise its risks
-// would quietly become independent. A cause is forgotten once no risk names it.
+// Gives the register these risks, unless they'd pass a limit. A known cause that's spelled another
+// way, as spelling.stet judges that, takes its earlier spelling, since otherwise its risks would
+// quietly become independent. A cause is forgotten once no risk names it.
 pub fn with_risks(register: Register, risks: [Risk]) -> Register {
-  claim fails == (risks.size > max_risks or total_cost(risks) > max_amount)
+  claim fails == (risks.size > max_risks or all_typed_costs(risks) > max_amount)
   claim if succeeds { differ_only_in_spelling(result.risks, risks) }
 
   // A risk that names a known cause, in any spelling, joins it and gets its chance.
@@ -89,7 +90,7 @@ pub fn with_risks(register: Register, risks: [Risk]) -> Register {
     fail Refusal { reason: "A register holds up to {max_risks} risks." }
   }
 
-  if total_cost(risks) > max_amount {
+  if all_typed_costs(risks) > max_amount {
     fail Refusal {
       reason: "The costs can add up to {money(max_amount)} at most. They're in thousands.",
     }

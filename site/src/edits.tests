@@ -36,7 +36,7 @@ test "a cause can't lose its name or take another's" {
 }
 
 test "a register can reach its limits, but not pass them" {
-  expect total_cost(with_changed_risks(stormy(), [risk_of(1, 50, 999_950)]).risks) == 1_000_000
+  expect all_typed_costs(with_changed_risks(stormy(), [risk_of(1, 50, 999_950)]).risks) == 1_000_000
   expect with_changed_risks(stormy(), [risk_of(1, 50, 999_951)]) fails Refusal { .. }
   full = with_risks(Register {}, List.filled_by(200, id => risk_of(id, 1, 1)))
   expect with_new_risk(full) fails Refusal { .. }

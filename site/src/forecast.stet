@@ -3,7 +3,7 @@ import ./averages { part_of_average }
 import ./estimate { are_estimates }
 import ./figures
 import ./losses { is_reserve }
-import ./odds { Chance, Group, sum_of_costs, worst_case }
+import ./odds { Chance, Group, costs_after_precautions, worst_case }
 import ./precautions
 import ./register { Register }
 import ./risk { Risk }
@@ -40,7 +40,7 @@ pub spec fn Forecast.is_true_of(
     and @rounding == rounding
     and is_reserve(@exact_reserve, groups, confidence)
     and register.needs(@exact_reserve, confidence)
-    and rounding.gives(@reserve, @exact_reserve, register.counted_cost())
+    and rounding.gives(@reserve, @exact_reserve, register.costs_before_precautions())
     and is_spread(@spread, groups)
     and @worst == worst_case(groups, [])
     and bare.asks_for(@bare_reserve, confidence, rounding)
@@ -48,7 +48,8 @@ pub spec fn Forecast.is_true_of(
 }
 
 spec fn is_spread(spread: Spread, groups: [Group]) -> Bool {
-  spread.within.size == sum_of_costs(groups) + 1 and are_estimates(spread.within, groups, [])
+  spread.within.size == costs_after_precautions(groups) + 1
+    and are_estimates(spread.within, groups, [])
 }
 
 export fn work_out(register: Register, confidence: Chance, rounding: Rounding) -> Forecast {
@@ -72,7 +73,7 @@ export fn work_out(register: Register, confidence: Chance, rounding: Rounding) -
   found = register.losses()
   bare = precautions.with_every_one_dropped(register).losses()
   exact_reserve = found.reserve(confidence)
-  most = register.counted_cost()
+  most = register.costs_before_precautions()
   exact_bare = bare.reserve(confidence)
   prove precautions.with_every_one_dropped(register).needs(exact_bare, confidence)
   Forecast {
@@ -169,7 +170,7 @@ export fn key_figures(register: Register, confidence: Chance, rounding: Rounding
 
   found = register.losses()
   KeyFigures {
-    reserve: rounding.round_up(found.reserve(confidence), register.counted_cost()),
+    reserve: rounding.round_up(found.reserve(confidence), register.costs_before_precautions()),
     price: precautions.total_price(register),
     average: averages.average_loss(register),
     worst: found.worst(),

@@ -1,12 +1,15 @@
 // The whole range of a project's losses, and the reserve that's read off it.
 import ./estimate { Share, are_estimates, is_estimate, whole }
 import ./exact
-import ./odds { Chance, Group, all_ways, certain, is_enough, rolls, sum_of_costs, worst_case }
+import ./odds {
+  Chance, Group, all_ways, certain, costs_after_precautions, is_enough, rolls, worst_case,
+}
 import ./spread { Spread }
 
-// `within` has the chance of losing no more than each amount, from 0 to the sum of all the costs.
+// `within` has the chance of losing no more than each amount, from 0 to the costs after
+// precautions.
 pub type Losses { pub readonly groups: List<Group>, pub readonly within: List<Share> }
-  claim @within.size == sum_of_costs(@groups) + 1
+  claim @within.size == costs_after_precautions(@groups) + 1
   claim are_estimates(@within, @groups, [])
 
 pub fn Losses.new(take groups: List<Group>) -> Losses {
@@ -35,7 +38,7 @@ pub spec fn is_reserve(amount: Int, groups: [Group], confidence: Int) -> Bool {
 // The estimates nearly always settle it. Where one is too close to call, the ways are counted.
 pub fn Losses.reserve(self, confidence: Chance) -> Size {
   claim is_reserve(result, @groups, confidence)
-  claim result <= sum_of_costs(@groups)
+  claim result <= costs_after_precautions(@groups)
 
   worst = @worst()
   prove every amount in 0..=worst { is_enough(@groups, amount, certain) == (amount == worst) } by {

@@ -55,13 +55,14 @@ pub spec fn is_enough(groups: [Group], amount: Int, confidence: Int) -> Bool {
   certain * ways_within(groups, [], amount) >= confidence * all_ways(groups, [])
 }
 
-pub spec fn sum_of_costs(groups: [Group]) -> Int {
+// What's lost if every threat strikes. A threat's cost is what any precaution that's taken leaves.
+pub spec fn costs_after_precautions(groups: [Group]) -> Int {
   groups.sum(group => group.threats.sum(threat => threat.cost))
 }
 
 // What's lost if everything happens that has any chance of it.
 pub spec fn worst_case(groups: [Group], loose: [Threat]) -> Int {
-  claim 0 <= result <= sum_of_costs(groups) + loose.sum(threat => threat.cost)
+  claim 0 <= result <= costs_after_precautions(groups) + loose.sum(threat => threat.cost)
 
   groups.sum(group => if group.chance > 0 { possible_cost(group.threats) } else { 0 })
     + possible_cost(loose)

@@ -1,7 +1,7 @@
 // Keeps the forecast up to date with the register.
 import worker
 import ./findings { Cuts, Findings }
-import ./register { Register, total_cost }
+import ./register { Register, all_typed_costs }
 import ./store
 
 // This many steps take a few milliseconds, which is too little to send to a worker.
@@ -46,4 +46,4 @@ task follow_register {
 }
 
 // Each risk is a pass over all the totals, and each precaution takes all of those passes again.
-fn steps(register: Register) -> Int { register.risks.size.pow(2) * total_cost(register.risks) }
+fn steps(register: Register) -> Int { register.risks.size.pow(2) * all_typed_costs(register.risks) }

@@ -70,7 +70,7 @@ pub fn with_taken_set(
 // The register as it would be with one risk's precaution switched the other way.
 pub fn toggled(register: Register, id: Size) -> Register {
   claim differ_only_in_what_is_taken(result, register)
-  claim result.counted_cost() == register.counted_cost()
+  claim result.costs_before_precautions() == register.costs_before_precautions()
   claim every at, was in register.risks {
     (result.risks[at].precaution.is_taken != was.precaution.is_taken) == (was.id == id)
   }
@@ -89,7 +89,7 @@ pub fn with_mark_toggled(register: Register, id: Size) -> Register {
 pub fn with_every_one_dropped(register: Register) -> Register {
   claim differ_only_in_what_is_taken(result, register)
   claim every risk in result.risks { not risk.precaution.is_taken }
-  claim result.counted_cost() == register.counted_cost()
+  claim result.costs_before_precautions() == register.costs_before_precautions()
 
   with_taken_set(register, _ => true, _ => false)
 }

@@ -76,7 +76,7 @@ pub proof fn rounding_ignores_row_order(
 
     // They have the same costs too, so rounding stops at the same sum.
     permutation_sum(these, those, it => it.1)
-    prove a.counted_cost() == b.counted_cost()
+    prove a.costs_before_precautions() == b.costs_before_precautions()
   }
 }
 

@@ -1,6 +1,6 @@
 // The register, and how its rows become groups for the arithmetic.
 import ./losses { Losses }
-import ./odds { Chance, Group, Threat, certain, sum_of_costs }
+import ./odds { Chance, Group, Threat, certain, costs_after_precautions }
 import ./risk { Risk, max_amount }
 import ./rounding { Rounding }
 import ./spelling { spells_causes_one_way }
@@ -9,16 +9,18 @@ pub const max_risks = 200
 
 pub data Register { risks: List<Risk> = [], cause_chances: Map<Text, Chance> = Map() }
   where risks.size <= max_risks
-    and total_cost(risks) <= max_amount
+    and all_typed_costs(risks) <= max_amount
     and has_unique_ids(risks)
     and spells_causes_one_way(risks)
 
-pub fn total_cost(risks: [Risk]) -> Int { risks.sum(it => it.cost else 0) }
+// The whole Cost column, even for risks that are left out. This is what a register's limit is on.
+pub fn all_typed_costs(risks: [Risk]) -> Int { risks.sum(it => it.cost else 0) }
 
 pub fn has_unique_ids(risks: [Risk]) -> Bool { Set.of(risks.map(it => it.id)).size == risks.size }
 
-// Where rounding stops. A risk that's left out of the reserve is left out of this too.
-pub fn Register.counted_cost(self) -> Int { @risks.sum(it => it.counted_cost()) }
+// The page and README.md call this "the sum of all the costs", and rounding stops at it. A risk
+// that's left out of the reserve is left out of this too.
+pub fn Register.costs_before_precautions(self) -> Int { @risks.sum(it => it.counted_cost()) }
 
 // A cause whose chance hasn't been typed yet counts as certain, which errs toward a larger reserve.
 pub fn Register.chance_of(self, cause: Str) -> Chance {
@@ -69,7 +71,7 @@ pub fn Register.groups(self) -> List<Group> {
       and group.threats == @threats().filter(threat => threat.cause == group.cause)
   }
 
-  claim sum_of_costs(result) == @threats().sum(threat => threat.cost)
+  claim costs_after_precautions(result) == @threats().sum(threat => threat.cost)
 
   threats = @threats()
   by_cause = threats.group_by(threat => threat.cause)
@@ -93,7 +95,7 @@ pub fn Register.groups(self) -> List<Group> {
 }
 
 pub fn Register.losses(self) -> Losses {
-  claim sum_of_costs(result.groups) <= @counted_cost()
+  claim costs_after_precautions(result.groups) <= @costs_before_precautions()
 
   Losses(@groups())
 }
@@ -108,7 +110,7 @@ pub spec fn Register.needs(self, amount: Int, confidence: Chance) -> Bool {
 pub fn Register.reserve(self, confidence: Chance) -> Size {
   claim @needs(result, confidence)
   claim losses.is_reserve(result, @groups(), confidence)
-  claim result <= sum_of_costs(@groups())
+  claim result <= costs_after_precautions(@groups())
 
   @losses().reserve(confidence)
 }
@@ -116,12 +118,12 @@ pub fn Register.reserve(self, confidence: Chance) -> Size {
 // Whether `amount` is the reserve to ask for, which is the exact one rounded up.
 pub spec fn Register.asks_for(self, amount: Int, confidence: Chance, rounding: Rounding) -> Bool {
   any exact: Size {
-    @needs(exact, confidence) and rounding.gives(amount, exact, @counted_cost())
+    @needs(exact, confidence) and rounding.gives(amount, exact, @costs_before_precautions())
   }
 }
 
 pub fn Register.rounded_reserve(self, confidence: Chance, rounding: Rounding) -> Size {
   claim @asks_for(result, confidence, rounding)
 
-  rounding.round_up(@reserve(confidence), @counted_cost())
+  rounding.round_up(@reserve(confidence), @costs_before_precautions())
 }

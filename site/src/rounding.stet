@@ -19,7 +19,7 @@ pub spec fn Rounding.gives(self, amount: Int, exact: Int, most: Int) -> Bool {
     and every less in exact..amount { less % @step != 0 }
 }
 
-// `most` is the sum of the costs that count, which no reserve may pass.
+// `most` is the register's costs before precautions, which no reserve may pass.
 pub fn Rounding.round_up(self, exact: Size, most: Int) -> Size {
   proved require exact <= most
   claim @gives(result, exact, most)

@@ -52,7 +52,7 @@ pub proof fn it_asks_for_no_more(
   higher: Size,
 ) {
   claim if is_as_safe(safer, riskier)
-      and safer.counted_cost() == riskier.counted_cost()
+      and safer.costs_before_precautions() == riskier.costs_before_precautions()
       and safer.asks_for(lower, confidence, rounding)
       and riskier.asks_for(higher, confidence, rounding) {
     lower <= higher

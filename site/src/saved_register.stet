@@ -3,7 +3,7 @@
 import json { Json }
 import ./edition { Edition }
 import ./odds { Chance }
-import ./register { Register, has_unique_ids, max_risks, total_cost }
+import ./register { Register, all_typed_costs, has_unique_ids, max_risks }
 import ./risk { Risk, max_amount }
 import ./spelling { cause_key, respelled, spells_causes_one_way }
 
@@ -11,7 +11,7 @@ pub data SavedRegister {
   risks: List<Risk> = [],
   cause_chances: Map<Text, Chance> = Map(),
   edition: Edition = Edition {},
-} where risks.size <= max_risks and total_cost(risks) <= max_amount and has_unique_ids(risks)
+} where risks.size <= max_risks and all_typed_costs(risks) <= max_amount and has_unique_ids(risks)
 
 pub SavedRegister is Json
 

@@ -4,7 +4,7 @@ import ./choices {
 }
 import ./forecast { KeyFigures, key_figures }
 import ./precautions { appraise, total_price, verdict_on }
-import ./register { Register, total_cost }
+import ./register { Register, all_typed_costs }
 
 part proofs/search
 
@@ -117,7 +117,8 @@ fn Search.step(edit self) -> Int {
   }
 
   @tried += 1
-  next.risks.size * (steps_to_choose + if @terms.fits(next) { total_cost(next.risks) } else { 0 })
+  next.risks.size
+    * (steps_to_choose + if @terms.fits(next) { all_typed_costs(next.risks) } else { 0 })
 }
 
 fn best_of_the_obvious(terms: Terms) -> Choice {

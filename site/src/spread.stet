@@ -1,7 +1,7 @@
 // The chances that the charts and tables show, as plain data that can leave Wasm or a worker.
 import ./estimate { Share }
 
-// `within` has the chance of losing no more than each amount, up to the sum of all the costs.
+// `within` has the chance of losing no more than each amount, up to the costs after precautions.
 pub data Spread { within: List<Share> }
 
 // The chance of a total from `low` to `high`, with both included.

@@ -56,7 +56,7 @@ spec fn mean(groups: [Group], loose: [Threat]) -> Int {
 }
 
 proof fn all_but_the_mean_is_left(groups: [Group], loose: [Threat], budget: Int) {
-  require budget >= sum_of_costs(groups) + loose.sum(it => it.cost)
+  require budget >= costs_after_precautions(groups) + loose.sum(it => it.cost)
   decreases (groups.size, loose.size)
   claim average_unit * left_over(groups, loose, budget)
     == all_ways(groups, loose) * (average_unit * budget - mean(groups, loose))
@@ -137,7 +137,7 @@ proof fn parts_make_the_average(register: Register, groups: [Group]) {
 
   causes_add_their_parts(register, groups, groups.size)
   prove mean(groups, []) == register.risks.sum(it => part_of_average(register, it.threat()))
-  all_but_the_mean_is_left(groups, [], sum_of_costs(groups))
-  what_is_not_left_is_lost(groups, sum_of_costs(groups))
-  odds.only_the_worst_case_is_sure(groups, [], sum_of_costs(groups))
+  all_but_the_mean_is_left(groups, [], costs_after_precautions(groups))
+  what_is_not_left_is_lost(groups, costs_after_precautions(groups))
+  odds.only_the_worst_case_is_sure(groups, [], costs_after_precautions(groups))
 }
