@@ -1,7 +1,7 @@
-// The brief's rules, each proved for every register, confidence and rounding.
-import big { power }
+// The page's promises, each proved for every register, confidence and rounding. The brief's come
+// first, in its order. Their lemmas are in proofs/promises.stet.
 import ./losses { is_reserve }
-import ./odds { Chance, Group, Threat, certain, is_enough, ways_within }
+import ./odds { Chance, Group, Threat, certain }
 import ./register { Register }
 import ./risk { Risk }
 import ./rounding { Rounding }
@@ -9,25 +9,6 @@ import ./safer
 import ./spelling { cause_key }
 
 part proofs/promises
-
-// The costs of the risks that have both a chance and a cost, before any precautions.
-spec fn costs_with_a_chance(register: Register) -> Int {
-  register.risks.sum(risk => if risk.chance is none { 0 } else { risk.cost else 0 })
-}
-
-// Only the sum of those costs can keep it from being a multiple of the step.
-pub proof fn rounding_adds_less_than_a_step(
-  register: Register,
-  confidence: Chance,
-  rounding: Rounding,
-) {
-  claim if register.reserve(confidence) returns exact
-      and register.rounded_reserve(confidence, rounding) returns rounded {
-    exact <= rounded < exact + rounding.step
-      and (rounded % rounding.step == 0 or rounded == costs_with_a_chance(register))
-      and if rounding == :exact or exact % rounding.step == 0 { rounded == exact }
-  }
-}
 
 // Rows that are typed or imported in another order get other ids too, so it's enough that their
 // threats match.
@@ -80,6 +61,52 @@ pub proof fn rounding_ignores_row_order(
   }
 }
 
+pub proof fn a_cause_has_one_spelling(register: Register, one: Risk, other: Risk) {
+  require register.risks.has(one), register.risks.has(other)
+  claim if cause_key(one.cause) == cause_key(other.cause) {
+    one.threat().cause == other.threat().cause
+  }
+}
+
+// In any register, if a cause is likelier than what the confidence leaves uncovered, the reserve
+// covers all the risks that are sure to follow it at once. As independent risks, they'd seldom all
+// strike.
+pub proof fn a_likely_cause_is_covered_in_full(
+  register: Register,
+  cause: Text,
+  confidence: Chance,
+) {
+  require register.chance_of(cause) > certain - confidence
+
+  spec followers = register.risks.map(it => it.threat()).filter(it => it.cause == cause)
+  claim if register.reserve(confidence) returns reserve { reserve >= sure_cost(followers) } by {
+    its_group_is_covered(
+      register,
+      register.groups(),
+      cause,
+      confidence,
+      register.reserve(confidence),
+    )
+  }
+}
+
+spec fn sure_cost(threats: [Threat]) -> Int {
+  threats.sum(it => if it.chance == certain { it.cost } else { 0 })
+}
+
+// Threats that are sure to follow one cause strike all together or not at all, so the reserve is
+// all or nothing. If they were independent, part of their cost would often seem to be enough.
+pub proof fn a_shared_cause_strikes_as_one(group: Group, confidence: Chance, reserve: Size) {
+  require every threat in group.threats { threat.chance == certain }
+  require is_reserve(reserve, [group], confidence)
+  claim reserve
+    == if confidence <= certain - group.chance { 0 } else { group.threats.sum(it => it.cost) }
+
+  // The reserve is the least amount that's enough, so compare it with both ends.
+  all_or_nothing(group, 0, confidence)
+  all_or_nothing(group, group.threats.sum(it => it.cost), confidence)
+}
+
 pub proof fn more_confidence_never_lowers_it(
   register: Register,
   low: Chance,
@@ -97,18 +124,37 @@ pub proof fn more_confidence_never_lowers_it(
   }
 }
 
+// The sum of all the costs, which are those of the risks that have both a chance and a cost, before
+// any precautions. It's written apart from the code's own, so that one slip can't change both.
+spec fn costs_with_a_chance(register: Register) -> Int {
+  register.risks.sum(risk => if risk.chance is none { 0 } else { risk.cost else 0 })
+}
+
 pub proof fn it_never_exceeds_all_the_costs(
   register: Register,
   confidence: Chance,
   rounding: Rounding,
 ) {
-  claim if register.reserve(confidence) returns reserve {
-    reserve <= register.risks.sum(risk => risk.cost else 0)
-  }
+  claim if register.reserve(confidence) returns reserve { reserve <= costs_with_a_chance(register) }
 
   claim if register.rounded_reserve(confidence, rounding) returns reserve {
-    reserve <= register.risks.sum(risk => risk.cost else 0)
-      and reserve <= costs_with_a_chance(register)
+    reserve <= costs_with_a_chance(register)
+  }
+}
+
+// The brief ends there. README.md makes the rest of these promises.
+
+// Only the sum of all the costs can keep it from being a multiple of the step.
+pub proof fn rounding_adds_less_than_a_step(
+  register: Register,
+  confidence: Chance,
+  rounding: Rounding,
+) {
+  claim if register.reserve(confidence) returns exact
+      and register.rounded_reserve(confidence, rounding) returns rounded {
+    exact <= rounded < exact + rounding.step
+      and (rounded % rounding.step == 0 or rounded == costs_with_a_chance(register))
+      and if rounding == :exact or exact % rounding.step == 0 { rounded == exact }
   }
 }
 
@@ -174,72 +220,5 @@ pub proof fn precautions_never_raise_it(
       after.rounded_reserve(confidence, rounding),
       before.rounded_reserve(confidence, rounding),
     )
-  }
-}
-
-pub proof fn a_cause_has_one_spelling(register: Register, one: Risk, other: Risk) {
-  require register.risks.has(one), register.risks.has(other)
-  claim if cause_key(one.cause) == cause_key(other.cause) {
-    one.threat().cause == other.threat().cause
-  }
-}
-
-// In any register, if a cause is likelier than what the confidence leaves uncovered, the reserve
-// covers all the risks that are sure to follow it at once. As independent risks, they'd seldom all
-// strike.
-pub proof fn a_likely_cause_is_covered_in_full(
-  register: Register,
-  cause: Text,
-  confidence: Chance,
-) {
-  require register.chance_of(cause) > certain - confidence
-
-  spec followers = register.risks.map(it => it.threat()).filter(it => it.cause == cause)
-  claim if register.reserve(confidence) returns reserve { reserve >= sure_cost(followers) } by {
-    its_group_is_covered(
-      register,
-      register.groups(),
-      cause,
-      confidence,
-      register.reserve(confidence),
-    )
-  }
-}
-
-spec fn sure_cost(threats: [Threat]) -> Int {
-  threats.sum(it => if it.chance == certain { it.cost } else { 0 })
-}
-
-// Threats that are sure to follow one cause strike all together or not at all, so the reserve is
-// all or nothing. If they were independent, part of their cost would often seem to be enough.
-pub proof fn a_shared_cause_strikes_as_one(group: Group, confidence: Chance, reserve: Size) {
-  require every threat in group.threats { threat.chance == certain }
-  require is_reserve(reserve, [group], confidence)
-  claim reserve
-    == if confidence <= certain - group.chance { 0 } else { group.threats.sum(it => it.cost) }
-
-  // The reserve is the least amount that's enough, so compare it with both ends.
-  all_or_nothing(group, 0, confidence)
-  all_or_nothing(group, group.threats.sum(it => it.cost), confidence)
-}
-
-proof fn all_or_nothing(group: Group, amount: Int, confidence: Chance) {
-  require amount >= 0, every threat in group.threats { threat.chance == certain }
-  claim is_enough([group], amount, confidence)
-    == (confidence <= certain - group.chance or amount >= group.threats.sum(it => it.cost))
-
-  sure_threats_all_strike(group.threats, amount)
-  prove ways_within([group], [], amount)
-    == group.chance * ways_within([], group.threats, amount)
-      + (certain - group.chance) * power(certain, group.threats.size)
-}
-
-proof fn sure_threats_all_strike(threats: [Threat], amount: Int) {
-  require every threat in threats { threat.chance == certain }
-  claim ways_within([], threats, amount)
-    == if amount >= threats.sum(it => it.cost) { power(certain, threats.size) } else { 0 }
-
-  if threats.last() is some(last) {
-    sure_threats_all_strike(threats[..threats.size - 1], amount - last.cost)
   }
 }

@@ -1,7 +1,9 @@
-// Shows that less than a cause's sure cost can be lost only if that cause doesn't happen.
+// Shows that less than a cause's sure cost can be lost only if that cause doesn't happen, and that
+// threats which are sure to follow it strike all together.
 part of promises
 
-import ../odds { all_ways, rolls }
+import big { power }
+import ../odds { all_ways, is_enough, rolls, ways_within }
 
 proof fn a_sure_cost_is_always_lost(groups: [Group], loose: [Threat], amount: Int) {
   require amount < sure_cost(loose)
@@ -73,5 +75,26 @@ proof fn its_group_is_covered(
     })
 
     if amount < sure_cost(followers) { less_needs_the_cause_to_miss(groups, [], at, amount) }
+  }
+}
+
+proof fn all_or_nothing(group: Group, amount: Int, confidence: Chance) {
+  require amount >= 0, every threat in group.threats { threat.chance == certain }
+  claim is_enough([group], amount, confidence)
+    == (confidence <= certain - group.chance or amount >= group.threats.sum(it => it.cost))
+
+  sure_threats_all_strike(group.threats, amount)
+  prove ways_within([group], [], amount)
+    == group.chance * ways_within([], group.threats, amount)
+      + (certain - group.chance) * power(certain, group.threats.size)
+}
+
+proof fn sure_threats_all_strike(threats: [Threat], amount: Int) {
+  require every threat in threats { threat.chance == certain }
+  claim ways_within([], threats, amount)
+    == if amount >= threats.sum(it => it.cost) { power(certain, threats.size) } else { 0 }
+
+  if threats.last() is some(last) {
+    sure_threats_all_strike(threats[..threats.size - 1], amount - last.cost)
   }
 }
