@@ -133,6 +133,13 @@ fn best_of_the_obvious(terms: Terms) -> Choice {
   paying = with_open_ones_taken_if(register, it => verdict_on(register, it) == :pays)
   all = with_open_ones_taken_if(register, _ => true)
   prove every other: Register {
+    if is_choice(other, register)
+        and every risk in other.risks { not is_open(risk) or risk.precaution.is_taken } {
+      other == all
+    }
+  }
+
+  prove every other: Register {
     not is_obvious(other, register)
       or other == no_more
       or other == register
