@@ -1,4 +1,4 @@
-"""Serves the built site and starts Chromium, for the scripts beside this."""
+"""Serves the built site, starts Chromium, and clicks and waits, for the scripts beside this."""
 import functools
 import http.server
 import json
@@ -7,6 +7,32 @@ import shutil
 import subprocess
 import tempfile
 import threading
+import time
+
+# A column is its grid's panel, and its number there.
+RISK, CHANCE, COST, CUT = (("risks", number) for number in (1, 2, 3, 11))
+CAUSE_CHANCE = ("causes", 2)
+
+
+def cell(row, column):
+    panel, number = column
+    return f'.{panel} tr[aria-rowindex="{row + 1}"] > :nth-child({number})'
+
+
+def sort_button(column):
+    panel, number = column
+    return f".{panel} th:nth-child({number}) button"
+
+
+def expect(read, expected, seconds=20):
+    """Waits until `read` gives what's expected, and returns how many seconds that took."""
+    start = time.monotonic()
+    while True:
+        found, waited = read(), time.monotonic() - start
+        assert waited < seconds, f"after {waited:.0f} s there was {found}, waiting for {expected}"
+        if found == expected:
+            return waited
+        time.sleep(0.02)
 
 
 class Browser:
@@ -58,6 +84,28 @@ class Tab:
 
     def texts(self, selector):
         return self.run(f"[...document.querySelectorAll('{selector}')].map(it => it.textContent)")
+
+    def expect(self, selector, *texts):
+        expect(lambda: self.texts(selector), list(texts))
+
+    def settle(self):
+        drawn = "new Promise(done => requestAnimationFrame(() => requestAnimationFrame(done)))"
+        self.call("Runtime.evaluate", expression=drawn, awaitPromise=True)
+
+    def click(self, selector, at_once=False):
+        """Presses the mouse on the first element that matches, and lets the page draw.
+
+        That takes a few frames, so a step that races the page's work sends just the click, at once.
+        """
+        find = f"document.querySelector('{selector}')"
+        if at_once:
+            return self.run(f"{find}.click()")
+        self.run(f"{find}.scrollIntoView({{block: 'center', inline: 'center'}})")
+        box = self.run(f"{find}.getBoundingClientRect().toJSON()")
+        point = {"x": box["x"] + box["width"] / 2, "y": box["y"] + box["height"] / 2}
+        for kind in ("mousePressed", "mouseReleased"):
+            self.call("Input.dispatchMouseEvent", type=kind, button="left", clickCount=1, **point)
+        self.settle()
 
 
 class QuietHandler(http.server.SimpleHTTPRequestHandler):

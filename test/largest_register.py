@@ -13,13 +13,14 @@ from itertools import accumulate
 from math import comb
 
 import built_site
+from built_site import CUT, cell, expect
 
 RISKS, COST = 200, 5000
-EMPTY_REGISTER, NEWEST_KEPT = 0, 2  # Their places in the New menu.
+EMPTY_REGISTER, NEWEST_KEPT = "[role=menuitem]", ".kept [role=menuitem]"
 
-READ_FIGURES = """[
+READ_FIGURES = f"""[
   document.querySelector('.outlook:not([aria-busy=true]) .reserve'),
-  document.querySelector('.risks tr[aria-rowindex="2"] .cut'),
+  document.querySelector('{cell(1, CUT)} .cut'),
 ].map(element => element?.textContent ?? null)"""
 
 
@@ -82,25 +83,21 @@ class Tab(built_site.Tab):
         self.call("Page.addScriptToEvaluateOnNewDocument", source=save)
         self.call("Page.navigate", url=url)
 
-    def click(self, selector):
-        self.run(f"document.querySelector('{selector}').click()")
-
     def wait_for(self, selector, seconds):
         """Fails if that takes longer, or if the page ever takes two seconds to answer."""
-        start = time.monotonic()
-        while True:
+
+        def find():
             asked = time.monotonic()
             found = self.texts(selector)
-            assert time.monotonic() < min(asked + 2, start + seconds), f"waiting for {selector}"
-            if found:
-                return time.monotonic() - start
-            time.sleep(0.02)
+            assert time.monotonic() < asked + 2, f"the page was busy, waiting for {selector}"
+            return selector if found else None
+
+        return expect(find, selector, seconds)
 
     def choose_new(self, item):
-        self.run("document.querySelector('.masthead [aria-haspopup]').click()")
-        time.sleep(0.3)
-        self.run(f"document.querySelectorAll('[role=menuitem]')[{item}].click()")
-        time.sleep(0.3)
+        self.click(".masthead [aria-haspopup]")
+        self.wait_for(item, 10)
+        self.click(item)
 
     def paste(self, text):
         """Presses Control+V with nothing focused."""
@@ -112,19 +109,21 @@ class Tab(built_site.Tab):
 
     def expect_figures(self, expected):
         """Waits for both figures. Until then each has to be missing, and never an old one."""
-        start = time.monotonic()
-        while (shown := self.run(READ_FIGURES)) != expected:
+
+        def read():
+            shown = self.run(READ_FIGURES)
             is_on_its_way = all(it in (None, right) for it, right in zip(shown, expected))
-            assert is_on_its_way and time.monotonic() < start + 120, f"{shown} isn't {expected}"
-            time.sleep(0.02)
-        print(f"{expected} after {time.monotonic() - start:.1f} s")
+            assert is_on_its_way, f"{shown} isn't {expected}"
+            return shown
+
+        print(f"{expected} after {expect(read, expected, 120):.1f} s")
 
 
 def check_cancel(tab):
-    tab.click("#find-plan")
+    tab.click("#find-plan", at_once=True)
     tab.wait_for(".searching button", 10)
-    tab.click(".searching button")
-    time.sleep(0.3)
+    tab.click(".searching button", at_once=True)
+    time.sleep(0.3)  # An answer that was on its way mustn't bring the search back.
     assert tab.texts(".answer") == ["The search was cancelled."]
 
 
@@ -133,7 +132,7 @@ def check_rounding(tab, url):
     tab.open(url, register=register(COST - 1), confidence=950, rounding="ten")
     tab.expect_figures(figures(is_taken=False, percent=95, cost=COST - 1, step=10))
     tab.run("rounding.value = 'hundred'; rounding.dispatchEvent(new Event('change', {bubbles: true}))")
-    time.sleep(0.3)
+    tab.settle()
     tab.expect_figures(figures(is_taken=False, percent=95, cost=COST - 1, step=100))
 
 
@@ -141,7 +140,7 @@ def check_plan(tab, url, rounding, step):
     tab.open(url, register=register_to_plan(), confidence=900, rounding=rounding, budget=400)
     tab.wait_for(".risks tr[aria-rowindex] .cut", 30)
     check_cancel(tab)
-    tab.click("#find-plan")
+    tab.click("#find-plan", at_once=True)
     print(f"A plan for sixty risks after {tab.wait_for('.proposal', 60):.1f} s")
 
     planned = tab.texts(".proposal td:nth-child(3)")
@@ -149,7 +148,6 @@ def check_plan(tab, url, rounding, step):
     reserve, prices = reserve_and_prices(json.loads(tab.run("localStorage.register"))["risks"])
     assert 0 < prices <= 400, prices
     assert planned[:2] == [f"{round_up(reserve, step):,}k", f"{prices}k"], planned
-    time.sleep(0.3)
     tab.wait_for(".outlook:not([aria-busy=true])", 30)
     assert tab.texts(".reserve, .summary dd") == planned
 
@@ -159,9 +157,9 @@ def main(browser, url):
     tab.open(url, register=register())
     tab.expect_figures(figures(is_taken=False, percent=90))
 
-    tab.run("document.querySelector('[role=switch]').click()")
-    time.sleep(0.3)
-    tab.run("document.querySelector('.segmented button:nth-child(4)').click()")
+    tab.click("[role=switch]", at_once=True)
+    time.sleep(0.3)  # The work has then begun, so the next change overtakes it.
+    tab.click(".segmented button:nth-child(4)", at_once=True)
     tab.expect_figures(figures(is_taken=True, percent=95))
 
     # The same risks are pasted into an empty register, and then the kept one is reopened.

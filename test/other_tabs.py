@@ -4,23 +4,12 @@
 A page test's tabs never take the focus from one another, so only here is that the browser's doing.
 """
 import json
-import time
 
 import built_site
+from built_site import CAUSE_CHANCE, CHANCE, COST, RISK, cell, expect, sort_button
 
 KEY_CODES = {"Tab": 9, "Enter": 13, "Escape": 27, "ArrowLeft": 37}
 EDITOR = "td input:not([type=checkbox])"
-
-
-def cell(row, column, panel="risks"):
-    return f'.{panel} tr[aria-rowindex="{row + 1}"] > :nth-child({column})'
-
-
-def expect(read, expected):
-    deadline = time.monotonic() + 20
-    while (found := read()) != expected:
-        assert time.monotonic() < deadline, f"{found} isn't {expected}"
-        time.sleep(0.02)
 
 
 class Tab(built_site.Tab):
@@ -33,19 +22,6 @@ class Tab(built_site.Tab):
     def show(self):
         self.call("Page.bringToFront")
         expect(lambda: self.run("document.hasFocus()"), True)
-        self.settle()
-
-    def settle(self):
-        drawn = "new Promise(done => requestAnimationFrame(() => requestAnimationFrame(done)))"
-        self.call("Runtime.evaluate", expression=drawn, awaitPromise=True)
-
-    def click(self, selector):
-        find = f"document.querySelector('{selector}')"
-        self.run(f"{find}.scrollIntoView({{block: 'center', inline: 'center'}})")
-        box = self.run(f"{find}.getBoundingClientRect().toJSON()")
-        point = {"x": box["x"] + box["width"] / 2, "y": box["y"] + box["height"] / 2}
-        for kind in ("mousePressed", "mouseReleased"):
-            self.call("Input.dispatchMouseEvent", type=kind, button="left", clickCount=1, **point)
         self.settle()
 
     def press(self, keys):
@@ -63,9 +39,6 @@ class Tab(built_site.Tab):
           field.dispatchEvent(new Event('change', {{bubbles: true}}))
         }}""")
 
-    def expect(self, selector, *texts):
-        expect(lambda: self.texts(selector), list(texts))
-
     def values(self, selector):
         return self.run(f"[...document.querySelectorAll('{selector}')].map(it => it.value)")
 
@@ -80,22 +53,22 @@ def check_a_new_risk(tab, other):
     tab.click(".risks .toolbar .primary")
     visit(other, tab)
     tab.press("S t r i k e Tab 5 0 Tab 3 0 0 Enter")
-    tab.expect(f"{cell(10, 1)}, {cell(10, 2)}, {cell(10, 3)}", "Strike", "50%", "300k")
+    tab.expect(", ".join(cell(10, it) for it in (RISK, CHANCE, COST)), "Strike", "50%", "300k")
     tab.expect(".reserve, .answer", "543k")
     assert tab.values("#budget") == [""]
 
 
 def check_a_cost(tab, other):
-    tab.click(cell(4, 3))
+    tab.click(cell(4, COST))
     tab.press("2")
     visit(other, tab)
     assert other.run("localStorage.length") == 0
     tab.press("5 0 Enter")
-    tab.expect(f".reserve, {cell(4, 3)}", "397k", "250k")
+    tab.expect(f".reserve, {cell(4, COST)}", "397k", "250k")
 
 
 def check_the_caret(tab, other):
-    tab.click(cell(1, 2, "causes"))
+    tab.click(cell(1, CAUSE_CHANCE))
     tab.press("Enter 4 5 ArrowLeft")
     typed = tab.values(EDITOR)[0]
     visit(other, tab)
@@ -105,36 +78,36 @@ def check_the_caret(tab, other):
 
 
 def check_a_click_elsewhere(tab, other):
-    tab.click(cell(4, 3))
+    tab.click(cell(4, COST))
     tab.press("2")
     visit(other, tab)
     tab.click("h1")
-    tab.expect(f".reserve, {cell(4, 3)}", "226k", "2k")
+    tab.expect(f".reserve, {cell(4, COST)}", "226k", "2k")
 
 
 def check_an_ordinary_change(tab, other):
-    tab.click(".risks th:nth-child(3) button")
-    tab.click(cell(1, 3))
+    tab.click(sort_button(COST))
+    tab.click(cell(1, COST))
     tab.press("7")
     other.show()
-    other.click(cell(8, 3))
+    other.click(cell(8, COST))
     other.press("9 9 9 Enter")
     tab.show()
 
     # The other tab has sent this row from the top of the sorted grid to the bottom.
-    expect(lambda: tab.values(f"{cell(9, 3)} input"), ["7"])
+    expect(lambda: tab.values(f"{cell(9, COST)} input"), ["7"])
     tab.press("7 7 Enter")
-    tab.expect(f"{cell(9, 1)}, {cell(9, 3)}", "Wiring fails inspection", "777k")
+    tab.expect(f"{cell(9, RISK)}, {cell(9, COST)}", "Wiring fails inspection", "777k")
 
 
 def check_a_replacement(tab, other):
-    tab.click(cell(1, 3))
+    tab.click(cell(1, COST))
     tab.press("7")
     other.show()
     other.import_text("Risk,Chance,Cost\nStrike,50,900")
     other.expect(".reserve", "900k")
     tab.show()
-    tab.expect(f".reserve, {cell(1, 3)}, .grid-news", "900k", "900k", "")
+    tab.expect(f".reserve, {cell(1, COST)}, .grid-news", "900k", "900k", "")
     assert tab.values(EDITOR) == []
 
 
