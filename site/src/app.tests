@@ -1,12 +1,28 @@
 import test_tabs { css, open_tab }
-import ./grids { cell, enter }
-import ./pages { reserve }
+import ./grids { cell, column_texts, enter }
+import ./pages { import_text, reserve, summary }
 
 with test_tabs
 
 test "a first visit shows the example" {
   // This was worked out separately, in exact fractions.
   expect reserve(open_tab("/")) == "378k"
+}
+
+test "README.md's register can be imported as it's shown, and gives the figures that it states" {
+  tab = open_tab("/")
+  import_text(tab, """
+    Risk,Chance,Cost,Shared cause,Cause chance,Precaution,Price,Cost after
+    Flood,50,100,Storm,20,Pumps,5,10
+    Leak,100,20,Storm,20,,,
+    Theft,25,40,,,,,
+    """)
+  expect tab.count(css(".toast")) == 1 and tab.count(css(".alert")) == 0
+  expect summary(tab) == ["60k", "0k", "60k", "24k", "160k"]
+  tab.click(cell(1, :risk))
+  tab.press("space")
+  expect summary(tab) == ["40k", "5k", "45k", "15k", "70k"]
+  expect column_texts(tab, :verdict) == ["Yes, by 4k", "", ""]
 }
 
 test "the example says what it is, until it's replaced" {
