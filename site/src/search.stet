@@ -140,6 +140,21 @@ fn best_of_the_obvious(terms: Terms) -> Choice {
   }
 
   prove every other: Register {
+    if is_choice(other, register)
+        and every risk in other.risks { not is_open(risk) or not risk.precaution.is_taken } {
+      other == no_more
+    }
+  }
+
+  prove every other: Register {
+    if is_choice(other, register) and every at, was in register.risks {
+      not is_open(was) or other.risks[at].precaution.is_taken == precautions.pays(register, was)
+    } {
+      other == paying
+    }
+  }
+
+  prove every other: Register {
     not is_obvious(other, register)
       or other == no_more
       or other == register
